@@ -1,0 +1,15 @@
+import time { Date }
+import ./round { Outcome, Round }
+
+pub fn march(day: Int) -> Date { Date.of(2025, 3, day) else panic("March has no such day") }
+
+// The round's id is its day of the month.
+pub fn round_on(
+  day: Int,
+  opponent: Str,
+  outcome: Outcome,
+  met: List<Int> = [],
+  used: List<Int> = [],
+) -> Round {
+  Round { id: day, day: march(day), opponent, outcome, argument_ids: met, answer_ids: used }
+}

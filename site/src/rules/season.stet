@@ -1,0 +1,69 @@
+// Compares each result with what was expected. Every rating and record on the page is read from a
+// Season, and a Season holds no bye or forfeit.
+import ./elo { Chance }
+import ./ratings { Levels, Rated }
+import ./round { Round }
+
+// A round that was debated, and our chance of winning it.
+pub data Debate { rated: Rated, chance: Chance }
+
+pub fn Debate.is_win(self) -> Bool { @rated.round.outcome == :won }
+
+// How heavily the round counts against each argument that was met in it, in hundredths of a win.
+// A win has a negative cost. The cost isn't shared out among the arguments, since a loss to a
+// strong pair who ran one argument could then outweigh a loss to a weak pair who ran three.
+pub fn Debate.cost(self) -> Int {
+  if @is_win() { @chance - 100 } else { @chance }
+}
+
+// `strength` is our average rating over the season, and every chance is measured from it. If each
+// were measured from our rating on the day, then a loss to a strong pair at our peak could cost
+// more than a loss to a weaker pair during a slump.
+pub type Season {
+  pub readonly debates: List<Debate>,
+  pub readonly rating: Int,
+  pub readonly strength: Int,
+}
+  claim every debate in @debates { debate.rated.round.outcome is :won | :lost }
+  claim every debate in @debates { debate.chance == elo.chance(@strength, debate.rated.theirs) }
+
+pub fn Season.new(rounds: [Round], levels: Levels) -> Season {
+  // Each debated round counts exactly once.
+  claim is_permutation(
+    result.debates.map(debate => debate.rated.round),
+    rounds.filter(round => round.outcome.is_debated),
+  )
+
+  debated = rounds.filter(round => round.outcome.is_debated)
+  history = ratings.rate(debated.sorted_by(round => round.order()), levels)
+  strength = average_rating(history) else levels.ours.rating
+  debates = history.map(rated => Debate { rated, chance: elo.chance(strength, rated.theirs) })
+  prove identical(debates.map(debate => debate.rated.round), history.map(rated => rated.round))
+  Season { debates, rating: history.last()?.ours_after() else levels.ours.rating, strength }
+}
+
+fn average_rating(history: [Rated]) -> Int? {
+  if history.is_empty() { return none }
+  history.sum(rated => rated.ours) / history.size
+}
+
+// A bye or a forfeit can go anywhere in the diary, and hold anything, and the season is the same.
+pub proof fn byes_and_forfeits_change_nothing(
+  without: List<Round>,
+  with_it: List<Round>,
+  at: Size,
+  walkover: Round,
+  levels: Levels,
+) {
+  require walkover.outcome is :bye | :they_forfeited | :we_forfeited
+  require at <= without.size and identical(with_it, without[..at] + [walkover] + without[at..])
+  claim identical(Season(with_it, levels), Season(without, levels))
+}
+
+// This holds for any two losses in a season, however our own rating moved between them.
+pub proof fn losing_to_the_stronger_costs_no_more(season: Season, a: Debate, b: Debate) {
+  require season.debates.has(a) and season.debates.has(b)
+  require a.rated.round.outcome == :lost and b.rated.round.outcome == :lost
+  require a.rated.theirs >= b.rated.theirs
+  claim 0 < a.cost() <= b.cost()
+}

@@ -1,0 +1,48 @@
+import ./elo { Level }
+import ./fixtures { round_on }
+import ./round { Outcome }
+
+fn ratings_of(season: Season) -> List<(Int, Int, Int)> {
+  season.debates.map(debate => (debate.rated.ours, debate.rated.theirs, debate.rated.change))
+}
+
+test "both ratings run on from round to round, however a name is capitalized" {
+  var levels = Levels {}
+  levels.opponents["oak"] = :strong
+  rounds = [round_on(1, "Oak", :won), round_on(2, "Elm", :lost), round_on(3, "OAK", :lost)]
+  season = Season(rounds, levels)
+  expect ratings_of(season) == [(1500, 1650, 22), (1522, 1500, -17), (1505, 1628, -11)]
+  expect (season.rating, season.strength) == (1494, 1509)
+  expect season.debates.map(debate => debate.cost()) == [-69, 51, 34]
+}
+
+test "rounds are rated by day and then by stage, whatever order they were logged in" {
+  final = Round { ..round_on(2, "Oak", :won), id: 1, stage: :final }
+  semifinal = Round { ..round_on(2, "Elm", :won), id: 2, stage: :semifinal }
+  opener = Round { ..round_on(1, "Ash", :lost), id: 3 }
+  season = Season([final, semifinal, opener], Levels {})
+  expect season.debates.map(debate => debate.rated.round.opponent) == ["Ash", "Elm", "Oak"]
+}
+
+test "a season of byes and forfeits leaves us where we started" {
+  outcome = each(Outcome.bye, Outcome.they_forfeited, Outcome.we_forfeited)
+  season = Season([round_on(1, "Oak", outcome, met: [7])], Levels { ours: :strong })
+  expect (season.debates.size, season.rating, season.strength) == (0, 1650, 1650)
+}
+
+test "a loss to a strong pair after a winning streak costs less than an earlier loss to a weak one" {
+  var levels = Levels {}, rounds: List<Round> = [round_on(1, "Weak", :lost)]
+  for day in 2..=20 {
+    levels.opponents["pair {day}"] = :elite
+    rounds.push(round_on(day, "Pair {day}", :won))
+  }
+
+  levels.opponents["strong"] = :strong
+  rounds.push(round_on(21, "Strong", :lost))
+  debates = Season(rounds, levels).debates
+  (early, late) = (debates[0], debates[20])
+
+  // By the ratings on the day, the later loss was the bigger upset.
+  expect late.rated.ours - late.rated.theirs > early.rated.ours - early.rated.theirs
+  expect late.cost() < early.cost()
+}
