@@ -1,0 +1,75 @@
+// The versions of a prepared answer, and the days on which each was in use.
+import time { Date }
+
+pub data Rewrite { since: Date, text: Text }
+
+// A version can't begin on this day, since the one before or after it begins on `other`.
+pub type Clash = not_after(other: Date) | not_before(other: Date)
+
+// Version 0 is the original, which covers every day before the first rewrite. Version 1 is the
+// first rewrite, and so on.
+pub type Wording { pub readonly original: Text, pub readonly rewrites: List<Rewrite> = [] }
+  claim every later in 0..@rewrites.size {
+    every earlier in 0..later { @rewrites[earlier].since < @rewrites[later].since }
+  }
+
+pub fn Wording.new(original: Str) -> Wording { Wording { original } }
+
+pub fn Wording.latest(self) -> Size { @rewrites.size }
+
+pub fn Wording.text_of(self, version: Size) -> Text {
+  if version == 0 { @original } else { @rewrites[version - 1].text }
+}
+
+// The original has no first day.
+pub fn Wording.first_day(self, version: Size) -> Date? { @rewrites.get(version - 1)?.since }
+
+// A version is in use from its own first day until the day before the next one's.
+pub spec fn Wording.is_in_use(self, version: Int, day: Date) -> Bool {
+  0 <= version <= @rewrites.size
+    and (version == 0 or @rewrites[version - 1].since <= day)
+    and (version == @rewrites.size or day < @rewrites[version].since)
+}
+
+pub fn Wording.version_on(self, day: Date) -> Size {
+  // Exactly one version is in use on any day, and this is it.
+  claim @is_in_use(result, day)
+  claim every version in 0..=@rewrites.size { @is_in_use(version, day) == (version == result) }
+
+  @rewrites.find_where(rewrite => day < rewrite.since) else @rewrites.size
+}
+
+pub fn Wording.rewrite(edit self, since: Date, text: Str) {
+  claim succeeds == every earlier in old @rewrites { earlier.since < since }
+  claim if fails { identical(self, old self) }
+  claim if succeeds { @rewrites == old @rewrites + [Rewrite { since, text }] }
+  claim @original == old @original
+
+  // A rewrite never takes the credit or the blame for a round from before its first day.
+  claim every day: Date {
+    if day < since { @version_on(day) == (old self).version_on(day) }
+  }
+
+  if @rewrites.last() is some(last) and since <= last.since { fail Clash.not_after(last.since) }
+  @rewrites.push(Rewrite { since, text })
+}
+
+// Mends a slip in a version's text, without making a new version.
+pub fn Wording.correct_text(edit self, version: Size, text: Str) {
+  if version == 0 { @original = text } else { @rewrites[version - 1].text = text }
+}
+
+pub fn Wording.correct_first_day(edit self, version: Size, since: Date) {
+  require 1 <= version <= @rewrites.size
+
+  if @first_day(version - 1) is some(before) and since <= before { fail Clash.not_after(before) }
+  if @first_day(version + 1) is some(after) and after <= since { fail Clash.not_before(after) }
+  @rewrites[version - 1].since = since
+}
+
+// The days that the version covered go back to the one before it.
+pub fn Wording.withdraw(edit self, version: Size) {
+  require 1 <= version <= @rewrites.size
+
+  _ = @rewrites.remove(version - 1)
+}
