@@ -1,4 +1,5 @@
 import time { Date }
+import ./playbook { Argument }
 import ./round { Outcome, Round }
 
 pub fn march(day: Int) -> Date { Date.of(2025, 3, day) else panic("March has no such day") }
@@ -13,3 +14,5 @@ pub fn round_on(
 ) -> Round {
   Round { id: day, day: march(day), opponent, outcome, argument_ids: met, answer_ids: used }
 }
+
+pub fn argument(id: Int, title: Str) -> Argument { Argument { id, title } }

@@ -1,0 +1,46 @@
+// Ranks the arguments by the wins that they've cost. That total is how often an argument came up
+// times what it cost each time, so it takes both to reach the top.
+import ./playbook { Argument }
+import ./record { Record }
+import ./season { Debate, Season }
+
+pub const short_list_size = 3
+
+// One or two bad rounds aren't a pattern, and nor is less than half a win.
+pub const min_meetings = 3
+const min_cost = 50
+
+pub data Standing { argument: Argument, debates: List<Debate>, record: Record }
+
+pub fn Standing.of(argument: Argument, season: Season) -> Standing {
+  debates = season.debates.filter(debate => debate.rated.round.argument_ids.has(argument.id))
+  Standing { argument, debates, record: Record.of(debates) }
+}
+
+pub fn rank(arguments: [Argument], season: Season) -> List<Standing> {
+  claim is_permutation(result, arguments.map(argument => Standing.of(argument, season)))
+  claim every later in 0..result.size {
+    every earlier in 0..later { result[earlier].record.cost() >= result[later].record.cost() }
+  }
+
+  standings = arguments.map(argument => Standing.of(argument, season))
+  standings.sorted_by(standing => (-standing.record.cost(), -standing.record.rounds()))
+}
+
+fn Standing.needs_research(self) -> Bool {
+  not @argument.is_set_aside and @record.rounds() >= min_meetings and @record.cost() >= min_cost
+}
+
+pub fn short_list(ranked: [Standing]) -> List<Standing> {
+  spec in_need = ranked.filter(standing => standing.needs_research())
+  claim result.is_prefix_of(in_need) and result.size == min(3, in_need.size)
+
+  // Nobody is sent to research a one-off, or an argument whose losses the opposition explains.
+  claim every standing in result {
+    standing.record.rounds() >= 3 and 100 * standing.record.wins < standing.record.expected
+  }
+
+  var chosen = ranked.filter(standing => standing.needs_research())
+  chosen.truncate(short_list_size)
+  chosen
+}

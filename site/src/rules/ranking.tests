@@ -1,0 +1,44 @@
+import ./fixtures { argument, round_on }
+import ./ratings { Levels }
+import ./round { Round }
+
+fn titles(standings: [Standing]) -> List<Text> { standings.map(it => it.argument.title) }
+
+fn standing(title: Str, wins: Int, losses: Int, expected: Int) -> Standing {
+  Standing { argument: argument(1, title), debates: [], record: Record { wins, losses, expected } }
+}
+
+test "three losses to novices outrank four to elite pairs" {
+  var levels = Levels {}, rounds = List<Round>()
+  for day in 1..=7 {
+    levels.opponents["pair {day}"] = if day <= 3 { :novice } else { :elite }
+    rounds.push(round_on(day, "Pair {day}", :lost, met: [if day <= 3 { 2 } else { 1 }]))
+  }
+
+  ranked = rank([argument(1, "Explained"), argument(2, "Costly")], Season(rounds, levels))
+  expect titles(ranked) == ["Costly", "Explained"]
+  expect titles(short_list(ranked)) == ["Costly"]
+}
+
+test "a round counts in full for each argument in it, and only once" {
+  season = Season([round_on(1, "Oak", :lost, met: [1, 2, 2])], Levels {})
+  ranked = rank([argument(1, "A"), argument(2, "B"), argument(3, "Unmet")], season)
+  expect ranked.map(it => it.record.cost()) == [50, 50, 0]
+}
+
+test "the short list needs three meetings and half a win, and skips what's set aside" {
+  var old_topic = standing("Old topic", 0, 5, 300)
+  old_topic.argument.is_set_aside = true
+  ranked = [
+    old_topic,
+    standing("Rare", 0, 2, 180),
+    standing("Enough", 1, 2, 150),
+    standing("Cheap", 1, 2, 149),
+  ]
+  expect titles(short_list(ranked)) == ["Enough"]
+}
+
+test "the short list stops at three" {
+  ranked = ["A", "B", "C", "D"].map(title => standing(title, 0, 3, 150))
+  expect titles(short_list(ranked)) == ["A", "B", "C"]
+}

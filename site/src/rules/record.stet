@@ -1,0 +1,23 @@
+// How a set of debates went, beside how they were expected to go.
+import ./season { Debate }
+
+// `expected` is in hundredths of a win.
+pub data Record { wins: Int, losses: Int, expected: Int }
+
+pub fn Record.of(debates: [Debate]) -> Record {
+  claim result.rounds() == debates.size
+  claim result.cost() == debates.sum(debate => debate.cost())
+
+  var record = Record { wins: 0, losses: 0, expected: 0 }
+  for debate in debates {
+    if debate.is_win() { record.wins += 1 } else { record.losses += 1 }
+    record.expected += debate.chance
+  }
+
+  record
+}
+
+pub fn Record.rounds(self) -> Int { @wins + @losses }
+
+// How far the wins fell short of what was expected, in hundredths of a win.
+pub fn Record.cost(self) -> Int { @expected - 100 * @wins }
