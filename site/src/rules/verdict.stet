@@ -1,0 +1,59 @@
+// Judges whether a rewrite helped. It goes by results against expectation, so that an easy draw
+// doesn't flatter a version.
+import ./season { Debate }
+import ./versions { Version }
+
+// A version needs this many rounds before it's compared with another.
+pub const min_rounds = 3
+
+// A smaller difference than this, in hundredths of a win per round, is called no change.
+const min_gain = 10
+
+// Luck alone gives a gap of this many standard errors, in a given direction, about 1 time in 20.
+const clear_margin = 1.645
+
+pub table Verdict | label: Str {
+  too_early       | "Too early to tell"
+  no_baseline     | "Too few rounds before it"
+  clearly_better  | "Clearly better"
+  better          | "Better, but it could be luck"
+  same            | "No real change"
+  worse           | "Worse, but it could be luck"
+  clearly_worse   | "Clearly worse"
+}
+
+pub data Comparison { before: Version, after: Version, verdict: Verdict }
+
+// Compares a rewrite with the latest earlier version that has enough rounds, or else with the one
+// just before it. It's none for the original.
+pub fn compare(all: [Version], index: Size) -> Comparison? {
+  (earlier, after) = (all[..index], all[index])
+  before = earlier.last_where(version => version.debates.size >= min_rounds) else try earlier.last()
+  Comparison { before, after, verdict: judge(before.debates, after.debates) }
+}
+
+fn judge(before: [Debate], after: [Debate]) -> Verdict {
+  if after.size < min_rounds { return :too_early }
+  if before.size < min_rounds { return :no_baseline }
+
+  // The gain per round is kept as a fraction, so that exactly `min_gain` isn't lost to rounding.
+  gain = total_cost(before) * after.size - total_cost(after) * before.size
+  divisor: Int = before.size * after.size
+  if gain.abs() < min_gain * divisor { return :same }
+
+  standard_error = (variance_of_mean(before) + variance_of_mean(after)).sqrt()
+  is_clear = F64(gain.abs()) / F64(divisor) >= clear_margin * standard_error
+  match (gain > 0, is_clear) {
+    (true, true) => :clearly_better
+    (true, false) => :better
+    (false, false) => :worse
+    (false, true) => :clearly_worse
+  }
+}
+
+fn total_cost(debates: [Debate]) -> Int { debates.sum(debate => debate.cost()) }
+
+fn variance_of_mean(debates: [Debate]) -> F64 {
+  F64(debates.sum(debate => Int(debate.chance) * (100 - debate.chance)))
+    / F64(debates.size).pow(2.0)
+}
