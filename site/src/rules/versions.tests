@@ -3,7 +3,7 @@ import ./ratings { Levels }
 import ./wording { Wording }
 
 test "a version gets the debated rounds of its own days in which the answer was used" {
-  var answer = Answer { id: 5, title: "Reply", wording: Wording("old") }
+  var answer = Answer { id: 5, argument_id: 1, title: "Reply", wording: Wording("old") }
   answer.wording.rewrite(march(10), "new")
   rounds = [
     round_on(10, "Oak", :won, used: [5]),

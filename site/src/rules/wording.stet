@@ -1,4 +1,5 @@
 // The versions of a prepared answer, and the days on which each was in use.
+import json { Json }
 import time { Date }
 
 pub data Rewrite { since: Date, text: Text }
@@ -12,6 +13,8 @@ pub type Wording { pub readonly original: Text, pub readonly rewrites: List<Rewr
   claim every later in 0..@rewrites.size {
     every earlier in 0..later { @rewrites[earlier].since < @rewrites[later].since }
   }
+
+pub Wording is Json
 
 pub fn Wording.new(original: Str) -> Wording { Wording { original } }
 

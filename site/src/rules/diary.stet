@@ -1,0 +1,82 @@
+// Everything that the pair have written down. Ratings and records aren't saved, but derived.
+import json { Json }
+import unicode
+import ./elo { Level }
+import ./names { is_same_name }
+import ./playbook { Answer, Argument }
+import ./ratings { Levels }
+import ./round { Round }
+import ./wording { Wording }
+
+pub type Diary {
+  pub readonly levels: Levels,
+  pub readonly rounds: List<Round>,
+  pub readonly arguments: List<Argument>,
+  pub readonly answers: List<Answer>,
+  next_id: Int,
+}
+  // An id is never handed out twice, so nothing new inherits the record of something deleted.
+  claim every i, round in @rounds {
+    round.id < @next_id and every j in 0..i { @rounds[j].id != round.id }
+  }
+  claim every i, argument in @arguments {
+    argument.id < @next_id and every j in 0..i { @arguments[j].id != argument.id }
+  }
+  claim every i, answer in @answers {
+    answer.id < @next_id and every j in 0..i { @answers[j].id != answer.id }
+  }
+
+pub Diary is Json
+
+pub fn Diary.new() -> Diary {
+  Diary { levels: Levels {}, rounds: [], arguments: [], answers: [], next_id: 1 }
+}
+
+pub fn Diary.new_id(edit self) -> Int {
+  @next_id += 1
+  @next_id - 1
+}
+
+pub fn Diary.argument(self, id: Int) -> Argument? { @arguments.first_where(it => it.id == id) }
+
+pub fn Diary.argument_titled(self, title: Str) -> Argument? {
+  @arguments.first_where(argument => is_same_name(argument.title, title))
+}
+
+pub fn Diary.answers_to(self, argument_id: Int) -> List<Answer> {
+  @answers.filter(answer => answer.argument_id == argument_id)
+}
+
+pub fn Diary.answer_titled(self, argument_id: Int, title: Str) -> Answer? {
+  @answers.first_where(it => it.argument_id == argument_id and is_same_name(it.title, title))
+}
+
+pub fn Diary.set_opponent_level(edit self, name: Str, level: Level) {
+  @levels.opponents[unicode.name_key(name)] = level
+}
+
+// Adds the round, or replaces the one that has its id.
+pub fn Diary.put_round(edit self, round: Round) {
+  claim @rounds.has(round)
+  claim every i, other in old @rounds { other.id == round.id or @rounds[i] == other }
+
+  @next_id = max(@next_id, round.id + 1)
+  match @rounds.find_where(other => other.id == round.id) {
+    some(at) => @rounds[at] = round
+    none => @rounds.push(round)
+  }
+}
+
+// Returns the id of the argument with this title, which is added if there's none.
+pub fn Diary.find_or_add_argument(edit self, title: Str) -> Int {
+  if @argument_titled(title) is some(known) { return known.id }
+  id = @new_id()
+  @arguments.push(Argument { id, title: unicode.trim(title) })
+  id
+}
+
+pub fn Diary.add_answer(edit self, argument_id: Int, title: Str, text: Str) -> Int {
+  id = @new_id()
+  @answers.push(Answer { id, argument_id, title: unicode.trim(title), wording: Wording(text) })
+  id
+}

@@ -1,0 +1,101 @@
+// A round as it's being filled in, and how it gets into the diary.
+import time { Date }
+import unicode
+import ./diary { Diary }
+import ./elo { Level }
+import ./names { is_same_name }
+import ./round { Outcome, Round, Side, Stage }
+
+// An argument that was met, and what was said to it. The argument may be new to the diary, and
+// `new_answer` may name an answer that is.
+pub data Met { key title: Text, answer_ids: List<Int> = [], new_answer: Text = "" }
+
+pub data RoundDraft {
+  id: Int? = none,
+  day: Date?,
+  tournament: Text = "",
+  stage: Stage = :round_1,
+  opponent: Text = "",
+  first_impression: Level? = none,
+  side: Side? = none,
+  outcome: Outcome? = none,
+  met: List<Met> = [],
+  notes: Text = "",
+}
+
+pub table Problem | message: Str {
+  no_day          | "Enter the date of the round."
+  future_day      | "That date hasn't come yet."
+  no_outcome      | "Choose a result."
+  no_opponent     | "Say who you debated."
+  no_side         | "Choose the side that you were on."
+}
+
+// Carries on from the day's last round, if there is one.
+pub fn RoundDraft.next(diary: Diary, today: Date) -> RoundDraft {
+  todays = diary.rounds.filter(round => round.day == today)
+  last = todays.max_by(round => round.order()) else return RoundDraft { day: today }
+  stage = Stage.all.get(Int(last.stage) + 1) else :round_1
+  RoundDraft { day: today, tournament: last.tournament, stage }
+}
+
+// A first impression is only asked for, and only saved, while this is true.
+pub fn RoundDraft.is_first_meeting(self, diary: Diary) -> Bool {
+  not diary.rounds.any(round => {
+    round.id != @id and round.outcome.is_debated and is_same_name(round.opponent, @opponent)
+  })
+}
+
+pub fn RoundDraft.save(self, edit diary: Diary, today: Date) -> Round {
+  claim if fails { identical(diary, old diary) } else { diary.rounds.has(result) }
+  claim if succeeds { @day == result.day and @outcome == result.outcome }
+
+  // What's left in the form of a bye or a forfeit doesn't get into the ratings another way.
+  claim if succeeds and not result.outcome.is_debated {
+    identical(diary.levels, old diary.levels) and identical(diary.arguments, old diary.arguments)
+  }
+
+  day = @day else fail Problem.no_day
+  if today < day { fail Problem.future_day }
+  outcome = @outcome else fail Problem.no_outcome
+  if outcome.is_debated and unicode.trim(@opponent).is_empty() { fail Problem.no_opponent }
+  if outcome.is_debated and @side is none { fail Problem.no_side }
+
+  var round = Round {
+    id: @id else diary.new_id(),
+    day,
+    tournament: unicode.trim(@tournament),
+    stage: @stage,
+    opponent: if outcome == :bye { "" } else { unicode.trim(@opponent) },
+    side: @side else :pro,
+    outcome,
+    notes: unicode.trim(@notes),
+  }
+
+  if outcome.is_debated {
+    if @first_impression is some(level) and @is_first_meeting(diary) {
+      diary.set_opponent_level(@opponent, level)
+    }
+
+    (round.argument_ids, round.answer_ids) = register(@met, edit diary)
+  }
+
+  diary.put_round(round)
+  round
+}
+
+// Adds whatever is new to the diary, and returns the ids of the arguments and of the answers.
+fn register(all_met: [Met], edit diary: Diary) -> (List<Int>, List<Int>) {
+  var argument_ids = List<Int>(), answer_ids = List<Int>()
+  for met in all_met {
+    argument_id = diary.find_or_add_argument(met.title)
+    argument_ids.push(argument_id)
+    answer_ids.extend(met.answer_ids)
+    if unicode.trim(met.new_answer).is_empty() { continue }
+
+    known_id = diary.answer_titled(argument_id, met.new_answer)?.id
+    answer_ids.push(known_id else diary.add_answer(argument_id, met.new_answer, ""))
+  }
+
+  (argument_ids, answer_ids)
+}
