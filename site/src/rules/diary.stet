@@ -8,6 +8,7 @@ import ./ratings { Levels }
 import ./round { Round }
 import ./wording { Wording }
 
+// An id is never handed out twice, so nothing new inherits the record of something deleted.
 pub type Diary {
   pub readonly levels: Levels,
   pub readonly rounds: List<Round>,
@@ -15,13 +16,15 @@ pub type Diary {
   pub readonly answers: List<Answer>,
   next_id: Int,
 }
-  // An id is never handed out twice, so nothing new inherits the record of something deleted.
+  // allow(slow-guard): A school career has several hundred rounds.
   claim every i, round in @rounds {
     round.id < @next_id and every j in 0..i { @rounds[j].id != round.id }
   }
+  // allow(slow-guard): A topic has a few dozen arguments.
   claim every i, argument in @arguments {
     argument.id < @next_id and every j in 0..i { @arguments[j].id != argument.id }
   }
+  // allow(slow-guard): An argument has a few answers.
   claim every i, answer in @answers {
     answer.id < @next_id and every j in 0..i { @answers[j].id != answer.id }
   }

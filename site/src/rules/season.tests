@@ -1,4 +1,3 @@
-import ./elo { Level }
 import ./fixtures { round_on }
 import ./round { Outcome }
 

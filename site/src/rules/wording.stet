@@ -10,6 +10,7 @@ pub type Clash = not_after(other: Date) | not_before(other: Date)
 // Version 0 is the original, which covers every day before the first rewrite. Version 1 is the
 // first rewrite, and so on.
 pub type Wording { pub readonly original: Text, pub readonly rewrites: List<Rewrite> = [] }
+  // allow(slow-guard): An answer has a handful of versions.
   claim every later in 0..@rewrites.size {
     every earlier in 0..later { @rewrites[earlier].since < @rewrites[later].since }
   }

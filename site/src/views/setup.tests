@@ -1,0 +1,43 @@
+// A small season for the page tests. Its figures were worked out separately from Elo's formula.
+//
+//   March  Opponent  Result  Ours  Theirs  Change  Chance
+//       1  Oak       lost    1500    1200     -27     82%
+//       2  Elm       lost    1473    1500     -15     45%
+//       3  Yew       lost    1458    1800      -4     13%
+//      10  Yew       lost    1454    1804      -4     13%
+//      11  Elm       won     1450    1515     +19     43%
+//      12  Oak       won     1469    1227      +6     80%
+//      13  Oak       lost    1475    1221     -26     81%
+//
+// Our rating ends at 1449, and its average is 1468.
+import json
+import test_tabs { BrowserTab, css, open_tab }
+import ../rules/diary { Diary }
+import ../rules/fixtures { round_on }
+
+pub fn small_season() -> Diary {
+  var diary = Diary()
+  cost = diary.find_or_add_argument("Cost")
+  safety = diary.find_or_add_argument("Safety")
+  pays_back = diary.add_answer(cost, "Pays back", "It pays for itself.")
+  diary.set_opponent_level("Oak", :novice)
+  diary.set_opponent_level("Yew", :elite)
+
+  diary.put_round(round_on(1, "Oak", :lost, met: [cost], used: [pays_back]))
+  diary.put_round(round_on(2, "Elm", :lost, met: [cost], used: [pays_back]))
+  diary.put_round(round_on(3, "Yew", :lost, met: [cost, safety], used: [pays_back]))
+  diary.put_round(round_on(4, "", :bye))
+  diary.put_round(round_on(10, "Yew", :lost, met: [safety]))
+  diary.put_round(round_on(11, "Elm", :won, met: [cost, safety], used: [pays_back]))
+  diary.put_round(round_on(12, "Oak", :won, met: [cost], used: [pays_back]))
+  diary.put_round(round_on(13, "Oak", :lost, met: [cost], used: [pays_back]))
+  diary
+}
+
+pub fn open_with(diary: Diary, address: Str) -> BrowserTab {
+  tab = open_tab(address)
+  tab.store(:unsent, "diary", json.encode(diary))
+  tab
+}
+
+pub fn table_rows(tab: BrowserTab) -> List<Text> { tab.texts(css("tbody tr")) }
