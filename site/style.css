@@ -32,3 +32,24 @@ h3 { font-size: 1.2rem }
 }
 
 td small { display: block; color: var(--muted-foreground) }
+
+/* Forms. The buttons stay at the foot of the sheet, so they don't move as the form grows. */
+dialog.form-sheet { width: min(38rem, 100vw); max-width: 100vw; padding: 0; overflow: hidden }
+.form-sheet > form { display: flex; flex-direction: column; gap: 0; height: 100%; max-width: none }
+.form-sheet h2 { margin: 0; padding: 1.1rem 1.5rem; border-bottom: 1px solid var(--border) }
+.form-sheet footer { margin: 0; padding: 1rem 1.5rem; border-top: 1px solid var(--border); justify-content: end }
+.form-sheet footer p { flex: 1 1 12rem; margin: 0 }
+.fields { flex: 1; display: flex; flex-direction: column; gap: 1.1rem; padding: 1.25rem 1.5rem; overflow-y: auto }
+.fields > * { margin: 0 }
+.when { --column-width: 9rem; --gap: 0.75rem }
+.met-picker { --gap: 0.4rem }
+
+.choice { display: flex; flex-flow: row wrap; gap: 0.4rem }
+.choice label { position: relative; display: block; padding: 0.45rem 0.85rem; border: 1px solid var(--input); border-radius: 2rem; cursor: pointer }
+.choice input { position: absolute; inset: 0; width: 100%; height: 100%; margin: 0; opacity: 0; cursor: pointer }
+.choice label:hover { background: var(--muted) }
+.choice label:has(:checked) { border-color: var(--primary); background: var(--primary); color: var(--primary-foreground) }
+.choice label:has(:focus-visible) { outline: 2px solid var(--ring); outline-offset: 2px }
+
+.answers-used { padding: 0.75rem 1rem 1rem; border-radius: var(--radius); background: var(--muted) }
+.answers-used legend { float: left; margin: 0 }

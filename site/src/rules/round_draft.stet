@@ -99,3 +99,15 @@ fn register(all_met: [Met], edit diary: Diary) -> (List<Int>, List<Int>) {
 
   (argument_ids, answer_ids)
 }
+
+// The arguments that these titles name, each once, with any answers that were already ticked.
+pub fn choose(titles: [Text], before: [Met], diary: Diary) -> List<Met> {
+  var chosen = List<Met>()
+  for typed in titles {
+    title: Text = diary.argument_titled(typed)?.title else unicode.trim(typed)
+    if title.is_empty() or chosen.any(met => is_same_name(met.title, title)) { continue }
+    chosen.push(before.first_where(met => met.title == title) else Met { title })
+  }
+
+  chosen
+}

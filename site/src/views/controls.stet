@@ -1,0 +1,88 @@
+// Small parts that the forms share.
+import router
+import text_search
+import unicode
+import widgets/combobox
+import widgets/dialog
+
+// A form in a sheet at the side of the window. It asks before it throws away any changes.
+pub view FormSheet(
+  title: Str,
+  submit_label: Str,
+  is_changed: Bool,
+  problem: Str?,
+  on.submit,
+  on.close,
+  children: view(),
+) {
+  action close() {
+    skip if running
+
+    if not is_changed or await confirm_discard() { await on.close() }
+  }
+
+  task guard_reload {
+    run while is_changed
+
+    await router.ask_before_leaving("Discard your changes?")
+  }
+
+  <dialog.Sheet side={:right} class="form-sheet" aria-label={title} on.close={close()}>
+    <form on.submit={on.submit()}>
+      <h2>{title}</h2>
+      <div class="fields">children()</div>
+      <footer>
+        if problem is some(message) { <p class="danger" role="alert">{message}</p> }
+        <button type="button" on.click={close()}>"Cancel"</button>
+        <button class="primary">{submit_label}</button>
+      </footer>
+    </form>
+  </dialog.Sheet>
+}
+
+fn confirm_discard() -> Bool {
+  await dialog.confirm(
+    "Discard your changes?",
+    accept: "Discard",
+    decline: "Keep editing",
+    is_destructive: true,
+  )
+}
+
+pub view Choice<T: Copy + Equal + Owned>(
+  legend: Str,
+  name: HtmlName,
+  options: [T],
+  chosen: T?,
+  on.pick: T,
+  label: view(T),
+) {
+  <fieldset class="choice">
+    <legend>{legend}</legend>
+    for i, option in options key i {
+      <label>
+        <input type="radio" name={name} checked={chosen == option} on.change={on.pick(option)}/>
+        label(option)
+      </label>
+    }
+  </fieldset>
+}
+
+// A text field that suggests the names that have been typed before.
+pub view NameField(label: Str, edit name: Text, known: [Text]) {
+  live distinct = Map.of(known, it => (unicode.name_key(it), it)).values()
+  live matches = @distinct.filter(it => not it.is_empty() and text_search.contains(it, @name))
+
+  <label>
+    {label}
+    <combobox.Combobox
+      text={@name}
+      options={@matches.sorted()}
+      no_options=""
+      on.input={@name = value}
+      on.pick={@name = value}
+    >
+      view row(option) { {option} }
+    </combobox.Combobox>
+  </label>
+}

@@ -1,0 +1,69 @@
+// The part of the round form that says which arguments were met, and which answers they got.
+import text_search
+import time { Date }
+import widgets/combobox { MultiSelect, Option }
+import ../rules/playbook { Answer }
+import ../rules/round_draft { Met }
+import ../store
+
+fn option(title: Str) -> Option { Option { value: title, label: title } }
+
+pub view MetFields(edit met: List<Met>, day: Date?) {
+  var search = ""
+  live matches = store.diary.arguments.filter(it => text_search.contains(it.title, @search))
+
+  <div class="stack met-picker">
+    <label for="met">"Arguments you met"</label>
+    <MultiSelect
+      id="met"
+      allows_custom={true}
+      no_options="Press Enter to add it."
+      placeholder="Pick one, or type a new one"
+      chosen={@met.map(it => option(it.title))}
+      options={@matches.map(it => option(it.title))}
+      on.search={@search = value}
+      on.change={@met = round_draft.choose(value.map(it => it.value), @met, store.diary)}
+    />
+  </div>
+  for i, chosen in @met key chosen.title { <AnswersUsed met={edit @met[i]} day={day}/> }
+}
+
+view AnswersUsed(edit met: Met, day: Date?) {
+  live argument = store.diary.argument_titled(@met.title)
+  live answers: List<Answer> = @argument.map(it => store.diary.answers_to(it.id)) else []
+
+  fn tick(id: Int, is_used: Bool) {
+    @met.answer_ids.retain(other => other != id)
+    if is_used { @met.answer_ids.push(id) }
+  }
+
+  <fieldset class="answers-used">
+    <legend>"Answers you used against “{@met.title}”"</legend>
+    for answer in @answers {
+      <label>
+        <input
+          type="checkbox"
+          checked={@met.answer_ids.has(answer.id)}
+          on.change={tick(answer.id, checked)}
+        />
+        <span>
+          {answer.title}
+          if day is some(date) {
+            <span class="muted">" · version {answer.wording.version_on(date) + 1}"</span>
+          }
+        </span>
+      </label>
+    }
+    <input
+      aria-label="New answer to {@met.title}"
+      placeholder={
+        if @answers.is_empty() {
+          "Name your prepared answer, if you had one"
+        } else {
+          "Or name another answer"
+        }
+      }
+      value={edit @met.new_answer}
+    />
+  </fieldset>
+}

@@ -1,0 +1,127 @@
+import widgets/toasts
+import ../rules/elo { Level }
+import ../rules/round { Outcome, Side, Stage }
+import ../rules/round_draft { Problem, RoundDraft }
+import ../store
+import ./controls { Choice, FormSheet, NameField }
+import ./figures
+import ./met_fields { MetFields }
+
+// The draft as it was when the form opened, or none while the form is closed.
+var opened: RoundDraft? = none
+
+pub fn open_new() { @opened = RoundDraft.next(store.diary, store.today()) }
+
+pub view RoundForm() {
+  if @opened is some(start) { <Form start={start}/> }
+}
+
+view Form(start: RoundDraft) {
+  var draft = start
+  var problem: Problem? = none
+  live is_debated = @draft.outcome?.is_debated else true
+
+  task forget_problem {
+    restart on @draft
+
+    @problem = none
+  }
+
+  fn save() {
+    (filled_in, today) = (@draft, store.today())
+    round = store.change(diary => filled_in.save(edit diary, today)) catch refusal {
+      @problem = refusal
+      return
+    }
+
+    @opened = none
+    toasts.show(summary(round.id), kind: :success)
+  }
+
+  <FormSheet
+    title={if start.id is none { "Log a round" } else { "Edit round" }}
+    submit_label="Save round"
+    is_changed={@draft != start}
+    problem={@problem?.message}
+    on.submit={save()}
+    on.close={@opened = none}
+  >
+    <Choice
+      legend="Result"
+      name="outcome"
+      options={Outcome.all}
+      chosen={@draft.outcome}
+      on.pick={@draft.outcome = value}
+    >
+      view label(outcome) { {outcome.label} }
+    </Choice>
+    <WhenFields draft={edit @draft}/>
+    if @draft.outcome != :bye {
+      <NameField
+        label="Opponent"
+        name={edit @draft.opponent}
+        known={store.diary.rounds.map(round => round.opponent)}
+      />
+    }
+    if @is_debated {
+      <DebateFields draft={edit @draft}/>
+    } else {
+      <p class="alert">"This goes in the log, but it won't affect any rating or record."</p>
+    }
+    <label>
+      "Notes" <textarea placeholder="What did the judge say?" value={edit @draft.notes}></textarea>
+    </label>
+  </FormSheet>
+}
+
+view WhenFields(edit draft: RoundDraft) {
+  <div class="columns when">
+    <NameField
+      label="Tournament"
+      name={edit @draft.tournament}
+      known={store.diary.rounds.map(round => round.tournament)}
+    />
+    <label>
+      "Stage"
+      <select value={edit @draft.stage}>
+        for stage in Stage.all { <option value={stage.name}>{stage.label}</option> }
+      </select>
+    </label>
+    <label>"Date" <input type="date" value={edit @draft.day}/></label>
+  </div>
+}
+
+view DebateFields(edit draft: RoundDraft) {
+  live level = @draft.first_impression else store.diary.levels.of_opponent(@draft.opponent)
+
+  if @draft.is_first_meeting(store.diary) {
+    <Choice
+      legend="How strong were they, going in?"
+      name="level"
+      options={Level.all}
+      chosen={@level}
+      on.pick={@draft.first_impression = value}
+    >
+      view label(option) { {option.label} }
+    </Choice>
+  } else {
+    <p class="muted">"You've debated this pair before, so their rating carries on."</p>
+  }
+  <Choice
+    legend="Your side"
+    name="side"
+    options={Side.all}
+    chosen={@draft.side}
+    on.pick={@draft.side = value}
+  >
+    view label(side) { {side.label} }
+  </Choice>
+  <MetFields met={edit @draft.met} day={@draft.day}/>
+}
+
+fn summary(round_id: Int) -> Text {
+  debate = store.season.debates.first_where(it => it.rated.round.id == round_id)
+    else return "Saved. Byes and forfeits don't count toward ratings or records."
+
+  "Saved. Your chance was {debate.chance}%, and the round moved your rating by {figures.signed(debate.rated.change)}."
+}

@@ -1,0 +1,94 @@
+import test_tabs { BrowserTab, css, open_tab, role }
+import ./setup { open_with, small_season, table_rows }
+
+with test_tabs
+
+fn fill_in(tab: BrowserTab, result: Str, opponent: Str) {
+  tab.click("Log a round")
+  tab.click(result)
+  tab.type("Opponent", opponent)
+  tab.click("Con")
+}
+
+fn meet(tab: BrowserTab, argument: Str) {
+  tab.type("Arguments you met", argument)
+  tab.press("enter")
+}
+
+test "a first round is logged with a new argument and answer, and is there after a reload" {
+  tab = open_tab("/#rounds")
+  fill_in(tab, "Won", "Oak")
+  tab.click("Strong")
+  tab.type("Tournament", "State")
+  meet(tab, "Cost")
+  meet(tab, "cost")
+  tab.type("New answer to Cost", "Pays back")
+  tab.type("Notes", "Close one")
+  tab.click("Save round")
+  expect tab.is_visible("Saved. Your chance was 30%, and the round moved your rating by +22.")
+  tab.reload()
+  expect table_rows(tab)
+    == ["Mar 1, 2027 State Round 1 Oak rated 1650 Con Won 30% +22 Cost → Pays back (v1) Close one"]
+
+  tab.click("Log a round")
+  expect (tab.value("Tournament"), tab.value("Stage"), tab.value("Opponent"))
+    == ("State", "round_2", "")
+}
+
+test "a half-filled form says what's missing, and keeps what was typed" {
+  tab = open_tab("/#rounds")
+  tab.click("Log a round")
+  tab.type("Opponent", "Oak")
+  tab.click("Save round")
+  expect tab.is_visible("Choose a result.")
+  tab.click("Lost")
+  expect not tab.is_visible("Choose a result.")
+  tab.click("Save round")
+  expect tab.is_visible("Choose the side that you were on.") and tab.value("Opponent") == "Oak"
+}
+
+test "closing the form asks first, but only if something was entered" {
+  tab = open_tab("/#rounds")
+  tab.click("Log a round")
+  tab.press("escape")
+  expect tab.count(role(:dialog)) == 0
+
+  fill_in(tab, "Won", "Oak")
+  tab.press("escape")
+  tab.click("Keep editing")
+  expect tab.value("Opponent") == "Oak"
+  tab.click("Cancel")
+  tab.click("Discard")
+  expect tab.count(role(:dialog)) == 0 and tab.is_visible("0 rounds debated.")
+}
+
+test "a round that's changed to a forfeit drops its arguments" {
+  tab = open_tab("/#rounds")
+  fill_in(tab, "Lost", "Oak")
+  meet(tab, "Cost")
+  tab.click("We forfeited")
+  tab.click("Save round")
+  expect table_rows(tab) == ["Mar 1, 2027 Round 1 Oak We forfeited"]
+}
+
+test "a ticked answer stays ticked as other arguments are added" {
+  tab = open_with(small_season(), "/#rounds")
+  fill_in(tab, "Won", "elm")
+  expect tab.is_visible("You've debated this pair before, so their rating carries on.")
+  meet(tab, "COST")
+  tab.click("Pays back · version 1")
+  meet(tab, "Jobs")
+  tab.click("Save round")
+  expect table_rows(tab)[0]
+    == "Mar 1, 2027 Round 1 elm rated 1496 Con Won 46% +18 Cost → Pays back (v1) Jobs"
+}
+
+test "two tabs that log rounds at the same time keep both" {
+  (first, second) = (open_tab("/#rounds"), open_tab("/#rounds"))
+  fill_in(first, "Won", "Oak")
+  fill_in(second, "Lost", "Elm")
+  first.click("Save round")
+  second.click("Save round")
+  expect first.texts(css("tbody .badge")) == ["Lost", "Won"]
+  expect table_rows(second) == table_rows(first)
+}
