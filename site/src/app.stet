@@ -2,6 +2,7 @@ import icons { Icon }
 import site
 import widgets/dialog
 import widgets/toasts
+import widgets/tooltips
 import ./views/round_form { RoundForm }
 import ./views/rounds_screen { RoundsScreen }
 
@@ -21,5 +22,6 @@ view Page() {
     <RoundForm/>
     <dialog.ConfirmDialog/>
     <toasts.ToastList/>
+    <tooltips.Tooltips/>
   </div>
 }

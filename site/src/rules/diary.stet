@@ -70,6 +70,12 @@ pub fn Diary.put_round(edit self, round: Round) {
   }
 }
 
+pub fn Diary.remove_round(edit self, id: Int) {
+  claim identical(@rounds, (old @rounds).filter(round => round.id != id))
+
+  @rounds.retain(round => round.id != id)
+}
+
 // Returns the id of the argument with this title, which is added if there's none.
 pub fn Diary.find_or_add_argument(edit self, title: Str) -> Int {
   if @argument_titled(title) is some(known) { return known.id }

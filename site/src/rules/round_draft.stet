@@ -39,6 +39,24 @@ pub fn RoundDraft.next(diary: Diary, today: Date) -> RoundDraft {
   RoundDraft { day: today, tournament: last.tournament, stage }
 }
 
+pub fn RoundDraft.editing(round: Round, diary: Diary) -> RoundDraft {
+  arguments = diary.arguments.filter(argument => round.argument_ids.has(argument.id))
+  RoundDraft {
+    id: round.id,
+    day: round.day,
+    tournament: round.tournament,
+    stage: round.stage,
+    opponent: round.opponent,
+    side: if round.outcome.is_debated { round.side } else { none },
+    outcome: round.outcome,
+    met: arguments.map(argument => {
+      answer_ids = diary.answers_to(argument.id).map(answer => answer.id)
+      Met { title: argument.title, answer_ids: answer_ids.filter(id => round.answer_ids.has(id)) }
+    }),
+    notes: round.notes,
+  }
+}
+
 // A first impression is only asked for, and only saved, while this is true.
 pub fn RoundDraft.is_first_meeting(self, diary: Diary) -> Bool {
   not diary.rounds.any(round => {

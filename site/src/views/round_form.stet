@@ -1,6 +1,6 @@
 import widgets/toasts
 import ../rules/elo { Level }
-import ../rules/round { Outcome, Side, Stage }
+import ../rules/round { Outcome, Round, Side, Stage }
 import ../rules/round_draft { Problem, RoundDraft }
 import ../store
 import ./controls { Choice, FormSheet, NameField }
@@ -11,6 +11,8 @@ import ./met_fields { MetFields }
 var opened: RoundDraft? = none
 
 pub fn open_new() { @opened = RoundDraft.next(store.diary, store.today()) }
+
+pub fn open(round: Round) { @opened = RoundDraft.editing(round, store.diary) }
 
 pub view RoundForm() {
   if @opened is some(start) { <Form start={start}/> }

@@ -8,6 +8,7 @@ import ../rules/round { Outcome, Round }
 import ../rules/season { Season }
 import ../store
 import ./figures
+import ./round_buttons { RoundButtons }
 
 // The date column sorts by `position`, which keeps the rounds of one day in order too.
 data Row {
@@ -76,6 +77,7 @@ pub view RoundsTable(rounds: List<Round>) {
     column("arguments", "Arguments → answers", sortable: false, cell_class: "wrap", also_shows: [
       "notes",
     ]),
+    data_table.actions_column("Edit or delete", width: 84),
   ]
   live rows = rows_of(rounds, store.diary, store.season)
   live table = data_table.table(@rows, row => "{row.id}", @columns, default_sort: "-position")
@@ -105,6 +107,7 @@ view Cell(row: Row, field: Str) {
     "change" => if row.change is some(change) {
       <span class.ahead={change > 0} class.behind={change < 0}>{figures.signed(change)}</span>
     }
+    "actions" => <RoundButtons id={row.id}/>
     else => <div>
       for i, line in row.arguments.lines() key i { <div>{line}</div> }
       if not row.notes.is_empty() { <small><i>{row.notes}</i></small> }

@@ -1,0 +1,40 @@
+import icons { Icon }
+import locale
+import widgets/toasts
+import ../rules/round { Round }
+import ../store
+import ./round_form
+
+pub action delete(round: Round) {
+  overlap if running
+
+  store.change(diary => diary.remove_round(round.id))
+  if await toasts.show_with_button("Deleted {describe(round)}.", "Undo") {
+    store.change(diary => diary.put_round(round))
+  }
+}
+
+fn describe(round: Round) -> Text { "{round.stage.label} of {locale.date(round.day)}" }
+
+pub view RoundButtons(id: Int) {
+  round = store.diary.rounds.first_where(it => it.id == id) else return
+
+  <span class="row-buttons">
+    <button
+      class="icon ghost small"
+      aria-label="Edit {describe(round)}"
+      data-tip="Edit"
+      on.click={round_form.open(round)}
+    >
+      <Icon name={icons.pencil}/>
+    </button>
+    <button
+      class="icon ghost small"
+      aria-label="Delete {describe(round)}"
+      data-tip="Delete"
+      on.click={delete(round)}
+    >
+      <Icon name={icons.trash_2}/>
+    </button>
+  </span>
+}

@@ -1,0 +1,30 @@
+import test_tabs
+import ./setup { open_with, small_season, table_rows }
+
+with test_tabs
+
+test "saving an edit that changes nothing leaves the log as it was" {
+  tab = open_with(small_season(), "/#rounds")
+  before = table_rows(tab)
+  tab.click("Edit Round 1 of Mar 3, 2025")
+  tab.click("Save round")
+  expect table_rows(tab) == before
+}
+
+test "correcting a loss to a forfeit takes it out of the later ratings" {
+  tab = open_with(small_season(), "/#rounds")
+  tab.click("Edit Round 1 of Mar 1, 2025")
+  tab.click("We forfeited")
+  tab.click("Save round")
+  expect table_rows(tab)[7] == "Mar 1, 2025 Round 1 Oak We forfeited"
+  expect table_rows(tab)[1].starts_with("Mar 12, 2025 Round 1 Oak rated 1200 ")
+}
+
+test "a deleted round comes back with Undo" {
+  tab = open_with(small_season(), "/#rounds")
+  before = table_rows(tab)
+  tab.click("Delete Round 1 of Mar 2, 2025")
+  expect table_rows(tab).size == 7
+  tab.click("Undo")
+  expect table_rows(tab) == before
+}
