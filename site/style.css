@@ -53,3 +53,7 @@ dialog.form-sheet { width: min(38rem, 100vw); max-width: 100vw; padding: 0; over
 
 .answers-used { padding: 0.75rem 1rem 1rem; border-radius: var(--radius); background: var(--muted) }
 .answers-used legend { float: left; margin: 0 }
+
+/* An index card, with the red rule under its heading. */
+.index-card { display: flex; flex-direction: column; gap: 0.8rem; padding: 0 1.25rem 1.25rem; border: 1px solid var(--border); border-radius: 4px; background: var(--card); box-shadow: 0 1px 2px #0001, 0 10px 24px -14px #0004 }
+.index-card > header { display: flex; align-items: center; justify-content: space-between; gap: 0.6rem; margin-inline: -1.25rem; padding: 1rem 1.25rem 0.65rem; border-bottom: 2px solid var(--loss) }

@@ -1,24 +1,42 @@
 import icons { Icon }
+import router
 import site
 import widgets/dialog
 import widgets/toasts
 import widgets/tooltips
+import ./store
+import ./views/navigation { Navigation }
+import ./views/welcome { SampleNotice, Welcome }
 import ./views/round_form { RoundForm }
 import ./views/rounds_screen { RoundsScreen }
 
 const config = site.Config { base: "./" }
 
 view Page() {
-  <div class="shell">
+  task start_screen_at_top {
+    restart on router.fragment(), store.is_sample
+
+    Window.focus("screen")
+    Window.scroll_to("top")
+  }
+
+  <div id="top" class="shell">
     <header>
       <a class="brand" href="#prep"><Icon name={icons.notebook_pen}/>"Debate Round Diary"</a>
+      <Navigation/>
       <div class="row">
         <button class="primary" on.click={round_form.open_new()}>
           <Icon name={icons.plus}/>"Log a round"
         </button>
       </div>
     </header>
-    <main class="flow"><RoundsScreen/></main>
+    <main id="screen" class="flow" tabindex="-1">
+      <SampleNotice/>
+      match navigation.screen {
+        :prep if store.diary.rounds.is_empty() => <Welcome/>
+        :prep | :rounds => <RoundsScreen/>
+      }
+    </main>
     <RoundForm/>
     <dialog.ConfirmDialog/>
     <toasts.ToastList/>

@@ -3,16 +3,27 @@ import locale
 import storage
 import time { Date }
 import ./rules/diary { Diary }
+import ./rules/sample
 import ./rules/season { Season }
 
 // The area `:unsent` is the one that outlasts a crash of the browser.
 live own = storage.slot("diary", Diary(), area: :unsent)
 
-pub live diary = @own.value
+// The sample is kept apart, and only for this tab, so playing with it can't harm the pair's diary.
+live trial = storage.slot<Diary?>("sample", none, area: :session)
+
+pub live is_sample = @trial.value is not none
+pub live diary = @trial.value else @own.value
 pub live season = Season(@diary.rounds, @diary.levels)
 
 pub fn change<R: Owned, E>(make_change: pure fn(edit Diary) -> R fails E) -> R fails E {
-  @own.change(make_change)
+  var changed = copy @trial.value else return @own.change(make_change)
+  answer = make_change(edit changed)
+  @trial.set(changed)
+  answer
 }
+
+pub fn open_sample() { @trial.set(sample.diary_up_to(today())) }
+pub fn close_sample() { @trial.set(none) }
 
 pub fn today() -> Date { locale.local_date(Clock.now()) else time.date(Clock.now()) }

@@ -89,3 +89,9 @@ pub fn Diary.add_answer(edit self, argument_id: Int, title: Str, text: Str) -> I
   @answers.push(Answer { id, argument_id, title: unicode.trim(title), wording: Wording(text) })
   id
 }
+
+pub fn Diary.change_wording<E>(edit self, answer_id: Int, change: pure fn(edit Wording) fails E)
+    fails E {
+  at = @answers.find_where(answer => answer.id == answer_id) else return
+  change(edit @answers[at].wording)
+}

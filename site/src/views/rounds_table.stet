@@ -5,7 +5,7 @@ import extra/data_table { DataTable, column }
 import ../rules/diary { Diary }
 import ../rules/playbook { Argument }
 import ../rules/round { Outcome, Round }
-import ../rules/season { Season }
+import ../rules/season { Debate, Season }
 import ../store
 import ./figures
 import ./round_buttons { RoundButtons }
@@ -34,7 +34,7 @@ fn rows_of(rounds: [Round], diary: Diary, season: Season) -> List<Row> {
   debates = Map.of(season.debates, debate => (debate.rated.round.id, debate))
   var rows = List<Row>()
   for position, round in rounds.sorted_by(it => it.order()) {
-    debate = debates.get(round.id)
+    debate: read Debate? = debates.get(round.id)
     met = diary.arguments.filter(argument => round.argument_ids.has(argument.id))
     rows.push(Row {
       id: round.id,
