@@ -8,15 +8,15 @@
   --font-heading: "Iowan Old Style", "Palatino Linotype", Charter, Georgia, "Liberation Serif", serif;
   --font-size: 15px;
   --radius: 8px;
-  --paper: light-dark(#faf7f0, #161513);
+  --background: light-dark(#faf7f0, #161513);
   --win: light-dark(#0f7468, #58c7b6);
   --loss: light-dark(#b53a26, #f4907c);
 }
 
-body { background: var(--paper) }
-main.flow { max-width: 74rem; outline: none }
+main.flow { outline: none }
 
 h1 { font-size: clamp(1.75rem, 4vw, 2.4rem); letter-spacing: -0.01em }
+h2, h3 { font-family: var(--font-heading) }
 h2 { font-size: 1.45rem }
 h3 { font-size: 1.2rem }
 .brand { font-family: var(--font-heading); font-size: 1.2rem }
@@ -31,6 +31,7 @@ h3 { font-size: 1.2rem }
   background: var(--card);
 }
 
+@media (min-width: 70rem) { .exchanges { min-width: 21rem } }
 td small { display: block; color: var(--muted-foreground) }
 
 /* Forms. The buttons stay at the foot of the sheet, so they don't move as the form grows. */
@@ -56,4 +57,5 @@ dialog.form-sheet { width: min(38rem, 100vw); max-width: 100vw; padding: 0; over
 
 /* An index card, with the red rule under its heading. */
 .index-card { display: flex; flex-direction: column; gap: 0.8rem; padding: 0 1.25rem 1.25rem; border: 1px solid var(--border); border-radius: 4px; background: var(--card); box-shadow: 0 1px 2px #0001, 0 10px 24px -14px #0004 }
+.index-card > * { margin-block: 0 }
 .index-card > header { display: flex; align-items: center; justify-content: space-between; gap: 0.6rem; margin-inline: -1.25rem; padding: 1rem 1.25rem 0.65rem; border-bottom: 2px solid var(--loss) }

@@ -10,10 +10,11 @@ import ../store
 import ./figures
 import ./round_buttons { RoundButtons }
 
-// The date column sorts by `position`, which keeps the rounds of one day in order too.
+// The date column sorts by `position`, which keeps the rounds of one day in order too. It's text,
+// since the table would align a number to the right.
 data Row {
   id: Int,
-  position: Int,
+  position: Text,
   day: Date,
   tournament: Text,
   stage: Text,
@@ -38,7 +39,7 @@ fn rows_of(rounds: [Round], diary: Diary, season: Season) -> List<Row> {
     met = diary.arguments.filter(argument => round.argument_ids.has(argument.id))
     rows.push(Row {
       id: round.id,
-      position,
+      position: position.zero_pad(6),
       day: round.day,
       tournament: round.tournament,
       stage: round.stage.label,
@@ -67,7 +68,7 @@ fn exchange(round: Round, argument: Argument, diary: Diary) -> Text {
 
 pub view RoundsTable(rounds: List<Round>) {
   live columns = [
-    column("position", "Date", cell_class: "text-column", searchable: false, also_shows: ["day"]),
+    column("position", "Date", searchable: false, also_shows: ["day"]),
     column("tournament", "Tournament", filter: true, also_shows: ["stage"]),
     column("opponent", "Opponent"),
     column("side", "Side", filter: true),
@@ -108,7 +109,7 @@ view Cell(row: Row, field: Str) {
       <span class.ahead={change > 0} class.behind={change < 0}>{figures.signed(change)}</span>
     }
     "actions" => <RoundButtons id={row.id}/>
-    else => <div>
+    else => <div class="exchanges">
       for i, line in row.arguments.lines() key i { <div>{line}</div> }
       if not row.notes.is_empty() { <small><i>{row.notes}</i></small> }
     </div>
