@@ -59,3 +59,4 @@ dialog.form-sheet { width: min(38rem, 100vw); max-width: 100vw; padding: 0; over
 .index-card { display: flex; flex-direction: column; gap: 0.8rem; padding: 0 1.25rem 1.25rem; border: 1px solid var(--border); border-radius: 4px; background: var(--card); box-shadow: 0 1px 2px #0001, 0 10px 24px -14px #0004 }
 .index-card > * { margin-block: 0 }
 .index-card > header { display: flex; align-items: center; justify-content: space-between; gap: 0.6rem; margin-inline: -1.25rem; padding: 1rem 1.25rem 0.65rem; border-bottom: 2px solid var(--loss) }
+.caption { font-size: 0.875rem }

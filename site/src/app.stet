@@ -7,6 +7,7 @@ import widgets/tooltips
 import ./store
 import ./views/navigation { Navigation }
 import ./views/welcome { SampleNotice, Welcome }
+import ./views/prep_screen { PrepScreen }
 import ./views/round_form { RoundForm }
 import ./views/rounds_screen { RoundsScreen }
 
@@ -34,7 +35,8 @@ view Page() {
       <SampleNotice/>
       match navigation.screen {
         :prep if store.diary.rounds.is_empty() => <Welcome/>
-        :prep | :rounds => <RoundsScreen/>
+        :prep => <PrepScreen/>
+        :rounds => <RoundsScreen/>
       }
     </main>
     <RoundForm/>

@@ -3,6 +3,7 @@ import locale
 import storage
 import time { Date }
 import ./rules/diary { Diary }
+import ./rules/ranking
 import ./rules/sample
 import ./rules/season { Season }
 
@@ -15,6 +16,8 @@ live trial = storage.slot<Diary?>("sample", none, area: :session)
 pub live is_sample = @trial.value is not none
 pub live diary = @trial.value else @own.value
 pub live season = Season(@diary.rounds, @diary.levels)
+pub live standings = ranking.rank(@diary.arguments, @season)
+pub live short_list = ranking.short_list(@standings)
 
 pub fn change<R: Owned, E>(make_change: pure fn(edit Diary) -> R fails E) -> R fails E {
   var changed = copy @trial.value else return @own.change(make_change)

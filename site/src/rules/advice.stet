@@ -1,0 +1,37 @@
+// What to do next about an argument that's on the short list.
+import ./playbook { Answer }
+import ./ranking { Standing }
+import ./record { Record }
+import ./season { Season }
+import ./verdict { min_rounds }
+import ./versions
+
+// The cases that hold a text hold an answer's title.
+pub type Advice = write_answer | use_answer | keep(Text) | try_out(Text) | rewrite(Text)
+
+pub fn for_argument(standing: Standing, answers: [Answer], season: Season) -> Advice {
+  latest = answers.map(answer => (answer.title, latest_record(answer, season)))
+  (costliest, _) = latest.max_by(((_, record)) => record.cost()) else return :write_answer
+
+  if latest.first_where(((_, record)) => is_holding_up(record)) is some((title, _)) {
+    return :keep(title)
+  }
+
+  if latest.first_where(((_, record)) => record.rounds() < min_rounds) is some((title, _)) {
+    return :try_out(title)
+  }
+
+  if is_mostly_lost_unprepared(standing, answers) { :use_answer } else { :rewrite(costliest) }
+}
+
+fn latest_record(answer: Answer, season: Season) -> Record {
+  versions.of_answer(answer, season)[answer.wording.latest()].record()
+}
+
+fn is_holding_up(record: Record) -> Bool { record.rounds() >= min_rounds and record.cost() <= 0 }
+
+fn is_mostly_lost_unprepared(standing: Standing, answers: [Answer]) -> Bool {
+  losses = standing.debates.filter(debate => not debate.is_win())
+  unprepared = losses.count(loss => not answers.any(it => loss.rated.round.answer_ids.has(it.id)))
+  2 * unprepared > losses.size
+}

@@ -1,0 +1,30 @@
+import ./fixtures { argument, march, round_on }
+import ./ratings { Levels }
+import ./round { Round }
+import ./wording { Wording }
+
+// `results` has a letter for each day from March 1. W and L used the answer, and l didn't.
+fn advice_after(results: Str, answers: [Answer]) -> Advice {
+  var rounds = List<Round>()
+  for i, letter in results.bytes {
+    used: List<Int> = if letter == 'l' { [] } else { [2] }
+    rounds.push(
+      round_on(i + 1, "Pair {i}", if letter == 'W' { :won } else { :lost }, met: [1], used: used)
+    )
+  }
+
+  season = Season(rounds, Levels {})
+  for_argument(Standing.of(argument(1, "Cost"), season), answers, season)
+}
+
+test "the advice goes by the latest version of the answer" {
+  var answer = Answer { id: 2, argument_id: 1, title: "Reply", wording: Wording("old") }
+  expect advice_after("lll", []) == :write_answer
+  expect advice_after("LLLlll", [answer]) == :rewrite("Reply")
+  expect advice_after("LLLllll", [answer]) == :use_answer
+
+  answer.wording.rewrite(march(4), "new")
+  expect advice_after("LLLWW", [answer]) == :try_out("Reply")
+  expect advice_after("LLLWWL", [answer]) == :keep("Reply")
+  expect advice_after("LLLWLL", [answer]) == :rewrite("Reply")
+}

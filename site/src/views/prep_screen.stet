@@ -1,0 +1,11 @@
+import ../store
+import ./record_stats { RecordStats }
+import ./short_list { ShortList }
+
+pub view PrepScreen() {
+  <ShortList/>
+  <section>
+    <h2>"The season so far"</h2>
+    <RecordStats debates={store.season.debates}/>
+  </section>
+}

@@ -1,0 +1,43 @@
+import test_tabs { css }
+import ./setup { open_with, small_season }
+
+with test_tabs
+
+// Cost was met at chances of 82, 45, 13, 43, 80 and 81, and Safety at 13, 13 and 43.
+test "the short list has the costly argument, and not the one that a hard draw explains" {
+  tab = open_with(small_season(), "/")
+  expect tab.texts(css(".short-list h2")) == ["Cost"]
+  expect tab.texts(css(".short-list p")) == [
+    "1.44 wins short",
+    "You won 2 of 6, where 3.44 were expected.",
+    "“Pays back” isn't winning enough. Rewrite it.",
+  ]
+
+  tab.click("Copy list")
+  expect tab.copied()
+    == "To research before the next tournament:\n1. Cost. You won 2 of 6, where 3.44 were expected."
+}
+
+test "each bar points the way that its round went, and is as long as the upset" {
+  tab = open_with(small_season(), "/")
+  bars = [
+    ("loss", "41"), ("loss", "22.5"), ("loss", "6.5"), ("win", "28.5"), ("win", "10"),
+    ("loss", "40.5"),
+  ]
+  expect tab.count(css(".result-bars > span")) == bars.size
+  for i, (kind, height) in bars {
+    expect tab.attribute(css(".result-bars > :nth-child({i + 1}) > .{kind}"), "style")
+      == "height: {height}%;"
+  }
+}
+
+test "the season's totals leave out the bye" {
+  tab = open_with(small_season(), "/")
+  expect tab.texts(css(".stats dd")) == ["2–5", "3.57", "−1.57", "2–5", "0–0"]
+}
+
+test "with too few rounds, the short list says what it's waiting for" {
+  var diary = small_season()
+  for day in 3..=13 { diary.remove_round(day) }
+  expect open_with(diary, "/").is_visible("Nothing stands out yet")
+}
