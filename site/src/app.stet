@@ -5,6 +5,8 @@ import widgets/dialog
 import widgets/toasts
 import widgets/tooltips
 import ./store
+import ./views/argument_screen { ArgumentScreen }
+import ./views/arguments_screen { ArgumentsScreen }
 import ./views/navigation { Navigation }
 import ./views/welcome { SampleNotice, Welcome }
 import ./views/prep_screen { PrepScreen }
@@ -37,6 +39,8 @@ view Page() {
         :prep if store.diary.rounds.is_empty() => <Welcome/>
         :prep => <PrepScreen/>
         :rounds => <RoundsScreen/>
+        :arguments if navigation.argument_id is some(id) => <ArgumentScreen key={id} id={id}/>
+        :arguments => <ArgumentsScreen/>
       }
     </main>
     <RoundForm/>

@@ -44,3 +44,20 @@ pub fn short_list(ranked: [Standing]) -> List<Standing> {
   chosen.truncate(short_list_size)
   chosen
 }
+
+pub table Status | label: Str {
+  research       | "Research this"
+  next_in_line   | "Next in line"
+  hard_draw      | "Hard draw"
+  in_hand        | "In hand"
+  too_few        | "Too few rounds"
+  set_aside      | "Set aside"
+}
+
+pub fn Standing.status(self, listed: [Standing]) -> Status {
+  if listed.any(other => other.argument.id == @argument.id) { return :research }
+  if @needs_research() { return :next_in_line }
+  if @argument.is_set_aside { return :set_aside }
+  if @record.rounds() < min_meetings { return :too_few }
+  if @record.losses > @record.wins { :hard_draw } else { :in_hand }
+}

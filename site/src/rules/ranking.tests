@@ -42,3 +42,10 @@ test "the short list stops at three" {
   ranked = ["A", "B", "C", "D"].map(title => standing(title, 0, 3, 150))
   expect titles(short_list(ranked)) == ["A", "B", "C"]
 }
+
+test "an argument that isn't on the short list is given the reason" {
+  expect standing("A", 0, 3, 150).status([]) == :next_in_line
+  expect standing("A", 0, 2, 150).status([]) == :too_few
+  expect standing("A", 0, 3, 45).status([]) == :hard_draw
+  expect standing("A", 2, 2, 210).status([]) == :in_hand
+}

@@ -3,14 +3,18 @@
 import icons { Icon }
 import router
 
-pub type Screen = prep | rounds
+pub type Screen = prep | rounds | arguments
 
 pub live screen = Screen.from_name(router.fragment().cut('/').0) else :prep
+
+// An argument's own screen is at "#arguments/12".
+pub live argument_id = router.fragment().strip_prefix("arguments/")?.to_int()
 
 pub view Navigation() {
   <nav aria-label="Screens">
     <Link to={:prep}><Icon name={icons.target}/>"Prep"</Link>
     <Link to={:rounds}><Icon name={icons.list}/>"Rounds"</Link>
+    <Link to={:arguments}><Icon name={icons.messages_square}/>"Arguments"</Link>
   </nav>
 }
 

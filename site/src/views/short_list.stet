@@ -55,13 +55,19 @@ pub view ShortList() {
 
 view Card(place: Int, standing: Standing) {
   <li class="index-card">
-    <header><h2>{standing.argument.title}</h2><span class="place">"No. {place}"</span></header>
+    <header>
+      <h2><a href="#arguments/{standing.argument.id}">{standing.argument.title}</a></h2>
+      <span class="place">"No. {place}"</span>
+    </header>
     <p class="cost">
       <strong class="behind">{figures.wins(standing.record.cost())}</strong>" wins short"
     </p>
     <p>{evidence(standing.record)}</p>
     <ResultBars debates={standing.debates}/>
-    <p class="next-step"><Icon name={icons.pencil_line}/><span>{next_step(standing)}</span></p>
+    <p class="next-step">
+      <Icon name={icons.pencil_line}/>
+      <a href="#arguments/{standing.argument.id}">{next_step(standing)}</a>
+    </p>
   </li>
 }
 

@@ -1,0 +1,100 @@
+import fields
+import extra/data_table { column }
+import ../rules/ranking { Standing, Status }
+import ../store
+import ./figures { Margin }
+
+data Row {
+  id: Int,
+  title: Text,
+  status: Status,
+  met: Int,
+  won_lost: Text,
+  expected: Int,
+  margin: Int,
+}
+
+pub Row is fields.Fields
+
+fn row_of(standing: Standing, short_list: [Standing]) -> Row {
+  Row {
+    id: standing.argument.id,
+    title: standing.argument.title,
+    status: standing.status(short_list),
+    met: standing.record.rounds(),
+    won_lost: figures.won_lost(standing.record),
+    expected: standing.record.expected,
+    margin: -standing.record.cost(),
+  }
+}
+
+pub view ArgumentsScreen() {
+  <header>
+    <hgroup>
+      <h1>"Arguments"</h1>
+      <p>
+        "What you've met, ranked by the wins that it has cost you. Open one to work on its answers."
+      </p>
+    </hgroup>
+  </header>
+  <Ranking/>
+}
+
+view Ranking() {
+  live columns = [
+    column("title", "Argument", cell_class: "wrap"),
+    column("status", "Status", cell_class: "card-top"),
+    column("met", "Met"),
+    column("won_lost", "Won–lost", sortable: false, numeric: true),
+    column("expected", "Expected wins"),
+    column("margin", "Wins vs expected"),
+  ]
+  live rows = store.standings.map(standing => row_of(standing, store.short_list))
+  live table = data_table.table(@rows, row => "{row.id}", @columns)
+
+  // The scale is at least one win each way, so that a small margin never looks large.
+  live scale = max(100, @rows.map(row => row.margin.abs()).max() else 0)
+
+  <div class="stack">
+    <data_table.Table
+      table={@table}
+      label="Arguments"
+      empty="Arguments appear here as you log the rounds that you met them in."
+    >
+      view cell(row, field) {
+        match field {
+          "title" => <a class="row-link" href="#arguments/{row.id}">{row.title}</a>
+          "status" => <StatusBadge status={row.status}/>
+          "met" => "{row.met}"
+          "won_lost" => "{row.won_lost}"
+          "expected" => "{figures.wins(row.expected)}"
+          else => <MarginBar margin={row.margin} scale={@scale}/>
+        }
+      }
+    </data_table.Table>
+    <data_table.Footer table={@table}/>
+  </div>
+}
+
+pub view StatusBadge(status: Status) {
+  <span
+    class="badge"
+    class.danger={status == :research}
+    class.warning={status == :next_in_line}
+    class.success={status == :in_hand}
+  >
+    {status.label}
+  </span>
+}
+
+view MarginBar(margin: Int, scale: Int) {
+  <span class="margin-bar">
+    <span class="track">
+      <span
+        class={if margin < 0 { "short" } else { "over" }}
+        style.width="{50 * margin.abs() / scale}%"
+      ></span>
+    </span>
+    <Margin cost={-margin}/>
+  </span>
+}
