@@ -60,3 +60,5 @@ dialog.form-sheet { width: min(38rem, 100vw); max-width: 100vw; padding: 0; over
 .index-card > * { margin-block: 0 }
 .index-card > header { display: flex; align-items: center; justify-content: space-between; gap: 0.6rem; margin-inline: -1.25rem; padding: 1rem 1.25rem 0.65rem; border-bottom: 2px solid var(--loss) }
 .caption { font-size: 0.875rem }
+:is(h2, h3) > a { color: inherit; text-decoration: none }
+:is(h2, h3) > a:hover { text-decoration: underline }

@@ -1,5 +1,6 @@
 import ../rules/ranking { Standing }
 import ../store
+import ./answer_panel { AnswerPanel }
 import ./arguments_screen { StatusBadge }
 import ./record_stats { RecordStats }
 import ./rounds_table { RoundsTable }
@@ -26,10 +27,25 @@ view Details(standing: Standing) {
     </hgroup>
   </header>
   <RecordStats debates={standing.debates}/>
+  <Answers argument_id={standing.argument.id}/>
   if not standing.debates.is_empty() {
     <section>
       <h2>"Where you met it"</h2>
       <RoundsTable rounds={standing.debates.map(debate => debate.rated.round)}/>
     </section>
   }
+}
+
+view Answers(argument_id: Int) {
+  live answers = store.diary.answers_to(argument_id)
+
+  <section>
+    <header>
+      <h2>"Your answers"</h2>
+    </header>
+    if @answers.is_empty() {
+      <p class="muted">"You haven't prepared an answer to this yet."</p>
+    }
+    for answer in @answers { <AnswerPanel answer={answer}/> }
+  </section>
 }

@@ -13,7 +13,7 @@
 import json
 import test_tabs { BrowserTab, css, open_tab }
 import ../rules/diary { Diary }
-import ../rules/fixtures { round_on }
+import ../rules/fixtures { march, round_on }
 
 pub fn small_season() -> Diary {
   var diary = Diary()
@@ -41,3 +41,10 @@ pub fn open_with(diary: Diary, address: Str) -> BrowserTab {
 }
 
 pub fn table_rows(tab: BrowserTab) -> List<Text> { tab.texts(css("tbody tr")) }
+
+// "Pays back" is rewritten on the day of the fourth round that it was used in.
+pub fn rewritten_season() -> Diary {
+  var diary = small_season()
+  diary.change_wording(diary.answers[0].id, it => it.rewrite(march(11), "A levy pays for it."))
+  diary
+}

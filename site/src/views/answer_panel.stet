@@ -1,0 +1,60 @@
+import extra/diff_view
+import extra/prose_diff
+import ../rules/playbook { Answer }
+import ../rules/verdict { Comparison }
+import ../rules/versions { Version }
+import ../store
+import ./version_parts { VerdictBadge, VersionRecord, days_in_use }
+
+// An answer, with its versions side by side.
+pub view AnswerPanel(answer: Answer) {
+  live all = versions.of_answer(answer, store.season)
+
+  <article class="panel stack answer">
+    <header class="row">
+      <h3>{answer.title}</h3>
+    </header>
+    <div class="versions">
+      for version in @all {
+        <Column version={version} comparison={verdict.compare(@all, version.index)}/>
+      }
+    </div>
+    if verdict.compare(@all, answer.wording.latest()) is some(latest) {
+      <Changes comparison={latest}/>
+    }
+  </article>
+}
+
+view Column(version: Version, comparison: Comparison?) {
+  <div class="version">
+    <header>
+      <div>
+        <h4>"Version {version.number()}"</h4><small class="muted">{days_in_use(version)}</small>
+      </div>
+    </header>
+    if version.text.is_empty() {
+      <p class="muted">"The wording hasn't been written down."</p>
+    } else {
+      <p class="wording">{version.text}</p>
+    }
+    <VersionRecord version={version}/>
+    if comparison is some(compared) {
+      <p class="caption">
+        <span class="muted">"Against version {compared.before.number()}: "</span>
+        <VerdictBadge of={compared.verdict}/>
+      </p>
+    }
+  </div>
+}
+
+view Changes(comparison: Comparison) {
+  (before, after) = (comparison.before, comparison.after)
+
+  <details>
+    <summary>"What changed from version {before.number()} to {after.number()}"</summary>
+    <diff_view.Prose
+      before={prose_diff.from_text(before.text)}
+      after={prose_diff.from_text(after.text)}
+    />
+  </details>
+}
