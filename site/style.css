@@ -44,6 +44,7 @@ dialog.form-sheet { width: min(38rem, 100vw); max-width: 100vw; padding: 0; over
 .fields > * { margin: 0 }
 .when { --column-width: 9rem; --gap: 0.75rem }
 .met-picker { --gap: 0.4rem }
+textarea.speech { min-height: 10rem }
 
 .choice { display: flex; flex-flow: row wrap; gap: 0.4rem }
 .choice label { position: relative; display: block; padding: 0.45rem 0.85rem; border: 1px solid var(--input); border-radius: 2rem; cursor: pointer }

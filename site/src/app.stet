@@ -5,6 +5,7 @@ import widgets/dialog
 import widgets/toasts
 import widgets/tooltips
 import ./store
+import ./views/answer_form { AnswerForm }
 import ./views/argument_screen { ArgumentScreen }
 import ./views/arguments_screen { ArgumentsScreen }
 import ./views/navigation { Navigation }
@@ -44,6 +45,7 @@ view Page() {
       }
     </main>
     <RoundForm/>
+    <AnswerForm/>
     <dialog.ConfirmDialog/>
     <toasts.ToastList/>
     <tooltips.Tooltips/>

@@ -95,3 +95,8 @@ pub fn Diary.change_wording<E>(edit self, answer_id: Int, change: pure fn(edit W
   at = @answers.find_where(answer => answer.id == answer_id) else return
   change(edit @answers[at].wording)
 }
+
+pub fn Diary.rename_answer(edit self, id: Int, title: Str) {
+  at = @answers.find_where(answer => answer.id == id) else return
+  @answers[at].title = unicode.trim(title)
+}

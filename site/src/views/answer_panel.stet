@@ -1,5 +1,8 @@
+import icons { Icon }
 import extra/diff_view
 import extra/prose_diff
+import ../rules/answer_draft { AnswerDraft }
+import ./answer_form
 import ../rules/playbook { Answer }
 import ../rules/verdict { Comparison }
 import ../rules/versions { Version }
@@ -10,13 +13,24 @@ import ./version_parts { VerdictBadge, VersionRecord, days_in_use }
 pub view AnswerPanel(answer: Answer) {
   live all = versions.of_answer(answer, store.season)
 
+  fn rewrite() {
+    answer_form.open(AnswerDraft.rewriting(answer, store.diary, store.today()))
+  }
+
   <article class="panel stack answer">
     <header class="row">
       <h3>{answer.title}</h3>
+      <button aria-label="Rewrite {answer.title}" on.click={rewrite()}>
+        <Icon name={icons.pencil_line}/>"Rewrite"
+      </button>
     </header>
     <div class="versions">
       for version in @all {
-        <Column version={version} comparison={verdict.compare(@all, version.index)}/>
+        <Column
+          answer={answer}
+          version={version}
+          comparison={verdict.compare(@all, version.index)}
+        />
       }
     </div>
     if verdict.compare(@all, answer.wording.latest()) is some(latest) {
@@ -25,15 +39,32 @@ pub view AnswerPanel(answer: Answer) {
   </article>
 }
 
-view Column(version: Version, comparison: Comparison?) {
+view Column(answer: Answer, version: Version, comparison: Comparison?) {
   <div class="version">
     <header>
       <div>
         <h4>"Version {version.number()}"</h4><small class="muted">{days_in_use(version)}</small>
       </div>
+      <span class="row-buttons">
+        <button
+          class="icon ghost small"
+          aria-label="Correct version {version.number()} of {answer.title}"
+          data-tip="Correct"
+          on.click={answer_form.open(AnswerDraft.correcting(answer, version.index))}
+        >
+          <Icon name={icons.pencil}/>
+        </button>
+      </span>
     </header>
     if version.text.is_empty() {
-      <p class="muted">"The wording hasn't been written down."</p>
+      <p>
+        <button
+          class="link"
+          on.click={answer_form.open(AnswerDraft.correcting(answer, version.index))}
+        >
+          "Write down the wording"
+        </button>
+      </p>
     } else {
       <p class="wording">{version.text}</p>
     }

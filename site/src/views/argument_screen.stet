@@ -1,3 +1,6 @@
+import icons { Icon }
+import ../rules/answer_draft { AnswerDraft }
+import ./answer_form
 import ../rules/ranking { Standing }
 import ../store
 import ./answer_panel { AnswerPanel }
@@ -42,6 +45,9 @@ view Answers(argument_id: Int) {
   <section>
     <header>
       <h2>"Your answers"</h2>
+      <button on.click={answer_form.open(AnswerDraft { argument_id })}>
+        <Icon name={icons.plus}/>"Add an answer"
+      </button>
     </header>
     if @answers.is_empty() {
       <p class="muted">"You haven't prepared an answer to this yet."</p>

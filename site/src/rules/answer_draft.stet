@@ -1,0 +1,102 @@
+// An answer as it's being written, rewritten or corrected.
+import time { Date }
+import unicode
+import ./diary { Diary }
+import ./playbook { Answer }
+import ./round { Round }
+import ./wording { Clash, Wording }
+
+// The cases hold the answer as it was when the draft began.
+pub type Purpose = add | rewrite(Answer) | correct(Answer, Size)
+
+pub data AnswerDraft {
+  argument_id: Int,
+  purpose: Purpose = :add,
+  title: Text = "",
+  text: Text = "",
+  first_day: Date? = none,
+}
+
+pub type Problem = no_title | title_taken | no_new_text | no_day | clash(Clash) | changed_elsewhere
+
+// A rewrite starts today, unless that would claim rounds which were debated with the old wording.
+pub fn AnswerDraft.rewriting(answer: Answer, diary: Diary, today: Date) -> AnswerDraft {
+  taken = rounds_using(answer, diary).map(round => round.day)
+    + answer.wording.rewrites.map(it => it.since)
+  first_free_day = taken.max()?.plus_days(1) else today
+  AnswerDraft {
+    argument_id: answer.argument_id,
+    purpose: :rewrite(answer),
+    title: answer.title,
+    text: answer.wording.text_of(answer.wording.latest()),
+    first_day: max(today, first_free_day),
+  }
+}
+
+pub fn AnswerDraft.correcting(answer: Answer, version: Size) -> AnswerDraft {
+  AnswerDraft {
+    argument_id: answer.argument_id,
+    purpose: :correct(answer, version),
+    title: answer.title,
+    text: answer.wording.text_of(version),
+    first_day: answer.wording.first_day(version),
+  }
+}
+
+fn rounds_using(answer: Answer, diary: Diary) -> List<Round> {
+  diary.rounds.filter(round => round.outcome.is_debated and round.answer_ids.has(answer.id))
+}
+
+fn AnswerDraft.original(self) -> Answer? {
+  match @purpose {
+    :add => none
+    :rewrite(answer) | :correct(answer, _) => answer
+  }
+}
+
+pub fn AnswerDraft.has_first_day(self) -> Bool { @purpose is not :add | :correct(_, 0) }
+
+fn AnswerDraft.new_wording(self) -> Wording fails Problem {
+  text = unicode.trim(@text)
+  var changed = @original()?.wording else return Wording(text)
+  if @purpose is :correct(_, version) {
+    changed.correct_text(version, text)
+    if version == 0 { return changed }
+    day = @first_day else fail Problem.no_day
+    changed.correct_first_day(version, day) catch clash { fail Problem.clash(clash) }
+  } else {
+    if text.is_empty() or text == changed.text_of(changed.latest()) { fail Problem.no_new_text }
+    day = @first_day else fail Problem.no_day
+    changed.rewrite(day, text) catch clash { fail Problem.clash(clash) }
+  }
+
+  changed
+}
+
+// How many logged rounds would go to a different version if this were saved.
+pub fn AnswerDraft.rounds_moved(self, diary: Diary) -> Int {
+  answer = @original() else return 0
+  changed = @new_wording() catch _ { return 0 }
+  rounds_using(answer, diary)
+    .count(round => changed.version_on(round.day) != answer.wording.version_on(round.day))
+}
+
+pub fn AnswerDraft.save(self, edit diary: Diary) {
+  claim if fails { identical(diary, old diary) }
+
+  original = @original()
+  if diary.argument(@argument_id) is none { fail Problem.changed_elsewhere }
+  if original is some(answer) and not diary.answers.has(answer) { fail Problem.changed_elsewhere }
+  if unicode.trim(@title).is_empty() { fail Problem.no_title }
+  if diary.answer_titled(@argument_id, @title) is some(namesake) and namesake.id != original?.id {
+    fail Problem.title_taken
+  }
+
+  changed = @new_wording()
+  if original is some(answer) {
+    diary.rename_answer(answer.id, @title)
+    diary.change_wording(answer.id, it => it = changed)
+  } else {
+    _ = diary.add_answer(@argument_id, @title, changed.original)
+  }
+}
