@@ -84,6 +84,41 @@ pub fn Diary.find_or_add_argument(edit self, title: Str) -> Int {
   id
 }
 
+// Returns the id that the argument has afterward, which is another's if that had the title already.
+pub fn Diary.rename_argument(edit self, id: Int, title: Str) -> Int {
+  if @argument_titled(title) is some(namesake) and namesake.id != id {
+    @merge_arguments(id, namesake.id)
+    return namesake.id
+  }
+
+  at = @arguments.find_where(argument => argument.id == id) else return id
+  @arguments[at].title = unicode.trim(title)
+  id
+}
+
+fn Diary.merge_arguments(edit self, from: Int, into: Int) {
+  for edit round in @rounds {
+    round.argument_ids = round.argument_ids.map(id => if id == from { into } else { id })
+  }
+
+  for edit answer in @answers {
+    if answer.argument_id == from { answer.argument_id = into }
+  }
+
+  @remove_argument(from)
+}
+
+pub fn Diary.set_aside(edit self, id: Int, is_set_aside: Bool) {
+  at = @arguments.find_where(argument => argument.id == id) else return
+  @arguments[at].is_set_aside = is_set_aside
+}
+
+// Rounds keep the ids of what's removed, which then match nothing.
+pub fn Diary.remove_argument(edit self, id: Int) {
+  @arguments.retain(argument => argument.id != id)
+  @answers.retain(answer => answer.argument_id != id)
+}
+
 pub fn Diary.add_answer(edit self, argument_id: Int, title: Str, text: Str) -> Int {
   id = @new_id()
   @answers.push(Answer { id, argument_id, title: unicode.trim(title), wording: Wording(text) })
@@ -95,6 +130,8 @@ pub fn Diary.change_wording<E>(edit self, answer_id: Int, change: pure fn(edit W
   at = @answers.find_where(answer => answer.id == answer_id) else return
   change(edit @answers[at].wording)
 }
+
+pub fn Diary.remove_answer(edit self, id: Int) { @answers.retain(answer => answer.id != id) }
 
 pub fn Diary.rename_answer(edit self, id: Int, title: Str) {
   at = @answers.find_where(answer => answer.id == id) else return

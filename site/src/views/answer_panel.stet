@@ -7,6 +7,7 @@ import ../rules/playbook { Answer }
 import ../rules/verdict { Comparison }
 import ../rules/versions { Version }
 import ../store
+import ./removals
 import ./version_parts { VerdictBadge, VersionRecord, days_in_use }
 
 // An answer, with its versions side by side.
@@ -22,6 +23,14 @@ pub view AnswerPanel(answer: Answer) {
       <h3>{answer.title}</h3>
       <button aria-label="Rewrite {answer.title}" on.click={rewrite()}>
         <Icon name={icons.pencil_line}/>"Rewrite"
+      </button>
+      <button
+        class="icon ghost"
+        aria-label="Delete {answer.title}"
+        data-tip="Delete answer"
+        on.click={removals.delete_answer(answer)}
+      >
+        <Icon name={icons.trash_2}/>
       </button>
     </header>
     <div class="versions">
@@ -54,6 +63,16 @@ view Column(answer: Answer, version: Version, comparison: Comparison?) {
         >
           <Icon name={icons.pencil}/>
         </button>
+        if version.index > 0 {
+          <button
+            class="icon ghost small"
+            aria-label="Delete version {version.number()} of {answer.title}"
+            data-tip="Delete version"
+            on.click={removals.delete_version(answer, version.index)}
+          >
+            <Icon name={icons.x}/>
+          </button>
+        }
       </span>
     </header>
     if version.text.is_empty() {

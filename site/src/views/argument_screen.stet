@@ -1,8 +1,12 @@
 import icons { Icon }
+import widgets/menus
 import ../rules/answer_draft { AnswerDraft }
 import ./answer_form
 import ../rules/ranking { Standing }
 import ../store
+import ../rules/playbook { Argument }
+import ./argument_form { ArgumentForm }
+import ./removals
 import ./answer_panel { AnswerPanel }
 import ./arguments_screen { StatusBadge }
 import ./record_stats { RecordStats }
@@ -28,6 +32,7 @@ view Details(standing: Standing) {
         " Met in {standing.record.rounds()} of your {store.season.debates.size.with_noun("round", "rounds")}."
       </p>
     </hgroup>
+    <Options argument={standing.argument}/>
   </header>
   <RecordStats debates={standing.debates}/>
   <Answers argument_id={standing.argument.id}/>
@@ -54,4 +59,25 @@ view Answers(argument_id: Int) {
     }
     for answer in @answers { <AnswerPanel answer={answer}/> }
   </section>
+}
+
+view Options(argument: Argument) {
+  var is_renaming = false
+
+  fn toggle_set_aside() {
+    (id, is_set_aside) = (argument.id, not argument.is_set_aside)
+    store.change(diary => diary.set_aside(id, is_set_aside))
+  }
+
+  <menus.Menu>
+    view label() { "Options" <Icon name={icons.chevron_down}/> }
+    <menus.MenuItem on.click={@is_renaming = true}>"Rename or merge"</menus.MenuItem>
+    <menus.MenuItem on.click={toggle_set_aside()}>
+      if argument.is_set_aside { "Bring back" } else { "Set aside, off the short list" }
+    </menus.MenuItem>
+    <menus.MenuItem on.click={removals.delete_argument(argument)}>"Delete argument"</menus.MenuItem>
+  </menus.Menu>
+  if @is_renaming {
+    <ArgumentForm key={argument.id} existing={argument} on.close={@is_renaming = false}/>
+  }
 }

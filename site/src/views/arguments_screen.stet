@@ -1,7 +1,9 @@
 import fields
+import icons { Icon }
 import extra/data_table { column }
 import ../rules/ranking { Standing, Status }
 import ../store
+import ./argument_form { ArgumentForm }
 import ./figures { Margin }
 
 data Row {
@@ -29,6 +31,8 @@ fn row_of(standing: Standing, short_list: [Standing]) -> Row {
 }
 
 pub view ArgumentsScreen() {
+  var is_adding = false
+
   <header>
     <hgroup>
       <h1>"Arguments"</h1>
@@ -36,8 +40,12 @@ pub view ArgumentsScreen() {
         "What you've met, ranked by the wins that it has cost you. Open one to work on its answers."
       </p>
     </hgroup>
+    <button on.click={@is_adding = true}><Icon name={icons.plus}/>"Add an argument"</button>
   </header>
   <Ranking/>
+  if @is_adding {
+    <ArgumentForm key="new" existing={none} on.close={@is_adding = false}/>
+  }
 }
 
 view Ranking() {

@@ -1,0 +1,66 @@
+import test_tabs { BrowserTab, css, open_tab }
+import ./setup { open_with, rewritten_season, small_season, table_rows }
+
+with test_tabs
+
+fn choose(tab: BrowserTab, option: Str) {
+  tab.click("Options")
+  tab.click(option)
+}
+
+test "an argument can be added before it's been met, and renamed" {
+  tab = open_tab("/#arguments")
+  tab.click("Add an argument")
+  tab.click("Save argument")
+  expect tab.is_visible("Give the argument a name.")
+  tab.type("Name", "jobs")
+  tab.click("Save argument")
+  expect tab.is_visible("You haven't prepared an answer to this yet.")
+  choose(tab, "Rename or merge")
+  tab.type("Name", "Jobs")
+  tab.click("Save argument")
+  expect tab.texts(css("h1")) == ["Jobs"]
+}
+
+test "a merge keeps the answers, and counts a round that had both arguments once" {
+  tab = open_with(small_season(), "/#arguments/1")
+  choose(tab, "Rename or merge")
+  tab.type("Name", "safety")
+  tab.click("Merge")
+  expect tab.texts(css("h1, .answer h3")) == ["Safety", "Pays back"]
+  tab.click("Arguments")
+  expect table_rows(tab) == ["Safety Research this 7 2–5 3.57 −1.57"]
+}
+
+test "an argument that's set aside is off the short list until it's brought back" {
+  tab = open_with(small_season(), "/#arguments/1")
+  choose(tab, "Set aside, off the short list")
+  tab.click("Prep")
+  expect tab.is_visible("Nothing stands out yet")
+  tab.back()
+  choose(tab, "Bring back")
+  tab.click("Prep")
+  expect tab.texts(css(".short-list h2")) == ["Cost"]
+}
+
+test "deleting an argument asks first, and keeps the rounds" {
+  tab = open_with(small_season(), "/#arguments/1")
+  choose(tab, "Delete argument")
+  tab.click("Cancel")
+  choose(tab, "Delete argument")
+  tab.click("Delete")
+  expect table_rows(tab) == ["Safety Hard draw 3 1–2 0.69 +0.31"]
+  tab.click("Rounds")
+  expect table_rows(tab)[0] == "Mar 13, 2025 Round 1 Oak rated 1221 Pro Lost 81% −26"
+}
+
+test "a version can be deleted, and so can a whole answer" {
+  tab = open_with(rewritten_season(), "/#arguments/1")
+  tab.click("Delete version 2 of Pays back")
+  tab.click("Delete")
+  expect tab.texts(css(".version"))
+    == ["Version 1 In use It pays for itself. 2–4 −1.44 vs expected"]
+  tab.click("Delete Pays back")
+  tab.click("Delete")
+  expect tab.is_visible("You haven't prepared an answer to this yet.")
+}
