@@ -11,6 +11,7 @@ import ./views/arguments_screen { ArgumentsScreen }
 import ./views/navigation { Navigation }
 import ./views/welcome { SampleNotice, Welcome }
 import ./views/prep_screen { PrepScreen }
+import ./views/ratings_screen { RatingsScreen }
 import ./views/round_form { RoundForm }
 import ./views/rounds_screen { RoundsScreen }
 
@@ -42,6 +43,7 @@ view Page() {
         :rounds => <RoundsScreen/>
         :arguments if navigation.argument_id is some(id) => <ArgumentScreen key={id} id={id}/>
         :arguments => <ArgumentsScreen/>
+        :ratings => <RatingsScreen/>
       }
     </main>
     <RoundForm/>

@@ -54,6 +54,8 @@ pub fn Diary.answer_titled(self, argument_id: Int, title: Str) -> Answer? {
   @answers.first_where(it => it.argument_id == argument_id and is_same_name(it.title, title))
 }
 
+pub fn Diary.set_our_level(edit self, level: Level) { @levels.ours = level }
+
 pub fn Diary.set_opponent_level(edit self, name: Str, level: Level) {
   @levels.opponents[unicode.name_key(name)] = level
 }

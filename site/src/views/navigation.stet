@@ -3,7 +3,7 @@
 import icons { Icon }
 import router
 
-pub type Screen = prep | rounds | arguments
+pub type Screen = prep | rounds | arguments | ratings
 
 pub live screen = Screen.from_name(router.fragment().cut('/').0) else :prep
 
@@ -15,6 +15,7 @@ pub view Navigation() {
     <Link to={:prep}><Icon name={icons.target}/>"Prep"</Link>
     <Link to={:rounds}><Icon name={icons.list}/>"Rounds"</Link>
     <Link to={:arguments}><Icon name={icons.messages_square}/>"Arguments"</Link>
+    <Link to={:ratings}><Icon name={icons.trending_up}/>"Ratings"</Link>
   </nav>
 }
 

@@ -1,0 +1,30 @@
+import test_tabs { css, open_tab }
+import ../rules/fixtures { round_on }
+import ./setup { open_with, small_season }
+
+with test_tabs
+
+const figure_cells = "tbody :is(th, td):not(:has(select))"
+
+test "opponents are listed by rating, and one who only forfeited isn't rated" {
+  var diary = small_season()
+  diary.put_round(round_on(20, "Ash", :they_forfeited))
+  tab = open_with(diary, "/#ratings")
+  expect tab.texts(css("hgroup strong")) == ["1449", "1468"]
+  expect tab.texts(css(figure_cells)).join(" ")
+    == "Yew 1808 0–2 12% Elm 1496 1–1 46% Oak 1247 1–2 78%"
+}
+
+test "a starting level can be changed later, and the season is rated again" {
+  var diary = small_season()
+  for day in 2..=13 { diary.remove_round(day) }
+  tab = open_with(diary, "/#ratings")
+  tab.type("Oak started as", "Strong (1650)")
+  expect tab.texts(css(figure_cells)) == ["Oak", "1660", "0–1", "28%"]
+  tab.type("You started as", "Strong (1650)")
+  expect tab.texts(css("hgroup strong")) == ["1634", "1650"]
+}
+
+test "with no rounds, nobody is rated yet" {
+  expect open_tab("/#ratings").is_visible("A pair gets a rating once you've debated them.")
+}
