@@ -4,6 +4,7 @@ import ../rules/elo { Level }
 import ../rules/opponents { Opponent }
 import ../store
 import ./figures
+import ./rating_chart { RatingChart }
 
 data Row { name: Text, level: Level, rating: Int, won_lost: Text, chance: Int }
 
@@ -38,6 +39,7 @@ pub view RatingsScreen() {
       />
     </label>
   </header>
+  <RatingChart debates={store.season.debates}/>
   <section>
     <h2>"The opposition"</h2>
     <Opposition/>

@@ -1,0 +1,80 @@
+// Our rating after each round. Everything is placed in percents, and only the line is SVG, so the
+// chart fits any width without stretching its dots or its text.
+import ../rules/season { Debate }
+import ./result_bars
+
+// The ratings at the bottom and the top of the chart, and between one grid line and the next.
+data Scale { low: Int, high: Int, step: Int }
+
+fn Scale.around(ratings: [Int]) -> Scale? {
+  (least, most) = (try ratings.min(), try ratings.max())
+  step = 25 * ((most - least) / 125 + 1)
+  Scale { low: (least - 1).floor_div(step) * step, high: (most + 1).ceil_div(step) * step, step }
+}
+
+fn Scale.from_top(self, rating: Int) -> F64 { percent(@high - rating, @high - @low) }
+
+fn percent(part: Int, whole: Int) -> F64 { F64(1000 * part / whole) / 10.0 }
+
+// A run of rounds at one tournament.
+data Stretch { tournament: Text, rounds: Int }
+
+fn stretches(debates: [Debate]) -> List<Stretch> {
+  var found = List<Stretch>()
+  for debate in debates {
+    tournament = debate.rated.round.tournament
+    if found.last()?.tournament != tournament { found.push(Stretch { tournament, rounds: 0 }) }
+    found[found.size - 1].rounds += 1
+  }
+
+  found
+}
+
+pub view RatingChart(debates: [Debate]) {
+  ratings =
+    debates.map(debate => debate.rated.ours) + debates.map(debate => debate.rated.ours_after())
+  scale = Scale.around(ratings) else return
+
+  <figure class="panel">
+    <div class="plot">
+      <div class="stretches">
+        for i, stretch in stretches(debates) key i {
+          <div style.flex-grow="{stretch.rounds}"><span>{stretch.tournament}</span></div>
+        }
+      </div>
+      for line in 0..=(scale.high - scale.low) / scale.step {
+        rating = scale.high - line * scale.step
+        <div class="grid-line" style.top="{scale.from_top(rating)}%"><span>"{rating}"</span></div>
+      }
+      <Trace debates={debates} scale={scale}/>
+    </div>
+    <figcaption class="muted caption">
+      "Your rating after each round. A filled dot is a win, and a hollow one is a loss."
+    </figcaption>
+  </figure>
+}
+
+view Trace(debates: [Debate], scale: Scale) {
+  <svg viewBox="0 0 100 100" preserveAspectRatio="none" aria-hidden="true">
+    for i, debate in debates key i {
+      <line
+        x1={percent(i, debates.size)}
+        y1={scale.from_top(debate.rated.ours)}
+        x2={percent(i + 1, debates.size)}
+        y2={scale.from_top(debate.rated.ours_after())}
+      />
+    }
+  </svg>
+  for i, debate in debates key i {
+    label = "{result_bars.describe(debate)} Your rating went to {debate.rated.ours_after()}."
+    <span
+      class="dot"
+      class.win={debate.is_win()}
+      role="img"
+      aria-label={label}
+      data-tip={label}
+      style.left="{percent(i + 1, debates.size)}%"
+      style.top="{scale.from_top(debate.rated.ours_after())}%"
+    ></span>
+  }
+}
