@@ -8,6 +8,8 @@ import ./store
 import ./views/answer_form { AnswerForm }
 import ./views/argument_screen { ArgumentScreen }
 import ./views/arguments_screen { ArgumentsScreen }
+import ./views/backup { UnreadableNotice }
+import ./views/more_screen { MoreScreen }
 import ./views/navigation { Navigation }
 import ./views/welcome { SampleNotice, Welcome }
 import ./views/prep_screen { PrepScreen }
@@ -16,6 +18,9 @@ import ./views/round_form { RoundForm }
 import ./views/rounds_screen { RoundsScreen }
 
 const config = site.Config { base: "./" }
+
+// The diary is never erased or replaced until someone has said yes.
+claim before store.replace_diary(_) { dialog.confirm returned true }
 
 view Page() {
   task start_screen_at_top {
@@ -36,6 +41,7 @@ view Page() {
       </div>
     </header>
     <main id="screen" class="flow" tabindex="-1">
+      <UnreadableNotice/>
       <SampleNotice/>
       match navigation.screen {
         :prep if store.diary.rounds.is_empty() => <Welcome/>
@@ -44,6 +50,7 @@ view Page() {
         :arguments if navigation.argument_id is some(id) => <ArgumentScreen key={id} id={id}/>
         :arguments => <ArgumentsScreen/>
         :ratings => <RatingsScreen/>
+        :more => <MoreScreen/>
       }
     </main>
     <RoundForm/>

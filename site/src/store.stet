@@ -14,6 +14,7 @@ live own = storage.slot("diary", Diary(), area: :unsent)
 live trial = storage.slot<Diary?>("sample", none, area: :session)
 
 pub live is_sample = @trial.value is not none
+pub live is_unreadable = @own.is_unreadable
 pub live diary = @trial.value else @own.value
 pub live season = Season(@diary.rounds, @diary.levels)
 pub live standings = ranking.rank(@diary.arguments, @season)
@@ -25,6 +26,8 @@ pub fn change<R: Owned, E>(make_change: pure fn(edit Diary) -> R fails E) -> R f
   @trial.set(changed)
   answer
 }
+
+pub fn replace_diary(replacement: Diary) { @own.set(replacement) }
 
 pub fn open_sample() { @trial.set(sample.diary_up_to(today())) }
 pub fn close_sample() { @trial.set(none) }

@@ -3,7 +3,7 @@
 import icons { Icon }
 import router
 
-pub type Screen = prep | rounds | arguments | ratings
+pub type Screen = prep | rounds | arguments | ratings | more
 
 pub live screen = Screen.from_name(router.fragment().cut('/').0) else :prep
 
@@ -16,6 +16,7 @@ pub view Navigation() {
     <Link to={:rounds}><Icon name={icons.list}/>"Rounds"</Link>
     <Link to={:arguments}><Icon name={icons.messages_square}/>"Arguments"</Link>
     <Link to={:ratings}><Icon name={icons.trending_up}/>"Ratings"</Link>
+    <Link to={:more}><Icon name={icons.ellipsis}/>"More"</Link>
   </nav>
 }
 

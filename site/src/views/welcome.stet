@@ -6,9 +6,10 @@ import ./round_buttons
 import ./round_form
 
 // An Undo that's still on offer belongs to the diary that's being left, so these withdraw it.
-fn open_sample() {
+pub fn open_sample() {
   round_buttons.delete.stop()
   store.open_sample()
+  router.push("#prep")
 }
 
 fn close_sample() {

@@ -1,0 +1,54 @@
+import ../rules/elo
+import ../rules/ranking
+import ../rules/verdict
+import ../store
+import ./backup { BackupButtons }
+import ./welcome
+
+pub view MoreScreen() {
+  <header><h1>"Your diary"</h1></header>
+  if store.is_sample {
+    <p>"Go back to your own diary to back it up or restore it."</p>
+  } else {
+    <p>
+      "It's kept in this browser, and is sent nowhere. Download a backup after each tournament, to keep it safe or to pass it to your partner."
+    </p>
+    <BackupButtons/>
+  }
+  <Method/>
+}
+
+view Method() {
+  <section>
+    <header>
+      <h2>"How the numbers work"</h2>
+      if not store.is_sample {
+        <button on.click={welcome.open_sample()}>"Explore a sample season"</button>
+      }
+    </header>
+    <div class="method">
+      <Topic title="Ratings">
+        "Each pair starts at the level that you give them. After a round, the winner takes up to {elo.max_change} points from the loser, and the bigger the upset, the more they take. It's Elo's system, from chess."
+      </Topic>
+      <Topic title="Your chance">
+        "This compares the opponent's rating going into the round with your average for the season. One yardstick for every round means that losing to a stronger pair never counts more than losing to a weaker one. It also means that past chances shift as your average does."
+      </Topic>
+      <Topic title="What an argument costs">
+        "Say that you met it with chances of 70%, 60% and 50%. That adds up to 1.80 expected wins, so if you won once, you're 0.80 short. A round counts in full for each argument in it, so take the figure as a lead to follow up, and not as the judge's reason."
+      </Topic>
+      <Topic title="The short list">
+        "It has up to {ranking.short_list_size} arguments, costliest first. Each has come up at least {ranking.min_meetings} times, and has cost half a win or more. When the topic changes, set the old arguments aside."
+      </Topic>
+      <Topic title="Rewrites">
+        "A round counts for the version that was in use on its day, whenever you log it. Two versions are compared once each has {verdict.min_rounds} rounds, by their wins against expectation per round. “Clearly” means that luck alone would seldom give such a gap."
+      </Topic>
+      <Topic title="Byes and forfeits">
+        "They're in the log, and nowhere else. No rating or record is touched by a round that wasn't debated."
+      </Topic>
+    </div>
+  </section>
+}
+
+view Topic(title: Str, children: view()) {
+  <div><h3>{title}</h3><p class="muted">children()</p></div>
+}
