@@ -14,6 +14,8 @@
 }
 
 main.flow { outline: none }
+h1, h2, h3, p, legend, label, .rewrite small { overflow-wrap: anywhere }
+.row-buttons { display: inline-flex }
 
 h1 { font-size: clamp(1.75rem, 4vw, 2.4rem); letter-spacing: -0.01em }
 h2, h3 { font-family: var(--font-heading) }
@@ -38,28 +40,88 @@ td small { display: block; color: var(--muted-foreground) }
 dialog.form-sheet { width: min(38rem, 100vw); max-width: 100vw; padding: 0; overflow: hidden }
 .form-sheet > form { display: flex; flex-direction: column; gap: 0; height: 100%; max-width: none }
 .form-sheet h2 { margin: 0; padding: 1.1rem 1.5rem; border-bottom: 1px solid var(--border) }
-.form-sheet footer { margin: 0; padding: 1rem 1.5rem; border-top: 1px solid var(--border); justify-content: end }
-.form-sheet footer p { flex: 1 1 12rem; margin: 0 }
-.fields { flex: 1; display: flex; flex-direction: column; gap: 1.1rem; padding: 1.25rem 1.5rem; overflow-y: auto }
+
+.form-sheet footer {
+  margin: 0;
+  padding: 1rem 1.5rem;
+  border-top: 1px solid var(--border);
+  justify-content: end;
+}
+
+.form-sheet footer p { flex: 1 0 100%; margin: 0 }
+
+.fields {
+  flex: 1;
+  display: flex;
+  flex-direction: column;
+  gap: 1.1rem;
+  padding: 1.25rem 1.5rem;
+  overflow-y: auto;
+}
+
 .fields > * { margin: 0 }
 .when { --column-width: 9rem; --gap: 0.75rem }
 .met-picker { --gap: 0.4rem }
 textarea.speech { min-height: 10rem }
 
 .choice { display: flex; flex-flow: row wrap; gap: 0.4rem }
-.choice label { position: relative; display: block; padding: 0.45rem 0.85rem; border: 1px solid var(--input); border-radius: 2rem; cursor: pointer }
-.choice input { position: absolute; inset: 0; width: 100%; height: 100%; margin: 0; opacity: 0; cursor: pointer }
+
+.choice label {
+  position: relative;
+  display: block;
+  padding: 0.45rem 0.85rem;
+  border: 1px solid var(--input);
+  border-radius: 2rem;
+  cursor: pointer;
+}
+
+.choice input {
+  position: absolute;
+  inset: 0;
+  width: 100%;
+  height: 100%;
+  margin: 0;
+  opacity: 0;
+  cursor: pointer;
+}
+
 .choice label:hover { background: var(--muted) }
-.choice label:has(:checked) { border-color: var(--primary); background: var(--primary); color: var(--primary-foreground) }
+
+.choice label:has(:checked) {
+  border-color: var(--primary);
+  background: var(--primary);
+  color: var(--primary-foreground);
+}
+
 .choice label:has(:focus-visible) { outline: 2px solid var(--ring); outline-offset: 2px }
 
 .answers-used { padding: 0.75rem 1rem 1rem; border-radius: var(--radius); background: var(--muted) }
 .answers-used legend { float: left; margin: 0 }
 
 /* An index card, with the red rule under its heading. */
-.index-card { display: flex; flex-direction: column; gap: 0.8rem; padding: 0 1.25rem 1.25rem; border: 1px solid var(--border); border-radius: 4px; background: var(--card); box-shadow: 0 1px 2px #0001, 0 10px 24px -14px #0004 }
-.index-card > * { margin-block: 0 }
-.index-card > header { display: flex; align-items: center; justify-content: space-between; gap: 0.6rem; margin-inline: -1.25rem; padding: 1rem 1.25rem 0.65rem; border-bottom: 2px solid var(--loss) }
-.caption { font-size: 0.875rem }
+.index-card {
+  display: flex;
+  flex-direction: column;
+  gap: 0.8rem;
+  padding: 0 1.25rem 1.25rem;
+  border: 1px solid var(--border);
+  border-radius: 4px;
+  background: var(--card);
+  box-shadow: 0 1px 2px #0001, 0 10px 24px -14px #0004;
+}
+
+.index-card > *, .index-card h2 { margin-block: 0 }
+
+.index-card > header {
+  display: flex;
+  align-items: center;
+  justify-content: space-between;
+  gap: 0.6rem;
+  margin-inline: -1.25rem;
+  padding: 1rem 1.25rem 0.65rem;
+  border-bottom: 2px solid var(--loss);
+}
+
+.caption { max-width: none; font-size: 0.875rem }
 :is(h2, h3) > a { color: inherit; text-decoration: none }
 :is(h2, h3) > a:hover { text-decoration: underline }

@@ -7,6 +7,7 @@ import ../rules/playbook { Answer }
 import ../rules/verdict { Comparison }
 import ../rules/versions { Version }
 import ../store
+import ./controls { IconButton }
 import ./removals
 import ./version_parts { VerdictBadge, VersionRecord, days_in_use }
 
@@ -24,14 +25,9 @@ pub view AnswerPanel(answer: Answer) {
       <button aria-label="Rewrite {answer.title}" on.click={rewrite()}>
         <Icon name={icons.pencil_line}/>"Rewrite"
       </button>
-      <button
-        class="icon ghost"
-        aria-label="Delete {answer.title}"
-        data-tip="Delete answer"
-        on.click={removals.delete_answer(answer)}
-      >
+      <IconButton verb="Delete" subject={answer.title} on.click={removals.delete_answer(answer)}>
         <Icon name={icons.trash_2}/>
-      </button>
+      </IconButton>
     </header>
     <div class="versions">
       for version in @all {
@@ -51,38 +47,13 @@ pub view AnswerPanel(answer: Answer) {
 view Column(answer: Answer, version: Version, comparison: Comparison?) {
   <div class="version">
     <header>
-      <div>
-        <h4>"Version {version.number()}"</h4><small class="muted">{days_in_use(version)}</small>
-      </div>
-      <span class="row-buttons">
-        <button
-          class="icon ghost small"
-          aria-label="Correct version {version.number()} of {answer.title}"
-          data-tip="Correct"
-          on.click={answer_form.open(AnswerDraft.correcting(answer, version.index))}
-        >
-          <Icon name={icons.pencil}/>
-        </button>
-        if version.index > 0 {
-          <button
-            class="icon ghost small"
-            aria-label="Delete version {version.number()} of {answer.title}"
-            data-tip="Delete version"
-            on.click={removals.delete_version(answer, version.index)}
-          >
-            <Icon name={icons.x}/>
-          </button>
-        }
-      </span>
+      <h4>"Version {version.number()}"</h4>
+      <VersionButtons answer={answer} version={version}/>
+      <small class="muted">{days_in_use(version)}</small>
     </header>
     if version.text.is_empty() {
       <p>
-        <button
-          class="link"
-          on.click={answer_form.open(AnswerDraft.correcting(answer, version.index))}
-        >
-          "Write down the wording"
-        </button>
+        <button class="link" on.click={correct(answer, version)}>"Write down the wording"</button>
       </p>
     } else {
       <p class="wording">{version.text}</p>
@@ -95,6 +66,29 @@ view Column(answer: Answer, version: Version, comparison: Comparison?) {
       </p>
     }
   </div>
+}
+
+fn correct(answer: Answer, version: Version) {
+  answer_form.open(AnswerDraft.correcting(answer, version.index))
+}
+
+view VersionButtons(answer: Answer, version: Version) {
+  name = "version {version.number()} of {answer.title}"
+
+  <span class="row-buttons">
+    <IconButton verb="Correct" subject={name} on.click={correct(answer, version)}>
+      <Icon name={icons.pencil}/>
+    </IconButton>
+    if version.index > 0 {
+      <IconButton
+        verb="Delete"
+        subject={name}
+        on.click={removals.delete_version(answer, version.index)}
+      >
+        <Icon name={icons.x}/>
+      </IconButton>
+    }
+  </span>
 }
 
 view Changes(comparison: Comparison) {

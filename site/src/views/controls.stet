@@ -1,4 +1,4 @@
-// Small parts that the forms share.
+// Small parts that several screens share.
 import router
 import text_search
 import unicode
@@ -66,6 +66,12 @@ pub view Choice<T: Copy + Equal + Owned>(
       </label>
     }
   </fieldset>
+}
+
+pub view IconButton(verb: Str, subject: Str, children: view(), ...button) {
+  <button class="icon ghost small" aria-label="{verb} {subject}" data-tip={verb} ...>
+    children()
+  </button>
 }
 
 // A text field that suggests the names that have been typed before.

@@ -3,6 +3,7 @@ import locale
 import widgets/toasts
 import ../rules/round { Round }
 import ../store
+import ./controls { IconButton }
 import ./round_form
 
 pub action delete(round: Round) {
@@ -20,21 +21,11 @@ pub view RoundButtons(id: Int) {
   round = store.diary.rounds.first_where(it => it.id == id) else return
 
   <span class="row-buttons">
-    <button
-      class="icon ghost small"
-      aria-label="Edit {describe(round)}"
-      data-tip="Edit"
-      on.click={round_form.open(round)}
-    >
+    <IconButton verb="Edit" subject={describe(round)} on.click={round_form.open(round)}>
       <Icon name={icons.pencil}/>
-    </button>
-    <button
-      class="icon ghost small"
-      aria-label="Delete {describe(round)}"
-      data-tip="Delete"
-      on.click={delete(round)}
-    >
+    </IconButton>
+    <IconButton verb="Delete" subject={describe(round)} on.click={delete(round)}>
       <Icon name={icons.trash_2}/>
-    </button>
+    </IconButton>
   </span>
 }

@@ -72,7 +72,7 @@ pub view RoundsTable(rounds: List<Round>) {
     column("tournament", "Tournament", filter: true, also_shows: ["stage"]),
     column("opponent", "Opponent"),
     column("side", "Side", filter: true),
-    column("result", "Result", filter: true),
+    column("result", "Result", filter: true, cell_class: "card-top"),
     column("chance", "Chance"),
     column("change", "Rating"),
     column("arguments", "Arguments → answers", sortable: false, cell_class: "wrap", also_shows: [

@@ -1,2 +1,10 @@
-.version-record p { display: flex; flex-wrap: wrap; align-items: baseline; gap: 0 0.6rem; margin: 0 }
+.version-record p {
+  display: flex;
+  flex-wrap: wrap;
+  align-items: baseline;
+  gap: 0 0.6rem;
+  margin: 0;
+}
+
+.verdict { height: auto; white-space: normal }
 .version-record strong { font-family: var(--font-heading); font-size: 2rem; line-height: 1.2 }
