@@ -15,6 +15,7 @@ live trial = storage.slot<Diary?>("sample", none, area: :session)
 
 pub live is_sample = @trial.value is not none
 pub live is_unreadable = @own.is_unreadable
+pub live has_save_failed = @own.has_failed
 pub live diary = @trial.value else @own.value
 pub live season = Season(@diary.rounds, @diary.levels)
 pub live standings = ranking.rank(@diary.arguments, @season)

@@ -40,6 +40,8 @@ pub fn Diary.new_id(edit self) -> Int {
   @next_id - 1
 }
 
+pub fn Diary.round(self, id: Int) -> Round? { @rounds.first_where(it => it.id == id) }
+
 pub fn Diary.argument(self, id: Int) -> Argument? { @arguments.first_where(it => it.id == id) }
 
 pub fn Diary.argument_titled(self, title: Str) -> Argument? {

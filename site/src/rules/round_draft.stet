@@ -32,11 +32,11 @@ pub table Problem | message: Str {
 }
 
 // Carries on from the day's last round, if there is one.
-pub fn RoundDraft.next(diary: Diary, today: Date) -> RoundDraft {
-  todays = diary.rounds.filter(round => round.day == today)
-  last = todays.max_by(round => round.order()) else return RoundDraft { day: today }
+pub fn RoundDraft.next(diary: Diary, day: Date) -> RoundDraft {
+  that_day = diary.rounds.filter(round => round.day == day)
+  last = that_day.max_by(round => round.order()) else return RoundDraft { day }
   stage = Stage.all.get(Int(last.stage) + 1) else :round_1
-  RoundDraft { day: today, tournament: last.tournament, stage }
+  RoundDraft { day, tournament: last.tournament, stage }
 }
 
 pub fn RoundDraft.editing(round: Round, diary: Diary) -> RoundDraft {
@@ -47,6 +47,7 @@ pub fn RoundDraft.editing(round: Round, diary: Diary) -> RoundDraft {
     tournament: round.tournament,
     stage: round.stage,
     opponent: round.opponent,
+    first_impression: diary.levels.of_opponent(round.opponent),
     side: if round.outcome.is_debated { round.side } else { none },
     outcome: round.outcome,
     met: arguments.map(argument => {

@@ -11,14 +11,15 @@ pub action delete(round: Round) {
 
   store.change(diary => diary.remove_round(round.id))
   if await toasts.show_with_button("Deleted {describe(round)}.", "Undo") {
-    store.change(diary => diary.put_round(round))
+    // Another tab may have restored a backup meanwhile, in which a different round has this id.
+    store.change(diary => if diary.round(round.id) is none { diary.put_round(round) })
   }
 }
 
 fn describe(round: Round) -> Text { "{round.stage.label} of {locale.date(round.day)}" }
 
 pub view RoundButtons(id: Int) {
-  round = store.diary.rounds.first_where(it => it.id == id) else return
+  round = store.diary.round(id) else return
 
   <span class="row-buttons">
     <IconButton verb="Edit" subject={describe(round)} on.click={round_form.open(round)}>

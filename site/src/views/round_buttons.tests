@@ -1,4 +1,6 @@
+import json
 import test_tabs
+import ../rules/fixtures { round_on }
 import ./setup { open_with, small_season, table_rows }
 
 with test_tabs
@@ -27,4 +29,15 @@ test "a deleted round comes back with Undo" {
   expect table_rows(tab).size == 7
   tab.click("Undo")
   expect table_rows(tab) == before
+}
+
+test "Undo doesn't overwrite a round in a backup that another tab has just restored" {
+  var diary = small_season()
+  tab = open_with(diary, "/#rounds")
+  tab.click("Delete Round 1 of Mar 2, 2025")
+  diary.put_round(round_on(2, "Ash", :won))
+  tab.store(:unsent, "diary", json.encode(diary))
+  restored = table_rows(tab)
+  tab.click("Undo")
+  expect table_rows(tab) == restored
 }

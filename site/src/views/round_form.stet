@@ -1,3 +1,4 @@
+import time { Date }
 import widgets/toasts
 import ../rules/elo { Level }
 import ../rules/round { Outcome, Round, Side, Stage }
@@ -10,7 +11,18 @@ import ./met_fields { MetFields }
 // The draft as it was when the form opened, or none while the form is closed.
 var opened: RoundDraft? = none
 
-pub fn open_new() { @opened = RoundDraft.next(store.diary, store.today()) }
+// The round that was last added, and the day on which that was done. Someone who's catching up on a
+// past tournament then enters its date only once.
+var last_added: (Round, Date)? = none
+
+pub fn open_new() {
+  var day = store.today()
+  if @last_added is some((round, added_on)) and added_on == day and store.diary.rounds.has(round) {
+    day = round.day
+  }
+
+  @opened = RoundDraft.next(store.diary, day)
+}
 
 pub fn open(round: Round) { @opened = RoundDraft.editing(round, store.diary) }
 
@@ -37,7 +49,8 @@ view Form(start: RoundDraft) {
     }
 
     @opened = none
-    toasts.show(summary(round.id), kind: :success)
+    if start.id is none { @last_added = (round, today) }
+    if not store.has_save_failed { toasts.show(summary(round.id), kind: :success) }
   }
 
   <FormSheet

@@ -1,4 +1,4 @@
-import test_tabs { BrowserTab, css, open_tab, role }
+import test_tabs { BrowserTab, css, open_tab, role, wait }
 import ./setup { open_with, small_season, table_rows }
 
 with test_tabs
@@ -91,4 +91,53 @@ test "two tabs that log rounds at the same time keep both" {
   second.click("Save round")
   expect first.texts(css("tbody .badge")) == ["Lost", "Won"]
   expect table_rows(second) == table_rows(first)
+}
+
+test "catching up on a past tournament keeps its date from one round to the next, for that day" {
+  tab = open_tab("/#rounds")
+  fill_in(tab, "Won", "Oak")
+  tab.type("Date", "2027-02-20")
+  tab.click("Save round")
+  tab.click("Log a round")
+  expect (tab.value("Date"), tab.value("Stage")) == ("2027-02-20", "round_2")
+  tab.click("Cancel")
+  wait(24h)
+  tab.click("Log a round")
+  expect (tab.value("Date"), tab.value("Stage")) == ("2027-03-02", "round_1")
+}
+
+test "an argument is kept without Enter, and a double click saves one round" {
+  tab = open_tab("/#rounds")
+  fill_in(tab, "Won", "Oak")
+  tab.type("Arguments you met", "Jobs")
+  tab.double_click("Save round")
+  expect table_rows(tab) == ["Mar 1, 2027 Round 1 Oak rated 1500 Con Won 50% +16 Jobs"]
+}
+
+test "an argument that's picked from the list stays whole, commas and all" {
+  var diary = small_season()
+  _ = diary.rename_argument(2, "Safety, day and night")
+  tab = open_with(diary, "/#rounds")
+  fill_in(tab, "Won", "Ash")
+  tab.type("Arguments you met", "saf")
+  tab.click(role(:option, "Safety, day and night"))
+  tab.click("Save round")
+  expect table_rows(tab)[0].ends_with("+18 Safety, day and night")
+}
+
+test "mending the spelling of an opponent keeps their level" {
+  tab = open_with(small_season(), "/#rounds")
+  tab.click("Edit Round 1 of Mar 3, 2025")
+  tab.type("Opponent", "Yewdale")
+  tab.click("Save round")
+  expect table_rows(tab)[5].contains("Yewdale rated 1800")
+}
+
+test "a round isn't called saved when the browser has no room for it" {
+  tab = open_tab("/#rounds")
+  is_full = each(false, true)
+  tab.set_storage_full(is_full)
+  fill_in(tab, "Won", "Oak")
+  tab.click("Save round")
+  expect tab.screen().contains("Saved.") == not is_full
 }
