@@ -13,6 +13,10 @@ const min_cost = 50
 pub data Standing { argument: Argument, debates: List<Debate>, record: Record }
 
 pub fn Standing.of(argument: Argument, season: Season) -> Standing {
+  // An argument is charged the whole cost of each debate that it was met in, and nothing else.
+  spec met_in = season.debates.filter(debate => debate.rated.round.argument_ids.has(argument.id))
+  claim result.record.cost() == met_in.sum(debate => debate.cost())
+
   debates = season.debates.filter(debate => debate.rated.round.argument_ids.has(argument.id))
   Standing { argument, debates, record: Record.of(debates) }
 }

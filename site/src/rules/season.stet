@@ -13,6 +13,8 @@ pub fn Debate.is_win(self) -> Bool { @rated.round.outcome == :won }
 // A win has a negative cost. The cost isn't shared out among the arguments, since a loss to a
 // strong pair who ran one argument could then outweigh a loss to a weak pair who ran three.
 pub fn Debate.cost(self) -> Int {
+  claim (result < 0) == (@rated.round.outcome == :won)
+
   if @is_win() { @chance - 100 } else { @chance }
 }
 

@@ -1,3 +1,4 @@
+import ./elo { Level }
 import ./fixtures { round_on }
 import ./round { Outcome }
 
@@ -44,4 +45,40 @@ test "a loss to a strong pair after a winning streak costs less than an earlier 
   // By the ratings on the day, the later loss was the bigger upset.
   expect late.rated.ours - late.rated.theirs > early.rated.ours - early.rated.theirs
   expect late.cost() < early.cost()
+}
+
+type DayOfMarch = Int where 1 <= it <= 5
+
+// Elo's formula in floats, with an opponent at each level. It returns the cost of each debate.
+fn plain_costs(log: [(DayOfMarch, Level, Outcome)]) -> List<Int> {
+  var ours = 1500.0, theirs = [1200.0, 1350.0, 1500.0, 1650.0, 1800.0]
+  var total = 0.0, played = List<(F64, F64)>()
+  for today in 1..=5 {
+    for (day, level, outcome) in log {
+      if day != today or outcome is not :won | :lost { continue }
+      score = if outcome == :won { 100.0 } else { 0.0 }
+      played.push((theirs[Int(level)], score))
+      total += ours
+      points = (32.0 * (score - plain_chance(ours, theirs[Int(level)])) / 100.0).round()
+      ours += points
+      theirs[Int(level)] -= points
+    }
+  }
+
+  average = (total / F64(played.size)).floor()
+  played.map(((rating, score)) => (plain_chance(average, rating) - score).to_int_clamped(-100, 100))
+}
+
+fn plain_chance(ours: F64, theirs: F64) -> F64 {
+  (100.0 / (1.0 + 10.0.pow((theirs - ours) / 400.0))).round().clamp(1.0, 99.0)
+}
+
+test "a season agrees with a plain model" (log: List<(DayOfMarch, Level, Outcome)>) {
+  var rounds = List<Round>()
+  for id, (day, level, outcome) in log {
+    rounds.push(Round { ..round_on(day, level.label, outcome), id })
+  }
+
+  levels = Levels { opponents: Map.of(Level.all, level => (Text(level.name), level)) }
+  expect Season(rounds, levels).debates.map(debate => debate.cost()) == plain_costs(log)
 }

@@ -56,3 +56,11 @@ fn version_at(index: Size, answer: Answer, season: Season) -> Version {
     }),
   }
 }
+
+// No round that used an answer is lost between its versions, or counted for two of them.
+pub proof fn credited_once(debate: Debate, answer: Answer) {
+  require debate.rated.round.answer_ids.has(answer.id)
+
+  spec shown = answer.wording.version_on(debate.rated.round.day)
+  claim every index: Int { is_credited(debate, answer, index) == (index == shown) }
+}
