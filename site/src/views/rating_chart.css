@@ -46,3 +46,8 @@ line { stroke: var(--primary-text); stroke-width: 2; vector-effect: non-scaling-
 }
 
 .dot.win { border-color: var(--win); background: var(--win) }
+
+/* A long season gets smaller dots, and loses the names that there's no room for. */
+.crowded .dot { width: 6px; border-width: 1px }
+.stretches > div { container-type: inline-size }
+@container (width < 2.2rem) { .stretches span { display: none } }

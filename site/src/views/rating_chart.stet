@@ -36,7 +36,7 @@ pub view RatingChart(debates: [Debate]) {
   scale = Scale.around(ratings) else return
 
   <figure class="panel">
-    <div class="plot">
+    <div class="plot" class.crowded={debates.size > 60}>
       <div class="stretches">
         for i, stretch in stretches(debates) key i {
           <div style.flex-grow="{stretch.rounds}"><span>{stretch.tournament}</span></div>
