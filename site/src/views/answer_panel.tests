@@ -34,3 +34,11 @@ test "a round whose date is corrected goes to the version of its true day" {
   expect tab.texts(css(".version-record")) == ["1–3 −0.83 vs expected", "1–1 −0.61 vs expected"]
   expect table_rows(tab)[2].contains("Pays back (v1)")
 }
+
+test "the words that a rewrite dropped and added are marked" {
+  var diary = rewritten_season()
+  diary.change_wording(diary.answers[0].id, it => it.correct_text(0, "A grant pays for it."))
+  tab = open_with(diary, "/#arguments/1")
+  tab.click("What changed from version 1 to 2")
+  expect tab.texts(css("del")) == ["grant"] and tab.texts(css("ins")) == ["levy"]
+}

@@ -1,4 +1,4 @@
-import test_tabs { css }
+import test_tabs { css, open_tab }
 import ./setup { open_with, small_season }
 
 with test_tabs
@@ -40,4 +40,20 @@ test "with too few rounds, the short list says what it's waiting for" {
   var diary = small_season()
   for day in 3..=13 { diary.remove_round(day) }
   expect open_with(diary, "/").is_visible("Nothing stands out yet")
+}
+
+test "a bar says which round it is" {
+  tab = open_with(small_season(), "/")
+  tips = [1, 4].filter_map(n => tab.attribute(css(".result-bars > :nth-child({n})"), "data-tip"))
+  expect tips == [
+    "Lost to Oak on Mar 1, 2025. Your chance was 82%.",
+    "Beat Elm on Mar 11, 2025. Your chance was 43%.",
+  ]
+}
+
+test "the sample's short list is numbered from the costliest" {
+  tab = open_tab("/")
+  tab.click("Explore a sample season")
+  expect tab.texts(css(".short-list header"))
+    == ["Drivers won't switch No. 1", "Fares punish the poor No. 2", "Service cuts No. 3"]
 }

@@ -1,4 +1,4 @@
-import test_tabs { css }
+import test_tabs { css, open_tab }
 import ./setup { open_with, small_season }
 
 with test_tabs
@@ -16,4 +16,14 @@ test "the chart follows our rating from round to round" {
     expect ["y1", "x2", "y2"].filter_map(name => tab.attribute(line, name)) == [from, left, to]
     expect tab.attribute(css(".dot:nth-of-type({i + 1})"), "style") == "left: {left}%; top: {to}%;"
   }
+}
+
+test "each tournament's band is as wide as the rounds that were debated there" {
+  tab = open_tab("/")
+  tab.click("Explore a sample season")
+  tab.click("Ratings")
+  round_width = tab.bounding_box(css(".plot")).width / 29.0
+  bands = tab.bounding_boxes(css(".stretches > div"))
+  expect bands.map(band => (band.width / round_width).round()) == [5.0, 4.0, 5.0, 5.0, 5.0, 5.0]
+  expect tab.texts(css(".stretches span"))[1] == "Lakeside Classic"
 }

@@ -141,3 +141,11 @@ test "a round isn't called saved when the browser has no room for it" {
   tab.click("Save round")
   expect tab.screen().contains("Saved.") == not is_full
 }
+
+test "an answer that's unticked loses the round" {
+  tab = open_with(small_season(), "/#arguments/1")
+  tab.click("Edit Round 1 of Mar 1, 2025")
+  tab.click("Pays back · version 1")
+  tab.click("Save round")
+  expect tab.texts(css(".version-record")) == ["2–3 −0.62 vs expected"]
+}
