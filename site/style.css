@@ -21,7 +21,10 @@ h1 { font-size: clamp(1.75rem, 4vw, 2.4rem); letter-spacing: -0.01em }
 h2, h3 { font-family: var(--font-heading) }
 h2 { font-size: 1.45rem }
 h3 { font-size: 1.2rem }
-.brand { font-family: var(--font-heading); font-size: 1.2rem }
+.brand { font-family: var(--font-heading); font-size: min(1.2rem, 4.2vw); white-space: nowrap }
+
+/* A tablet's top bar has no room for the links' icons. */
+@media (48rem < width < 62rem) { .shell > header nav svg { display: none } }
 
 .ahead { color: var(--win) }
 .behind { color: var(--loss) }
@@ -33,7 +36,17 @@ h3 { font-size: 1.2rem }
   background: var(--card);
 }
 
-@media (min-width: 70rem) { .exchanges { min-width: 21rem } }
+/* The log's cells wrap and close up, so that the buttons at the end of a row stay in view. */
+@media (48rem < width) {
+  .round-log :is(th, td) {
+    padding-inline: 0.4rem;
+    font-size: clamp(0.85rem, 1.2vw, var(--font-size));
+    white-space: normal;
+  }
+
+  .round-log td.wrap { width: 32%; min-width: 0 }
+}
+
 td small { display: block; color: var(--muted-foreground) }
 
 /* Forms. The buttons stay at the foot of the sheet, so they don't move as the form grows. */

@@ -23,3 +23,24 @@ test "clicking and typing at random breaks nothing" {
   screen = each("prep", "rounds", "arguments/1", "ratings")
   open_with(rewritten_season(), "/#{screen}").run_random_steps(80)
 }
+
+test "the top bar stays on one line from a phone to a laptop" {
+  tab = open_tab("/")
+  for width in [360, 600, 700, 767, 768, 820, 992, 1280] {
+    tab.resize(width, 800)
+    is_one_line = tab.bounding_box(css(".brand")).height < 45.0
+    expect (width, is_one_line, tab.overflows_horizontally(css("html"))) == (width, true, false)
+  }
+}
+
+test "a round's buttons are in view on a tablet and a small laptop" {
+  tab = open_tab("/")
+  tab.click("Explore a sample season")
+  tab.click("Rounds")
+  for width in [820, 1024, 1180, 1280] {
+    tab.resize(width, 800)
+    button = tab.bounding_box("Delete Round 5 of Feb 27, 2027")
+    log = tab.bounding_box(css(".round-log"))
+    expect button.x + button.width <= log.x + log.width <= F64(width - 30)
+  }
+}

@@ -83,7 +83,12 @@ pub view RoundsTable(rounds: List<Round>) {
   live rows = rows_of(rounds, store.diary, store.season)
   live table = data_table.table(@rows, row => "{row.id}", @columns, default_sort: "-position")
 
-  <DataTable table={@table} label="Rounds" empty="No rounds have been logged yet.">
+  <DataTable
+    class="round-log"
+    table={@table}
+    label="Rounds"
+    empty="No rounds have been logged yet."
+  >
     view cell(row, field) { <Cell row={row} field={field}/> }
   </DataTable>
 }
