@@ -1,19 +1,7 @@
-import test_tabs { BrowserTab, css, open_tab, role, wait }
-import ./setup { open_with, small_season, table_rows }
+import test_tabs { css, open_tab, role, wait }
+import ./setup { fill_in, meet, open_with, small_season, table_rows }
 
 with test_tabs
-
-fn fill_in(tab: BrowserTab, result: Str, opponent: Str) {
-  tab.click("Log a round")
-  tab.click(result)
-  tab.type("Opponent", opponent)
-  tab.click("Con")
-}
-
-fn meet(tab: BrowserTab, argument: Str) {
-  tab.type("Arguments you met", argument)
-  tab.press("enter")
-}
 
 test "a first round is logged with a new argument and answer, and is there after a reload" {
   tab = open_tab("/#rounds")

@@ -48,3 +48,15 @@ pub fn rewritten_season() -> Diary {
   diary.change_wording(diary.answers[0].id, it => it.rewrite(march(11), "A levy pays for it."))
   diary
 }
+
+pub fn fill_in(tab: BrowserTab, result: Str, opponent: Str) {
+  tab.click("Log a round")
+  tab.click(result)
+  tab.type("Opponent", opponent)
+  tab.click("Con")
+}
+
+pub fn meet(tab: BrowserTab, argument: Str) {
+  tab.type("Arguments you met", argument)
+  tab.press("enter")
+}
