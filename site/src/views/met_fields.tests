@@ -69,3 +69,79 @@ test "leaving the field ends a name, but a look at another window doesn't" {
   tab.press("tab")
   expect (chips(tab), tab.value(field)) == (["Jobs"], "")
 }
+
+fn ranking(tab: BrowserTab) -> List<Text> {
+  tab.visit("/#arguments")
+  table_rows(tab)
+}
+
+test "a name with a comma is one argument, and takes one place on the short list" {
+  tab = open_tab("/")
+  for opponent in ["Oak", "Elm", "Ash"] {
+    fill_in(tab, "Lost", opponent)
+    meet(tab, "Costs $5,000 a head")
+    tab.click("Save round")
+  }
+
+  expect tab.texts(css(".short-list h2")) == ["Costs $5,000 a head"]
+  expect tab.is_visible("1.44 wins short")
+  expect ranking(tab) == ["Costs $5,000 a head Research this 3 0–3 1.44 −1.44"]
+}
+
+test "a known name that's typed in full is charged, and no part of it is" {
+  tab = open_tab("/#arguments")
+  tab.click("Add an argument")
+  tab.type("Name", "Jobs, not handouts")
+  tab.click("Save argument")
+  fill_in(tab, "Lost", "Oak")
+  meet(tab, "jobs, not handouts")
+  tab.click("Save round")
+  expect ranking(tab) == ["Jobs, not handouts Too few rounds 1 0–1 0.50 −0.50"]
+}
+
+test "semicolons and quotes stay in a name, with or without Enter, and through an edit" {
+  tab = open_tab("/")
+  fill_in(tab, "Won", "Oak")
+  meet(tab, "Tax first; spend later")
+  tab.type(field, `So-called "free" buses, again`)
+  tab.click("Save round")
+  rows: List<Text> = [
+    "Tax first; spend later Too few rounds 1 1–0 0.50 +0.50",
+    `So-called "free" buses, again Too few rounds 1 1–0 0.50 +0.50`,
+  ]
+  expect ranking(tab) == rows
+
+  tab.click("Rounds")
+  tab.click("Edit Round 1 of Mar 1, 2027")
+  tab.click("Save round")
+  expect ranking(tab) == rows
+}
+
+test "pasted text is one argument for each line that isn't blank" {
+  tab = open_tab("/")
+  fill_in(tab, "Lost", "Oak")
+  tab.paste(field, "Costs $5,000 a head")
+  tab.click("Save round")
+  expect ranking(tab) == ["Costs $5,000 a head Too few rounds 1 0–1 0.50 −0.50"]
+
+  fill_in(tab, "Lost", "Elm")
+  tab.paste(field, "Costs $5,000 a head\n\nSafety")
+  tab.click("Save round")
+  expect ranking(tab) == [
+    "Costs $5,000 a head Too few rounds 2 0–2 0.98 −0.98",
+    "Safety Too few rounds 1 0–1 0.49 −0.49",
+  ]
+}
+
+test "Enter keeps the name that was typed, and not a known one that contains it" {
+  expect chips(form_with(["Safe"])) == ["Safe"]
+}
+
+test "a name that's rubbed out isn't charged" {
+  tab = form_with(["One", "Two"])
+  tab.press("backspace")
+  tab.type(field, "")
+  if each(false, true) { tab.press("enter") }
+  tab.click("Save round")
+  expect table_rows(tab)[0].ends_with("+18 One")
+}
