@@ -1,4 +1,6 @@
+import json
 import test_tabs { BrowserTab, css, open_tab, role }
+import ../rules/diary { Diary }
 import ./setup { fill_in, meet, open_with, small_season, table_rows }
 
 with test_tabs
@@ -144,4 +146,66 @@ test "a name that's rubbed out isn't charged" {
   if each(false, true) { tab.press("enter") }
   tab.click("Save round")
   expect table_rows(tab)[0].ends_with("+18 One")
+}
+
+// The double quote comes last, so that it can't be taken to quote the others.
+const marks = "!#$%&'()*+,-./:;<=>?@[\\]^_`\{|}~\t“”‘’—…，；、،\""
+
+type Way = typed | typed_and_left | pasted | pasted_in_a_list | picked
+
+fn enter(tab: BrowserTab, name: Str, way: Way) {
+  match way {
+    :typed => meet(tab, name)
+    :typed_and_left => {
+      tab.type(field, name)
+      tab.focus("Notes")
+    }
+    :pasted => {
+      tab.paste(field, name)
+      tab.press("enter")
+    }
+    :pasted_in_a_list => tab.paste(field, " \r\n {name} \r\n\n{name}")
+    :picked => {
+      tab.type(field, name)
+      tab.press("down")
+      tab.press("enter")
+    }
+  }
+}
+
+type Mark = Int where 0 <= it < marks.char_count()
+type Marks = List<Mark> where it.size <= 4
+type Entries = List<(Marks, Way)> where it.size <= 3
+
+test "a round is charged to just the names that were entered, each whole" (entries: Entries) {
+  set_time_limit(120s)
+  var diary = Diary(), names = List<Text>()
+  for i, (drawn, way) in entries {
+    punctuation = drawn.map(at => "{marks.chars.list()[at]}").join("")
+    name = "{punctuation}a{punctuation} {i}{punctuation}"
+    names.push(name.trim())
+    if way == :picked { _ = diary.find_or_add_argument(name) }
+  }
+
+  tab = open_with(diary, "/#more")
+  fill_in(tab, "Lost", "Oak")
+  for i, (_, way) in entries { enter(tab, names[i], way) }
+
+  tab.click("Save round")
+  expect charged(tab) == names
+}
+
+test "every mark of punctuation stays in a name, however it's entered" {
+  name = "Before {marks} after"
+  tab = open_tab("/#more")
+  fill_in(tab, "Lost", "Oak")
+  enter(tab, name, each(Way.typed, :typed_and_left, :pasted, :pasted_in_a_list))
+  tab.click("Save round")
+  expect charged(tab) == [name]
+}
+
+// The names of the first round's arguments, exactly as they were saved.
+fn charged(tab: BrowserTab) -> List<Text> {
+  diary = json.decode<Diary>(tab.stored(:unsent, "diary") else panic("nothing was saved"))
+  diary.rounds[0].argument_ids.map(id => diary.argument(id)?.title else panic("no such argument"))
 }
