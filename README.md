@@ -19,6 +19,8 @@ Press **Log a round** after each round, or **Explore a sample season** to look a
 - **Ratings** charts yours, lists the opposition's, and lets you change anyone's starting level.
 - **More** has backups, and explains the numbers.
 
+Under **Arguments you met**, a line that's typed or pasted is one argument, whatever punctuation it has. Pasted text of several lines is one argument for each line that isn't blank. Enter ends a name, and a name that's left in the field is kept on saving. Typing also searches the known arguments: click one, or move to it with the arrows and press Enter. Enter alone keeps what you typed, so "Jobs" is never taken for "Jobs, not handouts". Click a name to correct it.
+
 ## Where the brief was open
 
 - **What is a "stronger" opponent?** One with a higher rating going into the round, which the log shows.
@@ -50,4 +52,4 @@ These are only tested:
 
 site/src/rules has the rules, as plain functions. site/src/store.stet holds the open diary, and site/src/views has the screens and forms.
 
-The page uses Stet's look, data tables, diff view, file button, icons, dialogs, toasts, menus, tooltips and comboboxes. It leaves out tabs, since the screens are links that Back should work on; extra/undo, since going back to a whole earlier diary would erase another tab's work; and shortcuts, since it has only one frequent command. Stet has no part for charts, so those are drawn here.
+The page uses Stet's look, data tables, diff view, file button, icons, dialogs, toasts, menus, tooltips and comboboxes. It leaves out MultiSelect, since that always ends a new name at a comma or a semicolon (phrases_field.stet puts the combobox's list under a field of its own); tabs, since the screens are links that Back should work on; extra/undo, since going back to a whole earlier diary would erase another tab's work; and shortcuts, since it has only one frequent command. Stet has no part for charts, so those are drawn here.

@@ -75,6 +75,7 @@ dialog.form-sheet { width: min(38rem, 100vw); max-width: 100vw; padding: 0; over
 .fields > * { margin: 0 }
 .when { --column-width: 9rem; --gap: 0.75rem }
 .met-picker { --gap: 0.4rem }
+.chip > :first-child { flex: 1; white-space: normal; overflow-wrap: anywhere; text-align: start }
 textarea.speech { min-height: 10rem }
 
 .choice { display: flex; flex-flow: row wrap; gap: 0.4rem }

@@ -1,28 +1,18 @@
 // The part of the round form that says which arguments were met, and which answers they got.
-import text_search
 import time { Date }
-import widgets/combobox { MultiSelect, Option }
 import ../rules/playbook { Answer }
 import ../rules/round_draft { Met }
 import ../store
-
-fn option(title: Str) -> Option { Option { value: title, label: title } }
+import ./phrases_field { PhrasesField }
 
 pub view MetFields(edit met: List<Met>, day: Date?) {
-  var search = ""
-  live matches = store.diary.arguments.filter(it => text_search.contains(it.title, @search))
-
   <div class="stack met-picker">
-    <label for="met">"Arguments you met"</label>
-    <MultiSelect
+    <PhrasesField
       id="met"
-      allows_custom={true}
-      no_options="Press Enter to add it."
-      placeholder="Pick one, or type a new one"
-      chosen={@met.map(it => option(it.title))}
-      options={@matches.map(it => option(it.title))}
-      on.search={@search = value}
-      on.change={@met = round_draft.choose(value.map(it => it.value), @met, store.diary)}
+      label="Arguments you met"
+      chosen={@met.map(it => it.title)}
+      known={store.diary.arguments.map(it => it.title)}
+      on.change={@met = round_draft.choose(value, @met, store.diary)}
     />
   </div>
   for i, chosen in @met key chosen.title { <AnswersUsed met={edit @met[i]} day={day}/> }

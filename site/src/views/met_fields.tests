@@ -1,4 +1,5 @@
 import json
+import random
 import test_tabs { BrowserTab, css, open_tab, role }
 import ../rules/diary { Diary }
 import ./setup { fill_in, meet, open_with, small_season, table_rows }
@@ -148,6 +149,24 @@ test "a name that's rubbed out isn't charged" {
   expect table_rows(tab)[0].ends_with("+18 One")
 }
 
+test "pasted lines go in at the caret" {
+  tab = form_with([])
+  tab.type(field, "Tax, later")
+  for _ in 0..6 { tab.press("left") }
+
+  tab.paste(field, " now\nSpend")
+  expect chips(tab) == ["Tax, now", "Spend later"]
+}
+
+test "a long name wraps on a phone" {
+  tab = form_with([
+    "A name that runs on, and on, and on; for longer than a phone is wide",
+    "W".repeat(60),
+  ])
+  tab.resize(360, 740)
+  expect not tab.overflows_horizontally(css(".fields, .chip"))
+}
+
 // The double quote comes last, so that it can't be taken to quote the others.
 const marks = "!#$%&'()*+,-./:;<=>?@[\\]^_`\{|}~\t“”‘’—…，；、،\""
 
@@ -173,26 +192,26 @@ fn enter(tab: BrowserTab, name: Str, way: Way) {
   }
 }
 
-type Mark = Int where 0 <= it < marks.char_count()
-type Marks = List<Mark> where it.size <= 4
-type Entries = List<(Marks, Way)> where it.size <= 3
-
-test "a round is charged to just the names that were entered, each whole" (entries: Entries) {
+// A run in Chromium takes seconds, so there are few runs, with many names in each.
+test "a round is charged to just the names that were entered, each whole" {
   set_time_limit(120s)
-  var diary = Diary(), names = List<Text>()
-  for i, (drawn, way) in entries {
-    punctuation = drawn.map(at => "{marks.chars.list()[at]}").join("")
-    name = "{punctuation}a{punctuation} {i}{punctuation}"
-    names.push(name.trim())
+  var rng = random.new(each(1, 2, 3)), shuffled = marks.chars.list()
+  var diary = Diary(), entries = List<(Text, Way)>()
+  for i in 0..20 {
+    rng.shuffle(edit shuffled)
+    drawn = shuffled[..rng.below(5)].map(mark => "{mark}").join("")
+    name = Text("{drawn}a{drawn} {i.zero_pad(2)}{drawn}".trim())
+    way = Way.all[rng.below(Way.all.size)]
     if way == :picked { _ = diary.find_or_add_argument(name) }
+    entries.push((name, way))
   }
 
   tab = open_with(diary, "/#more")
   fill_in(tab, "Lost", "Oak")
-  for i, (_, way) in entries { enter(tab, names[i], way) }
+  for (name, way) in entries { enter(tab, name, way) }
 
   tab.click("Save round")
-  expect charged(tab) == names
+  expect charged(tab) == entries.map(entry => entry.0)
 }
 
 test "every mark of punctuation stays in a name, however it's entered" {
