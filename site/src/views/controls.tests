@@ -1,5 +1,5 @@
 import test_tabs { BrowserTab, css, open_tab, role }
-import ./setup { fill_in, meet }
+import ./setup { fill_in, meet, open_with, small_season }
 
 with test_tabs
 
@@ -38,4 +38,58 @@ test "one form after another is saved at the first click, with the messages stil
   save_under_messages(tab, "Save answer")
   expect tab.texts(css(".answer h3")) == ["Retraining"]
   expect tab.is_visible("Too few rounds Met in 0 of your 3 rounds.")
+}
+
+// Only a popover can be drawn over a modal dialog.
+const floating = ":popover-open, :popover-open > *"
+
+test "no pile of messages covers a button or a field of any form, in any window" {
+  set_time_limit(120s)
+  tab = open_with(small_season(), "/#arguments/1")
+  for day in [1, 2, 3, 11] { tab.press_in("Delete Round 1 of Mar {day}, 2025", "enter") }
+
+  for is_full in [false, true] {
+    tab.set_storage_full(is_full)
+    tab.click("Log a round")
+    tab.click("Bye")
+    tab.press_in("Save round", "enter")
+  }
+
+  match each("Log a round", "Rewrite Pays back", "Rename or merge", "Delete argument") {
+    button if tab.count(role(:button, button)) == 1 => tab.press_in(button, "enter")
+    option => {
+      tab.press_in("Options", "enter")
+      tab.press_in(option, "enter")
+    }
+  }
+
+  expect tab.count(css(".toast")) == 5
+  expect tab.is_visible("Your changes couldn't be saved on this device.")
+  controls = "dialog :is(footer button, .confirm-buttons button, input, select, textarea)"
+  for (width, height) in [
+    (1280, 800), (1000, 700), (820, 1100), (640, 900), (390, 800), (320, 568), (844, 390),
+  ] {
+    tab.resize(width, height)
+    expect_clear_of(tab, floating, controls)
+  }
+}
+
+test "no field's suggestions or hint cover the form's buttons, however near the foot it is" {
+  set_time_limit(120s)
+  tab = open_tab("/")
+  tab.click("Explore a sample season")
+  tab.click("Log a round")
+  (field, text) = each(
+    ("Tournament", "o"),
+    ("Opponent", "e"),
+    ("Arguments you met", "s"),
+    ("Arguments you met", "New"),
+  )
+  for width in [390, 820] {
+    for height in 400..1000 by 50 {
+      tab.resize(width, height)
+      tab.type(field, text)
+      expect_clear_of(tab, ".floating-panel", "dialog footer button")
+    }
+  }
 }
