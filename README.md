@@ -21,6 +21,8 @@ Press **Log a round** after each round, or **Explore a sample season** to look a
 
 Under **Arguments you met**, a line that's typed or pasted is one argument, whatever punctuation it has. Pasted text of several lines is one argument for each line that isn't blank. Enter ends a name, and a name that's left in the field is kept on saving. Typing also searches the known arguments: click one, or move to it with the arrows and press Enter. Enter alone keeps what you typed, so "Jobs" is never taken for "Jobs, not handouts". Click a name to correct it.
 
+No message covers the buttons of an open form. Messages move beside the form, or in a narrow window to its title bar, with the newest on top.
+
 ## Where the brief was open
 
 - **What is a "stronger" opponent?** One with a higher rating going into the round, which the log shows.

@@ -63,6 +63,23 @@ dialog.form-sheet { width: min(38rem, 100vw); max-width: 100vw; padding: 0; over
 
 .form-sheet footer p { flex: 1 0 100%; margin: 0 }
 
+/* Messages are drawn above an open form, so they move to one side of it. Where there's no room for
+   that, they lie one on another in its title bar. #notices has Stet's own, as for full storage. */
+:root:has(:modal) {
+  .toasts { --toasts-inset: auto auto 1rem 1rem }
+  #notices { inset: 0.25rem 0.5rem auto auto }
+  .toasts, #notices { width: min(24rem, 100vw - 1rem); max-width: none }
+
+  @media (width < 72rem) {
+    .toasts { --toasts-inset: 0.25rem 0.5rem auto auto; display: grid; align-items: stretch }
+    .toast { grid-area: 1 / 1; margin: 0 }
+    .toast:focus-within { z-index: 1 }
+  }
+}
+
+/* Suggestions keep well in from the window's edges, so they can't be as wide as their field. */
+.form-sheet .floating-panel > * { min-width: 11rem }
+
 .fields {
   flex: 1;
   display: flex;

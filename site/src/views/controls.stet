@@ -4,6 +4,10 @@ import text_search
 import unicode
 import widgets/combobox
 import widgets/dialog
+import widgets/floating
+
+// Keeps a field's suggestions off the buttons at the foot of a FormSheet.
+pub const clear_of_buttons = floating.Placement { window_padding: 66 }
 
 // A form in a sheet at the side of the window. It asks before it throws away any changes.
 pub view FormSheet(
@@ -85,6 +89,7 @@ pub view NameField(label: Str, edit name: Text, known: [Text]) {
       text={@name}
       options={@matches.sorted()}
       no_options=""
+      placement={clear_of_buttons}
       on.input={@name = value}
       on.pick={@name = value}
     >

@@ -41,7 +41,7 @@ test "one form after another is saved at the first click, with the messages stil
 }
 
 // Only a popover can be drawn over a modal dialog.
-const floating = ":popover-open, :popover-open > *"
+const popovers = ":popover-open, :popover-open > *"
 
 test "no pile of messages covers a button or a field of any form, in any window" {
   set_time_limit(120s)
@@ -67,10 +67,11 @@ test "no pile of messages covers a button or a field of any form, in any window"
   expect tab.is_visible("Your changes couldn't be saved on this device.")
   controls = "dialog :is(footer button, .confirm-buttons button, input, select, textarea)"
   for (width, height) in [
-    (1280, 800), (1000, 700), (820, 1100), (640, 900), (390, 800), (320, 568), (844, 390),
+    (1280, 800), (1152, 600), (1000, 700), (820, 1100), (640, 900), (390, 800), (320, 568),
+    (844, 390),
   ] {
     tab.resize(width, height)
-    expect_clear_of(tab, floating, controls)
+    expect_clear_of(tab, popovers, controls)
   }
 }
 

@@ -5,6 +5,7 @@ import text_search
 import unicode
 import widgets/combobox
 import ../rules/names { lines_of }
+import ./controls
 
 // `on.change` is given the lines as they were entered, so some may be blank or repeated.
 pub view PhrasesField(id: HtmlName, label: Str, chosen: [Text], known: [Text], on.change: List<Text>) {
@@ -141,6 +142,7 @@ pub view PhrasesField(id: HtmlName, label: Str, chosen: [Text], known: [Text], o
     />
     <combobox.Listbox
       list={@list}
+      placement={controls.clear_of_buttons}
       no_options={if @search.is_empty() { "" } else { "Press Enter to add it." }}
     >
       view row(option) { {option} }
