@@ -1,4 +1,4 @@
-import test_tabs { open_tab }
+import test_tabs { BrowserTab, css, open_tab }
 import ./setup { open_with, small_season, table_rows }
 
 with test_tabs
@@ -20,4 +20,33 @@ test "rounds are listed newest first, each beside what was expected" {
 
 test "an empty log says so" {
   expect open_tab("/#rounds").is_visible("No rounds have been logged yet.")
+}
+
+fn sample_log() -> BrowserTab {
+  tab = open_tab("/")
+  tab.click("Explore a sample season")
+  tab.click("Rounds")
+  tab
+}
+
+// The most lines that any match takes. "Service cuts" always takes one.
+fn most_lines(tab: BrowserTab, selector: Str) -> F64 {
+  line = tab.bounding_boxes(css(".exchanges > div", text: "Service cuts"))[0].height
+  expect line < 25.0
+  tallest = tab.bounding_boxes(css(selector)).max_by(box => box.height) else panic("no match")
+  (tallest.height / line).round()
+}
+
+test "on an upright tablet, a round with two arguments takes four lines at most" {
+  tab = sample_log()
+  tab.resize(820, 1100)
+  expect table_rows(tab)[1]
+    == "Feb 27, 2027 Regionals Round 4 Hillcrest AN rated 1385 Con Won 65% +11 Fares punish the poor → Target the help (v2) Climate benefit → Walkers, not drivers (v1)"
+  expect most_lines(tab, "tbody tr:nth-child(2) .exchanges") <= 4.0
+  for verb in ["Edit", "Delete"] {
+    button = tab.bounding_box("{verb} Round 4 of Feb 27, 2027")
+    expect button.x + button.width <= 820.0
+  }
+
+  expect not tab.overflows_horizontally(css("html, :has(> table)"))
 }
