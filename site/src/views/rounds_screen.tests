@@ -29,9 +29,9 @@ fn sample_log() -> BrowserTab {
   tab
 }
 
-// The most lines that any match takes. "Service cuts" always takes one.
+// The most lines that any match takes. A stage always takes one.
 fn most_lines(tab: BrowserTab, selector: Str) -> F64 {
-  line = tab.bounding_boxes(css(".exchanges > div", text: "Service cuts"))[0].height
+  line = tab.bounding_boxes(css("td small", text: "Round 4"))[0].height
   expect line < 25.0
   tallest = tab.bounding_boxes(css(selector)).max_by(box => box.height) else panic("no match")
   (tallest.height / line).round()
@@ -49,4 +49,18 @@ test "on an upright tablet, a round with two arguments takes four lines at most"
   }
 
   expect not tab.overflows_horizontally(css("html, :has(> table)"))
+}
+
+test "from a tablet up, however it's sorted, no exchange takes over two lines and nothing scrolls" {
+  set_time_limit(120s)
+  tab = sample_log()
+  for heading in ["Tournament", "Opponent", "Side", "Result", "Chance", "Rating", "Date"] {
+    tab.click(css("th button", text: heading))
+    for width in [769, 800, 820, 900, 992, 1024, 1088, 1180, 1280] {
+      tab.resize(width, 1100)
+      is_roomy = most_lines(tab, ".exchanges > div") <= 2.0
+      scrolls = tab.overflows_horizontally(css("html, :has(> table), td"))
+      expect (heading, width, is_roomy, scrolls) == (heading, width, true, false)
+    }
+  }
 }
