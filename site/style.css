@@ -47,6 +47,14 @@ h3 { font-size: 1.2rem }
   .round-log td.wrap { width: 32%; min-width: 0 }
 }
 
+/* On a tablet, the short columns give their spare room to the arguments. They keep none for a sort
+   arrow that isn't showing, and "They forfeited" takes two lines. */
+@media (48rem < width < 68rem) {
+  .round-log th:not([aria-sort]) .table-icon { display: none }
+  .round-log td .badge { height: auto; white-space: normal }
+  .round-log td.wrap { width: 25% }
+}
+
 td small { display: block; color: var(--muted-foreground) }
 
 /* Forms. The buttons stay at the foot of the sheet, so they don't move as the form grows. */
