@@ -48,7 +48,8 @@ These are only tested:
 - The ratings and chances themselves, and the order that rounds are rated in, against Elo's formula and a plain model.
 - The verdict on a rewrite, an argument's status, and the suggested next step.
 - What the forms put in the diary, merging, deleting, saving, backups, and two tabs at once.
-- Everything that's drawn. Page tests read back the figures, lists, bars and chart.
+- That a round is charged to just the arguments that were entered, each under its whole name.
+- Everything that's drawn. Page tests read back the figures, lists, bars and chart. They also measure that nothing covers a form's buttons, and that the log fits a tablet.
 
 ## The code
 
