@@ -8,7 +8,13 @@ import ../rules/names { lines_of }
 import ./controls
 
 // `on.change` is given the lines as they were entered, so some may be blank or repeated.
-pub view PhrasesField(id: HtmlName, label: Str, chosen: [Text], known: [Text], on.change: List<Text>) {
+pub view PhrasesField(
+  id: HtmlName,
+  label: Str,
+  chosen: [Text],
+  known: [Text],
+  on.change: List<Text>,
+) {
   var text = ""
   var announcement = ""
 
