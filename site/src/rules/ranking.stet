@@ -17,6 +17,12 @@ pub fn Standing.of(argument: Argument, season: Season) -> Standing {
   spec met_in = season.debates.filter(debate => debate.rated.round.argument_ids.has(argument.id))
   claim result.record.cost() == met_in.sum(debate => debate.cost())
 
+  // It lists just those debates, in the season's order, and its figures are theirs.
+  claim result.argument == argument and identical(result.debates, met_in)
+  claim result.record.wins == met_in.count(debate => debate.rated.round.outcome == :won)
+  claim result.record.losses == met_in.count(debate => debate.rated.round.outcome == :lost)
+  claim result.record.expected == met_in.sum(debate => Int(debate.chance))
+
   debates = season.debates.filter(debate => debate.rated.round.argument_ids.has(argument.id))
   Standing { argument, debates, record: Record.of(debates) }
 }

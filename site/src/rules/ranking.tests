@@ -26,6 +26,20 @@ test "a round counts in full for each argument in it, and only once" {
   expect ranked.map(it => it.record.cost()) == [50, 50, 0]
 }
 
+test "an argument lists the debates that it was met in, in order, with their wins and losses" {
+  rounds = [
+    round_on(5, "Oak", :lost, met: [1, 1]),
+    round_on(4, "Elm", :they_forfeited, met: [1]),
+    round_on(3, "Yew", :won, met: [2]),
+    round_on(2, "Ash", :won, met: [2, 1]),
+    round_on(1, "Fir", :lost, met: [1]),
+  ]
+
+  found = Standing.of(argument(1, "Cost"), Season(rounds, Levels {}))
+  expect found.debates.map(debate => debate.rated.round.id) == [1, 2, 5]
+  expect (found.record.wins, found.record.losses) == (1, 2)
+}
+
 test "the short list needs three meetings and half a win, and skips what's set aside" {
   var old_topic = standing("Old topic", 0, 5, 300)
   old_topic.argument.is_set_aside = true

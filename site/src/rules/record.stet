@@ -5,6 +5,9 @@ import ./season { Debate }
 pub data Record { wins: Int, losses: Int, expected: Int }
 
 pub fn Record.of(debates: [Debate]) -> Record {
+  claim result.wins == debates.count(debate => debate.rated.round.outcome == :won)
+  claim result.losses == debates.count(debate => debate.rated.round.outcome != :won)
+  claim result.expected == debates.sum(debate => Int(debate.chance))
   claim result.rounds() == debates.size
   claim result.cost() == debates.sum(debate => debate.cost())
 

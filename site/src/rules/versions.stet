@@ -15,7 +15,12 @@ pub data Version {
 // People count versions from 1.
 pub fn Version.number(self) -> Int { @index + 1 }
 
-pub fn Version.record(self) -> Record { Record.of(@debates) }
+pub fn Version.record(self) -> Record {
+  claim result.wins == @debates.count(debate => debate.rated.round.outcome == :won)
+  claim result.rounds() == @debates.size and result.cost() == @debates.sum(debate => debate.cost())
+
+  Record.of(@debates)
+}
 
 pub fn of_answer(answer: Answer, season: Season) -> List<Version> {
   claim result.size == answer.wording.rewrites.size + 1
