@@ -16,12 +16,43 @@ pub data Rated { round: Round, ours: Int, theirs: Int, change: Int }
 pub fn Rated.ours_after(self) -> Int { @ours + @change }
 pub fn Rated.theirs_after(self) -> Int { @theirs - @change }
 
+// Our rating is where the last of these debates left it, or else our starting level.
+pub spec fn our_rating_after(history: [Rated], levels: Levels) -> Int {
+  last = history.last() else return levels.ours.rating
+  last.ours + last.change
+}
+
+// A pair's rating is where the last of their own debates left it, or else their starting level.
+pub spec fn their_rating_after(history: [Rated], name_key: Text, levels: Levels) -> Int {
+  last = history.last() else return (levels.opponents.get(name_key) else Level.average).rating
+  if unicode.name_key(last.round.opponent) == name_key { return last.theirs - last.change }
+  their_rating_after(history[..history.size - 1], name_key, levels)
+}
+
+// Both pairs go into each debate with their own ratings, which then move by Elo's rule.
+pub spec fn is_running(history: [Rated], levels: Levels) -> Bool {
+  every at, rated in history {
+    rated.ours == our_rating_after(history[..at], levels)
+      and rated.theirs
+        == their_rating_after(history[..at], unicode.name_key(rated.round.opponent), levels)
+      and rated.change
+        == elo.change(elo.chance(rated.ours, rated.theirs), rated.round.outcome == :won)
+  }
+}
+
 // Rates the rounds one after another, in the order that they're given.
 pub fn rate(rounds: [Round], levels: Levels) -> List<Rated> {
   claim identical(result.map(rated => rated.round), rounds)
+  claim is_running(result, levels)
 
   var history = List<Rated>(), ours = levels.ours.rating, opponents = Map<Text, Int>()
   for round in rounds {
+    invariant is_running(history, levels) and ours == our_rating_after(history, levels)
+    invariant every key: Text {
+      their_rating_after(history, key, levels)
+        == (opponents.get(key) else their_rating_after([], key, levels))
+    }
+
     name = unicode.name_key(round.opponent)
     theirs = opponents.get(name) else levels.of_opponent(round.opponent).rating
     change = elo.change(elo.chance(ours, theirs), round.outcome == :won)

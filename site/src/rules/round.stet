@@ -50,3 +50,17 @@ pub data Round {
 
 // Rounds sort by this into the order in which they took place.
 pub fn Round.order(self) -> (Int, Int, Int) { (@day.day_number(), Int(@stage), @id) }
+
+// Rounds take place by day, then by stage, and then in the order that they were first logged.
+pub spec fn Round.is_before(self, other: Round) -> Bool {
+  if @day != other.day { return @day < other.day }
+  if @stage != other.stage { Int(@stage) < Int(other.stage) } else { @id < other.id }
+}
+
+pub proof fn order_is_by_time(a: Round, b: Round) {
+  about Round.is_before
+  claim a.is_before(b) == (a.order() < b.order())
+
+  time.epoch_day_is_monotonic(a.day, b.day)
+  time.epoch_day_is_monotonic(b.day, a.day)
+}

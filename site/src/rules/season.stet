@@ -36,6 +36,24 @@ pub fn Season.new(rounds: [Round], levels: Levels) -> Season {
     rounds.filter(round => round.outcome.is_debated),
   )
 
+  // They're rated in the order that they took place, however they were logged.
+  claim every later, debate in result.debates {
+    every earlier in 0..later {
+      not debate.rated.round.is_before(result.debates[earlier].rated.round)
+    }
+  }
+
+  // So `theirs`, which says who is stronger, is that opponent's own rating going into the round.
+  spec all_rated = result.debates.map(debate => debate.rated)
+  claim ratings.is_running(all_rated, levels)
+  claim result.rating == ratings.our_rating_after(all_rated, levels)
+  claim result.strength
+    == if all_rated.is_empty() {
+      levels.ours.rating
+    } else {
+      all_rated.sum(rated => rated.ours) / all_rated.size
+    }
+
   debated = rounds.filter(round => round.outcome.is_debated)
   history = ratings.rate(debated.sorted_by(round => round.order()), levels)
   strength = average_rating(history) else levels.ours.rating

@@ -24,6 +24,12 @@ test "rounds are rated by day and then by stage, whatever order they were logged
   expect season.debates.map(debate => debate.rated.round.opponent) == ["Ash", "Elm", "Oak"]
 }
 
+test "rounds of one day and stage are rated as they were first logged, even after an Undo" {
+  first = round_on(1, "Oak", :won)
+  second = Round { ..round_on(1, "oak", :lost), id: 2 }
+  expect ratings_of(Season([second, first], Levels {})) == [(1500, 1500, 16), (1516, 1484, -18)]
+}
+
 test "a season of byes and forfeits leaves us where we started" {
   outcome = each(Outcome.bye, Outcome.they_forfeited, Outcome.we_forfeited)
   season = Season([round_on(1, "Oak", outcome, met: [7])], Levels { ours: :strong })
