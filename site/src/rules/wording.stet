@@ -54,26 +54,72 @@ pub fn Wording.rewrite(edit self, since: Date, text: Str) {
     if day < since { @version_on(day) == (old self).version_on(day) }
   }
 
+  claim if succeeds {
+    every day: Date { (@version_on(day) == @latest()) == (since <= day) }
+  }
+
   if @rewrites.last() is some(last) and since <= last.since { fail Clash.not_after(last.since) }
   @rewrites.push(Rewrite { since, text })
 }
 
 // Mends a slip in a version's text, without making a new version.
 pub fn Wording.correct_text(edit self, version: Size, text: Str) {
+  claim @latest() == old @latest() and @text_of(version) == text
+  claim every other in 0..=@latest() {
+    other == version or @text_of(other) == (old self).text_of(other)
+  }
+
+  // No round moves.
+  claim every other in 0..=@latest() { @first_day(other) == (old self).first_day(other) }
+  claim every day: Date { @version_on(day) == (old self).version_on(day) }
+
   if version == 0 { @original = text } else { @rewrites[version - 1].text = text }
+}
+
+// When a version's first day becomes `since`, just the days between its old and new first days
+// move. An earlier start takes them from the version before, and a later one gives them back.
+pub spec fn Wording.version_once_redated(self, version: Size, since: Date, day: Date) -> Int {
+  was = @first_day(version) else return @version_on(day)
+  if since <= day < was { return version }
+  if was <= day < since { version - 1 } else { @version_on(day) }
 }
 
 pub fn Wording.correct_first_day(edit self, version: Size, since: Date) {
   require 1 <= version <= @rewrites.size
+  claim succeeds == every at, other in old @rewrites {
+    (at + 1 >= version or other.since < since) and (at + 1 <= version or since < other.since)
+  }
+
+  claim if fails { identical(self, old self) } else { @first_day(version) == since }
+  claim @latest() == old @latest()
+  claim every other in 0..=@latest() { @text_of(other) == (old self).text_of(other) }
+  claim if succeeds {
+    every day: Date {
+      @version_on(day) == (old self).version_once_redated(version, since, day)
+    }
+  }
 
   if @first_day(version - 1) is some(before) and since <= before { fail Clash.not_after(before) }
   if @first_day(version + 1) is some(after) and after <= since { fail Clash.not_before(after) }
   @rewrites[version - 1].since = since
 }
 
-// The days that the version covered go back to the one before it.
+// The days that the version covered go back to the one before it. Every other day keeps its version
+// and that version's text, though the later ones are numbered one lower.
+pub spec fn Wording.is_without(self, version: Size, before: Wording) -> Bool {
+  @latest() == before.latest() - 1
+    and (every kept in 0..=@latest() {
+      @text_of(kept) == before.text_of(if kept < version { kept } else { kept + 1 })
+    })
+    and every day: Date {
+      @version_on(day)
+        == before.version_on(day) - if before.version_on(day) < version { 0 } else { 1 }
+    }
+}
+
 pub fn Wording.withdraw(edit self, version: Size) {
   require 1 <= version <= @rewrites.size
+  claim @is_without(version, old self)
 
   _ = @rewrites.remove(version - 1)
 }

@@ -1,4 +1,5 @@
 import test_tabs { BrowserTab, css, open_tab }
+import ../rules/fixtures { march }
 import ./setup { open_with, rewritten_season, small_season, table_rows }
 
 with test_tabs
@@ -63,4 +64,16 @@ test "a version can be deleted, and so can a whole answer" {
   tab.click("Delete Pays back")
   tab.click("Delete")
   expect tab.is_visible("You haven't prepared an answer to this yet.")
+}
+
+test "a version isn't deleted if another tab has changed the answer since the question was asked" {
+  var diary = rewritten_season()
+  diary.change_wording(diary.answers[0].id, it => it.rewrite(march(13), "Fares pay for it."))
+  (first, second) = (open_with(diary, "/#arguments/1"), open_tab("/#arguments/1"))
+  first.click("Delete version 2 of Pays back")
+  second.click("Delete version 2 of Pays back")
+  first.click("Delete")
+  second.click("Delete")
+  expect second.texts(css(".wording")) == ["It pays for itself.", "Fares pay for it."]
+  expect second.texts(css(".version-record strong")) == ["2–3", "0–1"]
 }

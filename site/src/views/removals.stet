@@ -25,10 +25,7 @@ pub action delete_version(answer: Answer, index: Size) {
   skip if running
 
   if await ask("Delete version {index + 1}?", "Its rounds will count for version {index}.") {
-    store.change(diary => {
-      // If another tab has changed the answer meanwhile, the index may mean a different version.
-      if diary.answers.has(answer) { diary.change_wording(answer.id, it => it.withdraw(index)) }
-    })
+    store.change(diary => diary.remove_version(answer, index))
   }
 }
 
