@@ -21,16 +21,52 @@ pub type Problem = no_title | title_taken | no_new_text | no_day | clash(Clash) 
 
 // A rewrite starts today, unless that would claim rounds which were debated with the old wording.
 pub fn AnswerDraft.rewriting(answer: Answer, diary: Diary, today: Date) -> AnswerDraft {
+  claim result.purpose == :rewrite(answer) and result.argument_id == answer.argument_id
+
+  // It starts on the first free day from today on.
+  claim every day: Date {
+    (today <= day and is_free(day, answer, diary))
+      == (result.first_day is some(first) and first <= day)
+  }
+
   taken = rounds_using(answer, diary).map(round => round.day)
     + answer.wording.rewrites.map(it => it.since)
-  first_free_day = taken.max()?.plus_days(1) else today
+  first_day: Date? = if taken.max() is some(last) and today <= last {
+    day_after(last)
+  } else {
+    today
+  }
+
   AnswerDraft {
     argument_id: answer.argument_id,
     purpose: :rewrite(answer),
     title: answer.title,
     text: answer.wording.text_of(answer.wording.latest()),
-    first_day: max(today, first_free_day),
+    first_day,
   }
+}
+
+// It's none at the end of the calendar.
+fn day_after(day: Date) -> Date? {
+  claim every other: Date { (day < other) == (result is some(next) and next <= other) } by {
+    time.epoch_day_round_trip(day)
+    time.epoch_day_round_trip(other)
+    time.epoch_day_is_monotonic(day, other)
+    time.date_round_trip_from_day(time.epoch_day(day) + 1)
+    time.epoch_day_is_monotonic(other, time.date_of_epoch_day(time.epoch_day(day) + 1))
+  }
+
+  day.plus_days(1)
+}
+
+// A version that began on this day would take no logged round, and clash with no other version.
+spec fn is_free(day: Date, answer: Answer, diary: Diary) -> Bool {
+  (every round in diary.rounds { not counts_for(round, answer) or round.day < day })
+    and every rewrite in answer.wording.rewrites { rewrite.since < day }
+}
+
+spec fn counts_for(round: Round, answer: Answer) -> Bool {
+  (round.outcome is :won | :lost) and round.answer_ids.has(answer.id)
 }
 
 pub fn AnswerDraft.correcting(answer: Answer, version: Size) -> AnswerDraft {
