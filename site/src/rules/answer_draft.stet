@@ -29,6 +29,13 @@ pub fn AnswerDraft.rewriting(answer: Answer, diary: Diary, today: Date) -> Answe
       == (result.first_day is some(first) and first <= day)
   }
 
+  // So no round moves unless the date is changed.
+  claim every round in diary.rounds {
+    if counts_for(round, answer) {
+      result.version_after(round.day) == answer.wording.version_on(round.day)
+    }
+  }
+
   taken = rounds_using(answer, diary).map(round => round.day)
     + answer.wording.rewrites.map(it => it.since)
   first_day: Date? = if taken.max() is some(last) and today <= last {
@@ -70,6 +77,11 @@ spec fn counts_for(round: Round, answer: Answer) -> Bool {
 }
 
 pub fn AnswerDraft.correcting(answer: Answer, version: Size) -> AnswerDraft {
+  claim result.purpose == :correct(answer, version) and result.argument_id == answer.argument_id
+
+  // No round moves unless the date is changed.
+  claim every day: Date { result.version_after(day) == answer.wording.version_on(day) }
+
   AnswerDraft {
     argument_id: answer.argument_id,
     purpose: :correct(answer, version),
@@ -92,7 +104,41 @@ fn AnswerDraft.original(self) -> Answer? {
 
 pub fn AnswerDraft.has_first_day(self) -> Bool { @purpose is not :add | :correct(_, 0) }
 
+// The version that a round on this day should be credited to, once the draft is saved.
+spec fn AnswerDraft.version_after(self, day: Date) -> Int {
+  match (@purpose, @first_day) {
+    (:add, _) => 0
+    (:rewrite(answer), some(since)) if since <= day => answer.wording.latest() + 1
+    (:correct(answer, version), some(since)) =>
+      answer.wording.version_once_redated(version, since, day)
+    (:rewrite(answer) | :correct(answer, _), _) => answer.wording.version_on(day)
+  }
+}
+
+// The draft's text is in the version that it was written for, and the others keep theirs.
+spec fn AnswerDraft.is_written_in(self, saved: Wording) -> Bool {
+  (every day: Date { saved.version_on(day) == @version_after(day) }) and match @purpose {
+    :add => saved.latest() == 0 and saved.original == unicode.trim(@text)
+    :rewrite(answer) => saved.latest() == answer.wording.latest() + 1
+      and @is_text_of(saved.latest(), saved, answer.wording)
+    :correct(answer, version) =>
+      saved.latest() == answer.wording.latest() and @is_text_of(version, saved, answer.wording)
+  }
+}
+
+spec fn AnswerDraft.is_text_of(self, written: Size, saved: Wording, before: Wording) -> Bool {
+  every version in 0..=saved.latest() {
+    if version == written {
+      saved.text_of(version) == unicode.trim(@text)
+    } else {
+      saved.text_of(version) == before.text_of(version)
+    }
+  }
+}
+
 fn AnswerDraft.new_wording(self) -> Wording fails Problem {
+  claim if succeeds { @is_written_in(result) }
+
   text = unicode.trim(@text)
   var changed = @original()?.wording else return Wording(text)
   if @purpose is :correct(_, version) {
@@ -119,6 +165,33 @@ pub fn AnswerDraft.rounds_moved(self, diary: Diary) -> Int {
 
 pub fn AnswerDraft.save(self, edit diary: Diary) {
   claim if fails { identical(diary, old diary) }
+  claim identical(diary.rounds, old diary.rounds) and identical(diary.levels, old diary.levels)
+  claim identical(diary.arguments, old diary.arguments)
+  claim if succeeds and @purpose is :add {
+    diary.answers.last() is some(added)
+      and diary.answers == old diary.answers + [added]
+      and added.argument_id == @argument_id
+      and @is_written_in(added.wording)
+  }
+
+  // Just the draft's own answer changes, and just the rounds that the form counted are moved.
+  claim if succeeds and @original() is some(answer) {
+    (old diary.answers).has(answer)
+      and diary.answers.size == old diary.answers.size
+      and every at, was in old diary.answers {
+        now = diary.answers[at]
+        if was != answer {
+          now == was
+        } else {
+          now == Answer { ..was, title: unicode.trim(@title), wording: now.wording }
+            and @is_written_in(now.wording)
+            and @rounds_moved(old diary) == diary.rounds.count(round => {
+              counts_for(round, was)
+                and now.wording.version_on(round.day) != was.wording.version_on(round.day)
+            })
+        }
+      }
+  }
 
   original = @original()
   if diary.argument(@argument_id) is none { fail Problem.changed_elsewhere }
