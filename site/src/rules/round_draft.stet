@@ -6,9 +6,23 @@ import ./elo { Level }
 import ./names { is_same_name }
 import ./round { Outcome, Round, Side, Stage }
 
-// An argument that was met, and what was said to it. The argument may be new to the diary, and
-// `new_answer` may name an answer that is.
-pub data Met { key title: Text, answer_ids: List<Int> = [], new_answer: Text = "" }
+// An argument that was met, and what was said to it. The argument has no id if it's new to the
+// diary, and `new_answer` may name an answer that is.
+pub data Met {
+  key title: Text,
+  argument_id: Int? = none,
+  answer_ids: List<Int> = [],
+  new_answer: Text = "",
+}
+
+// Another tab has renamed, merged or deleted the argument since it was entered.
+fn Met.is_stale(self, diary: Diary) -> Bool {
+  @argument_id is some(id) and diary.argument(id)?.title != @title
+}
+
+pub fn Met.known_id(self, diary: Diary) -> Int? {
+  if @argument_id is none { diary.argument_titled(@title)?.id } else { @argument_id }
+}
 
 pub data RoundDraft {
   id: Int? = none,
@@ -29,6 +43,7 @@ pub table Problem | message: Str {
   no_outcome      | "Choose a result."
   no_opponent     | "Say who you debated."
   no_side         | "Choose the side that you were on."
+  stale_argument  | "An argument here was renamed, merged or deleted in another tab. Remove it, and enter it again."
 }
 
 // Carries on from the day's last round, if there is one.
@@ -50,12 +65,18 @@ pub fn RoundDraft.editing(round: Round, diary: Diary) -> RoundDraft {
     first_impression: diary.levels.of_opponent(round.opponent),
     side: if round.outcome.is_debated { round.side } else { none },
     outcome: round.outcome,
-    met: arguments.map(argument => {
-      answer_ids = diary.answers_to(argument.id).map(answer => answer.id)
-      Met { title: argument.title, answer_ids: answer_ids.filter(id => round.answer_ids.has(id)) }
+    met: arguments.map(argument => Met {
+      title: argument.title,
+      argument_id: argument.id,
+      answer_ids: answers_among(round.answer_ids, argument.id, diary),
     }),
     notes: round.notes,
   }
+}
+
+// Those of the ids that belong to this argument's answers.
+fn answers_among(ids: [Int], argument_id: Int, diary: Diary) -> List<Int> {
+  diary.answers_to(argument_id).map(answer => answer.id).filter(id => ids.has(id))
 }
 
 // A first impression is only asked for, and only saved, while this is true.
@@ -79,6 +100,7 @@ pub fn RoundDraft.save(self, edit diary: Diary, today: Date) -> Round {
   outcome = @outcome else fail Problem.no_outcome
   if outcome.is_debated and unicode.trim(@opponent).is_empty() { fail Problem.no_opponent }
   if outcome.is_debated and @side is none { fail Problem.no_side }
+  if outcome.is_debated and @met.any(met => met.is_stale(diary)) { fail Problem.stale_argument }
 
   var round = Round {
     id: @id else diary.new_id(),
@@ -107,9 +129,9 @@ pub fn RoundDraft.save(self, edit diary: Diary, today: Date) -> Round {
 fn register(all_met: [Met], edit diary: Diary) -> (List<Int>, List<Int>) {
   var argument_ids = List<Int>(), answer_ids = List<Int>()
   for met in all_met {
-    argument_id = diary.find_or_add_argument(met.title)
+    argument_id = met.argument_id else diary.find_or_add_argument(met.title)
     argument_ids.push(argument_id)
-    answer_ids.extend(met.answer_ids)
+    answer_ids.extend(answers_among(met.answer_ids, argument_id, diary))
     if unicode.trim(met.new_answer).is_empty() { continue }
 
     known_id = diary.answer_titled(argument_id, met.new_answer)?.id
@@ -123,9 +145,11 @@ fn register(all_met: [Met], edit diary: Diary) -> (List<Int>, List<Int>) {
 pub fn choose(titles: [Text], before: [Met], diary: Diary) -> List<Met> {
   var chosen = List<Met>()
   for typed in titles {
-    title: Text = diary.argument_titled(typed)?.title else unicode.trim(typed)
+    known = diary.argument_titled(typed)
+    title: Text = known?.title else unicode.trim(typed)
     if title.is_empty() or chosen.any(met => is_same_name(met.title, title)) { continue }
-    chosen.push(before.first_where(met => met.title == title) else Met { title })
+    chosen.push(before.first_where(met => met.title == title)
+      else Met { title, argument_id: known?.id })
   }
 
   chosen

@@ -47,3 +47,11 @@ test "the next round of the day is at the same tournament, one stage on" {
     == RoundDraft { day: march(5), tournament: "State", stage: :round_4 }
   expect RoundDraft.next(diary, march(12)) == RoundDraft { day: march(12) }
 }
+
+test "a tick that the form no longer shows isn't saved" {
+  var diary = Diary()
+  safety = diary.find_or_add_argument("Safety")
+  lights = diary.add_answer(safety, "Lights", "")
+  draft = RoundDraft { ..filled_in(), met: [Met { title: "Cost", answer_ids: [lights, 99] }] }
+  expect draft.save(edit diary, march(5)).answer_ids == []
+}

@@ -19,8 +19,7 @@ pub view MetFields(edit met: List<Met>, day: Date?) {
 }
 
 view AnswersUsed(edit met: Met, day: Date?) {
-  live argument = store.diary.argument_titled(@met.title)
-  live answers: List<Answer> = @argument.map(it => store.diary.answers_to(it.id)) else []
+  live answers: List<Answer> = @met.known_id(store.diary).map(id => store.diary.answers_to(id)) else []
 
   fn tick(id: Int, is_used: Bool) {
     @met.answer_ids.retain(other => other != id)

@@ -1,4 +1,4 @@
-import test_tabs { css, open_tab, role, wait }
+import test_tabs { BrowserTab, css, open_tab, role, wait }
 import ./setup { fill_in, meet, open_with, small_season, table_rows }
 
 with test_tabs
@@ -136,4 +136,39 @@ test "an answer that's unticked loses the round" {
   tab.click("Pays back · version 1")
   tab.click("Save round")
   expect tab.texts(css(".version-record")) == ["2–3 −0.62 vs expected"]
+}
+
+fn rename(tab: BrowserTab, title: Str, button: Str) {
+  tab.click("Options")
+  tab.click("Rename or merge")
+  tab.type("Name", title)
+  tab.click(button)
+}
+
+test "a round doesn't bring back an argument that another tab has just renamed or merged" {
+  (title, button) = each(("Price", "Save argument"), ("Safety", "Merge"))
+  (first, second) = (open_with(small_season(), "/#rounds"), open_tab("/#arguments/1"))
+  fill_in(first, "Won", "Ash")
+  meet(first, "Cost")
+  first.click("Pays back · version 1")
+  rename(second, title, button)
+  first.click("Save round")
+  expect table_rows(first)[0].starts_with("Mar 13, 2025")
+  expect first.is_visible(
+    "An argument here was renamed, merged or deleted in another tab. Remove it, and enter it again."
+  )
+
+  first.click("Remove: Cost")
+  meet(first, title)
+  first.click("Pays back · version 1")
+  first.click("Save round")
+  expect table_rows(first)[0].ends_with("+18 {title} → Pays back (v1)")
+}
+
+test "an edit doesn't take a round from an argument that another tab has just renamed" {
+  (first, second) = (open_with(small_season(), "/#rounds"), open_tab("/#arguments/1"))
+  first.click("Edit Round 1 of Mar 13, 2025")
+  rename(second, "Price", "Save argument")
+  first.click("Save round")
+  expect table_rows(first)[0].ends_with("−26 Price → Pays back (v1)")
 }
