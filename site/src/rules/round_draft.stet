@@ -24,8 +24,9 @@ pub fn Met.known_id(self, diary: Diary) -> Int? {
   if @argument_id is none { diary.argument_titled(@title)?.id } else { @argument_id }
 }
 
+// `original` is the round that's being edited, as it was when the draft began.
 pub data RoundDraft {
-  id: Int? = none,
+  original: Round? = none,
   day: Date?,
   tournament: Text = "",
   stage: Stage = :round_1,
@@ -44,6 +45,7 @@ pub table Problem | message: Str {
   no_opponent     | "Say who you debated."
   no_side         | "Choose the side that you were on."
   stale_argument  | "An argument here was renamed, merged or deleted in another tab. Remove it, and enter it again."
+  stale_round     | "This round was changed in another tab. Cancel, and start again."
 }
 
 // Carries on from the day's last round, if there is one.
@@ -57,12 +59,11 @@ pub fn RoundDraft.next(diary: Diary, day: Date) -> RoundDraft {
 pub fn RoundDraft.editing(round: Round, diary: Diary) -> RoundDraft {
   arguments = diary.arguments.filter(argument => round.argument_ids.has(argument.id))
   RoundDraft {
-    id: round.id,
+    original: round,
     day: round.day,
     tournament: round.tournament,
     stage: round.stage,
     opponent: round.opponent,
-    first_impression: diary.levels.of_opponent(round.opponent),
     side: if round.outcome.is_debated { round.side } else { none },
     outcome: round.outcome,
     met: arguments.map(argument => Met {
@@ -82,8 +83,15 @@ fn answers_among(ids: [Int], argument_id: Int, diary: Diary) -> List<Int> {
 // A first impression is only asked for, and only saved, while this is true.
 pub fn RoundDraft.is_first_meeting(self, diary: Diary) -> Bool {
   not diary.rounds.any(round => {
-    round.id != @id and round.outcome.is_debated and is_same_name(round.opponent, @opponent)
+    round.id != @original?.id
+      and round.outcome.is_debated
+      and is_same_name(round.opponent, @opponent)
   })
+}
+
+// Until a level is chosen, the opponent keeps the one they have, even if their name is corrected.
+pub fn RoundDraft.level(self, diary: Diary) -> Level {
+  @first_impression else diary.levels.of_opponent(@original?.opponent else @opponent)
 }
 
 pub fn RoundDraft.save(self, edit diary: Diary, today: Date) -> Round {
@@ -95,6 +103,7 @@ pub fn RoundDraft.save(self, edit diary: Diary, today: Date) -> Round {
     identical(diary.levels, old diary.levels) and identical(diary.arguments, old diary.arguments)
   }
 
+  if @original is some(original) and not diary.rounds.has(original) { fail Problem.stale_round }
   day = @day else fail Problem.no_day
   if today < day { fail Problem.future_day }
   outcome = @outcome else fail Problem.no_outcome
@@ -103,7 +112,7 @@ pub fn RoundDraft.save(self, edit diary: Diary, today: Date) -> Round {
   if outcome.is_debated and @met.any(met => met.is_stale(diary)) { fail Problem.stale_argument }
 
   var round = Round {
-    id: @id else diary.new_id(),
+    id: @original?.id else diary.new_id(),
     day,
     tournament: unicode.trim(@tournament),
     stage: @stage,
@@ -114,7 +123,8 @@ pub fn RoundDraft.save(self, edit diary: Diary, today: Date) -> Round {
   }
 
   if outcome.is_debated {
-    if @first_impression is some(level) and @is_first_meeting(diary) {
+    level = @level(diary)
+    if @is_first_meeting(diary) and level != diary.levels.of_opponent(@opponent) {
       diary.set_opponent_level(@opponent, level)
     }
 

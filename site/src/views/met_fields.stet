@@ -19,7 +19,8 @@ pub view MetFields(edit met: List<Met>, day: Date?) {
 }
 
 view AnswersUsed(edit met: Met, day: Date?) {
-  live answers: List<Answer> = @met.known_id(store.diary).map(id => store.diary.answers_to(id)) else []
+  live answers: List<Answer> =
+    @met.known_id(store.diary).map(id => store.diary.answers_to(id)) else []
 
   fn tick(id: Int, is_used: Bool) {
     @met.answer_ids.retain(other => other != id)

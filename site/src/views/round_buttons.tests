@@ -1,5 +1,5 @@
 import json
-import test_tabs
+import test_tabs { open_tab }
 import ../rules/fixtures { round_on }
 import ./setup { open_with, small_season, table_rows }
 
@@ -40,4 +40,30 @@ test "Undo doesn't overwrite a round in a backup that another tab has just resto
   restored = table_rows(tab)
   tab.click("Undo")
   expect table_rows(tab) == restored
+}
+
+test "an unchanged edit doesn't undo another tab's correction, or bring back a deleted round" {
+  (first, second) = (open_with(small_season(), "/#rounds"), open_tab("/#rounds"))
+  first.click("Edit Round 1 of Mar 3, 2025")
+  if each(false, true) {
+    second.click("Delete Round 1 of Mar 3, 2025")
+  } else {
+    second.click("Edit Round 1 of Mar 3, 2025")
+    second.click("We forfeited")
+    second.click("Save round")
+  }
+
+  before = table_rows(second)
+  first.click("Save round")
+  expect table_rows(second) == before
+  expect first.is_visible("This round was changed in another tab. Cancel, and start again.")
+}
+
+test "an unchanged edit doesn't undo a starting level that another tab has set" {
+  (first, second) = (open_with(small_season(), "/#rounds"), open_tab("/#ratings"))
+  first.click("Delete Round 1 of Mar 10, 2025")
+  first.click("Edit Round 1 of Mar 3, 2025")
+  second.type("Yew started as", "Strong (1650)")
+  first.click("Save round")
+  expect table_rows(first)[4].contains("Yew rated 1650")
 }

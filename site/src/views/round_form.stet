@@ -49,12 +49,12 @@ view Form(start: RoundDraft) {
     }
 
     @opened = none
-    if start.id is none { @last_added = (round, today) }
+    if start.original is none { @last_added = (round, today) }
     if not store.has_save_failed { toasts.show(summary(round.id), kind: :success) }
   }
 
   <FormSheet
-    title={if start.id is none { "Log a round" } else { "Edit round" }}
+    title={if start.original is none { "Log a round" } else { "Edit round" }}
     submit_label="Save round"
     is_changed={@draft != start}
     problem={@problem?.message}
@@ -107,14 +107,12 @@ view WhenFields(edit draft: RoundDraft) {
 }
 
 view DebateFields(edit draft: RoundDraft) {
-  live level = @draft.first_impression else store.diary.levels.of_opponent(@draft.opponent)
-
   if @draft.is_first_meeting(store.diary) {
     <Choice
       legend="How strong were they, going in?"
       name="level"
       options={Level.all}
-      chosen={@level}
+      chosen={@draft.level(store.diary)}
       on.pick={@draft.first_impression = value}
     >
       view label(option) { {option.label} }
