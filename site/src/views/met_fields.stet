@@ -1,7 +1,7 @@
 // The part of the round form that says which arguments were met, and which answers they got.
 import time { Date }
+import ../rules/met { Met, choose }
 import ../rules/playbook { Answer }
-import ../rules/round_draft { Met }
 import ../store
 import ./phrases_field { PhrasesField }
 
@@ -12,7 +12,7 @@ pub view MetFields(edit met: List<Met>, day: Date?) {
       label="Arguments you met"
       chosen={@met.map(it => it.title)}
       known={store.diary.arguments.map(it => it.title)}
-      on.change={@met = round_draft.choose(value, @met, store.diary)}
+      on.change={@met = choose(value, @met, store.diary)}
     />
   </div>
   for i, chosen in @met key chosen.title { <AnswersUsed met={edit @met[i]} day={day}/> }
