@@ -2,7 +2,7 @@
 import json { Json }
 import unicode
 import ./elo { Level }
-import ./names { is_same_name }
+import ./names { is_same_name, is_typed_as }
 import ./playbook { Answer, Argument }
 import ./ratings { Levels }
 import ./round { Round }
@@ -82,6 +82,13 @@ pub fn Diary.remove_round(edit self, id: Int) {
 
 // Returns the id of the argument with this title, which is added if there's none.
 pub fn Diary.find_or_add_argument(edit self, title: Str) -> Int {
+  claim any argument in @arguments { argument.id == result and is_typed_as(argument.title, title) }
+  claim if (old @arguments).any(argument => is_same_name(argument.title, title)) {
+    identical(self, old self)
+  } else {
+    @arguments == old @arguments + [Argument { id: result, title: unicode.trim(title) }]
+  }
+
   if @argument_titled(title) is some(known) { return known.id }
   id = @new_id()
   @arguments.push(Argument { id, title: unicode.trim(title) })

@@ -3,9 +3,13 @@ import time { Date }
 import unicode
 import ./diary { Diary }
 import ./elo { Level }
-import ./met { Met, answers_among, register }
+import ./met {
+  Met, answers_among, are_arguments_of, has_no_other_answers, has_ticked_answers, has_typed_answers,
+  only_adds, register,
+}
 import ./names { is_same_name }
 import ./round { Outcome, Round, Side, Stage }
+import ./season { Season }
 
 // `original` is the round that's being edited, as it was when the draft began.
 pub data RoundDraft {
@@ -72,13 +76,76 @@ pub fn RoundDraft.level(self, diary: Diary) -> Level {
   @first_impression else diary.levels.of_opponent(@original?.opponent else @opponent)
 }
 
+spec fn RoundDraft.can_be_saved(self, diary: Diary, today: Date) -> Bool {
+  (@day is some(day) and day <= today)
+    and @outcome is not none
+    and (if @original is some(original) { diary.rounds.has(original) })
+    and if @outcome == :won or @outcome == :lost {
+      not unicode.trim(@opponent).is_empty()
+        and @side is not none
+        and every met in @met { not met.is_stale(diary) }
+    }
+}
+
 pub fn RoundDraft.save(self, edit diary: Diary, today: Date) -> Round {
+  claim succeeds == @can_be_saved(old diary, today)
   claim if fails { identical(diary, old diary) } else { diary.rounds.has(result) }
   claim if succeeds { @day == result.day and @outcome == result.outcome }
+  claim if succeeds {
+    result.opponent == (if result.outcome == :bye { "" } else { unicode.trim(@opponent) })
+      and result.stage == @stage
+      and result.tournament == unicode.trim(@tournament)
+      and result.notes == unicode.trim(@notes)
+  }
+
+  // A debate has the side, the arguments and the answers that were entered, and no others.
+  claim if succeeds and result.outcome.is_debated {
+    @side == result.side
+      and are_arguments_of(@met, result.argument_ids, diary.arguments)
+      and has_ticked_answers(@met, result.argument_ids, result.answer_ids, old diary.answers)
+      and has_typed_answers(@met, result.argument_ids, result.answer_ids, diary.answers)
+      and has_no_other_answers(@met, result.argument_ids, result.answer_ids, diary.answers)
+      and only_adds(old diary, diary, result.argument_ids, result.answer_ids)
+  }
+
+  // A new round is added, an edited one is replaced, and every other is as it was.
+  claim if succeeds {
+    match @original {
+      none => diary.rounds == old diary.rounds + [result]
+      some(original) => result.id == original.id
+        and diary.rounds
+          == (old diary.rounds).map(round => if round == original { result } else { round })
+    }
+  }
+
+  // No starting level changes but the opponent's, at a first meeting, to the one that the form
+  // shows.
+  claim diary.levels.ours == old diary.levels.ours
+  claim if succeeds {
+    every name: Text {
+      diary.levels.of_opponent(name)
+        == if result.outcome.is_debated
+            and @is_first_meeting(old diary)
+            and is_same_name(name, @opponent) {
+              @level(old diary)
+            } else {
+              (old diary).levels.of_opponent(name)
+            }
+    }
+  }
 
   // What's left in the form of a bye or a forfeit doesn't get into the ratings another way.
   claim if succeeds and not result.outcome.is_debated {
-    identical(diary.levels, old diary.levels) and identical(diary.arguments, old diary.arguments)
+    identical(diary.levels, old diary.levels)
+      and identical(diary.arguments, old diary.arguments)
+      and identical(diary.answers, old diary.answers)
+      and result.argument_ids.is_empty()
+      and result.answer_ids.is_empty()
+  }
+
+  // So unless it replaces a debate, every rating and record is as it was.
+  claim if succeeds and not result.outcome.is_debated and @original?.outcome.is_debated != true {
+    identical(Season(diary.rounds, diary.levels), Season(old diary.rounds, old diary.levels))
   }
 
   if @original is some(original) and not diary.rounds.has(original) { fail Problem.stale_round }

@@ -55,3 +55,11 @@ test "a tick that the form no longer shows isn't saved" {
   draft = RoundDraft { ..filled_in(), met: [Met { title: "Cost", answer_ids: [lights, 99] }] }
   expect draft.save(edit diary, march(5)).answer_ids == []
 }
+
+test "a bye or a forfeit adds its round, and nothing else that was left in the form" {
+  var diary = Diary()
+  outcome = each(Outcome.bye, Outcome.they_forfeited, Outcome.we_forfeited)
+  round = RoundDraft { ..filled_in(), outcome }.save(edit diary, march(5))
+  expect diary.rounds == [round] and round.argument_ids == [] and round.answer_ids == []
+  expect diary.arguments == [] and diary.answers == [] and diary.levels == Diary().levels
+}
