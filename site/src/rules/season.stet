@@ -29,30 +29,37 @@ pub type Season {
   claim every debate in @debates { debate.rated.round.outcome is :won | :lost }
   claim every debate in @debates { debate.chance == elo.chance(@strength, debate.rated.theirs) }
 
+// Each debated round is there exactly once, in the order that they took place, however they were
+// logged.
+pub spec fn are_debates_in_order(in_order: [Round], rounds: [Round]) -> Bool {
+  is_permutation(in_order, rounds.filter(round => round.outcome.is_debated))
+    and every later in 0..in_order.size {
+      every earlier in 0..later { not in_order[later].is_before(in_order[earlier]) }
+    }
+}
+
+// The debates are rated in that order. So `theirs`, which says who is stronger, is that opponent's
+// own rating going into the round.
+pub spec fn Season.is_of(self, rounds: [Round], levels: Levels) -> Bool {
+  history = @debates.map(debate => debate.rated)
+  are_debates_in_order(@debates.map(debate => debate.rated.round), rounds)
+    and ratings.is_running(history, levels)
+    and @rating == ratings.our_rating_after(history, levels)
+    and @strength
+      == if history.is_empty() {
+        levels.ours.rating
+      } else {
+        history.sum(rated => rated.ours) / history.size
+      }
+}
+
 pub fn Season.new(rounds: [Round], levels: Levels) -> Season {
   // Each debated round counts exactly once.
   claim is_permutation(
     result.debates.map(debate => debate.rated.round),
     rounds.filter(round => round.outcome.is_debated),
   )
-
-  // They're rated in the order that they took place, however they were logged.
-  claim every later, debate in result.debates {
-    every earlier in 0..later {
-      not debate.rated.round.is_before(result.debates[earlier].rated.round)
-    }
-  }
-
-  // So `theirs`, which says who is stronger, is that opponent's own rating going into the round.
-  spec all_rated = result.debates.map(debate => debate.rated)
-  claim ratings.is_running(all_rated, levels)
-  claim result.rating == ratings.our_rating_after(all_rated, levels)
-  claim result.strength
-    == if all_rated.is_empty() {
-      levels.ours.rating
-    } else {
-      all_rated.sum(rated => rated.ours) / all_rated.size
-    }
+  claim result.is_of(rounds, levels)
 
   debated = rounds.filter(round => round.outcome.is_debated)
   history = ratings.rate(debated.sorted_by(round => round.order()), levels)

@@ -1,0 +1,169 @@
+// A merge or an edit may change the arguments and answers that rounds name, and leave their results
+// alone. These lemmas show that the ratings and chances are then as they were.
+import ./diary { Diary }
+import ./names { is_same_name }
+import ./ratings { Levels, Rated, is_running, their_rating_after }
+import ./record { Record }
+import ./round { Round }
+import ./season { Debate, Season }
+
+pub spec fn is_same_result(a: Round, b: Round) -> Bool {
+  a.id == b.id
+    and a.day == b.day
+    and a.stage == b.stage
+    and a.outcome == b.outcome
+    and if a.outcome.is_debated { is_same_name(a.opponent, b.opponent) }
+}
+
+pub spec fn have_same_results(a: [Round], b: [Round]) -> Bool {
+  a.size == b.size and every at in 0..a.size { is_same_result(a[at], b[at]) }
+}
+
+spec fn is_same_rating(a: Rated, b: Rated) -> Bool {
+  a.ours == b.ours and a.theirs == b.theirs and a.change == b.change
+}
+
+// They're the same debates in the same order, with the same ratings and chances.
+pub spec fn are_same_debates(a: [Debate], b: [Debate]) -> Bool {
+  a.size == b.size and every at in 0..a.size {
+    is_same_result(a[at].rated.round, b[at].rated.round)
+      and is_same_rating(a[at].rated, b[at].rated)
+      and a[at].chance == b[at].chance
+  }
+}
+
+pub spec fn have_same_figures(a: Season, b: Season) -> Bool {
+  a.rating == b.rating and a.strength == b.strength and are_same_debates(a.debates, b.debates)
+}
+
+pub proof fn same_results_give_same_figures(before: Diary, after: Diary, was: Season, now: Season) {
+  require have_same_results(before.rounds, after.rounds) and identical(before.levels, after.levels)
+  require was.is_of(before.rounds, before.levels) and now.is_of(after.rounds, after.levels)
+  claim have_same_figures(was, now)
+
+  same_order(
+    before.rounds,
+    after.rounds,
+    was.debates.map(debate => debate.rated.round),
+    now.debates.map(debate => debate.rated.round),
+  )
+  same_ratings(
+    was.debates.map(debate => debate.rated),
+    now.debates.map(debate => debate.rated),
+    before.levels,
+  )
+}
+
+// A record is the same too, if `was_in` and `is_in` pick the same rounds for it.
+pub proof fn same_rounds_give_same_record(
+  before: Diary,
+  after: Diary,
+  was: Season,
+  now: Season,
+  was_in: fn(Round) -> Bool,
+  is_in: fn(Round) -> Bool,
+) {
+  require have_same_results(before.rounds, after.rounds) and have_same_figures(was, now)
+  require was.is_of(before.rounds, before.levels) and now.is_of(after.rounds, after.levels)
+  require every at, round in before.rounds {
+    if round.outcome.is_debated { was_in(round) == is_in(after.rounds[at]) }
+  }
+
+  claim are_same_debates(
+    was.debates.filter(debate => was_in(debate.rated.round)),
+    now.debates.filter(debate => is_in(debate.rated.round)),
+  )
+
+  debates_are_logged(was, before)
+  debates_are_logged(now, after)
+  same_picks(
+    was.debates,
+    now.debates,
+    debate => was_in(debate.rated.round),
+    debate => is_in(debate.rated.round),
+  )
+}
+
+pub proof fn same_totals(a: [Debate], b: [Debate]) {
+  require are_same_debates(a, b)
+  claim a.count(debate => debate.rated.round.outcome == :won)
+    == b.count(debate => debate.rated.round.outcome == :won)
+  claim a.sum(debate => Int(debate.chance)) == b.sum(debate => Int(debate.chance))
+}
+
+proof fn debates_are_logged(season: Season, diary: Diary) {
+  require season.is_of(diary.rounds, diary.levels)
+  claim every debate in season.debates { diary.rounds.has(debate.rated.round) }
+}
+
+proof fn same_picks(a: [Debate], b: [Debate], in_a: fn(Debate) -> Bool, in_b: fn(Debate) -> Bool) {
+  require are_same_debates(a, b) and every at in 0..a.size { in_a(a[at]) == in_b(b[at]) }
+  claim are_same_debates(a.filter(in_a), b.filter(in_b))
+
+  if a.size > 0 { same_picks(a[..a.size - 1], b[..b.size - 1], in_a, in_b) }
+}
+
+proof fn same_order(a: [Round], b: [Round], a_in_order: [Round], b_in_order: [Round]) {
+  require have_same_results(a, b)
+  require every later in 0..a.size {
+    every earlier in 0..later { a[earlier].id != a[later].id }
+  }
+
+  require season.are_debates_in_order(a_in_order, a) and season.are_debates_in_order(b_in_order, b)
+  claim have_same_results(a_in_order, b_in_order)
+
+  permutation_distinct(a_in_order, a.filter(round => round.outcome.is_debated), round => round.id)
+  permutation_distinct(b_in_order, b.filter(round => round.outcome.is_debated), round => round.id)
+  prove a_in_order.all_distinct(round => round.id)
+  prove b_in_order.all_distinct(round => round.id)
+  prove every round in a_in_order {
+    any other in b_in_order { is_same_result(round, other) }
+  }
+
+  prove every other in b_in_order {
+    any round in a_in_order { is_same_result(round, other) }
+  }
+
+  lined_up(a_in_order, b_in_order)
+}
+
+proof fn lined_up(a: [Round], b: [Round]) {
+  require every later in 0..a.size {
+    every earlier in 0..later { a[earlier].is_before(a[later]) }
+  }
+
+  require every later in 0..b.size {
+    every earlier in 0..later { b[earlier].is_before(b[later]) }
+  }
+
+  require every round in a {
+    any other in b { is_same_result(round, other) }
+  }
+
+  require every other in b {
+    any round in a { is_same_result(round, other) }
+  }
+
+  claim have_same_results(a, b)
+
+  if a.size > 0 and b.size > 0 {
+    prove is_same_result(a[a.size - 1], b[b.size - 1])
+    lined_up(a[..a.size - 1], b[..b.size - 1])
+  }
+}
+
+proof fn same_ratings(a: [Rated], b: [Rated], levels: Levels) {
+  require is_running(a, levels) and is_running(b, levels) and a.size == b.size
+  require every at in 0..a.size {
+    a[at].round.outcome.is_debated and is_same_result(a[at].round, b[at].round)
+  }
+
+  claim every at in 0..a.size { is_same_rating(a[at], b[at]) }
+  claim every key: Text {
+    their_rating_after(a, key, levels) == their_rating_after(b, key, levels)
+  }
+
+  claim a.sum(rated => rated.ours) == b.sum(rated => rated.ours)
+
+  if a.size > 0 { same_ratings(a[..a.size - 1], b[..b.size - 1], levels) }
+}
