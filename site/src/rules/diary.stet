@@ -56,6 +56,13 @@ pub fn Diary.answer_titled(self, argument_id: Int, title: Str) -> Answer? {
   @answers.first_where(it => it.argument_id == argument_id and is_same_name(it.title, title))
 }
 
+// The log and the round's form show an answer under its argument, so the round has to name both.
+pub spec fn Diary.shows_answer(self, round: Round, answer: Answer) -> Bool {
+  round.answer_ids.has(answer.id)
+    and round.argument_ids.has(answer.argument_id)
+    and any argument in @arguments { argument.id == answer.argument_id }
+}
+
 pub fn Diary.set_our_level(edit self, level: Level) { @levels.ours = level }
 
 pub fn Diary.set_opponent_level(edit self, name: Str, level: Level) {

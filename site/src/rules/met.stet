@@ -3,6 +3,7 @@ import unicode
 import ./diary { Diary }
 import ./names { is_same_name, is_typed_as }
 import ./playbook { Answer, Argument }
+import ./round { Round }
 
 // An argument that was met, and what was said to it. The argument has no id if it's new to the
 // diary, and `new_answer` may name an answer that is.
@@ -36,6 +37,32 @@ pub fn answers_among(ids: [Int], argument_id: Int, diary: Diary) -> List<Int> {
   }
 
   diary.answers_to(argument_id).map(answer => answer.id).filter(id => ids.has(id))
+}
+
+// The form has the round's arguments, with just its answers ticked and nothing typed.
+pub spec fn is_as_logged(all_met: [Met], round: Round, diary: Diary) -> Bool {
+  (every met in all_met {
+    any argument in diary.arguments { met.is_logged_as(argument, round, diary) }
+  })
+    and every argument in diary.arguments {
+      if round.argument_ids.has(argument.id) {
+        any met in all_met { met.argument_id == argument.id }
+      }
+    }
+}
+
+spec fn Met.is_logged_as(self, argument: Argument, round: Round, diary: Diary) -> Bool {
+  round.argument_ids.has(argument.id)
+    and @argument_id == argument.id
+    and @title == argument.title
+    and @new_answer.is_empty()
+    and (every id in @answer_ids {
+      any answer in diary.answers { answer.id == id }
+    })
+    and every answer in diary.answers {
+      @answer_ids.has(answer.id)
+        == (answer.argument_id == argument.id and round.answer_ids.has(answer.id))
+    }
 }
 
 spec fn Met.names(self, argument: Argument) -> Bool {

@@ -2,17 +2,21 @@
 // alone. These lemmas show that the ratings and chances are then as they were.
 import ./diary { Diary }
 import ./names { is_same_name }
+import ./playbook { Answer }
 import ./ratings { Levels, Rated, is_running, their_rating_after }
 import ./record { Record }
 import ./round { Round }
 import ./season { Debate, Season }
+import ./versions
 
 pub spec fn is_same_result(a: Round, b: Round) -> Bool {
   a.id == b.id
     and a.day == b.day
     and a.stage == b.stage
     and a.outcome == b.outcome
-    and if a.outcome.is_debated { is_same_name(a.opponent, b.opponent) }
+    and if a.outcome.is_debated {
+      a.opponent == b.opponent or is_same_name(a.opponent, b.opponent)
+    }
 }
 
 pub spec fn have_same_results(a: [Round], b: [Round]) -> Bool {
@@ -81,6 +85,37 @@ pub proof fn same_rounds_give_same_record(
     now.debates,
     debate => was_in(debate.rated.round),
     debate => is_in(debate.rated.round),
+  )
+}
+
+pub proof fn same_version_record(
+  before: Diary,
+  after: Diary,
+  was: Season,
+  now: Season,
+  answer: Answer,
+  version: Size,
+) {
+  require have_same_results(before.rounds, after.rounds) and have_same_figures(was, now)
+  require was.is_of(before.rounds, before.levels) and now.is_of(after.rounds, after.levels)
+  require every at, round in before.rounds {
+    if round.outcome.is_debated {
+      round.answer_ids.has(answer.id) == after.rounds[at].answer_ids.has(answer.id)
+    }
+  }
+
+  claim are_same_debates(
+    was.debates.filter(debate => versions.is_credited(debate, answer, version)),
+    now.debates.filter(debate => versions.is_credited(debate, answer, version)),
+  )
+
+  same_rounds_give_same_record(
+    before,
+    after,
+    was,
+    now,
+    it => it.answer_ids.has(answer.id) and answer.wording.is_in_use(version, it.day),
+    it => it.answer_ids.has(answer.id) and answer.wording.is_in_use(version, it.day),
   )
 }
 

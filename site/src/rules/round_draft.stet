@@ -5,7 +5,7 @@ import ./diary { Diary }
 import ./elo { Level }
 import ./met {
   Met, answers_among, are_arguments_of, has_no_other_answers, has_ticked_answers, has_typed_answers,
-  only_adds, register,
+  is_as_logged, only_adds, register,
 }
 import ./names { is_same_name }
 import ./round { Outcome, Round, Side, Stage }
@@ -44,6 +44,8 @@ pub fn RoundDraft.next(diary: Diary, day: Date) -> RoundDraft {
 }
 
 pub fn RoundDraft.editing(round: Round, diary: Diary) -> RoundDraft {
+  claim is_as_logged(result.met, round, diary)
+
   arguments = diary.arguments.filter(argument => round.argument_ids.has(argument.id))
   RoundDraft {
     original: round,
@@ -121,6 +123,10 @@ pub fn RoundDraft.save(self, edit diary: Diary, today: Date) -> Round {
   // No starting level changes but the opponent's, at a first meeting, to the one that the form
   // shows.
   claim diary.levels.ours == old diary.levels.ours
+  claim if @level(old diary) == (old diary).levels.of_opponent(@opponent) {
+    identical(diary.levels, old diary.levels)
+  }
+
   claim if succeeds {
     every name: Text {
       diary.levels.of_opponent(name)

@@ -38,7 +38,7 @@ pub fn of_answer(answer: Answer, season: Season) -> List<Version> {
   List.filled_by(answer.wording.latest() + 1, index => version_at(index, answer, season))
 }
 
-spec fn is_credited(debate: Debate, answer: Answer, index: Int) -> Bool {
+pub spec fn is_credited(debate: Debate, answer: Answer, index: Int) -> Bool {
   round = debate.rated.round
   round.answer_ids.has(answer.id) and answer.wording.is_in_use(index, round.day)
 }
