@@ -104,18 +104,63 @@ pub fn Diary.find_or_add_argument(edit self, title: Str) -> Int {
 
 // Returns the id that the argument has afterward, which is another's if that had the title already.
 pub fn Diary.rename_argument(edit self, id: Int, title: Str) -> Int {
+  claim if (old self).argument(id) is not none
+      and (old self).argument_titled(title) is some(namesake) {
+    result == namesake.id
+  } else {
+    result == id
+  }
+
+  claim if result != id { @is_merge_of(old self, id, result) }
+
+  // A plain renaming changes that title, and nothing else.
+  claim if result == id {
+    identical(self, Diary { ..old self, arguments: @arguments })
+      and @arguments == (old @arguments).map(argument => if argument.id == id {
+        Argument { ..argument, title: unicode.trim(title) }
+      } else {
+        argument
+      })
+  }
+
+  at = @arguments.find_where(argument => argument.id == id) else return id
   if @argument_titled(title) is some(namesake) and namesake.id != id {
     @merge_arguments(id, namesake.id)
     return namesake.id
   }
 
-  at = @arguments.find_where(argument => argument.id == id) else return id
   @arguments[at].title = unicode.trim(title)
   id
 }
 
+// The argument `from` has gone, `into` has its rounds and its answers, and nothing else has
+// changed.
+pub spec fn Diary.is_merge_of(self, before: Diary, from: Int, into: Int) -> Bool {
+  identical(@levels, before.levels)
+    and @arguments == before.arguments.filter(argument => argument.id != from)
+    and (any argument in @arguments { argument.id == into })
+    and @answers == before.answers.map(answer => if answer.argument_id == from {
+      Answer { ..answer, argument_id: into }
+    } else {
+      answer
+    })
+    and @rounds.size == before.rounds.size
+    and every at, was in before.rounds { is_merged(was, @rounds[at], from, into) }
+}
+
+spec fn is_merged(was: Round, now: Round, from: Int, into: Int) -> Bool {
+  now == Round { ..was, argument_ids: now.argument_ids }
+    and now.argument_ids == was.argument_ids.map(id => if id == from { into } else { id })
+}
+
 fn Diary.merge_arguments(edit self, from: Int, into: Int) {
-  for edit round in @rounds {
+  require from != into and @arguments.any(argument => argument.id == into)
+  claim @is_merge_of(old self, from, into)
+
+  for at, edit round in @rounds {
+    invariant every done in 0..at { is_merged((old @rounds)[done], @rounds[done], from, into) }
+    invariant every left in at..@rounds.size { @rounds[left] == (old @rounds)[left] }
+
     round.argument_ids = round.argument_ids.map(id => if id == from { into } else { id })
   }
 
