@@ -87,6 +87,29 @@ pub fn Diary.remove_round(edit self, id: Int) {
   @rounds.retain(round => round.id != id)
 }
 
+// Undoes the removal of a round. Meanwhile another tab may have restored a backup, in which a
+// different round has this id, or merged the round's answers into a different argument.
+pub fn Diary.restore_round(edit self, round: Round) {
+  claim if (old @rounds).any(other => other.id == round.id) {
+    identical(self, old self)
+  } else {
+    @rounds.last() is some(back)
+      and @rounds == old @rounds + [back]
+      and back == Round { ..round, argument_ids: back.argument_ids }
+      and every id: Int {
+        back.argument_ids.has(id)
+          == (round.argument_ids.has(id) or any answer in @answers {
+            answer.argument_id == id and round.answer_ids.has(answer.id)
+          })
+      }
+  }
+
+  if @round(round.id) is not none { return }
+  answered = @answers.filter(it => round.answer_ids.has(it.id)).map(it => it.argument_id)
+  missing = answered.filter(id => not round.argument_ids.has(id))
+  @put_round(Round { ..round, argument_ids: round.argument_ids + missing })
+}
+
 // Returns the id of the argument with this title, which is added if there's none.
 pub fn Diary.find_or_add_argument(edit self, title: Str) -> Int {
   claim any argument in @arguments { argument.id == result and is_typed_as(argument.title, title) }

@@ -11,8 +11,7 @@ pub action delete(round: Round) {
 
   store.change(diary => diary.remove_round(round.id))
   if await toasts.show_with_button("Deleted {describe(round)}.", "Undo") {
-    // Another tab may have restored a backup meanwhile, in which a different round has this id.
-    store.change(diary => if diary.round(round.id) is none { diary.put_round(round) })
+    store.change(diary => diary.restore_round(round))
   }
 }
 

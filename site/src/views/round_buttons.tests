@@ -1,7 +1,7 @@
 import json
 import test_tabs { open_tab }
 import ../rules/fixtures { round_on }
-import ./setup { open_with, small_season, table_rows }
+import ./setup { open_with, rename, small_season, table_rows }
 
 with test_tabs
 
@@ -66,4 +66,12 @@ test "an unchanged edit doesn't undo a starting level that another tab has set" 
   second.type("Yew started as", "Strong (1650)")
   first.click("Save round")
   expect table_rows(first)[4].contains("Yew rated 1650")
+}
+
+test "Undo follows a round's answer to the argument that another tab has merged it into" {
+  (first, second) = (open_with(small_season(), "/#rounds"), open_tab("/#arguments/1"))
+  first.click("Delete Round 1 of Mar 13, 2025")
+  rename(second, "Safety", "Merge")
+  first.click("Undo")
+  expect table_rows(first)[0].ends_with("−26 Safety → Pays back (v1)")
 }

@@ -1,5 +1,5 @@
 import test_tabs { BrowserTab, css, open_tab, role, wait }
-import ./setup { fill_in, meet, open_with, small_season, table_rows }
+import ./setup { fill_in, meet, open_with, rename, small_season, table_rows }
 
 with test_tabs
 
@@ -136,13 +136,6 @@ test "an answer that's unticked loses the round" {
   tab.click("Pays back · version 1")
   tab.click("Save round")
   expect tab.texts(css(".version-record")) == ["2–3 −0.62 vs expected"]
-}
-
-fn rename(tab: BrowserTab, title: Str, button: Str) {
-  tab.click("Options")
-  tab.click("Rename or merge")
-  tab.type("Name", title)
-  tab.click(button)
 }
 
 test "a round doesn't bring back an argument that another tab has just renamed or merged" {

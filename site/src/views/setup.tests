@@ -60,3 +60,11 @@ pub fn meet(tab: BrowserTab, argument: Str) {
   tab.type("Arguments you met", argument)
   tab.press("enter")
 }
+
+// The tab has to be on an argument's screen.
+pub fn rename(tab: BrowserTab, title: Str, button: Str) {
+  tab.click("Options")
+  tab.click("Rename or merge")
+  tab.type("Name", title)
+  tab.click(button)
+}
