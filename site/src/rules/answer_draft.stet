@@ -56,11 +56,7 @@ pub fn AnswerDraft.rewriting(answer: Answer, diary: Diary, today: Date) -> Answe
 // It's none at the end of the calendar.
 fn day_after(day: Date) -> Date? {
   claim every other: Date { (day < other) == (result is some(next) and next <= other) } by {
-    time.epoch_day_round_trip(day)
     time.epoch_day_round_trip(other)
-    time.epoch_day_is_monotonic(day, other)
-    time.date_round_trip_from_day(time.epoch_day(day) + 1)
-    time.epoch_day_is_monotonic(other, time.date_of_epoch_day(time.epoch_day(day) + 1))
   }
 
   day.plus_days(1)

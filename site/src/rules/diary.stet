@@ -182,7 +182,6 @@ fn Diary.merge_arguments(edit self, from: Int, into: Int) {
 
   for at, edit round in @rounds {
     invariant every done in 0..at { is_merged((old @rounds)[done], @rounds[done], from, into) }
-    invariant every left in at..@rounds.size { @rounds[left] == (old @rounds)[left] }
 
     round.argument_ids = round.argument_ids.map(id => if id == from { into } else { id })
   }

@@ -59,10 +59,6 @@ spec fn is_due(round: Round, argument: Argument, from: Int, into: Int) -> Bool {
 proof fn has_once_replaced(was: [Int], now: [Int], from: Int, into: Int, sought: Int) {
   require sought != from and now == was.map(id => if id == from { into } else { id })
   claim now.has(sought) == (was.has(sought) or (sought == into and was.has(from)))
-
-  prove every at, id in was {
-    now[at] == if id == from { into } else { id }
-  }
 }
 
 // Each answer keeps its versions, and each version its debates.

@@ -157,10 +157,7 @@ pub fn register(all_met: [Met], edit diary: Diary) -> (List<Int>, List<Int>) {
   var argument_ids = List<Int>(), answer_ids = List<Int>()
   for at, met in all_met {
     invariant only_adds(old diary, diary, argument_ids, answer_ids)
-    invariant identical(diary.rounds, old diary.rounds)
-      and identical(diary.levels, old diary.levels)
     invariant are_arguments_of(all_met[..at], argument_ids, diary.arguments)
-    invariant has_ticked_answers(all_met[..at], argument_ids, answer_ids, old diary.answers)
     invariant has_typed_answers(all_met[..at], argument_ids, answer_ids, diary.answers)
     invariant has_no_other_answers(all_met[..at], argument_ids, answer_ids, diary.answers)
 

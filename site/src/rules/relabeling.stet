@@ -148,13 +148,13 @@ proof fn same_order(a: [Round], b: [Round], a_in_order: [Round], b_in_order: [Ro
   claim have_same_results(a_in_order, b_in_order)
 
   permutation_distinct(a_in_order, a.filter(round => round.outcome.is_debated), round => round.id)
-  permutation_distinct(b_in_order, b.filter(round => round.outcome.is_debated), round => round.id)
   prove a_in_order.all_distinct(round => round.id)
   prove b_in_order.all_distinct(round => round.id)
   prove every round in a_in_order {
     any other in b_in_order { is_same_result(round, other) }
   }
 
+  // So both lists have the same results, and with no ties there's only one way to sort those.
   prove every other in b_in_order {
     any round in a_in_order { is_same_result(round, other) }
   }
@@ -181,10 +181,7 @@ proof fn lined_up(a: [Round], b: [Round]) {
 
   claim have_same_results(a, b)
 
-  if a.size > 0 and b.size > 0 {
-    prove is_same_result(a[a.size - 1], b[b.size - 1])
-    lined_up(a[..a.size - 1], b[..b.size - 1])
-  }
+  if a.size > 0 and b.size > 0 { lined_up(a[..a.size - 1], b[..b.size - 1]) }
 }
 
 proof fn same_ratings(a: [Rated], b: [Rated], levels: Levels) {

@@ -60,7 +60,4 @@ pub spec fn Round.is_before(self, other: Round) -> Bool {
 pub proof fn order_is_by_time(a: Round, b: Round) {
   about Round.is_before
   claim a.is_before(b) == (a.order() < b.order())
-
-  time.epoch_day_is_monotonic(a.day, b.day)
-  time.epoch_day_is_monotonic(b.day, a.day)
 }

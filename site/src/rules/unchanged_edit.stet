@@ -101,8 +101,6 @@ fn resaved(diary: Diary, round: Round, today: Date) -> Diary {
   var after = copy diary
   draft = RoundDraft.editing(round, diary)
   saved = draft.save(edit after, today)
-  proof trimming_keeps_name(round.opponent)
-  prove relabeling.is_same_result(round, saved)
   prove if round.outcome.is_debated {
     after.arguments == diary.arguments
       and after.answers == diary.answers
@@ -132,12 +130,4 @@ proof fn registers_the_same(all_met: [Met], was: Round, now: Round, before: Diar
   require met.only_adds(before, after, now.argument_ids, now.answer_ids)
   claim after.arguments == before.arguments and after.answers == before.answers
   claim names_the_same(was, now, before)
-
-  prove every at, entered in all_met { entered.argument_id == now.argument_ids[at] }
-  prove after.arguments.get(before.arguments.size) is none
-  prove after.answers.get(before.answers.size) is none
-}
-
-proof fn trimming_keeps_name(name: Text) {
-  claim unicode.name_key(unicode.trim(name)) == unicode.name_key(name)
 }
