@@ -98,6 +98,15 @@ fn resaved(diary: Diary, round: Round, today: Date) -> Diary {
     }
   }
 
+  // What no record depends on is kept too.
+  claim if succeeds {
+    result.round(round.id) is some(now)
+      and now.tournament == unicode.trim(round.tournament)
+      and now.notes == unicode.trim(round.notes)
+      and (if round.outcome != :bye { now.opponent == unicode.trim(round.opponent) })
+      and if round.outcome.is_debated { now.side == round.side }
+  }
+
   var after = copy diary
   draft = RoundDraft.editing(round, diary)
   saved = draft.save(edit after, today)
