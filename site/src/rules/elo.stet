@@ -38,6 +38,10 @@ pub proof fn stronger_is_no_easier(ours: Int, weaker: Int, stronger: Int) {
 pub fn change(expected: Chance, is_win: Bool) -> Int {
   claim if is_win { 0 <= result <= max_change } else { -max_change <= result <= 0 }
 
+  // It's Elo's 32 times the score less what was expected, to the nearest point.
+  spec score = if is_win { 100 } else { 0 }
+  claim -50 <= 100 * result - 32 * (score - expected) <= 50
+
   surprise = if is_win { 100 - expected } else { expected }
   points = (max_change * surprise + 50) / 100
   if is_win { points } else { -points }
