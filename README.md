@@ -23,11 +23,15 @@ Under **Arguments you met**, a line that's typed or pasted is one argument, what
 
 No message covers the buttons of an open form. Messages move beside the form, or in a narrow window to its title bar, with the newest on top.
 
+With two tabs open, a round's form refuses to save if the other tab has changed that round, or has renamed, merged or deleted one of its arguments, and it says what to do. If you undo a round's deletion after the other tab has merged its argument away, the round counts for the merged argument only if it names that argument or used one of its answers.
+
 ## Where the brief was open
 
 - **What is a "stronger" opponent?** One with a higher rating going into the round, which the log shows.
 - **What was "expected"?** Ratings run from round to round by Elo's system. But a round's chance is measured from your *average* rating for the season. Measured from your rating on the day, a loss to a strong pair at your peak could outweigh a loss to a weak pair in a slump, which the brief forbids. The price is that past chances shift as you log more, and that getting better in general makes a rewrite look better too.
 - **What if an answer is rewritten on the day of a round?** A day has one version. If today already has a logged round that used the answer, the rewrite starts tomorrow. You can pick another day, and the form says how many rounds that would move.
+- **In what order are rounds rated?** By day, then by stage, and then as they were first logged.
+- **What if two merged arguments each have an answer of the same name?** Both are kept, with their own records. The later one needs a new name before it can be rewritten or corrected.
 - **Which argument lost the round?** The page can't know, so a round counts in full for each one met.
 - **How often is "often"?** The short list has up to three arguments, each met at least three times and at least half a win below expectation.
 
@@ -37,22 +41,34 @@ A diary is one season: to start another, download a backup and erase it. Names t
 
 These are proved of the code in site/src/rules, for every call that returns. It isn't proved that nothing panics.
 
-1. **A round is credited to the version in use that day.** Exactly one version is in use on any day, and a version's record has just the debates that used the answer on its days. A rewrite never takes a round from before its first day. (wording.stet, versions.stet)
-2. **Byes and forfeits never affect ratings or records.** Put one anywhere in the log, holding anything, and the season that ratings and records are read from is identical. Each debated round is in that season exactly once. (season.stet)
-3. **Losing to a stronger opponent never counts more heavily.** Of any two losses in a season, the one to the higher-rated opponent costs no more. An argument's cost is the sum over the debates that it was met in. (season.stet, ranking.stet)
+1. **A round is credited to the version in use that day.** Exactly one version is in use on any day, and a version's record has just the debates that used the answer on its days. (wording.stet, versions.stet)
+2. **Changing an answer moves only the rounds that it should.** (wording.stet, answer_draft.stet, diary.stet)
+   - A rewrite takes just the rounds from its first day on. The day that's offered is the earliest, from today, that takes no logged round and follows the last rewrite.
+   - Correcting a version's text moves no round. Correcting its first day moves just the rounds between the old day and the new, to or from the version before.
+   - Deleting a version gives its rounds to the one before, and every other round keeps its wording.
+   - If the form saves, its count of moved rounds is the number of debates that changed version. No other answer changes, and nor does the log.
+3. **Byes and forfeits never affect ratings or records.** Put one anywhere in the log, holding anything, and the season that ratings and records are read from is identical. Saving one changes no starting level, argument, answer or other round, whatever was left in the form. (season.stet, round_draft.stet)
+4. **Losing to a stronger opponent never counts more heavily.** Of any two losses in a season, the one to the higher-rated opponent costs no more. Each debate is rated exactly once, in the order above. Both pairs go into it with the rating that their own last debate left them, or else their starting level's, and it moves them by Elo's rule. (season.stet, ratings.stet, elo.stet)
+5. **An argument's record is that of the debates it was met in.** It lists just those, in order, and its wins, losses, expected wins and cost are their totals. (ranking.stet)
+6. **Saving a round saves what the form holds.** That's its day, tournament, stage, result, notes and opponent (a bye has none), and for a debate the side, each argument, and just the answers that were ticked or typed under those. The other rounds, and the known arguments and answers, are unchanged. No starting level changes but the opponent's. A form is refused only if it's incomplete, dated in the future or overtaken by another tab, and then nothing changes. (round_draft.stet, met.stet)
+7. **Editing a round and saving it unchanged leaves every rating and record as it was.** There's one exception: a round that names an answer without that answer's argument loses the answer, which neither the log nor the form shows. A hand-edited backup can hold such a round, and two tabs once could make one. That the page makes no more is only tested. (unchanged_edit.stet)
+8. **A merge counts each round once.** The argument that's kept has each debate in which either was met, once, and the answers of both. Each answer keeps its versions, and each version its debates. Ratings, chances and the other arguments' debates are unchanged. (diary.stet, merging.stet)
 
 It's also proved that the ranking has every argument once, costliest first, and that nothing on the short list was met fewer than three times or has won as much as expected. In app.stet, it's proved that Erase and Restore replace the diary only after a yes.
 
+The proofs start at a filled-in form and stop at the figures. A saved diary or a backup is checked as it's read, and refused if it repeats an id or has versions out of order.
+
 These are only tested:
 
-- The ratings and chances themselves, and the order that rounds are rated in, against Elo's formula and a plain model.
+- That a chance follows Elo's curve, and the opposition's present ratings on the Ratings screen.
+- Which names count as the same, and whether a round is a first meeting.
 - The verdict on a rewrite, an argument's status, and the suggested next step.
-- What the forms put in the diary, merging, deleting, saving, backups, and two tabs at once.
-- That a round is charged to just the arguments that were entered, each under its whole name.
+- That what's typed and clicked reaches the form, each argument under its whole name, and that each button calls the right rule.
+- When an answer's form is accepted, deleting an argument or a whole answer, the browser's storage, backups, and two tabs at once.
 - Everything that's drawn. Page tests read back the figures, lists, bars and chart. They also measure that nothing covers a form's buttons, and that the log fits a tablet.
 
 ## The code
 
-site/src/rules has the rules, as plain functions. site/src/store.stet holds the open diary, and site/src/views has the screens and forms.
+site/src/rules has the rules, as plain functions. Three of its files are only proofs, which the page doesn't import: unchanged_edit.stet, merging.stet, and the lemmas that they share in relabeling.stet. site/src/store.stet holds the open diary, and site/src/views has the screens and forms.
 
 The page uses Stet's look, data tables, diff view, file button, icons, dialogs, toasts, menus, tooltips and comboboxes. It leaves out MultiSelect, since that always ends a new name at a comma or a semicolon (phrases_field.stet puts the combobox's list under a field of its own); tabs, since the screens are links that Back should work on; extra/undo, since going back to a whole earlier diary would erase another tab's work; and shortcuts, since it has only one frequent command. Stet has no part for charts, so those are drawn here.
