@@ -1,4 +1,7 @@
 import test_tabs { css }
+import ../rules/diary { Diary }
+import ../rules/fixtures { march, round_on }
+import ../rules/round { Outcome }
 import ./setup { open_with, rewritten_season, table_rows }
 
 with test_tabs
@@ -41,4 +44,24 @@ test "the words that a rewrite dropped and added are marked" {
   tab = open_with(diary, "/#arguments/1")
   tab.click("What changed from version 1 to 2")
   expect tab.texts(css("del")) == ["grant"] and tab.texts(css("ins")) == ["levy"]
+}
+
+// Every round has the same result. Three are against novices, and three against elite pairs.
+fn season_of(outcome: Outcome, is_harder_after: Bool) -> Diary {
+  var diary = Diary()
+  cost = diary.find_or_add_argument("Cost")
+  answer = diary.add_answer(cost, "Pays back", "It pays for itself.")
+  diary.change_wording(answer, it => it.rewrite(march(11), "A levy pays for it."))
+  for day in [3, 4, 5, 11, 12, 13] {
+    is_hard = (day >= 11) == is_harder_after
+    diary.set_opponent_level("Pair {day}", if is_hard { :elite } else { :novice })
+    diary.put_round(round_on(day, "Pair {day}", outcome, met: [cost], used: [answer]))
+  }
+
+  diary
+}
+
+test "a change in the draw alone doesn't make a rewrite better or worse" {
+  tab = open_with(season_of(each(Outcome.lost, :won), each(true, false)), "/")
+  expect tab.texts(css(".verdict")) == ["Too uneven a draw to tell"]
 }
