@@ -24,9 +24,20 @@ pub table Verdict | label: Str {
 
 pub data Comparison { before: Version, after: Version, verdict: Verdict }
 
+// One version is only said to beat another if it has won a round, and the other has lost one.
+spec fn Verdict.is_borne_out(self, before: [Debate], after: [Debate]) -> Bool {
+  match self {
+    :better | :clearly_better => after.any(it => it.is_win()) and before.any(it => not it.is_win())
+    :worse | :clearly_worse => after.any(it => not it.is_win()) and before.any(it => it.is_win())
+    else => true
+  }
+}
+
 // Compares a rewrite with the latest earlier version that has enough rounds, or else with the one
 // just before it. It's none for the original.
 pub fn compare(all: [Version], index: Size) -> Comparison? {
+  claim if result is some(it) { it.verdict.is_borne_out(it.before.debates, it.after.debates) }
+
   (earlier, after) = (all[..index], all[index])
   before = earlier.last_where(version => version.debates.size >= min_rounds) else try earlier.last()
   Comparison { before, after, verdict: judge(before.debates, after.debates) }
