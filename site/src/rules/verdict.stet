@@ -15,6 +15,7 @@ const clear_margin = 1.645
 pub table Verdict | label: Str {
   too_early       | "Too early to tell"
   no_baseline     | "Too few rounds before it"
+  uneven_draw     | "Too uneven a draw to tell"
   clearly_better  | "Clearly better"
   better          | "Better, but it could be luck"
   same            | "No real change"
@@ -51,6 +52,10 @@ fn judge(before: [Debate], after: [Debate]) -> Verdict {
   gain = total_cost(before) * after.size - total_cost(after) * before.size
   divisor: Int = before.size * after.size
   if gain.abs() < min_gain * divisor { return :same }
+
+  // Only the draw can put a version ahead without a win, or behind without a loss.
+  (ahead, behind) = if gain > 0 { (after, before) } else { (before, after) }
+  if ahead.all(it => not it.is_win()) or behind.all(it => it.is_win()) { return :uneven_draw }
 
   standard_error = (variance_of_mean(before) + variance_of_mean(after)).sqrt()
   is_clear = F64(gain.abs()) / F64(divisor) >= clear_margin * standard_error

@@ -40,7 +40,7 @@ view Method() {
         "It has up to {ranking.short_list_size} arguments, costliest first. Each has come up at least {ranking.min_meetings} times, and has cost half a win or more. When the topic changes, set the old arguments aside."
       </Topic>
       <Topic title="Rewrites">
-        "A round counts for the version that was in use on its day, whenever you log it. Two versions are compared once each has {verdict.min_rounds} rounds, by their wins against expectation per round. “Clearly” means that luck alone would seldom give such a gap."
+        "A round counts for the version that was in use on its day, whenever you log it. Two versions are compared once each has {verdict.min_rounds} rounds, by their wins against expectation per round. “Clearly” means that luck alone would seldom give such a gap. A version can't come out ahead without a win, or behind without a loss."
       </Topic>
       <Topic title="Byes and forfeits">
         "They're in the log, and nowhere else. No rating or record is touched by a round that wasn't debated."
