@@ -2,7 +2,7 @@ import json
 import random
 import test_tabs { BrowserTab, css, open_tab, role }
 import ../rules/diary { Diary }
-import ./setup { fill_in, meet, open_with, small_season, table_rows }
+import ./setup { fill_in, meet, open_with, rename, small_season, table_rows }
 
 with test_tabs
 
@@ -50,6 +50,23 @@ test "a name is corrected in its place, and Escape takes a correction back" {
   tab.press("escape")
   expect (chips(tab), tab.value(field)) == (["Jobs", "Cost"], "")
   expect tab.is_checked("Pays back · version 1")
+}
+
+test "the answer that was typed under a name is saved once the name is corrected" {
+  tab = form_with(["Jbos"])
+  tab.type("New answer to Jbos", "Retraining")
+  tab.click("Jbos")
+  tab.type(field, "Jobs")
+  tab.click("Save round")
+  expect table_rows(tab)[0].ends_with("+18 Jobs → Retraining (v1)")
+}
+
+test "adding an argument doesn't untick one whose capitals another tab has changed" {
+  (first, second) = (open_with(small_season(), "/#rounds"), open_tab("/#arguments/1"))
+  first.click("Edit Round 1 of Mar 13, 2025")
+  rename(second, "COST", "Save argument")
+  meet(first, "Jobs")
+  expect first.is_checked("Pays back · version 1")
 }
 
 test "a name is removed by its button, and the keys reach one to correct or remove it" {
