@@ -69,6 +69,27 @@ test "adding an argument doesn't untick one whose capitals another tab has chang
   expect first.is_checked("Pays back · version 1")
 }
 
+test "however a name is corrected, every argument keeps what was entered under it" {
+  set_time_limit(120s)
+  name = each("jobs", "Safety")
+  tab = form_with(["Cost", name])
+  tab.press_in("Pays back · version 1", "space")
+  tab.type("New answer to Cost", "Levy")
+  tab.type("New answer to {name}", "Retraining")
+  tab.press_in(field, "backspace")
+
+  corrected = each("Jobs", "Safety", "Jobs, not handouts")
+  tab.type(field, corrected)
+  match each("enter", "tab", "paste") {
+    "paste" => tab.paste(field, "\nFares")
+    key => tab.press(key)
+  }
+
+  expect tab.is_checked("Pays back · version 1")
+  expect tab.value("New answer to Cost") == "Levy"
+  expect tab.value("New answer to {corrected}") == "Retraining"
+}
+
 test "a name is removed by its button, and the keys reach one to correct or remove it" {
   tab = form_with(["One", "Two", "Three", "Four"])
   tab.click("Remove: One")
