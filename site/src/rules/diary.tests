@@ -30,7 +30,7 @@ fn id_of(name: Name, diary: Diary) -> Int? { diary.argument_titled(name.name)?.i
 
 // Every known answer is ticked, and one is typed.
 fn filled_in(titles: [Text], diary: Diary) -> RoundDraft {
-  var all_met = choose(titles, [], diary)
+  var all_met = choose(titles, none, [], diary)
   for edit met in all_met {
     met.new_answer = "Reply to {met.title}"
     if met.known_id(diary) is some(id) { met.answer_ids = diary.answers_to(id).map(it => it.id) }

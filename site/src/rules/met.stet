@@ -173,16 +173,30 @@ pub fn register(all_met: [Met], edit diary: Diary) -> (List<Int>, List<Int>) {
   (argument_ids, answer_ids)
 }
 
-// The arguments that these titles name, each once, with any answers that were already ticked.
-pub fn choose(titles: [Text], before: [Met], diary: Diary) -> List<Met> {
-  var chosen = List<Met>()
-  for typed in titles {
-    known = diary.argument_titled(typed)
-    title: Text = known?.title else unicode.trim(typed)
-    if title.is_empty() or chosen.any(met => is_same_name(met.title, title)) { continue }
-    chosen.push(before.first_where(met => met.title == title)
-      else Met { title, argument_id: known?.id })
+// Adds the arguments that these lines name, each once. They go at the end, or in place of the one
+// whose name is being corrected, and then its answers go with the name.
+pub fn choose(lines: [Text], corrected: Text?, before: [Met], diary: Diary) -> List<Met> {
+  claim every met in before { met.title == corrected or result.has(met) }
+
+  var entered = List<Met>()
+  others = before.filter(met => met.title != corrected)
+  for line in lines {
+    known = diary.argument_titled(line)
+    title: Text = known?.title else unicode.trim(line)
+    if title.is_empty() or (others + entered).any(met => is_same_name(met.title, title)) {
+      continue
+    }
+
+    entered.push(Met { title, argument_id: known?.id })
   }
 
-  chosen
+  at = before.find_where(met => met.title == corrected) else return others + entered
+  if entered.find_where(met => met.title == corrected) is some(unchanged) {
+    entered[unchanged] = before[at]
+  } else if not entered.is_empty() {
+    entered[0].answer_ids = before[at].answer_ids
+    entered[0].new_answer = before[at].new_answer
+  }
+
+  others[..at] + entered + others[at..]
 }

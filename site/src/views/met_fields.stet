@@ -12,7 +12,8 @@ pub view MetFields(edit met: List<Met>, day: Date?) {
       label="Arguments you met"
       chosen={@met.map(it => it.title)}
       known={store.diary.arguments.map(it => it.title)}
-      on.change={@met = choose(value, @met, store.diary)}
+      on.enter={@met = choose(value.lines, value.corrected, @met, store.diary)}
+      on.remove={@met.retain(it => it.title != value)}
     />
   </div>
   for i, chosen in @met key chosen.title { <AnswersUsed met={edit @met[i]} day={day}/> }

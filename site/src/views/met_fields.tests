@@ -71,23 +71,26 @@ test "adding an argument doesn't untick one whose capitals another tab has chang
 
 test "however a name is corrected, every argument keeps what was entered under it" {
   set_time_limit(120s)
-  name = each("jobs", "Safety")
-  tab = form_with(["Cost", name])
-  tab.press_in("Pays back · version 1", "space")
+  tab = form_with(["Cost", "jobs"])
+  tab.click("Pays back · version 1")
   tab.type("New answer to Cost", "Levy")
-  tab.type("New answer to {name}", "Retraining")
-  tab.press_in(field, "backspace")
+  tab.type("New answer to jobs", "Retraining")
 
-  corrected = each("Jobs", "Safety", "Jobs, not handouts")
-  tab.type(field, corrected)
-  match each("enter", "tab", "paste") {
-    "paste" => tab.paste(field, "\nFares")
-    key => tab.press(key)
+  ending = each("enter", "tab", "paste")
+  for corrected in ["Jobs", "Safety", "Safety", "Jobs, not handouts", "Jobs"] {
+    tab.press_in(field, "backspace")
+    tab.type(field, corrected)
+    if ending == "paste" {
+      tab.paste(field, "\nFares")
+      tab.click("Remove: Fares")
+    } else {
+      tab.press(ending)
+    }
+
+    expect tab.is_checked("Pays back · version 1")
+    expect tab.value("New answer to Cost") == "Levy"
+    expect tab.value("New answer to {corrected}") == "Retraining"
   }
-
-  expect tab.is_checked("Pays back · version 1")
-  expect tab.value("New answer to Cost") == "Levy"
-  expect tab.value("New answer to {corrected}") == "Retraining"
 }
 
 test "a name is removed by its button, and the keys reach one to correct or remove it" {

@@ -7,13 +7,17 @@ import widgets/combobox
 import ../rules/names { lines_of }
 import ./controls
 
-// `on.change` is given the lines as they were entered, so some may be blank or repeated.
+// The lines are as they were entered, so some may be blank or repeated. `corrected` is the phrase
+// that they replace.
+pub data Entry { lines: List<Text>, corrected: Text? }
+
 pub view PhrasesField(
   id: HtmlName,
   label: Str,
   chosen: [Text],
   known: [Text],
-  on.change: List<Text>,
+  on.enter: Entry,
+  on.remove: Text,
 ) {
   var text = ""
   var announcement = ""
@@ -33,8 +37,7 @@ pub view PhrasesField(
   fn has_entry() -> Bool { not @search.is_empty() or @correcting is not none }
 
   fn enter(lines: List<Text>) {
-    at = chosen.find_where(it => it == @correcting) else chosen.size
-    on.change(@chips[..at] + lines + @chips[at..])
+    on.enter(Entry { lines, corrected: @correcting })
     @announcement = "Added: {lines.join(". ")}"
     reset()
   }
@@ -55,7 +58,7 @@ pub view PhrasesField(
   }
 
   fn remove(phrase: Str) {
-    on.change(chosen.filter(it => it != phrase))
+    on.remove(phrase)
     @announcement = "Removed: {phrase}"
   }
 
