@@ -50,6 +50,17 @@ test "closing the form asks first, but only if something was entered" {
   expect tab.count(role(:dialog)) == 0 and tab.is_visible("0 rounds debated.")
 }
 
+test "Escape asks before it throws away an argument that's still being typed" {
+  tab = open_with(small_season(), "/#rounds")
+  tab.click("Edit Round 1 of Mar 13, 2025")
+  tab.type("Arguments you met", "Jobs")
+  tab.press("escape")  // This one only closes the suggestions.
+  tab.press("escape")
+  tab.click("Keep editing")
+  tab.click("Save round")
+  expect table_rows(tab)[0].ends_with("Pays back (v1) Jobs")
+}
+
 test "a round that's changed to a forfeit drops its arguments" {
   tab = open_tab("/#rounds")
   fill_in(tab, "Lost", "Oak")
