@@ -94,3 +94,28 @@ test "no field's suggestions or hint cover the form's buttons, however near the 
     }
   }
 }
+
+test "no form closes without asking once something's been typed, in whichever field" {
+  set_time_limit(120s)
+  (button, fields) = each(
+    (
+      "Edit Round 1 of Mar 13, 2025",
+      "Tournament|Opponent|Arguments you met|New answer to Cost|Notes",
+    ),
+    ("Rewrite Pays back", "Short name|What you'll say"),
+    ("Rename or merge", "Name"),
+  )
+
+  tab = open_with(small_season(), "/#arguments/1")
+  for field in fields.split('|') {
+    if button == "Rename or merge" { tab.click("Options") }
+    tab.click(button)
+    tab.type(field, "Jobs")
+    tab.press("escape")
+
+    // The first press may only have closed the suggestions.
+    if not tab.is_visible("Keep editing") { tab.press("escape") }
+    expect (field, tab.is_visible("Keep editing")) == (field, true)
+    tab.click("Discard")
+  }
+}
