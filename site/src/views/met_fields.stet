@@ -5,13 +5,14 @@ import ../rules/playbook { Answer }
 import ../store
 import ./phrases_field { PhrasesField }
 
-pub view MetFields(edit met: List<Met>, day: Date?) {
+pub view MetFields(edit met: List<Met>, edit unended: Text, day: Date?) {
   <div class="stack met-picker">
     <PhrasesField
       id="met"
       label="Arguments you met"
       chosen={@met.map(it => it.title)}
       known={store.diary.arguments.map(it => it.title)}
+      text={edit @unended}
       on.enter={@met = choose(value.lines, value.corrected, @met, store.diary)}
       on.remove={@met.retain(it => it.title != value)}
     />

@@ -11,15 +11,16 @@ import ./controls
 // that they replace.
 pub data Entry { lines: List<Text>, corrected: Text? }
 
+// `text` is what's been typed and not yet entered.
 pub view PhrasesField(
   id: HtmlName,
   label: Str,
   chosen: [Text],
   known: [Text],
+  edit text: Text,
   on.enter: Entry,
   on.remove: Text,
 ) {
-  var text = ""
   var announcement = ""
 
   // The phrase that's back in the field to be corrected. It stays chosen meanwhile.

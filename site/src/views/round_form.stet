@@ -33,6 +33,9 @@ pub view RoundForm() {
 view Form(start: RoundDraft) {
   var draft = start
   var problem: Problem? = none
+
+  // An argument's name isn't in the draft while it's still being typed.
+  var unended = ""
   live is_debated = @draft.outcome?.is_debated else true
 
   task forget_problem {
@@ -56,7 +59,7 @@ view Form(start: RoundDraft) {
   <FormSheet
     title={if start.original is none { "Log a round" } else { "Edit round" }}
     submit_label="Save round"
-    is_changed={@draft != start}
+    is_changed={@draft != start or not @unended.is_blank()}
     problem={@problem?.message}
     on.submit={save()}
     on.close={@opened = none}
@@ -79,7 +82,7 @@ view Form(start: RoundDraft) {
       />
     }
     if @is_debated {
-      <DebateFields draft={edit @draft}/>
+      <DebateFields draft={edit @draft} unended={edit @unended}/>
     } else {
       <p class="alert">"This goes in the log, but it won't affect any rating or record."</p>
     }
@@ -106,7 +109,7 @@ view WhenFields(edit draft: RoundDraft) {
   </div>
 }
 
-view DebateFields(edit draft: RoundDraft) {
+view DebateFields(edit draft: RoundDraft, edit unended: Text) {
   if @draft.is_first_meeting(store.diary) {
     <Choice
       legend="How strong were they, going in?"
@@ -129,7 +132,7 @@ view DebateFields(edit draft: RoundDraft) {
   >
     view label(side) { {side.label} }
   </Choice>
-  <MetFields met={edit @draft.met} day={@draft.day}/>
+  <MetFields met={edit @draft.met} unended={edit @unended} day={@draft.day}/>
 }
 
 fn summary(round_id: Int) -> Text {
