@@ -1,7 +1,7 @@
 import json
 import test_tabs { open_tab }
 import ../rules/fixtures { round_on }
-import ./setup { open_with, rename, small_season, table_rows }
+import ./setup { fill_in, meet, open_with, rename, small_season, table_rows }
 
 with test_tabs
 
@@ -74,4 +74,26 @@ test "Undo follows a round's answer to the argument that another tab has merged 
   rename(second, "Safety", "Merge")
   first.click("Undo")
   expect table_rows(first)[0].ends_with("−26 Safety → Pays back (v1)")
+}
+
+test "Undo isn't offered once another tab has erased the diary" {
+  (first, second) = (open_tab("/#rounds"), open_tab("/#more"))
+  fill_in(first, "Lost", "Oak")
+  meet(first, "Cost")
+  first.click("Save round")
+  first.click("Delete Round 1 of Mar 1, 2027")
+  expect first.is_visible("Undo")
+  second.click("Erase everything")
+  second.click("Erase")
+  expect not first.is_visible("Undo")
+}
+
+test "Undo says so if the round's argument has been merged away" {
+  (first, second) = (open_with(small_season(), "/#rounds"), open_tab("/#arguments/2"))
+  first.click("Delete Round 1 of Mar 10, 2025")
+  rename(second, "Cost", "Merge")
+  first.click("Undo")
+  expect first.is_visible(
+    "The round is back, but “Safety” has been merged or deleted. Check its arguments."
+  )
 }
