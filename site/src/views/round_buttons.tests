@@ -1,5 +1,6 @@
 import json
-import test_tabs { open_tab }
+import test_tabs { BrowserTab, css, open_tab }
+import ../rules/diary { Diary }
 import ../rules/fixtures { round_on }
 import ./setup { fill_in, meet, open_with, rename, small_season, table_rows }
 
@@ -96,4 +97,48 @@ test "Undo says so if the round's argument has been merged away" {
   expect first.is_visible(
     "The round is back, but “Safety” has been merged or deleted. Check its arguments."
   )
+}
+
+type Change = log_round | rename | merge | delete | erase | restore
+
+// The tab is on the screen of "Safety".
+fn make(change: Change, tab: BrowserTab) {
+  match change {
+    :log_round => {
+      fill_in(tab, "Won", "Ash")
+      tab.click("Save round")
+    }
+    :rename => rename(tab, "Crime", "Save argument")
+    :merge => rename(tab, "Cost", "Merge")
+    :delete => for step in ["Options", "Delete argument", "Delete"] { tab.click(step) }
+    :erase => for step in ["More", "Erase everything", "Erase"] { tab.click(step) }
+    :restore => {
+      var partners = Diary()
+      for title in ["Jobs", "Fares"] { _ = partners.find_or_add_argument(title) }
+      tab.click("More")
+      tab.add_file("backup.json", "application/json", json.encode(partners).bytes)
+      tab.type(css("input[type=file]"), "backup.json")
+      tab.click("Replace")
+    }
+  }
+}
+
+test "whatever another tab does, Undo brings back the round's own arguments, or says that it can't" {
+  set_time_limit(120s)
+  (first, second) = (open_with(small_season(), "/#rounds"), open_tab("/#arguments/2"))
+  first.click("Delete Round 1 of Mar 10, 2025")
+  change = each(Change.all)
+  make(change, second)
+  expect first.is_visible("Undo") == (change is not :erase | :restore)
+  if change is :erase | :restore { return }
+
+  first.click("Undo")
+  row = table_rows(first).first_where(it => it.starts_with("Mar 10")) else panic("it's not back")
+  (ending, warnings) = match change {
+    :log_round => ("Safety", 0)
+    :rename => ("Crime", 0)
+    else => ("−4", 1)
+  }
+
+  expect row.ends_with(ending) and first.count(css(".toast[data-kind=warning]")) == warnings
 }
