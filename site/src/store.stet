@@ -13,10 +13,17 @@ live own = storage.slot("diary", Diary(), area: :unsent)
 // The sample is kept apart, and only for this tab, so playing with it can't harm the pair's diary.
 live trial = storage.slot<Diary?>("sample", none, area: :session)
 
+// How often the diary has been erased or restored, by any tab.
+live replacements = storage.slot("replacements", 0, area: :unsent, shows_notice: false)
+
 pub live is_sample = @trial.value is not none
 pub live is_unreadable = @own.is_unreadable
 pub live has_save_failed = @own.has_failed
 pub live diary = @trial.value else @own.value
+
+// This changes whenever a different diary is open, in which the same ids mean different things.
+pub live identity = (@is_sample, @replacements.value)
+
 pub live season = Season(@diary.rounds, @diary.levels)
 pub live standings = ranking.rank(@diary.arguments, @season)
 pub live short_list = ranking.short_list(@standings)
@@ -28,7 +35,10 @@ pub fn change<R: Owned, E>(make_change: pure fn(edit Diary) -> R fails E) -> R f
   answer
 }
 
-pub fn replace_diary(replacement: Diary) { @own.set(replacement) }
+pub fn replace_diary(replacement: Diary) {
+  @own.set(replacement)
+  @replacements.change(count => count += 1)
+}
 
 pub fn open_sample() { @trial.set(sample.diary_up_to(today())) }
 pub fn close_sample() { @trial.set(none) }

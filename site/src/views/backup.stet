@@ -6,7 +6,6 @@ import widgets/dialog
 import widgets/toasts
 import ../rules/diary { Diary }
 import ../store
-import ./round_buttons
 
 fn download() {
   Files.download(File([json.encode(store.diary)], "debate-diary-{store.today()}.json"))
@@ -47,8 +46,6 @@ action erase() {
 }
 
 fn replace_with(replacement: Diary, notice: Str) {
-  // An Undo that's still on offer belongs to the diary that's going.
-  round_buttons.delete.stop()
   store.replace_diary(replacement)
   toasts.show(notice)
 }

@@ -9,10 +9,25 @@ import ./round_form
 pub action delete(round: Round) {
   overlap if running
 
+  met = store.diary.arguments.filter(argument => round.argument_ids.has(argument.id))
   store.change(diary => diary.remove_round(round.id))
-  if await toasts.show_with_button("Deleted {describe(round)}.", "Undo") {
-    store.change(diary => diary.restore_round(round))
+  if not await toasts.show_with_button("Deleted {describe(round)}.", "Undo") { return }
+
+  store.change(diary => diary.restore_round(round))
+  if met.first_where(argument => store.diary.argument(argument.id) is none) is some(gone) {
+    toasts.show(
+      "The round is back, but “{gone.title}” has been merged or deleted. Check its arguments.",
+      kind: :warning,
+      duration: 0s,
+    )
   }
+}
+
+// An Undo that's still on offer belongs to the diary that has gone.
+task withdraw_undo {
+  restart on store.identity
+
+  delete.stop()
 }
 
 fn describe(round: Round) -> Text { "{round.stage.label} of {locale.date(round.day)}" }

@@ -2,18 +2,14 @@
 import icons { Icon }
 import router
 import ../store
-import ./round_buttons
 import ./round_form
 
-// An Undo that's still on offer belongs to the diary that's being left, so these withdraw it.
 pub fn open_sample() {
-  round_buttons.delete.stop()
   store.open_sample()
   router.push("#prep")
 }
 
 fn close_sample() {
-  round_buttons.delete.stop()
   store.close_sample()
   router.push("#prep")
 }
