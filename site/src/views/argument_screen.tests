@@ -1,6 +1,6 @@
 import test_tabs { BrowserTab, css, open_tab }
 import ../rules/fixtures { march }
-import ./setup { open_with, rewritten_season, small_season, table_rows }
+import ./setup { open_with, rename, rewritten_season, small_season, table_rows }
 
 with test_tabs
 
@@ -76,4 +76,12 @@ test "a version isn't deleted if another tab has changed the answer since the qu
   second.click("Delete")
   expect second.texts(css(".wording")) == ["It pays for itself.", "Fares pay for it."]
   expect second.texts(css(".version-record strong")) == ["2–3", "0–1"]
+}
+
+test "deleting an argument doesn't take an answer that another tab has merged into it meanwhile" {
+  (first, second) = (open_with(small_season(), "/#arguments/2"), open_tab("/#arguments/1"))
+  choose(first, "Delete argument")
+  rename(second, "Safety", "Merge")
+  first.click("Delete")
+  expect second.texts(css(".answer h3")) == ["Pays back"]
 }
