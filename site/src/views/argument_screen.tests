@@ -1,4 +1,6 @@
+import json
 import test_tabs { BrowserTab, css, open_tab }
+import ../rules/diary { Diary }
 import ../rules/fixtures { march }
 import ./setup { open_with, rename, rewritten_season, small_season, table_rows }
 
@@ -84,4 +86,30 @@ test "deleting an argument doesn't take an answer that another tab has merged in
   rename(second, "Safety", "Merge")
   first.click("Delete")
   expect second.texts(css(".answer h3")) == ["Pays back"]
+}
+
+// What another tab might make of `rewritten_season`, in which "Cost" is 1 and "Pays back" is 3.
+fn changed_diaries() -> List<Diary> {
+  var rewritten = rewritten_season(), merged = rewritten_season(), partners = Diary()
+  rewritten.change_wording(3, it => it.rewrite(march(13), "Fares pay for it."))
+  _ = merged.rename_argument(2, "Cost")
+  for title in ["Jobs", "Fares"] { _ = partners.find_or_add_argument(title) }
+  _ = partners.add_answer(1, "Retraining", "")
+  [rewritten, merged, partners]
+}
+
+test "no Delete removes anything but what was there when it asked" {
+  tab = open_with(rewritten_season(), "/#arguments/1")
+  match each("Delete argument", "Delete Pays back", "Delete version 2 of Pays back") {
+    "Delete argument" => choose(tab, "Delete argument")
+    button => tab.click(button)
+  }
+
+  changed = json.encode(changed_diaries()[each(0..3)])
+  tab.store(:unsent, "diary", changed)
+  tab.click("Delete")
+  expect tab.stored(:unsent, "diary") == changed
+  expect tab.is_visible(
+    "Nothing was deleted, since another tab has changed your arguments or answers."
+  )
 }
