@@ -43,3 +43,14 @@ test "a damaged save is reported, and not passed off as an empty diary" {
   tab.click("restore a backup")
   expect tab.is_visible("Restore a backup")
 }
+
+test "a diary isn't called restored when the browser has no room for it" {
+  tab = open_tab("/")
+  is_full = each(false, true)
+  tab.click("More")
+  choose_file(tab, json.encode(rewritten_season()))
+  tab.set_storage_full(is_full)
+  tab.click("Replace")
+  expect (saved(tab) == rewritten_season()) == not is_full
+  expect tab.is_visible("Your diary has been restored.") == not is_full
+}
