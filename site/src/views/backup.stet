@@ -47,7 +47,7 @@ action erase() {
 
 fn replace_with(replacement: Diary, notice: Str) {
   store.replace_diary(replacement)
-  toasts.show(notice)
+  if not store.has_save_failed { toasts.show(notice) }
 }
 
 pub view BackupButtons() {
