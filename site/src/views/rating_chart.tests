@@ -1,5 +1,5 @@
-import test_tabs { css, open_tab }
-import ./setup { open_with, small_season }
+import test_tabs { css, open_tab, role }
+import ./setup { fill_in, open_with, small_season, table_rows }
 
 with test_tabs
 
@@ -26,4 +26,19 @@ test "each tournament's band is as wide as the rounds that were debated there" {
   bands = tab.bounding_boxes(css(".stretches > div"))
   expect bands.map(band => (band.width / round_width).round()) == [5.0, 4.0, 5.0, 5.0, 5.0, 5.0]
   expect tab.texts(css(".stretches span"))[1] == "Lakeside Classic"
+}
+
+test "a tournament is one band, and one choice in the log's filter, however it's capitalized" {
+  tab = open_tab("/#ratings")
+  for tournament in ["State", "state"] {
+    fill_in(tab, "Won", "Oak")
+    tab.type("Tournament", tournament)
+    tab.click("Save round")
+  }
+
+  expect tab.texts(css(".stretches span")) == ["State"]
+  tab.click("Rounds")
+  tab.click("Filter by Tournament")
+  tab.click(role(:checkbox, "State"))
+  expect table_rows(tab).size == 2
 }
