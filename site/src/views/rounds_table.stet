@@ -1,6 +1,7 @@
 import fields
 import locale
 import time { Date }
+import unicode
 import extra/data_table { DataTable, column }
 import ../rules/diary { Diary }
 import ../rules/playbook { Argument }
@@ -34,6 +35,9 @@ pub Row is fields.Fields
 fn rows_of(rounds: [Round], diary: Diary, season: Season) -> List<Row> {
   debates = Map.of(season.debates, debate => (debate.rated.round.id, debate))
   var rows = List<Row>()
+
+  // Each tournament keeps its first spelling, so that the filter takes it for one.
+  var tournaments = Map<Text, Text>()
   for position, round in rounds.sorted_by(it => it.order()) {
     debate: read Debate? = debates.get(round.id)
     met = diary.arguments.filter(argument => round.argument_ids.has(argument.id))
@@ -41,7 +45,7 @@ fn rows_of(rounds: [Round], diary: Diary, season: Season) -> List<Row> {
       id: round.id,
       position: position.zero_pad(6),
       day: round.day,
-      tournament: round.tournament,
+      tournament: tournaments.get_or_insert(unicode.name_key(round.tournament), round.tournament),
       stage: round.stage.label,
       opponent: round.opponent,
       their_rating: debate?.rated.theirs,
