@@ -1,4 +1,4 @@
-import test_tabs { css, open_tab, role }
+import test_tabs { css, open_tab, role, wait }
 import ./setup { fill_in, open_with, small_season, table_rows }
 
 with test_tabs
@@ -41,4 +41,19 @@ test "a tournament is one band, and one choice in the log's filter, however it's
   tab.click("Filter by Tournament")
   tab.click(role(:checkbox, "State"))
   expect table_rows(tab).size == 2
+}
+
+test "the keyboard reads each round's rating from the chart, which is one stop for Tab" {
+  tab = open_with(small_season(), "/#ratings")
+  tab.press_in("You started as", "tab")
+  for (key, rating) in [("right", 1449), ("left", 1475), ("left", 1469), ("right", 1475)] {
+    tab.press(key)
+    expect tab.attribute(css(":focus"), "data-tip")?.ends_with("went to {rating}.") == true
+  }
+
+  wait(1s)
+  expect tab.texts(role(:tooltip))
+    == ["Beat Oak on Mar 12, 2025. Your chance was 80%. Your rating went to 1475."]
+  tab.press("tab")
+  expect tab.count(css(".plot :focus")) == 0
 }
