@@ -51,12 +51,20 @@ pub view RatingChart(debates: [Debate]) {
       <Trace debates={debates} scale={scale}/>
     </div>
     <figcaption class="muted caption">
-      "Your rating after each round. A filled dot is a win, and a hollow one is a loss."
+      "Your rating after each round. A filled dot is a win, and a hollow one is a loss. Point at a dot for its round, or use Tab and the arrows."
     </figcaption>
   </figure>
 }
 
 view Trace(debates: [Debate], scale: Scale) {
+  // Tab stops at just one dot, and the arrows move on from there.
+  var visited: Int? = none
+  live tab_stop = min(@visited else debates.size, debates.size - 1)
+
+  fn focus_dot(index: Int) {
+    Window.focus_match(".plot .dot", index.clamp(0, debates.size - 1))
+  }
+
   <svg viewBox="0 0 100 100" preserveAspectRatio="none" aria-hidden="true">
     for i, debate in debates key i {
       <line
@@ -75,6 +83,10 @@ view Trace(debates: [Debate], scale: Scale) {
       role="img"
       aria-label={label}
       data-tip={label}
+      tabindex={if i == @tab_stop { 0 } else { -1 }}
+      on.focus={@visited = i}
+      on.keydown.left.prevent={focus_dot(i - 1)}
+      on.keydown.right.prevent={focus_dot(i + 1)}
       style.left="{percent(i + 1, debates.size)}%"
       style.top="{scale.from_top(debate.rated.ours_after())}%"
     ></span>
