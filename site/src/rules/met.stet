@@ -183,10 +183,7 @@ pub fn choose(lines: [Text], corrected: Text?, before: [Met], diary: Diary) -> L
   for line in lines {
     known = diary.argument_titled(line)
     title: Text = known?.title else unicode.trim(line)
-    if title.is_empty() or (others + entered).any(met => is_same_name(met.title, title)) {
-      continue
-    }
-
+    if title.is_empty() or has_name(others, title) or has_name(entered, title) { continue }
     entered.push(Met { title, argument_id: known?.id })
   }
 
@@ -199,4 +196,8 @@ pub fn choose(lines: [Text], corrected: Text?, before: [Met], diary: Diary) -> L
   }
 
   others[..at] + entered + others[at..]
+}
+
+fn has_name(all_met: [Met], title: Str) -> Bool {
+  all_met.any(met => is_same_name(met.title, title))
 }
