@@ -1,4 +1,7 @@
 import test_tabs { css, open_tab }
+import ../rules/diary { Diary }
+import ../rules/elo { Level }
+import ../rules/fixtures { round_on }
 import ./setup { open_with, small_season, table_rows }
 
 with test_tabs
@@ -28,4 +31,30 @@ test "a link to an argument that has gone leads back to the list" {
   tab = open_tab("/#arguments/9")
   tab.click("See all the arguments")
   expect tab.is_visible("Arguments appear here as you log the rounds that you met them in.")
+}
+
+// "Cost" is met in 29 rounds against new pairs, which are lost and won in turn.
+fn up_and_down_season(first_opponent: Level) -> Diary {
+  var diary = Diary()
+  cost = diary.find_or_add_argument("Cost")
+  diary.set_opponent_level("Pair 1", first_opponent)
+  for day in 1..=29 {
+    diary.put_round(round_on(day, "Pair {day}", if day % 2 == 1 { :lost } else { :won }, met: [
+      cost,
+    ]))
+  }
+
+  diary
+}
+
+test "the stronger the first pair that we lost to, the fewer wins short we are" {
+  (level, margin) = each(
+    (Level.novice, "−0.42"),
+    (Level.developing, "−0.38"),
+    (Level.average, "−0.32"),
+    (Level.strong, "−0.27"),
+    (Level.elite, "−0.23"),
+  )
+  expect open_with(up_and_down_season(level), "/#arguments/1").texts(css(".stats .margin"))
+    == [margin]
 }
