@@ -1,3 +1,5 @@
+import random
+import ./elo { Level }
 import ./fixtures { argument, round_on }
 import ./ratings { Levels }
 import ./round { Round }
@@ -62,4 +64,38 @@ test "an argument that isn't on the short list is given the reason" {
   expect standing("A", 0, 2, 150).status([]) == :too_few
   expect standing("A", 0, 3, 45).status([]) == :hard_draw
   expect standing("A", 2, 2, 210).status([]) == :in_hand
+}
+
+// Some pairs are met again, and "Cost" is met in two rounds in five. Each result is a coin's toss,
+// or else is likelier to be a win against a weaker pair.
+fn drawn_season(seed: Int, is_toss: Bool) -> (List<Round>, Levels) {
+  var rng = random.new(seed), rounds = List<Round>(), levels = Levels {}
+  for id in 0..rng.between(20, 100) {
+    pair = "pair {rng.below(100)}"
+    level = levels.opponents.get_or_insert(pair, Level.all[rng.below(5)])
+    is_win = rng.chance(if is_toss { 0.5 } else { [0.85, 0.7, 0.5, 0.3, 0.15][Int(level)] })
+    met: List<Int> = if rng.chance(0.4) { [1] } else { [] }
+    rounds.push(Round { ..round_on(1, pair, if is_win { :won } else { :lost }, met: met), id })
+  }
+
+  (rounds, levels)
+}
+
+fn shown_cost(rounds: [Round], levels: Levels) -> Int {
+  Standing.of(argument(1, "Cost"), Season(rounds, levels)).record.cost()
+}
+
+test "raising the level of a pair who beat us with an argument doesn't raise its wins short" (
+  seed: Int,
+  is_toss: Bool,
+) {
+  (rounds, levels) = drawn_season(seed, is_toss)
+  before = shown_cost(rounds, levels)
+  for loss in rounds.filter(round => round.outcome == :lost and round.argument_ids.has(1)) {
+    if rounds.count(round => round.opponent == loss.opponent) > 1 { continue }
+    var raised = copy levels
+    raised.opponents[loss.opponent] =
+      Level.all.get(Int(levels.of_opponent(loss.opponent)) + 1) else continue
+    expect shown_cost(rounds, raised) <= before
+  }
 }
