@@ -11,7 +11,6 @@ It's written in Stet. Stet's pages are experimental, and this one has been tried
 
 ## Questions for the owner
 
-- **Should rule 4 also hold for an argument's total?** It compares two losses within a season. But if one loss had been to a stronger pair, it would have lowered your rating less, which raises your chance in every other round. With rounding, that can outweigh the loss's own lower cost. Say that you meet an argument in 29 rounds against new, average pairs, losing and winning in turn. It's 0.28 wins short if the first pair is changed to Novice, and 0.41 if to Developing. Measuring chances from your starting level would stop that, but your own running rating would then play no direct part in what's expected.
 - **Should a rewrite be judged against your other rounds at the time?** If you go from winning one round in four to three in four, with or without the answer, its rewrite is "Clearly better". Allowing for that would take more rounds to reach a verdict.
 - **Should an unreadable diary be offered for download?** Today the page says that it can't be read, **Download a backup** gives an empty diary, and the next save moves the old text to a place that the page doesn't show.
 
@@ -35,12 +34,13 @@ With two tabs open, a round's form refuses to save if the other tab has changed 
 
 - **What is a "stronger" opponent?** One with a higher rating going into the round, which the log shows.
 - **What was "expected"?** Ratings run from round to round by Elo's system. But a round's chance is measured from your *average* rating for the season. Measured from your rating on the day, a loss to a strong pair at your peak could outweigh a loss to a weak pair in a slump, which the brief forbids. The price is that past chances shift as you log more, and that getting better in general makes a rewrite look better too.
+- **Can losing to a stronger pair raise an argument's total?** Slightly. Ratings and chances are kept to a millionth and only rounded to be shown, so totals move steadily, and shown figures may not add up exactly. But a loss to a stronger pair lowers your average less, and every chance moves with that average. So an argument that's met in nearly every round of a long season can still rise: after 100 straight losses to it, changing the first pair from Strong to Elite takes it from 13.06 to 13.12 wins short. One that's met in two rounds in five can too, though seldom and by a hundredth or two, in a season that's nearly all wins or all losses.
 - **What if an answer is rewritten on the day of a round?** A day has one version. If today already has a logged round that used the answer, the rewrite starts tomorrow. You can pick another day, and the form says how many rounds that would move.
 - **When is a rewrite better?** When it gains at least a tenth of a win per round against expectation, with three rounds on each side. If that puts a version ahead without a win, or behind without a loss, the draw is too uneven to tell.
 - **In what order are rounds rated?** By day, then by stage, and then as they were first logged.
 - **What if two merged arguments each have an answer of the same name?** Both are kept, with their own records. The later one needs a new name before it can be rewritten or corrected.
 - **Which argument lost the round?** The page can't know, so a round counts in full for each one met.
-- **How often is "often"?** The short list has up to three arguments, each met at least three times and at least half a win below expectation.
+- **How often is "often"?** The short list has up to three arguments, each met at least three times and shown as at least 0.50 wins below expectation. The suggested next step goes by the shown figure too.
 
 A diary is one season: to start another, download a backup and erase it. Names that differ only in capitals are the same name. A round can't be dated in the future. After you log a past round, the next form that day starts on that round's date.
 
@@ -55,7 +55,7 @@ These are proved of the code in site/src/rules, for every call that returns. It 
    - Deleting a version gives its rounds to the one before, and every other round keeps its wording.
    - If the form saves, its count of moved rounds is the number of debates that changed version. No other answer changes, and nor does the log.
 3. **Byes and forfeits never affect ratings or records.** Put one anywhere in the log, holding anything, and the season that ratings and records are read from is identical. Saving one changes no starting level, argument, answer or other round, whatever was left in the form. (season.stet, round_draft.stet)
-4. **Losing to a stronger opponent never counts more heavily.** Of any two losses in a season, the one to the higher-rated opponent costs no more. That doesn't compare one season with another (see the first question above). Each debate is rated exactly once, in the order above. Both pairs go into it with the rating that their own last debate left them, or else their starting level's, and it moves them by Elo's rule. (season.stet, ratings.stet, elo.stet)
+4. **Losing to a stronger opponent never counts more heavily.** Of any two losses in a season, the one to the higher-rated opponent costs no more. That doesn't compare one season with another (see above, on an argument's total). Each debate is rated exactly once, in the order above. Both pairs go into it with the rating that their own last debate left them, or else their starting level's, and it moves them by Elo's rule. (season.stet, ratings.stet, elo.stet)
 5. **An argument's record is that of the debates it was met in.** It lists just those, in order, and its wins, losses, expected wins and cost are their totals. (ranking.stet)
 6. **Saving a round saves what the form holds.** That's its day, tournament, stage, result, notes and opponent (a bye has none), and for a debate the side, each argument, and just the answers that were ticked or typed under those. The other rounds, and the known arguments and answers, are unchanged. No starting level changes but the opponent's. A form is refused only if it's incomplete, dated in the future or overtaken by another tab, and then nothing changes. (round_draft.stet, met.stet)
 7. **Editing a round and saving it unchanged leaves every rating and record as it was.** There's one exception: a round that names an answer without that answer's argument loses the answer, which neither the log nor the form shows. A hand-edited backup can hold such a round, and two tabs once could make one. That the page makes no more is only tested. (unchanged_edit.stet)
@@ -67,7 +67,8 @@ The proofs start at a filled-in form and stop at the figures. A saved diary or a
 
 These are only tested:
 
-- That a chance follows Elo's curve, and the opposition's present ratings on the Ratings screen.
+- That raising the level of a pair who beat you doesn't raise an argument's total. It's tried on drawn seasons in which the argument is met in two rounds in five.
+- That a chance follows Elo's curve, how figures are rounded, and the opposition's present ratings on the Ratings screen.
 - Which names count as the same, and whether a round is a first meeting.
 - The rest of the verdict on a rewrite, the short list's half a win and its leaving out what's set aside, an argument's status, and the suggested next step.
 - That what's typed and clicked reaches the form, each argument under its whole name, and that each button calls the right rule.

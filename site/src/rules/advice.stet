@@ -28,7 +28,10 @@ fn latest_record(answer: Answer, season: Season) -> Record {
   versions.of_answer(answer, season)[answer.wording.latest()].record()
 }
 
-fn is_holding_up(record: Record) -> Bool { record.rounds() >= min_rounds and record.cost() <= 0 }
+// It goes by the figure that's shown, so a version that reads 0.00 is holding up.
+fn is_holding_up(record: Record) -> Bool {
+  record.rounds() >= min_rounds and record.cost().hundredths() <= 0
+}
 
 fn is_mostly_lost_unprepared(standing: Standing, answers: [Answer]) -> Bool {
   losses = standing.debates.filter(debate => not debate.is_win())

@@ -17,6 +17,11 @@ fn advice_after(results: Str, answers: [Answer]) -> Advice {
   for_argument(Standing.of(argument(1, "Cost"), season), answers, season)
 }
 
+test "a version that's shown as 0.00 against expectation is holding up" {
+  expect is_holding_up(Record { wins: 2, losses: 2, expected: 2.004999 })
+  expect not is_holding_up(Record { wins: 2, losses: 2, expected: 2.005 })
+}
+
 test "the advice goes by the latest version of the answer" {
   var answer = Answer { id: 2, argument_id: 1, title: "Reply", wording: Wording("old") }
   expect advice_after("lll", []) == :write_answer

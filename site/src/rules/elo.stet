@@ -1,11 +1,19 @@
-// Elo ratings. Everything is in whole points and whole percents, so the figures on the page add up
-// exactly, and a debater can check them by hand.
+// Elo ratings. Ratings and chances are kept to a millionth, and only rounded to be shown. A coarser
+// chance would jump in every round at once as our average moved, and so would the totals.
+
+pub type Points = Decimal(6)
+pub type Wins = Decimal(6)
 
 // The most that one round can move a rating.
 pub const max_change = 32
 
-// A chance of winning, in percent. No round is ever treated as certain.
-pub type Chance = Int where 1 <= it <= 99
+// A chance of winning is the share of a win to expect. No round is ever treated as certain.
+pub type Chance = Wins where 0.01 <= it <= 0.99
+
+pub fn Points.whole(self) -> Int { @to_int(:half_up) }
+
+// For a chance, this is its percent.
+pub fn Wins.hundredths(self) -> Int { (self * 100).to_int(:half_up) }
 
 // A first impression of a pair, which gives the rating that they start from.
 pub table Level | label: Str   | rating: Int {
@@ -16,33 +24,72 @@ pub table Level | label: Str   | rating: Int {
   elite         | "Elite"      | 1800
 }
 
-// The leads at which Elo's curve, 1 / (1 + 10^(-lead / 400)), first rounds to 51%, 52% and so on.
-const percent_steps: List<Int> = [
-  4, 11, 18, 25, 32, 39, 46, 53, 60, 67, 75, 82, 89, 97, 104, 112, 120, 127, 135, 144, 152, 160,
-  169, 178, 187, 196, 206, 215, 225, 236, 247, 258, 270, 282, 295, 309, 323, 339, 355, 373, 392,
-  413, 437, 464, 495, 531, 577, 637, 727,
-]
+// By this lead, the chance has passed 99%.
+const max_lead = 800
 
-fn steps_reached(lead: Int) -> Int { percent_steps.count(step => step <= lead) }
+type Rising = List<Wins>
+  where it.size == max_lead + 1 and every later in 0..it.size {
+    it[later] >= 0.5 and every earlier in 0..later { it[earlier] <= it[later] }
+  }
 
-pub fn chance(ours: Int, theirs: Int) -> Chance {
-  if ours >= theirs { 50 + steps_reached(ours - theirs) } else { 50 - steps_reached(theirs - ours) }
+// Elo's curve at each whole point of lead. It's a table so that it can be proved never to fall.
+const curve: Rising = List.filled_by(max_lead + 1, lead => {
+  Wins.from_float(1.0 / (1.0 + 10.0.pow(F64(-lead) / 400.0)), :half_up) else panic("it's under 1")
+})
+
+// Between whole points, it follows a straight line.
+fn favorites_chance(lead: Points) -> Chance {
+  require lead >= 0
+  claim result >= 0.5
+
+  if lead >= max_lead { return 0.99 }
+  (at, millionths) = (lead.units / 1_000_000, lead.units % 1_000_000)
+  min(curve[at] + share(curve[at + 1] - curve[at], millionths), 0.99)
 }
 
-pub proof fn stronger_is_no_easier(ours: Int, weaker: Int, stronger: Int) {
+fn share(rise: Wins, millionths: Int) -> Wins {
+  require rise >= 0 and 0 <= millionths < 1_000_000
+  claim 0 <= result <= rise
+
+  Wins.units(rise.units * millionths / 1_000_000)
+}
+
+proof fn more_lead_is_no_worse(less: Points, more: Points) {
+  require 0 <= less <= more
+  claim favorites_chance(less) <= favorites_chance(more)
+
+  // The hard case is when both are between the same two whole points.
+  at = less.units / 1_000_000
+  if more < max_lead and more.units / 1_000_000 == at {
+    rise = curve[at + 1] - curve[at]
+    prove share(rise, less.units % 1_000_000) <= share(rise, more.units % 1_000_000)
+  }
+}
+
+pub fn chance(ours: Points, theirs: Points) -> Chance {
+  if ours >= theirs { favorites_chance(ours - theirs) } else { 1 - favorites_chance(theirs - ours) }
+}
+
+pub proof fn stronger_is_no_easier(ours: Points, weaker: Points, stronger: Points) {
   require weaker <= stronger
   claim chance(ours, stronger) <= chance(ours, weaker)
+
+  if ours >= stronger and ours - weaker < max_lead {
+    more_lead_is_no_worse(ours - stronger, ours - weaker)
+  }
+
+  if ours < weaker and stronger - ours < max_lead {
+    more_lead_is_no_worse(weaker - ours, stronger - ours)
+  }
 }
 
 // The points that we gain from a round, which the opponent loses. It's negative for a loss.
-pub fn change(expected: Chance, is_win: Bool) -> Int {
+pub fn change(expected: Chance, is_win: Bool) -> Points {
   claim if is_win { 0 <= result <= max_change } else { -max_change <= result <= 0 }
 
-  // It's Elo's 32 times the score less what was expected, to the nearest point.
-  spec score = if is_win { 100 } else { 0 }
-  claim -50 <= 100 * result - 32 * (score - expected) <= 50
+  // It's exactly Elo's 32 times the score less what was expected.
+  claim result.units == 32 * ((if is_win { 1_000_000 } else { 0 }) - expected.units)
 
-  surprise = if is_win { 100 - expected } else { expected }
-  points = (max_change * surprise + 50) / 100
-  if is_win { points } else { -points }
+  score: Wins = if is_win { 1 } else { 0 }
+  Points.units((score - expected).units * max_change)
 }

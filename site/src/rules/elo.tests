@@ -1,12 +1,12 @@
-test "the chance is Elo's curve, to the nearest percent" {
-  for lead in -1000..=1000 {
-    exact = 100.0 / (1.0 + 10.0.pow(F64(-lead) / 400.0))
-    expect chance(1500 + lead, 1500) == exact.round().to_int_clamped(1, 99)
+test "the chance is Elo's curve to two millionths, from 1% to 99%, between whole points too" {
+  for tenths in -10_000..=10_000 {
+    exact = (1.0 / (1.0 + 10.0.pow(F64(-tenths) / 4000.0))).clamp(0.01, 0.99)
+    expect (F64(chance(1500 + Points.units(tenths * 100_000), 1500)) - exact).abs() <= 0.000002
   }
 }
 
 test "an upset moves a rating further than an expected result does" {
-  expect (change(50, true), change(50, false)) == (16, -16)
-  expect (change(15, true), change(15, false)) == (27, -5)
-  expect (change(70, true), change(70, false)) == (10, -22)
+  expect change(0.5, true) == 16 and change(0.5, false) == -16
+  expect change(0.15, true) == 27.2 and change(0.15, false) == -4.8
+  expect change(0.7, true) == 9.6 and change(0.7, false) == -22.4
 }

@@ -1,8 +1,9 @@
 import unicode
+import ./elo { Points }
 import ./record { Record }
 import ./season { Debate, Season }
 
-pub data Opponent { name: Text, rating: Int, record: Record }
+pub data Opponent { name: Text, rating: Points, record: Record }
 
 // Every pair that we've debated, under the name that they were first logged with.
 pub fn of_season(season: Season) -> List<Opponent> {

@@ -1,14 +1,15 @@
 // Ranks the arguments by the wins that they've cost. That total is how often an argument came up
 // times what it cost each time, so it takes both to reach the top.
+import ./elo { Wins }
 import ./playbook { Argument }
 import ./record { Record }
 import ./season { Debate, Season }
 
 pub const short_list_size = 3
 
-// One or two bad rounds aren't a pattern, and nor is less than half a win.
+// One or two bad rounds aren't a pattern, and nor is what's shown as less than half a win.
 pub const min_meetings = 3
-const min_cost = 50
+const min_hundredths = 50
 
 pub data Standing { argument: Argument, debates: List<Debate>, record: Record }
 
@@ -21,7 +22,7 @@ pub fn Standing.of(argument: Argument, season: Season) -> Standing {
   claim result.argument == argument and identical(result.debates, met_in)
   claim result.record.wins == met_in.count(debate => debate.rated.round.outcome == :won)
   claim result.record.losses == met_in.count(debate => debate.rated.round.outcome == :lost)
-  claim result.record.expected == met_in.sum(debate => Int(debate.chance))
+  claim result.record.expected == met_in.sum(debate => Wins(debate.chance))
 
   debates = season.debates.filter(debate => debate.rated.round.argument_ids.has(argument.id))
   Standing { argument, debates, record: Record.of(debates) }
@@ -38,7 +39,9 @@ pub fn rank(arguments: [Argument], season: Season) -> List<Standing> {
 }
 
 fn Standing.needs_research(self) -> Bool {
-  not @argument.is_set_aside and @record.rounds() >= min_meetings and @record.cost() >= min_cost
+  not @argument.is_set_aside
+    and @record.rounds() >= min_meetings
+    and @record.cost().hundredths() >= min_hundredths
 }
 
 pub fn short_list(ranked: [Standing]) -> List<Standing> {
@@ -47,7 +50,7 @@ pub fn short_list(ranked: [Standing]) -> List<Standing> {
 
   // Nobody is sent to research a one-off, or an argument whose losses the opposition explains.
   claim every standing in result {
-    standing.record.rounds() >= 3 and 100 * standing.record.wins < standing.record.expected
+    standing.record.rounds() >= 3 and Wins(standing.record.wins) < standing.record.expected
   }
 
   var chosen = ranked.filter(standing => standing.needs_research())

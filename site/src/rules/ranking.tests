@@ -6,7 +6,7 @@ import ./round { Round }
 
 fn titles(standings: [Standing]) -> List<Text> { standings.map(it => it.argument.title) }
 
-fn standing(title: Str, wins: Int, losses: Int, expected: Int) -> Standing {
+fn standing(title: Str, wins: Int, losses: Int, expected: Wins) -> Standing {
   Standing { argument: argument(1, title), debates: [], record: Record { wins, losses, expected } }
 }
 
@@ -25,7 +25,7 @@ test "three losses to novices outrank four to elite pairs" {
 test "a round counts in full for each argument in it, and only once" {
   season = Season([round_on(1, "Oak", :lost, met: [1, 2, 2])], Levels {})
   ranked = rank([argument(1, "A"), argument(2, "B"), argument(3, "Unmet")], season)
-  expect ranked.map(it => it.record.cost()) == [50, 50, 0]
+  expect ranked.map(it => it.record.cost()) == [0.5, 0.5, 0]
 }
 
 test "an argument lists the debates that it was met in, in order, with their wins and losses" {
@@ -42,28 +42,28 @@ test "an argument lists the debates that it was met in, in order, with their win
   expect (found.record.wins, found.record.losses) == (1, 2)
 }
 
-test "the short list needs three meetings and half a win, and skips what's set aside" {
-  var old_topic = standing("Old topic", 0, 5, 300)
+test "the short list needs three meetings and half a win as shown, and skips what's set aside" {
+  var old_topic = standing("Old topic", 0, 5, 3)
   old_topic.argument.is_set_aside = true
   ranked = [
     old_topic,
-    standing("Rare", 0, 2, 180),
-    standing("Enough", 1, 2, 150),
-    standing("Cheap", 1, 2, 149),
+    standing("Rare", 0, 2, 1.8),
+    standing("Enough", 1, 2, 1.495),
+    standing("Cheap", 1, 2, 1.494999),
   ]
   expect titles(short_list(ranked)) == ["Enough"]
 }
 
 test "the short list stops at three" {
-  ranked = ["A", "B", "C", "D"].map(title => standing(title, 0, 3, 150))
+  ranked = ["A", "B", "C", "D"].map(title => standing(title, 0, 3, 1.5))
   expect titles(short_list(ranked)) == ["A", "B", "C"]
 }
 
 test "an argument that isn't on the short list is given the reason" {
-  expect standing("A", 0, 3, 150).status([]) == :next_in_line
-  expect standing("A", 0, 2, 150).status([]) == :too_few
-  expect standing("A", 0, 3, 45).status([]) == :hard_draw
-  expect standing("A", 2, 2, 210).status([]) == :in_hand
+  expect standing("A", 0, 3, 1.5).status([]) == :next_in_line
+  expect standing("A", 0, 2, 1.5).status([]) == :too_few
+  expect standing("A", 0, 3, 0.45).status([]) == :hard_draw
+  expect standing("A", 2, 2, 2.1).status([]) == :in_hand
 }
 
 // Some pairs are met again, and "Cost" is met in two rounds in five. Each result is a coin's toss,
@@ -82,7 +82,7 @@ fn drawn_season(seed: Int, is_toss: Bool) -> (List<Round>, Levels) {
 }
 
 fn shown_cost(rounds: [Round], levels: Levels) -> Int {
-  Standing.of(argument(1, "Cost"), Season(rounds, levels)).record.cost()
+  Standing.of(argument(1, "Cost"), Season(rounds, levels)).record.cost().hundredths()
 }
 
 test "raising the level of a pair who beat us with an argument doesn't raise its wins short" (

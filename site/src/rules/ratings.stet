@@ -1,6 +1,6 @@
 // The running ratings, which are worked out afresh from the rounds whenever the diary changes.
 import unicode
-import ./elo { Level }
+import ./elo { Level, Points }
 import ./round { Round }
 
 // Where each pair's rating starts. An opponent is known by the `name_key` of their name.
@@ -11,20 +11,21 @@ pub fn Levels.of_opponent(self, name: Str) -> Level {
 }
 
 // A debated round, with both ratings as they were going into it, and the change in ours.
-pub data Rated { round: Round, ours: Int, theirs: Int, change: Int }
+pub data Rated { round: Round, ours: Points, theirs: Points, change: Points }
 
-pub fn Rated.ours_after(self) -> Int { @ours + @change }
-pub fn Rated.theirs_after(self) -> Int { @theirs - @change }
+pub fn Rated.ours_after(self) -> Points { @ours + @change }
+pub fn Rated.theirs_after(self) -> Points { @theirs - @change }
 
 // Our rating is where the last of these debates left it, or else our starting level.
-pub spec fn our_rating_after(history: [Rated], levels: Levels) -> Int {
-  last = history.last() else return levels.ours.rating
+pub spec fn our_rating_after(history: [Rated], levels: Levels) -> Points {
+  last = history.last() else return Points(levels.ours.rating)
   last.ours + last.change
 }
 
 // A pair's rating is where the last of their own debates left it, or else their starting level.
-pub spec fn their_rating_after(history: [Rated], name_key: Text, levels: Levels) -> Int {
-  last = history.last() else return (levels.opponents.get(name_key) else Level.average).rating
+pub spec fn their_rating_after(history: [Rated], name_key: Text, levels: Levels) -> Points {
+  last =
+    history.last() else return Points((levels.opponents.get(name_key) else Level.average).rating)
   if unicode.name_key(last.round.opponent) == name_key { return last.theirs - last.change }
   their_rating_after(history[..history.size - 1], name_key, levels)
 }
@@ -45,7 +46,7 @@ pub fn rate(rounds: [Round], levels: Levels) -> List<Rated> {
   claim identical(result.map(rated => rated.round), rounds)
   claim is_running(result, levels)
 
-  var history = List<Rated>(), ours = levels.ours.rating, opponents = Map<Text, Int>()
+  var history = List<Rated>(), ours = Points(levels.ours.rating), opponents = Map<Text, Points>()
   for round in rounds {
     invariant is_running(history, levels) and ours == our_rating_after(history, levels)
     invariant every key: Text {
@@ -54,7 +55,7 @@ pub fn rate(rounds: [Round], levels: Levels) -> List<Rated> {
     }
 
     name = unicode.name_key(round.opponent)
-    theirs = opponents.get(name) else levels.of_opponent(round.opponent).rating
+    theirs = opponents.get(name) else Points(levels.of_opponent(round.opponent).rating)
     change = elo.change(elo.chance(ours, theirs), round.outcome == :won)
     history.push(Rated { round, ours, theirs, change })
     ours += change

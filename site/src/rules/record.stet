@@ -1,13 +1,13 @@
 // How a set of debates went, beside how they were expected to go.
+import ./elo { Wins }
 import ./season { Debate }
 
-// `expected` is in hundredths of a win.
-pub data Record { wins: Int, losses: Int, expected: Int }
+pub data Record { wins: Int, losses: Int, expected: Wins }
 
 pub fn Record.of(debates: [Debate]) -> Record {
   claim result.wins == debates.count(debate => debate.rated.round.outcome == :won)
   claim result.losses == debates.count(debate => debate.rated.round.outcome != :won)
-  claim result.expected == debates.sum(debate => Int(debate.chance))
+  claim result.expected == debates.sum(debate => Wins(debate.chance))
   claim result.rounds() == debates.size
   claim result.cost() == debates.sum(debate => debate.cost())
 
@@ -22,5 +22,5 @@ pub fn Record.of(debates: [Debate]) -> Record {
 
 pub fn Record.rounds(self) -> Int { @wins + @losses }
 
-// How far the wins fell short of what was expected, in hundredths of a win.
-pub fn Record.cost(self) -> Int { @expected - 100 * @wins }
+// How far the wins fell short of what was expected.
+pub fn Record.cost(self) -> Wins { @expected - Wins(@wins) }

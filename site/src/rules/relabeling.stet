@@ -1,6 +1,7 @@
 // A merge or an edit may change the arguments and answers that rounds name, and leave their results
 // alone. These lemmas show that the ratings and chances are then as they were.
 import ./diary { Diary }
+import ./elo { Wins }
 import ./names { is_same_name }
 import ./playbook { Answer }
 import ./ratings { Levels, Rated, is_running, their_rating_after }
@@ -123,7 +124,7 @@ pub proof fn same_totals(a: [Debate], b: [Debate]) {
   require are_same_debates(a, b)
   claim a.count(debate => debate.rated.round.outcome == :won)
     == b.count(debate => debate.rated.round.outcome == :won)
-  claim a.sum(debate => Int(debate.chance)) == b.sum(debate => Int(debate.chance))
+  claim a.sum(debate => Wins(debate.chance)) == b.sum(debate => Wins(debate.chance))
 }
 
 proof fn debates_are_logged(season: Season, diary: Diary) {
@@ -195,7 +196,7 @@ proof fn same_ratings(a: [Rated], b: [Rated], levels: Levels) {
     their_rating_after(a, key, levels) == their_rating_after(b, key, levels)
   }
 
-  claim a.sum(rated => rated.ours) == b.sum(rated => rated.ours)
+  claim a.sum(rated => rated.ours.units) == b.sum(rated => rated.ours.units)
 
   if a.size > 0 { same_ratings(a[..a.size - 1], b[..b.size - 1], levels) }
 }

@@ -1,6 +1,6 @@
 // Compares each result with what was expected. Every rating and record on the page is read from a
 // Season, and a Season holds no bye or forfeit.
-import ./elo { Chance }
+import ./elo { Chance, Points, Wins }
 import ./ratings { Levels, Rated }
 import ./round { Round }
 
@@ -9,13 +9,13 @@ pub data Debate { rated: Rated, chance: Chance }
 
 pub fn Debate.is_win(self) -> Bool { @rated.round.outcome == :won }
 
-// How heavily the round counts against each argument that was met in it, in hundredths of a win.
-// A win has a negative cost. The cost isn't shared out among the arguments, since a loss to a
-// strong pair who ran one argument could then outweigh a loss to a weak pair who ran three.
-pub fn Debate.cost(self) -> Int {
+// How heavily the round counts against each argument that was met in it. A win has a negative
+// cost. The cost isn't shared out among the arguments, since a loss to a strong pair who ran one
+// argument could then outweigh a loss to a weak pair who ran three.
+pub fn Debate.cost(self) -> Wins {
   claim (result < 0) == (@rated.round.outcome == :won)
 
-  if @is_win() { @chance - 100 } else { @chance }
+  if @is_win() { @chance - 1 } else { @chance }
 }
 
 // `strength` is our average rating over the season, and every chance is measured from it. If each
@@ -23,8 +23,8 @@ pub fn Debate.cost(self) -> Int {
 // more than a loss to a weaker pair during a slump.
 pub type Season {
   pub readonly debates: List<Debate>,
-  pub readonly rating: Int,
-  pub readonly strength: Int,
+  pub readonly rating: Points,
+  pub readonly strength: Points,
 }
   claim every debate in @debates { debate.rated.round.outcome is :won | :lost }
   claim every debate in @debates { debate.chance == elo.chance(@strength, debate.rated.theirs) }
@@ -45,11 +45,11 @@ pub spec fn Season.is_of(self, rounds: [Round], levels: Levels) -> Bool {
   are_debates_in_order(@debates.map(debate => debate.rated.round), rounds)
     and ratings.is_running(history, levels)
     and @rating == ratings.our_rating_after(history, levels)
-    and @strength
+    and @strength.units
       == if history.is_empty() {
-        levels.ours.rating
+        Points(levels.ours.rating).units
       } else {
-        history.sum(rated => rated.ours) / history.size
+        history.sum(rated => rated.ours.units) / history.size
       }
 }
 
@@ -63,15 +63,15 @@ pub fn Season.new(rounds: [Round], levels: Levels) -> Season {
 
   debated = rounds.filter(round => round.outcome.is_debated)
   history = ratings.rate(debated.sorted_by(round => round.order()), levels)
-  strength = average_rating(history) else levels.ours.rating
+  strength = average_rating(history) else Points(levels.ours.rating)
   debates = history.map(rated => Debate { rated, chance: elo.chance(strength, rated.theirs) })
   prove identical(debates.map(debate => debate.rated.round), history.map(rated => rated.round))
-  Season { debates, rating: history.last()?.ours_after() else levels.ours.rating, strength }
+  Season { debates, rating: history.last()?.ours_after() else Points(levels.ours.rating), strength }
 }
 
-fn average_rating(history: [Rated]) -> Int? {
+fn average_rating(history: [Rated]) -> Points? {
   if history.is_empty() { return none }
-  history.sum(rated => rated.ours) / history.size
+  Points.units(history.sum(rated => rated.ours.units) / history.size)
 }
 
 // A bye or a forfeit can go anywhere in the diary, and hold anything, and the season is the same.
@@ -93,4 +93,6 @@ pub proof fn losing_to_the_stronger_costs_no_more(season: Season, a: Debate, b: 
   require a.rated.round.outcome == :lost and b.rated.round.outcome == :lost
   require a.rated.theirs >= b.rated.theirs
   claim 0 < a.cost() <= b.cost()
+
+  elo.stronger_is_no_easier(season.strength, b.rated.theirs, a.rated.theirs)
 }

@@ -3,7 +3,9 @@ import ./fixtures { round_on }
 import ./round { Outcome }
 
 fn ratings_of(season: Season) -> List<(Int, Int, Int)> {
-  season.debates.map(debate => (debate.rated.ours, debate.rated.theirs, debate.rated.change))
+  season.debates
+    .map(debate => debate.rated)
+    .map(it => (it.ours.whole(), it.theirs.whole(), it.change.whole()))
 }
 
 test "both ratings run on from round to round, however a name is capitalized" {
@@ -11,9 +13,9 @@ test "both ratings run on from round to round, however a name is capitalized" {
   levels.opponents["oak"] = :strong
   rounds = [round_on(1, "Oak", :won), round_on(2, "Elm", :lost), round_on(3, "OAK", :lost)]
   season = Season(rounds, levels)
-  expect ratings_of(season) == [(1500, 1650, 22), (1522, 1500, -17), (1505, 1628, -11)]
-  expect (season.rating, season.strength) == (1494, 1509)
-  expect season.debates.map(debate => debate.cost()) == [-69, 51, 34]
+  expect ratings_of(season) == [(1500, 1650, 23), (1523, 1500, -17), (1505, 1627, -11)]
+  expect (season.rating.whole(), season.strength.whole()) == (1495, 1509)
+  expect season.debates.map(debate => debate.cost().hundredths()) == [-69, 51, 34]
 }
 
 test "rounds are rated by day and then by stage, whatever order they were logged in" {
@@ -27,7 +29,7 @@ test "rounds are rated by day and then by stage, whatever order they were logged
 test "rounds of one day and stage are rated as they were first logged, even after an Undo" {
   first = round_on(1, "Oak", :won)
   second = Round { ..round_on(1, "oak", :lost), id: 2 }
-  expect ratings_of(Season([second, first], Levels {})) == [(1500, 1500, 16), (1516, 1484, -18)]
+  expect ratings_of(Season([second, first], Levels {})) == [(1500, 1500, 16), (1516, 1484, -17)]
 }
 
 test "a season of byes and forfeits leaves us where we started" {
@@ -56,35 +58,39 @@ test "a loss to a strong pair after a winning streak costs less than an earlier 
 type DayOfMarch = Int where 1 <= it <= 5
 
 // Elo's formula in floats, with an opponent at each level. It returns the cost of each debate.
-fn plain_costs(log: [(DayOfMarch, Level, Outcome)]) -> List<Int> {
+fn plain_costs(log: [(DayOfMarch, Level, Outcome)]) -> List<F64> {
   var ours = 1500.0, theirs = [1200.0, 1350.0, 1500.0, 1650.0, 1800.0]
   var total = 0.0, played = List<(F64, F64)>()
   for today in 1..=5 {
     for (day, level, outcome) in log {
       if day != today or outcome is not :won | :lost { continue }
-      score = if outcome == :won { 100.0 } else { 0.0 }
+      score = if outcome == :won { 1.0 } else { 0.0 }
       played.push((theirs[Int(level)], score))
       total += ours
-      points = (32.0 * (score - plain_chance(ours, theirs[Int(level)])) / 100.0).round()
+      points = 32.0 * (score - plain_chance(ours, theirs[Int(level)]))
       ours += points
       theirs[Int(level)] -= points
     }
   }
 
-  average = (total / F64(played.size)).floor()
-  played.map(((rating, score)) => (plain_chance(average, rating) - score).to_int_clamped(-100, 100))
+  average = total / F64(played.size)
+  played.map(((rating, score)) => plain_chance(average, rating) - score)
 }
 
 fn plain_chance(ours: F64, theirs: F64) -> F64 {
-  (100.0 / (1.0 + 10.0.pow((theirs - ours) / 400.0))).round().clamp(1.0, 99.0)
+  (1.0 / (1.0 + 10.0.pow((theirs - ours) / 400.0))).clamp(0.01, 0.99)
 }
 
-test "a season agrees with a plain model" (log: List<(DayOfMarch, Level, Outcome)>) {
+test "a season agrees with a plain model that rounds nothing" (
+  log: List<(DayOfMarch, Level, Outcome)>,
+) {
   var rounds = List<Round>()
   for id, (day, level, outcome) in log {
     rounds.push(Round { ..round_on(day, level.label, outcome), id })
   }
 
   levels = Levels { opponents: Map.of(Level.all, level => (Text(level.name), level)) }
-  expect Season(rounds, levels).debates.map(debate => debate.cost()) == plain_costs(log)
+  (debates, costs) = (Season(rounds, levels).debates, plain_costs(log))
+  expect debates.size == costs.size
+  for at, debate in debates { expect (F64(debate.cost()) - costs[at]).abs() <= 0.00001 }
 }

@@ -1,13 +1,14 @@
 // Judges whether a rewrite helped. It goes by results against expectation, so that an easy draw
 // doesn't flatter a version.
+import ./elo { Wins }
 import ./season { Debate }
 import ./versions { Version }
 
 // A version needs this many rounds before it's compared with another.
 pub const min_rounds = 3
 
-// A smaller difference than this, in hundredths of a win per round, is called no change.
-const min_gain = 10
+// A smaller difference than this, in wins per round, is called no change.
+const min_gain: Wins = 0.1
 
 // Luck alone gives a gap of this many standard errors, in a given direction, about 1 time in 20.
 const clear_margin = 1.645
@@ -67,9 +68,8 @@ fn judge(before: [Debate], after: [Debate]) -> Verdict {
   }
 }
 
-fn total_cost(debates: [Debate]) -> Int { debates.sum(debate => debate.cost()) }
+fn total_cost(debates: [Debate]) -> Wins { debates.sum(debate => debate.cost()) }
 
 fn variance_of_mean(debates: [Debate]) -> F64 {
-  F64(debates.sum(debate => Int(debate.chance) * (100 - debate.chance)))
-    / F64(debates.size).pow(2.0)
+  debates.sum(debate => F64(debate.chance) * F64(1 - debate.chance)) / F64(debates.size).pow(2.0)
 }

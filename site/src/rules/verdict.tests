@@ -3,7 +3,7 @@ import ./fixtures { round_on }
 import ./ratings { Rated }
 
 // `results` has a W or an L for each round.
-fn debates(results: Str, chance: Chance = 50) -> List<Debate> {
+fn debates(results: Str, chance: Chance = 0.5) -> List<Debate> {
   results.bytes.map(letter => {
     round = round_on(1, "Oak", if letter == 'W' { :won } else { :lost })
     Debate { rated: Rated { round, ours: 1500, theirs: 1500, change: 0 }, chance }
@@ -27,12 +27,12 @@ test "a verdict says whether luck could explain the change" {
 }
 
 test "winning more against an easier draw is no improvement" {
-  expect judge(debates("WLLL", chance: 25), debates("WWWL", chance: 75)) == :same
+  expect judge(debates("WLLL", chance: 0.25), debates("WWWL", chance: 0.75)) == :same
 }
 
 test "a change starts at a tenth of a win per round" {
-  expect judge(debates("WLL"), debates("WLL", chance: 41)) == :same
-  expect judge(debates("WLL"), debates("WLL", chance: 40)) == :better
+  expect judge(debates("WLL"), debates("WLL", chance: 0.400001)) == :same
+  expect judge(debates("WLL"), debates("WLL", chance: 0.4)) == :better
 }
 
 test "a version that was hardly used is passed over as the one to compare with" {

@@ -33,7 +33,7 @@ test "a rewrite on the evening of a tournament leaves that day's rounds with the
   start_rewrite(tab, "Better words.")
   expect tab.value("In use from") == "2027-03-02"
   tab.click("Save answer")
-  expect tab.texts(css(".version-record")) == ["2–4 −1.44 vs expected", "Not used in any round."]
+  expect tab.texts(css(".version-record")) == ["2–4 −1.45 vs expected", "Not used in any round."]
 }
 
 test "a backdated rewrite says how many rounds it will move, and moves those" {

@@ -6,11 +6,11 @@ import ./setup { open_with, rewritten_season, table_rows }
 
 with test_tabs
 
-// The chances were 82, 45 and 13 before the rewrite, and 43, 80 and 81 after it.
+// The chances were 82.44, 45.50 and 12.93 before the rewrite, and 43.40, 80.06 and 80.64 after it.
 test "the versions are side by side, each with its own days, wording and record" {
   tab = open_with(rewritten_season(), "/#arguments/1")
   expect tab.texts(css(".version")) == [
-    "Version 1 Until Mar 10, 2025 It pays for itself. 0–3 −1.40 vs expected",
+    "Version 1 Until Mar 10, 2025 It pays for itself. 0–3 −1.41 vs expected",
     "Version 2 From Mar 11, 2025 A levy pays for it. 2–1 −0.04 vs expected Against version 1: Better, but it could be luck",
   ]
 
@@ -22,7 +22,7 @@ test "the versions are side by side, each with its own days, wording and record"
 test "the first screen has the records before and after too" {
   tab = open_with(rewritten_season(), "/")
   expect tab.texts(css(".rewrite .half"))
-    == ["Before · version 1 0–3 −1.40 vs expected", "After · version 2 2–1 −0.04 vs expected"]
+    == ["Before · version 1 0–3 −1.41 vs expected", "After · version 2 2–1 −0.04 vs expected"]
   expect tab.texts(css(".verdict")) == ["Better, but it could be luck"]
 }
 
@@ -34,7 +34,7 @@ test "a round whose date is corrected goes to the version of its true day" {
   tab.type("Date", "2025-03-10")
   expect tab.is_checked("Pays back · version 1")
   tab.click("Save round")
-  expect tab.texts(css(".version-record")) == ["1–3 −0.83 vs expected", "1–1 −0.61 vs expected"]
+  expect tab.texts(css(".version-record")) == ["1–3 −0.84 vs expected", "1–1 −0.61 vs expected"]
   expect table_rows(tab)[2].contains("Pays back (v1)")
 }
 

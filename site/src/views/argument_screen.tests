@@ -32,7 +32,7 @@ test "a merge keeps the answers, and counts a round that had both arguments once
   tab.click("Merge")
   expect tab.texts(css("h1, .answer h3")) == ["Safety", "Pays back"]
   tab.click("Arguments")
-  expect table_rows(tab) == ["Safety Research this 7 2–5 3.57 −1.57"]
+  expect table_rows(tab) == ["Safety Research this 7 2–5 3.58 −1.58"]
 }
 
 test "an argument that's set aside is off the short list until it's brought back" {
@@ -62,7 +62,7 @@ test "a version can be deleted, and so can a whole answer" {
   tab.click("Delete version 2 of Pays back")
   tab.click("Delete")
   expect tab.texts(css(".version"))
-    == ["Version 1 In use It pays for itself. 2–4 −1.44 vs expected"]
+    == ["Version 1 In use It pays for itself. 2–4 −1.45 vs expected"]
   tab.click("Delete Pays back")
   tab.click("Delete")
   expect tab.is_visible("You haven't prepared an answer to this yet.")

@@ -1,6 +1,7 @@
 import fields
 import icons { Icon }
 import extra/data_table { column }
+import ../rules/elo { Wins }
 import ../rules/ranking { Standing, Status }
 import ../store
 import ./argument_form { ArgumentForm }
@@ -12,8 +13,8 @@ data Row {
   status: Status,
   met: Int,
   won_lost: Text,
-  expected: Int,
-  margin: Int,
+  expected: Wins,
+  margin: Wins,
 }
 
 pub Row is fields.Fields
@@ -61,7 +62,7 @@ view Ranking() {
   live table = data_table.table(@rows, row => "{row.id}", @columns)
 
   // The scale is at least one win each way, so that a small margin never looks large.
-  live scale = max(100, @rows.map(row => row.margin.abs()).max() else 0)
+  live scale = max(100, @rows.map(row => row.margin.hundredths().abs()).max() else 0)
 
   <div class="stack">
     <data_table.Table
@@ -95,12 +96,12 @@ pub view StatusBadge(status: Status) {
   </span>
 }
 
-view MarginBar(margin: Int, scale: Int) {
+view MarginBar(margin: Wins, scale: Int) {
   <span class="margin-bar">
     <span class="track">
       <span
         class={if margin < 0 { "short" } else { "over" }}
-        style.width="{50 * margin.abs() / scale}%"
+        style.width="{50 * margin.hundredths().abs() / scale}%"
       ></span>
     </span>
     <Margin cost={-margin}/>

@@ -9,7 +9,7 @@ with test_tabs
 test "the arguments are ranked, each with a bar on its own side of the line" {
   tab = open_with(small_season(), "/#arguments")
   expect table_rows(tab)
-    == ["Cost Research this 6 2–4 3.44 −1.44", "Safety Hard draw 3 1–2 0.69 +0.31"]
+    == ["Cost Research this 6 2–4 3.45 −1.45", "Safety Hard draw 3 1–2 0.69 +0.31"]
   expect tab.attribute(css(".track .short"), "style") == "width: 50%;"
   expect tab.attribute(css(".track .over"), "style") == "width: 10%;"
 }

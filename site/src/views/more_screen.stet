@@ -37,10 +37,13 @@ view Method() {
         "Say that you met it with chances of 70%, 60% and 50%. That adds up to 1.80 expected wins, so if you won once, you're 0.80 short. A round counts in full for each argument in it, so take the figure as a lead to follow up, and not as the judge's reason."
       </Topic>
       <Topic title="The short list">
-        "It has up to {ranking.short_list_size} arguments, costliest first. Each has come up at least {ranking.min_meetings} times, and has cost half a win or more. When the topic changes, set the old arguments aside."
+        "It has up to {ranking.short_list_size} arguments, costliest first. Each has come up at least {ranking.min_meetings} times, and is shown as half a win short or more. When the topic changes, set the old arguments aside."
       </Topic>
       <Topic title="Rewrites">
         "A round counts for the version that was in use on its day, whenever you log it. Two versions are compared once each has {verdict.min_rounds} rounds, by their wins against expectation per round. “Clearly” means that luck alone would seldom give such a gap. A version can't come out ahead without a win, or behind without a loss."
+      </Topic>
+      <Topic title="Rounding">
+        "Ratings and chances are only rounded when they're shown, so the figures that you see may not add up exactly."
       </Topic>
       <Topic title="Byes and forfeits">
         "They're in the log, and nowhere else. No rating or record is touched by a round that wasn't debated."

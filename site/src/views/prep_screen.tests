@@ -3,19 +3,19 @@ import ./setup { open_with, small_season }
 
 with test_tabs
 
-// Cost was met at chances of 82, 45, 13, 43, 80 and 81, and Safety at 13, 13 and 43.
+// Cost was met in every debate but that of March 10, and Safety on March 3, 10 and 11.
 test "the short list has the costly argument, and not the one that a hard draw explains" {
   tab = open_with(small_season(), "/")
   expect tab.texts(css(".short-list h2")) == ["Cost"]
   expect tab.texts(css(".short-list p")) == [
-    "1.44 wins short",
-    "You won 2 of 6, where 3.44 were expected.",
+    "1.45 wins short",
+    "You won 2 of 6, where 3.45 were expected.",
     "“Pays back” isn't winning enough. Rewrite it.",
   ]
 
   tab.click("Copy list")
   expect tab.copied()
-    == "To research before the next tournament:\n1. Cost. You won 2 of 6, where 3.44 were expected."
+    == "To research before the next tournament:\n1. Cost. You won 2 of 6, where 3.45 were expected."
 }
 
 test "each bar points the way that its round went, and is as long as the upset" {
@@ -33,7 +33,7 @@ test "each bar points the way that its round went, and is as long as the upset" 
 
 test "the season's totals leave out the bye" {
   tab = open_with(small_season(), "/")
-  expect tab.texts(css(".stats dd")) == ["2–5", "3.57", "−1.57", "2–5", "0–0"]
+  expect tab.texts(css(".stats dd")) == ["2–5", "3.58", "−1.58", "2–5", "0–0"]
 }
 
 test "with too few rounds, the short list says what it's waiting for" {

@@ -33,8 +33,8 @@ fn stretches(debates: [Debate]) -> List<Stretch> {
 }
 
 pub view RatingChart(debates: [Debate]) {
-  ratings =
-    debates.map(debate => debate.rated.ours) + debates.map(debate => debate.rated.ours_after())
+  ratings = debates.map(debate => debate.rated.ours.whole())
+    + debates.map(debate => debate.rated.ours_after().whole())
   scale = Scale.around(ratings) else return
 
   <figure class="panel">
@@ -69,14 +69,15 @@ view Trace(debates: [Debate], scale: Scale) {
     for i, debate in debates key i {
       <line
         x1={percent(i, debates.size)}
-        y1={scale.from_top(debate.rated.ours)}
+        y1={scale.from_top(debate.rated.ours.whole())}
         x2={percent(i + 1, debates.size)}
-        y2={scale.from_top(debate.rated.ours_after())}
+        y2={scale.from_top(debate.rated.ours_after().whole())}
       />
     }
   </svg>
   for i, debate in debates key i {
-    label = "{result_bars.describe(debate)} Your rating went to {debate.rated.ours_after()}."
+    label =
+      "{result_bars.describe(debate)} Your rating went to {debate.rated.ours_after().whole()}."
     <span
       class="dot"
       class.win={debate.is_win()}
@@ -88,7 +89,7 @@ view Trace(debates: [Debate], scale: Scale) {
       on.keydown.left.prevent={focus_dot(i - 1)}
       on.keydown.right.prevent={focus_dot(i + 1)}
       style.left="{percent(i + 1, debates.size)}%"
-      style.top="{scale.from_top(debate.rated.ours_after())}%"
+      style.top="{scale.from_top(debate.rated.ours_after().whole())}%"
     ></span>
   }
 }

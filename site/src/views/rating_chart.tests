@@ -9,7 +9,7 @@ test "the chart follows our rating from round to round" {
   expect (tab.count(css(".dot")), tab.count(css(".dot.win"))) == (7, 2)
 
   // The scale is 100 points high, so a point is one percent.
-  ratings = [1500, 1473, 1458, 1454, 1450, 1469, 1475, 1449]
+  ratings = [1500, 1473, 1458, 1454, 1450, 1469, 1476, 1450]
   for i, left in ["14.2", "28.5", "42.8", "57.1", "71.4", "85.7", "100"] {
     (from, to) = ("{1525 - ratings[i]}", "{1525 - ratings[i + 1]}")
     line = css(".plot line:nth-child({i + 1})")
@@ -46,14 +46,14 @@ test "a tournament is one band, and one choice in the log's filter, however it's
 test "the keyboard reads each round's rating from the chart, which is one stop for Tab" {
   tab = open_with(small_season(), "/#ratings")
   tab.press_in("You started as", "tab")
-  for (key, rating) in [("right", 1449), ("left", 1475), ("left", 1469), ("right", 1475)] {
+  for (key, rating) in [("right", 1450), ("left", 1476), ("left", 1469), ("right", 1476)] {
     tab.press(key)
     expect tab.attribute(css(":focus"), "data-tip")?.ends_with("went to {rating}.") == true
   }
 
   wait(1s)
   expect tab.texts(role(:tooltip))
-    == ["Beat Oak on Mar 12, 2025. Your chance was 80%. Your rating went to 1475."]
+    == ["Beat Oak on Mar 12, 2025. Your chance was 80%. Your rating went to 1476."]
   tab.press("tab")
   expect tab.count(css(".plot :focus")) == 0
 }

@@ -14,9 +14,9 @@ fn row_of(opponent: Opponent) -> Row {
   Row {
     name: opponent.name,
     level: store.diary.levels.of_opponent(opponent.name),
-    rating: opponent.rating,
+    rating: opponent.rating.whole(),
     won_lost: figures.won_lost(opponent.record),
-    chance: elo.chance(store.season.strength, opponent.rating),
+    chance: elo.chance(store.season.strength, opponent.rating).hundredths(),
   }
 }
 
@@ -26,9 +26,9 @@ pub view RatingsScreen() {
       <h1>"Ratings"</h1>
       <p>
         "You're rated "
-        <strong>"{store.season.rating}"</strong>
+        <strong>"{store.season.rating.whole()}"</strong>
         ". Your chances are measured from your season's average, "
-        <strong>"{store.season.strength}"</strong>"."
+        <strong>"{store.season.strength.whole()}"</strong>"."
       </p>
     </hgroup>
     <label>

@@ -8,7 +8,7 @@ pub view ResultBars(debates: [Debate]) {
       <span role="img" aria-label={describe(debate)} data-tip={describe(debate)}>
         <span
           class={if debate.is_win() { "win" } else { "loss" }}
-          style.height="{F64(debate.cost().abs()) / 2.0}%"
+          style.height="{F64(debate.cost().hundredths().abs()) / 2.0}%"
         ></span>
       </span>
     }
@@ -18,5 +18,5 @@ pub view ResultBars(debates: [Debate]) {
 pub fn describe(debate: Debate) -> Text {
   round = debate.rated.round
   verb = if debate.is_win() { "Beat" } else { "Lost to" }
-  "{verb} {round.opponent} on {locale.date(round.day)}. Your chance was {debate.chance}%."
+  "{verb} {round.opponent} on {locale.date(round.day)}. Your chance was {debate.chance.hundredths()}%."
 }

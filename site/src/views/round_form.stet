@@ -139,5 +139,5 @@ fn summary(round_id: Int) -> Text {
   debate = store.season.debates.first_where(it => it.rated.round.id == round_id)
     else return "Saved. Byes and forfeits don't count toward ratings or records."
 
-  "Saved. Your chance was {debate.chance}%, and the round moved your rating by {figures.signed(debate.rated.change)}."
+  "Saved. Your chance was {debate.chance.hundredths()}%, and the round moved your rating by {figures.signed(debate.rated.change.whole())}."
 }

@@ -13,10 +13,10 @@ test "a first round is logged with a new argument and answer, and is there after
   tab.type("New answer to Cost", "Pays back")
   tab.type("Notes", "Close one")
   tab.click("Save round")
-  expect tab.is_visible("Saved. Your chance was 30%, and the round moved your rating by +22.")
+  expect tab.is_visible("Saved. Your chance was 30%, and the round moved your rating by +23.")
   tab.reload()
   expect table_rows(tab)
-    == ["Mar 1, 2027 State Round 1 Oak rated 1650 Con Won 30% +22 Cost → Pays back (v1) Close one"]
+    == ["Mar 1, 2027 State Round 1 Oak rated 1650 Con Won 30% +23 Cost → Pays back (v1) Close one"]
 
   tab.click("Log a round")
   expect (tab.value("Tournament"), tab.value("Stage"), tab.value("Opponent"))
@@ -146,7 +146,7 @@ test "an answer that's unticked loses the round" {
   tab.click("Edit Round 1 of Mar 1, 2025")
   tab.click("Pays back · version 1")
   tab.click("Save round")
-  expect tab.texts(css(".version-record")) == ["2–3 −0.62 vs expected"]
+  expect tab.texts(css(".version-record")) == ["2–3 −0.63 vs expected"]
 }
 
 test "a round doesn't bring back an argument that another tab has just renamed or merged" {

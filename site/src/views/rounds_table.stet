@@ -48,12 +48,12 @@ fn rows_of(rounds: [Round], diary: Diary, season: Season) -> List<Row> {
       tournament: tournaments.get_or_insert(unicode.name_key(round.tournament), round.tournament),
       stage: round.stage.label,
       opponent: round.opponent,
-      their_rating: debate?.rated.theirs,
+      their_rating: debate?.rated.theirs.whole(),
       side: if round.outcome.is_debated { round.side.label } else { "" },
       outcome: round.outcome,
       result: round.outcome.label,
-      chance: debate?.chance,
-      change: debate?.rated.change,
+      chance: debate?.chance.hundredths(),
+      change: debate?.rated.change.whole(),
       arguments: met.map(argument => exchange(round, argument, diary)).join("\n"),
       notes: round.notes,
     })

@@ -7,9 +7,10 @@
 //      10  Yew       lost    1454    1804      -4     13%
 //      11  Elm       won     1450    1515     +19     43%
 //      12  Oak       won     1469    1227      +6     80%
-//      13  Oak       lost    1475    1221     -26     81%
+//      13  Oak       lost    1476    1221     -26     81%
 //
-// Our rating ends at 1449, and its average is 1468.
+// Our rating ends at 1450, and its average is 1469. To a hundredth of a percent, the chances are
+// 82.44, 45.50, 12.93, 12.67, 43.40, 80.06 and 80.64, and it's those that are added up.
 import json
 import test_tabs { BrowserTab, css, open_tab }
 import ../rules/diary { Diary }
