@@ -1,7 +1,7 @@
 import test_tabs { css }
 import ../rules/diary { Diary }
 import ../rules/fixtures { march, round_on }
-import ../rules/round { Outcome }
+import ../rules/round { Outcome, Round }
 import ./setup { open_with, rewritten_season, table_rows }
 
 with test_tabs
@@ -64,4 +64,54 @@ fn season_of(outcome: Outcome, is_harder_after: Bool) -> Diary {
 test "a change in the draw alone doesn't make a rewrite better or worse" {
   tab = open_with(season_of(each(Outcome.lost, :won), each(true, false)), "/")
   expect tab.texts(css(".verdict")) == ["Too uneven a draw to tell"]
+}
+
+// A letter is a round against a new pair: won, lost, a bye or a forfeit. The space is the rewrite.
+// The rounds that used the answer and the others are on different days of each version's.
+fn season_with(used: Str, others: Str) -> Diary {
+  var diary = Diary()
+  cost = diary.find_or_add_argument("Cost")
+  answer = diary.add_answer(cost, "Pays back", "It pays for itself.")
+  diary.change_wording(answer, it => it.rewrite(march(11), "A levy pays for it."))
+  for (results, is_used, days) in [(used, true, [1, 20]), (others, false, [10, 11])] {
+    ids: List<Int> = if is_used { [answer] } else { [] }
+    for version, letters in results.split(' ').list() {
+      for letter in letters.bytes {
+        id = diary.new_id()
+        round = round_on(days[version], "Pair {id}", outcome_of(letter), met: [cost], used: ids)
+        diary.put_round(Round { ..round, id })
+      }
+    }
+  }
+
+  diary
+}
+
+table outcome_of(letter: u8) -> Outcome {
+  'W'  => :won
+  'L'  => :lost
+  'B'  => :bye
+  else => :they_forfeited
+}
+
+test "a rewrite doesn't get the credit or the blame when our other rounds did the same" {
+  (results, verdict, records) = each(
+    ("WWLLLLLL WWWWWWLL", "Better, but so were your other rounds", "2–6 before, 6–2 after"),
+    ("LLWWWWWW LLLLLLWW", "Worse, but so were your other rounds", "6–2 before, 2–6 after"),
+  )
+  tab = open_with(season_with(results, results), each("/#prep", "/#arguments/1"))
+  expect tab.texts(css(".verdict, .other-rounds")) == [verdict, "Other rounds: {records}"]
+}
+
+test "it takes three other rounds on each side, and half the gain" {
+  (others, shown): (Str, List<Text>) = each(
+    (
+      "WWLLLLLL WWWWLLLL",
+      ["Better, but so were your other rounds", "Other rounds: 2–6 before, 4–4 after"],
+    ),
+    ("WWLLLLLL WWWLLLLL", ["Clearly better"]),
+    ("LLBF WWBF", ["Clearly better"]),
+  )
+  tab = open_with(season_with("WWLLLLLL WWWWWWLL", others), "/")
+  expect tab.texts(css(".verdict, .other-rounds")) == shown
 }
