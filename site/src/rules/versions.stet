@@ -4,12 +4,14 @@ import ./playbook { Answer }
 import ./record { Record }
 import ./season { Debate, Season }
 
+// `other_rounds` are the debates on its days that didn't use the answer.
 pub data Version {
   key index: Size,
   text: Text,
   first_day: Date?,
   last_day: Date?,
   debates: List<Debate>,
+  other_rounds: List<Debate>,
 }
 
 // People count versions from 1.
@@ -35,6 +37,13 @@ pub fn of_answer(answer: Answer, season: Season) -> List<Version> {
       )
   }
 
+  claim every index, version in result {
+    identical(
+      version.other_rounds,
+      season.debates.filter(debate => is_other_round(debate, answer, index)),
+    )
+  }
+
   List.filled_by(answer.wording.latest() + 1, index => version_at(index, answer, season))
 }
 
@@ -43,10 +52,19 @@ pub spec fn is_credited(debate: Debate, answer: Answer, index: Int) -> Bool {
   round.answer_ids.has(answer.id) and answer.wording.is_in_use(index, round.day)
 }
 
+spec fn is_other_round(debate: Debate, answer: Answer, index: Int) -> Bool {
+  round = debate.rated.round
+  not round.answer_ids.has(answer.id) and answer.wording.is_in_use(index, round.day)
+}
+
 fn version_at(index: Size, answer: Answer, season: Season) -> Version {
   claim identical(
     result.debates,
     season.debates.filter(debate => is_credited(debate, answer, index)),
+  )
+  claim identical(
+    result.other_rounds,
+    season.debates.filter(debate => is_other_round(debate, answer, index)),
   )
 
   wording = answer.wording
@@ -58,6 +76,10 @@ fn version_at(index: Size, answer: Answer, season: Season) -> Version {
     debates: season.debates.filter(debate => {
       round = debate.rated.round
       round.answer_ids.has(answer.id) and wording.version_on(round.day) == index
+    }),
+    other_rounds: season.debates.filter(debate => {
+      round = debate.rated.round
+      not round.answer_ids.has(answer.id) and wording.version_on(round.day) == index
     }),
   }
 }
