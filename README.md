@@ -11,7 +11,6 @@ It's written in Stet. Stet's pages are experimental, and this one has been tried
 
 ## Questions for the owner
 
-- **Should a rewrite be judged against your other rounds at the time?** If you go from winning one round in four to three in four, with or without the answer, its rewrite is "Clearly better". Allowing for that would take more rounds to reach a verdict.
 - **Should an unreadable diary be offered for download?** Today the page says that it can't be read, **Download a backup** gives an empty diary, and the next save moves the old text to a place that the page doesn't show.
 
 ## Using it
@@ -33,10 +32,11 @@ With two tabs open, a round's form refuses to save if the other tab has changed 
 ## Where the brief was open
 
 - **What is a "stronger" opponent?** One with a higher rating going into the round, which the log shows.
-- **What was "expected"?** Ratings run from round to round by Elo's system. But a round's chance is measured from your *average* rating for the season. Measured from your rating on the day, a loss to a strong pair at your peak could outweigh a loss to a weak pair in a slump, which the brief forbids. The price is that past chances shift as you log more, and that getting better in general makes a rewrite look better too.
+- **What was "expected"?** Ratings run from round to round by Elo's system. But a round's chance is measured from your *average* rating for the season. Measured from your rating on the day, a loss to a strong pair at your peak could outweigh a loss to a weak pair in a slump, which the brief forbids. The price is that past chances shift as you log more.
 - **Can losing to a stronger pair raise an argument's total?** Slightly. Ratings and chances are kept to a millionth and only rounded to be shown, so totals move steadily, and shown figures may not add up exactly. But a loss to a stronger pair lowers your average less, and every chance moves with that average. So an argument that's met in nearly every round of a long season can still rise: after 100 straight losses to it, changing the first pair from Strong to Elite takes it from 13.06 to 13.12 wins short. One that's met in two rounds in five can too, though seldom and by a hundredth or two, in a season that's nearly all wins or all losses.
 - **What if an answer is rewritten on the day of a round?** A day has one version. If today already has a logged round that used the answer, the rewrite starts tomorrow. You can pick another day, and the form says how many rounds that would move.
 - **When is a rewrite better?** When it gains at least a tenth of a win per round against expectation, with three rounds on each side. If that puts a version ahead without a win, or behind without a loss, the draw is too uneven to tell.
+- **What if you've simply got better?** A version's *other rounds* are the debates that didn't use the answer, on any day that the version was in use. If a rewrite is better or worse, each version has three other rounds, and those moved the same way by at least half as much per round, it's "Better, but so were your other rounds" or "Worse, but so were your other rounds". Their wins and losses are shown with it. They're measured against expectation too, so a harder draw can make them better with no more wins.
 - **In what order are rounds rated?** By day, then by stage, and then as they were first logged.
 - **What if two merged arguments each have an answer of the same name?** Both are kept, with their own records. The later one needs a new name before it can be rewritten or corrected.
 - **Which argument lost the round?** The page can't know, so a round counts in full for each one met.
@@ -48,7 +48,7 @@ A diary is one season: to start another, download a backup and erase it. Names t
 
 These are proved of the code in site/src/rules, for every call that returns. It isn't proved that nothing panics.
 
-1. **A round is credited to the version in use that day.** Exactly one version is in use on any day, and a version's record has just the debates that used the answer on its days. (wording.stet, versions.stet)
+1. **A round is credited to the version in use that day.** Exactly one version is in use on any day, and a version's record has just the debates that used the answer on its days. Its other rounds are just the debates on those days that didn't. (wording.stet, versions.stet)
 2. **Changing an answer moves only the rounds that it should.** (wording.stet, answer_draft.stet, diary.stet)
    - A rewrite takes just the rounds from its first day on. The day that's offered is the earliest, from today, that takes no logged round and follows the last rewrite.
    - Correcting a version's text moves no round. Correcting its first day moves just the rounds between the old day and the new, to or from the version before.
@@ -70,7 +70,7 @@ These are only tested:
 - That raising the level of a pair who beat you doesn't raise an argument's total. It's tried on drawn seasons in which the argument is met in two rounds in five.
 - That a chance follows Elo's curve, how figures are rounded, and the opposition's present ratings on the Ratings screen.
 - Which names count as the same, and whether a round is a first meeting.
-- The rest of the verdict on a rewrite, the short list's half a win and its leaving out what's set aside, an argument's status, and the suggested next step.
+- The rest of the verdict on a rewrite, including how it weighs the other rounds. Also the short list's half a win and its leaving out what's set aside, an argument's status, and the suggested next step.
 - That what's typed and clicked reaches the form, each argument under its whole name, and that each button calls the right rule.
 - When an answer's form is accepted, deleting an argument or a whole answer, the browser's storage, backups, and two tabs at once.
 - Everything that's drawn. Page tests read back the figures, lists, bars and chart. They also measure that nothing covers a form's buttons, and that the log fits a tablet.

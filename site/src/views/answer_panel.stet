@@ -62,7 +62,7 @@ view Column(answer: Answer, version: Version, comparison: Comparison?) {
     if comparison is some(compared) {
       <p class="caption">
         <span class="muted">"Against version {compared.before.number()}: "</span>
-        <VerdictBadge of={compared.verdict}/>
+        <VerdictBadge of={compared}/>
       </p>
     }
   </div>

@@ -42,6 +42,9 @@ view Method() {
       <Topic title="Rewrites">
         "A round counts for the version that was in use on its day, whenever you log it. Two versions are compared once each has {verdict.min_rounds} rounds, by their wins against expectation per round. “Clearly” means that luck alone would seldom give such a gap. A version can't come out ahead without a win, or behind without a loss."
       </Topic>
+      <Topic title="Your other rounds">
+        "Most pairs improve over a season, so a rewrite is also set beside the debates on each version's days that didn't use the answer. If each version has {verdict.min_rounds} of those, and they moved the same way by at least half as much, the verdict says so."
+      </Topic>
       <Topic title="Rounding">
         "Ratings and chances are only rounded when they're shown, so the figures that you see may not add up exactly."
       </Topic>

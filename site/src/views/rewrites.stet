@@ -34,7 +34,7 @@ view Summary(answer: Answer) {
         <h3><a href="#arguments/{argument.id}">{answer.title}</a></h3>
         <small class="muted">"Your answer to “{argument.title}”"</small>
       </div>
-      <VerdictBadge of={comparison.verdict}/>
+      <VerdictBadge of={comparison}/>
     </header>
     <Half label="Before" version={comparison.before}/>
     <Half label="After" version={comparison.after}/>

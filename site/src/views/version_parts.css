@@ -7,4 +7,5 @@
 }
 
 .verdict { height: auto; white-space: normal }
+.other-rounds { display: block; width: 100% }
 .version-record strong { font-family: var(--font-heading); font-size: 2rem; line-height: 1.2 }

@@ -1,6 +1,7 @@
 // The parts of a before-and-after comparison, which two screens share.
 import locale
-import ../rules/verdict { Verdict }
+import ../rules/record { Record }
+import ../rules/verdict { Comparison }
 import ../rules/versions { Version }
 import ./figures { Margin }
 import ./result_bars { ResultBars }
@@ -21,14 +22,20 @@ pub view VersionRecord(version: Version) {
   </div>
 }
 
-pub view VerdictBadge(of: Verdict) {
+// A verdict that mentions the other rounds comes with their records.
+pub view VerdictBadge(of: Comparison) {
   <span
     class="badge verdict"
-    class.success={of is :better | :clearly_better}
-    class.danger={of is :worse | :clearly_worse}
+    class.success={of.verdict is :better | :clearly_better}
+    class.danger={of.verdict is :worse | :clearly_worse}
   >
-    {of.label}
+    {of.verdict.label}
   </span>
+  if of.verdict is :all_better | :all_worse {
+    before = figures.won_lost(Record.of(of.before.other_rounds))
+    after = figures.won_lost(Record.of(of.after.other_rounds))
+    <span class="other-rounds muted caption">"Other rounds: {before} before, {after} after"</span>
+  }
 }
 
 pub fn days_in_use(version: Version) -> Text {
