@@ -1,5 +1,5 @@
 import test_tabs { BrowserTab, css, open_tab }
-import ./setup { open_with, rewritten_season, small_season }
+import ./setup { fill_in, open_with, rewritten_season, small_season }
 
 with test_tabs
 
@@ -53,4 +53,53 @@ test "a diary isn't called restored when the browser has no room for it" {
   tab.click("Replace")
   expect (saved(tab) == rewritten_season()) == not is_full
   expect tab.is_visible("Your diary has been restored.") == not is_full
+}
+
+const cut_off = `{"levels":{"ours":"avera`
+
+fn open_unreadable() -> BrowserTab {
+  tab = open_tab("/#more")
+  tab.store(:unsent, "diary", cut_off)
+  tab.reload()
+  tab
+}
+
+fn downloaded(tab: BrowserTab, button: Str) -> Text {
+  tab.click(button)
+  tab.downloads().last()?.text() else panic("nothing was downloaded")
+}
+
+fn log_a_round(tab: BrowserTab) {
+  fill_in(tab, "Won", "Oak")
+  tab.click("Save round")
+}
+
+fn erase_everything(tab: BrowserTab) {
+  tab.click("Erase everything")
+  tab.click("Erase")
+}
+
+test "an unreadable diary is offered as it is, in place of an empty backup, until it's erased" {
+  tab = open_unreadable()
+  expect tab.has_text(css(".alert"), "The diary that's saved in this browser can't be read.")
+  expect not tab.is_visible("Download a backup")
+  expect downloaded(tab, "download its text") == cut_off
+  expect downloaded(tab, "Download the unreadable diary") == cut_off
+  expect tab.downloads()[0].name == "unreadable-diary-2027-03-01.txt"
+
+  log_a_round(tab)
+  tab.reload()
+  backup = json.decode<Diary>(downloaded(tab, "Download a backup"))
+  expect backup.rounds.map(round => round.opponent) == ["Oak"]
+  expect downloaded(tab, "Download the unreadable diary") == cut_off
+
+  erase_everything(tab)
+  expect not tab.is_visible("Download the unreadable diary")
+}
+
+test "Erase removes an unreadable diary that nothing has been saved over" {
+  tab = open_unreadable()
+  erase_everything(tab)
+  expect tab.count(css(".alert")) == 0
+  expect tab.stored_keys(:unsent).all(key => tab.stored(:unsent, key) != cut_off)
 }
