@@ -103,3 +103,50 @@ test "Erase removes an unreadable diary that nothing has been saved over" {
   expect tab.count(css(".alert")) == 0
   expect tab.stored_keys(:unsent).all(key => tab.stored(:unsent, key) != cut_off)
 }
+
+type Event = damage(Text) | log | restore | reload | erase
+type Events = List<Event> where it.size <= 5
+
+// Presses each button under More that offers an unreadable diary.
+fn texts_on_offer(tab: BrowserTab) -> List<Text> {
+  tab.texts(css("main button"))
+    .filter(label => label.contains("unreadable diary"))
+    .map(label => downloaded(tab, label))
+}
+
+test "whatever either tab does, each unreadable text is on offer in both until Erase" (
+  events: Events,
+) {
+  set_time_limit(120s)
+  tabs = [open_unreadable(), open_tab("/#more")]
+  var lost: List<Text> = [cut_off]
+  for step, event in events {
+    tab = tabs[step % 2]
+    match event {
+      :damage(text) => {
+        // A save comes first, or the page would have had no chance to keep the last text.
+        log_a_round(tab)
+        lost.push("{step} {text}")
+        tab.store(:unsent, "diary", "{step} {text}")
+      }
+      :log => log_a_round(tab)
+      :restore => {
+        tab.click("More")
+        choose_file(tab, json.encode(small_season()))
+        tab.click("Replace")
+      }
+      :reload => tab.reload()
+      :erase => {
+        erase_everything(tab)
+        lost.clear()
+      }
+    }
+
+    for either in tabs {
+      expect texts_on_offer(either) == lost
+      if saved(either) is none and not lost.is_empty() and either.is_visible("Download a backup") {
+        expect json.decode<Diary>(downloaded(either, "Download a backup")) != Diary()
+      }
+    }
+  }
+}
