@@ -9,10 +9,6 @@ It's written in Stet. Stet's pages are experimental, and this one has been tried
     stet test           # runs the tests
     stet release        # writes the site to site/dist, to serve from any folder
 
-## Questions for the owner
-
-- **Should an unreadable diary be offered for download?** Today the page says that it can't be read, **Download a backup** gives an empty diary, and the next save moves the old text to a place that the page doesn't show.
-
 ## Using it
 
 Press **Log a round** after each round, or **Explore a sample season** to look around first.
@@ -24,6 +20,8 @@ Press **Log a round** after each round, or **Explore a sample season** to look a
 - **More** has backups, and explains the numbers.
 
 Under **Arguments you met**, a line that's typed or pasted is one argument, whatever punctuation it has. Pasted text of several lines is one argument for each line that isn't blank. Enter ends a name, and a name that's left in the field is kept on saving. Typing also searches the known arguments: click one, or move to it with the arrows and press Enter. Enter alone keeps what you typed, so "Jobs" is never taken for "Jobs, not handouts". Click a name to correct it. An answer that was typed under it goes with it, unless the new name is already in the round. Ticked answers belong to their own argument, so to respell a known one, use **Rename or merge**.
+
+If the saved diary can't be read, the page says so, and offers its text for download, exactly as it is, in place of an empty backup. That text stays on offer under **More** until **Erase everything**, as does any later one.
 
 No message covers the buttons of an open form. Messages move beside the form, or in a narrow window to its title bar, with the newest on top.
 
@@ -61,7 +59,7 @@ These are proved of the code in site/src/rules, for every call that returns. It 
 7. **Editing a round and saving it unchanged leaves every rating and record as it was.** There's one exception: a round that names an answer without that answer's argument loses the answer, which neither the log nor the form shows. A hand-edited backup can hold such a round, and two tabs once could make one. That the page makes no more is only tested. (unchanged_edit.stet)
 8. **A merge counts each round once.** The argument that's kept has each debate in which either was met, once, and the answers of both. Each answer keeps its versions, and each version its debates. Ratings, chances and the other arguments' debates are unchanged. (diary.stet, merging.stet)
 
-It's also proved that the ranking has every argument once, costliest first, and that nothing on the short list was met fewer than three times or has won as much as expected. One version is never said to beat another unless it has won a round and the other has lost one. In app.stet, it's proved that Erase and Restore replace the diary only after a yes.
+It's also proved that the ranking has every argument once, costliest first, and that nothing on the short list was met fewer than three times or has won as much as expected. One version is never said to beat another unless it has won a round and the other has lost one. In app.stet, it's proved that Erase and Restore replace the diary, or erase an unreadable one, only after a yes.
 
 The proofs start at a filled-in form and stop at the figures. A saved diary or a backup is checked as it's read, and refused if it repeats an id or has versions out of order.
 
@@ -72,7 +70,7 @@ These are only tested:
 - Which names count as the same, and whether a round is a first meeting.
 - The rest of the verdict on a rewrite, including how it weighs the other rounds. Also the short list's half a win and its leaving out what's set aside, an argument's status, and the suggested next step.
 - That what's typed and clicked reaches the form, each argument under its whole name, and that each button calls the right rule.
-- When an answer's form is accepted, deleting an argument or a whole answer, the browser's storage, backups, and two tabs at once.
+- When an answer's form is accepted, deleting an argument or a whole answer, the browser's storage, backups, rescuing an unreadable diary, and two tabs at once.
 - Everything that's drawn. Page tests read back the figures, lists, bars and chart. They also measure that nothing covers a form's buttons, and that the log fits a tablet.
 
 ## The code

@@ -21,6 +21,7 @@ const config = site.Config { base: "./" }
 
 // The diary is never erased or replaced until someone has said yes.
 claim before store.replace_diary(_) { dialog.confirm returned true }
+claim before store.erase_everything() { dialog.confirm returned true }
 
 view Page() {
   task start_screen_at_top {

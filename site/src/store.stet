@@ -16,6 +16,17 @@ live trial = storage.slot<Diary?>("sample", none, area: :session)
 // How often the diary has been erased or restored, by any tab.
 live replacements = storage.slot("replacements", 0, area: :unsent, shows_notice: false)
 
+// Each saved diary that couldn't be read, exactly as it was, oldest first.
+pub var unreadable_texts = List<Text>()
+
+live other_tabs = storage.watch("diary", on.outside_change: find_unreadable())
+
+task follow_unreadable {
+  restart on @own.is_unreadable
+
+  find_unreadable()
+}
+
 pub live is_sample = @trial.value is not none
 pub live is_unreadable = @own.is_unreadable
 pub live has_save_failed = @own.has_failed
@@ -38,6 +49,27 @@ pub fn change<R: Owned, E>(make_change: pure fn(edit Diary) -> R fails E) -> R f
 pub fn replace_diary(replacement: Diary) {
   @own.set(replacement)
   @replacements.change(count => count += 1)
+}
+
+// The slot won't save an empty diary over one that it can't read, so that has to go first.
+pub fn erase_everything() {
+  for key in unreadable_keys() { _ = Storage.set(:unsent, key, none) }
+  @own.read_again()
+  replace_diary(Diary())
+  find_unreadable()
+}
+
+// Before the slot saves over a text that it can't read, it copies that to "diary.unread", or else
+// to "diary.unread.2" and so on.
+fn unreadable_keys() -> List<Text> {
+  var keys = Storage.keys(:unsent).filter(key => key.starts_with("diary.unread"))
+  keys.sort_by(key => key.size)
+  if @own.is_unreadable { keys.push("diary") }
+  keys
+}
+
+fn find_unreadable() {
+  @unreadable_texts = unreadable_keys().filter_map(key => Storage.get(:unsent, key))
 }
 
 pub fn open_sample() { @trial.set(sample.diary_up_to(today())) }

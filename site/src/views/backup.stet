@@ -11,6 +11,11 @@ fn download() {
   Files.download(File([json.encode(store.diary)], "debate-diary-{store.today()}.json"))
 }
 
+// Its name is unlike a backup's, so that it can't be saved over one.
+fn download_unreadable(text: Str) {
+  Files.download(File([text], "unreadable-diary-{store.today()}.txt"))
+}
+
 action restore(file: File) {
   skip if running
 
@@ -27,32 +32,43 @@ action restore(file: File) {
     accept: "Replace",
     is_destructive: true,
   ) {
-    replace_with(backup, "Your diary has been restored.")
+    store.replace_diary(backup)
+    tell_if_saved("Your diary has been restored.")
   }
 }
 
 action erase() {
   skip if running
 
-  detail = "Every round, argument and answer will go. Only a backup can bring them back."
+  var detail = "Every round, argument and answer will go. Only a backup can bring them back."
+  if not store.unreadable_texts.is_empty() { detail.add(" The unreadable diary will go too.") }
   if await dialog.confirm(
     "Erase your diary?",
     detail: detail,
     accept: "Erase",
     is_destructive: true,
   ) {
-    replace_with(Diary(), "Your diary has been erased.")
+    store.erase_everything()
+    tell_if_saved("Your diary has been erased.")
   }
 }
 
-fn replace_with(replacement: Diary, notice: Str) {
-  store.replace_diary(replacement)
+fn tell_if_saved(notice: Str) {
   if not store.has_save_failed { toasts.show(notice) }
 }
 
 pub view BackupButtons() {
   <div class="row">
-    <button on.click={download()}><Icon name={icons.download}/>"Download a backup"</button>
+    // A tab whose saved diary is unreadable may still hold an earlier or an unsaved one.
+    if not store.is_unreadable or store.diary != Diary() {
+      <button on.click={download()}><Icon name={icons.download}/>"Download a backup"</button>
+    }
+    for i, text in store.unreadable_texts key i {
+      <button on.click={download_unreadable(text)}>
+        <Icon name={icons.file_down}/>
+        if i == 0 { "Download the unreadable diary" } else { "Download unreadable diary {i + 1}" }
+      </button>
+    }
     <uploads.FileButton
       accept=".json"
       multiple={false}
@@ -65,10 +81,12 @@ pub view BackupButtons() {
 }
 
 pub view UnreadableNotice() {
-  if store.is_unreadable {
+  if store.is_unreadable and store.unreadable_texts.last() is some(text) {
     <p class="alert danger" role="alert">
       <span>
         "The diary that's saved in this browser can't be read. You can "
+        <button class="link" on.click={download_unreadable(text)}>"download its text"</button>
+        ", "
         <a href="#more">"restore a backup"</a>
         ", or start afresh."
       </span>

@@ -1,5 +1,5 @@
-import test_tabs { BrowserTab, css, open_tab }
-import ./setup { fill_in, open_with, rewritten_season, small_season }
+import test_tabs { BrowserTab, css, open_tab, role, wait }
+import ./setup { open_with, rewritten_season, small_season }
 
 with test_tabs
 
@@ -64,14 +64,16 @@ fn open_unreadable() -> BrowserTab {
   tab
 }
 
+// It pauses first, since a browser drops any download after the tenth in a burst.
 fn downloaded(tab: BrowserTab, button: Str) -> Text {
+  wait(1s)
+  earlier = tab.downloads().size
   tab.click(button)
-  tab.downloads().last()?.text() else panic("nothing was downloaded")
+  tab.downloads()[earlier].text()
 }
 
 fn log_a_round(tab: BrowserTab) {
-  fill_in(tab, "Won", "Oak")
-  tab.click("Save round")
+  for button in ["Log a round", "Bye", "Save round"] { tab.click(button) }
 }
 
 fn erase_everything(tab: BrowserTab) {
@@ -82,7 +84,7 @@ fn erase_everything(tab: BrowserTab) {
 test "an unreadable diary is offered as it is, in place of an empty backup, until it's erased" {
   tab = open_unreadable()
   expect tab.has_text(css(".alert"), "The diary that's saved in this browser can't be read.")
-  expect not tab.is_visible("Download a backup")
+  expect not tab.is_visible(role(:button, "Download a backup"))
   expect downloaded(tab, "download its text") == cut_off
   expect downloaded(tab, "Download the unreadable diary") == cut_off
   expect tab.downloads()[0].name == "unreadable-diary-2027-03-01.txt"
@@ -90,7 +92,7 @@ test "an unreadable diary is offered as it is, in place of an empty backup, unti
   log_a_round(tab)
   tab.reload()
   backup = json.decode<Diary>(downloaded(tab, "Download a backup"))
-  expect backup.rounds.map(round => round.opponent) == ["Oak"]
+  expect backup.rounds.map(round => round.outcome) == [:bye]
   expect downloaded(tab, "Download the unreadable diary") == cut_off
 
   erase_everything(tab)
@@ -144,9 +146,19 @@ test "whatever either tab does, each unreadable text is on offer in both until E
 
     for either in tabs {
       expect texts_on_offer(either) == lost
-      if saved(either) is none and not lost.is_empty() and either.is_visible("Download a backup") {
+      if saved(either) is none
+          and not lost.is_empty()
+          and either.is_visible(role(:button, "Download a backup")) {
         expect json.decode<Diary>(downloaded(either, "Download a backup")) != Diary()
       }
     }
   }
+}
+
+test "with no room to save, both the unreadable diary and the unsaved round can be downloaded" {
+  tab = open_unreadable()
+  tab.set_storage_full(true)
+  log_a_round(tab)
+  expect texts_on_offer(tab) == [cut_off]
+  expect json.decode<Diary>(downloaded(tab, "Download a backup")).rounds.size == 1
 }
