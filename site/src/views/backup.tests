@@ -1,5 +1,6 @@
 import test_tabs { BrowserTab, css, open_tab, role, wait }
-import ./setup { open_with, rewritten_season, small_season }
+import ../rules/fixtures { round_on }
+import ./setup { fill_in, meet, open_with, rewritten_season, small_season, table_rows }
 
 with test_tabs
 
@@ -35,6 +36,71 @@ test "a file that isn't a backup, or that breaks a rule, is refused" {
   choose_file(tab, each("my essay", `{}`, two_versions_on_one_day, repeated_id))
   expect tab.is_visible("That file couldn't be read as a backup. Nothing was changed.")
   expect saved(tab) == small_season()
+}
+
+test "a backup that has run out of ids, or has two arguments of one name, is refused with the reason" {
+  good = json.encode(rewritten_season())
+  (text, reason) = each(
+    (
+      good.replace(`"next_id":14`, `"next_id":9223372036854775807`),
+      "That backup's ids are too large to leave room for new rounds.",
+    ),
+    (
+      good.replace("Safety", "cost"),
+      "That backup has two arguments of one name, “Cost” and “cost”.",
+    ),
+  )
+  tab = open_with(small_season(), "/#more")
+  choose_file(tab, text)
+  expect tab.is_visible("{reason} Nothing was changed.")
+  expect saved(tab) == small_season()
+
+  // A diary that's already saved like that still opens.
+  tab.store(:unsent, "diary", text)
+  tab.reload()
+  tab.click("Rounds")
+  expect table_rows(tab).size == 8
+}
+
+test "a restored round that names an answer without its argument has met that argument" {
+  var backup = Diary()
+  pays_back = backup.add_answer(backup.find_or_add_argument("Cost"), "Pays back", "")
+  backup.put_round(round_on(5, "Oak", :lost, used: [pays_back]))
+  tab = open_tab("/")
+  tab.click("More")
+  choose_file(tab, json.encode(backup))
+  tab.click("Replace")
+  tab.visit("/#arguments/1")
+  for is_edited in [false, true] {
+    if is_edited {
+      tab.click("Edit Round 1 of Mar 5, 2025")
+      tab.click("Save round")
+    }
+
+    expect tab.texts(css(".stats > :first-child dd, .version-record strong")) == ["0–1", "0–1"]
+    expect tab.texts(css(".exchanges")) == ["Cost → Pays back (v1)"]
+  }
+}
+
+test "after a restore, a new argument gets just its own rounds, whatever the backup's next id" {
+  next_id = each(-9, 1, 4_000_000_000_000_000_000)
+  round =
+    "\{\"id\":-10,\"day\":\"2025-03-05\",\"outcome\":\"lost\",\"argument_ids\":[{next_id + 1}]\}"
+  tab = open_tab("/")
+  tab.click("More")
+  choose_file(
+    tab,
+    json.encode(Diary())
+      .replace(`"next_id":1`, "\"next_id\":{next_id}")
+      .replace(`"rounds":[]`, "\"rounds\":[{round}]"),
+  )
+  tab.click("Replace")
+  fill_in(tab, "Won", "Elm")
+  meet(tab, "Jobs")
+  tab.click("Save round")
+  tab.click("Arguments")
+  tab.click("Jobs")
+  expect tab.texts(css(".stats > :first-child dd")) == ["1–0"]
 }
 
 test "a damaged save is reported, and not passed off as an empty diary" {
