@@ -95,19 +95,40 @@ pub fn Diary.restore_round(edit self, round: Round) {
   } else {
     @rounds.last() is some(back)
       and @rounds == old @rounds + [back]
-      and back == Round { ..round, argument_ids: back.argument_ids }
-      and every id: Int {
-        back.argument_ids.has(id)
-          == (round.argument_ids.has(id) or any answer in @answers {
-            answer.argument_id == id and round.answer_ids.has(answer.id)
-          })
-      }
+      and is_completed(round, back, @answers)
   }
 
   if @round(round.id) is not none { return }
   answered = @answers.filter(it => round.answer_ids.has(it.id)).map(it => it.argument_id)
   missing = answered.filter(id => not round.argument_ids.has(id))
   @put_round(Round { ..round, argument_ids: round.argument_ids + missing })
+}
+
+// The round is as it was, but has also met the argument of each answer that it names.
+spec fn is_completed(was: Round, now: Round, answers: [Answer]) -> Bool {
+  now == Round { ..was, argument_ids: now.argument_ids } and every id: Int {
+    now.argument_ids.has(id)
+      == (was.argument_ids.has(id)
+        or any answer in answers { answer.argument_id == id and was.answer_ids.has(answer.id) })
+  }
+}
+
+// The ids that rounds and answers refer to, which may be of things that have gone.
+fn Diary.ids_named(self) -> List<Int> {
+  @rounds.flat_map(round => round.argument_ids + round.answer_ids)
+    + @answers.map(answer => answer.argument_id)
+}
+
+pub fn Diary.has_ids_up_to(self, limit: Int) -> Bool {
+  @next_id <= limit and @ids_named().all(id => id < limit)
+}
+
+// Each round is completed, nothing new will get an id that was named, and the rest is as it was.
+pub spec fn Diary.is_mended(self, before: Diary) -> Bool {
+  identical(self, Diary { ..before, rounds: @rounds, next_id: @next_id })
+    and @rounds.size == before.rounds.size
+    and (every at, was in before.rounds { is_completed(was, @rounds[at], @answers) })
+    and every id in before.ids_named() { id < @next_id }
 }
 
 // Returns the id of the argument with this title, which is added if there's none.

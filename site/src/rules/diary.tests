@@ -1,7 +1,9 @@
+import json
 import ./fixtures { march }
 import ./met { choose }
 import ./ranking
 import ./record { Record }
+import ./restoring
 import ./round_draft { RoundDraft }
 import ./season { Season }
 import ./versions
@@ -92,6 +94,8 @@ test "whatever another tab does meanwhile, a round counts for just what the log 
       }
     }
 
+    // Its backup would restore just as it is.
+    expect restoring.accept(json.decode<Diary>(json.encode(diary))) == diary
     expect Set.of(diary.arguments.map(argument => argument.title)).size == diary.arguments.size
     for answer in diary.answers {
       expect diary.argument(answer.argument_id) is not none
@@ -99,4 +103,19 @@ test "whatever another tab does meanwhile, a round counts for just what the log 
       expect used_in.all(round => round.argument_ids.has(answer.argument_id))
     }
   }
+}
+
+test "whatever names are typed, the backup restores" (names: List<(Text, Bool)>) {
+  var diary = Diary()
+  for (name, is_renaming) in names {
+    for typed in [name, " {unicode.upper(name)}\u{a0}"] {
+      if is_renaming and diary.arguments.first() is some(first) {
+        _ = diary.rename_argument(copy first.id, typed)
+      } else {
+        _ = filled_in([typed, unicode.lower(typed)], diary).save(edit diary, march(5))
+      }
+    }
+  }
+
+  expect restoring.accept(json.decode<Diary>(json.encode(diary))) == diary
 }

@@ -5,6 +5,7 @@ import uploads
 import widgets/dialog
 import widgets/toasts
 import ../rules/diary { Diary }
+import ../rules/restoring
 import ../store
 
 fn download() {
@@ -20,11 +21,12 @@ action restore(file: File) {
   skip if running
 
   text = await Files.read_text(file) else ""
-  backup = json.try_decode<Diary>(text) else {
+  found = json.try_decode<Diary>(text) else {
     toasts.show("That file couldn't be read as a backup. Nothing was changed.", kind: :error)
     return
   }
 
+  backup = restoring.accept(found)
   detail = "The backup has {backup.rounds.size.with_noun("round", "rounds")}, and your diary has {store.diary.rounds.size}."
   if await dialog.confirm(
     "Replace your diary?",

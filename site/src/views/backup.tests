@@ -185,7 +185,6 @@ fn texts_on_offer(tab: BrowserTab) -> List<Text> {
 test "whatever either tab does, each unreadable text is on offer in both until Erase" (
   events: Events,
 ) {
-  set_time_limit(120s)
   tabs = [open_unreadable(), open_tab("/#more")]
   var lost: List<Text> = [cut_off]
   for step, event in events {

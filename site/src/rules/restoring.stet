@@ -1,0 +1,20 @@
+// What Restore makes of a backup, which may have been edited by hand. It asks more of one than of a
+// saved diary, since refusing a file loses nothing.
+import ./diary { Diary }
+import ./names { is_same_name }
+
+// That leaves half of the ids, which nobody could use up through the page.
+const max_id = Int.max_value() / 2
+
+pub fn accept(backup: Diary) -> Diary {
+  claim succeeds == (backup.has_ids_up_to(max_id) and has_distinct_arguments(backup))
+  claim if succeeds { result.is_mended(backup) }
+
+  backup
+}
+
+spec fn has_distinct_arguments(diary: Diary) -> Bool {
+  every later, argument in diary.arguments {
+    every earlier in 0..later { not is_same_name(diary.arguments[earlier].title, argument.title) }
+  }
+}
