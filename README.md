@@ -23,6 +23,8 @@ Under **Arguments you met**, a line that's typed or pasted is one argument, what
 
 If the saved diary can't be read, the page says so, and offers its text for download, exactly as it is, in place of an empty backup. That text stays on offer under **More** until **Erase everything**, as does any later one.
 
+**Restore** refuses a backup, and says why, if it has two arguments of one name, or ids so large that they might run out (over 2^62). A round that names an answer without its argument is restored as having met that argument. A diary that's already saved in the browser opens as it is.
+
 No message covers the buttons of an open form. Messages move beside the form, or in a narrow window to its title bar, with the newest on top.
 
 With two tabs open, a round's form refuses to save if the other tab has changed that round, or has renamed, merged or deleted one of its arguments, and it says what to do. If you undo a round's deletion after the other tab has merged its argument away, the round counts for the merged argument only if it names that argument or used one of its answers, so the page asks you to check it. Undo is withdrawn once any tab erases or restores the diary. Nothing is deleted if another tab changes an argument or an answer while the page is asking you to confirm.
@@ -56,8 +58,9 @@ These are proved of the code in site/src/rules, for every call that returns. It 
 4. **Losing to a stronger opponent never counts more heavily.** Of any two losses in a season, the one to the higher-rated opponent costs no more. That doesn't compare one season with another (see above, on an argument's total). Each debate is rated exactly once, in the order above. Both pairs go into it with the rating that their own last debate left them, or else their starting level's, and it moves them by Elo's rule. (season.stet, ratings.stet, elo.stet)
 5. **An argument's record is that of the debates it was met in.** It lists just those, in order, and its wins, losses, expected wins and cost are their totals. (ranking.stet)
 6. **Saving a round saves what the form holds.** That's its day, tournament, stage, result, notes and opponent (a bye has none), and for a debate the side, each argument, and just the answers that were ticked or typed under those. The other rounds, and the known arguments and answers, are unchanged. No starting level changes but the opponent's. A form is refused only if it's incomplete, dated in the future or overtaken by another tab, and then nothing changes. (round_draft.stet, met.stet)
-7. **Editing a round and saving it unchanged leaves every rating and record as it was.** There's one exception: a round that names an answer without that answer's argument loses the answer, which neither the log nor the form shows. A hand-edited backup can hold such a round, and two tabs once could make one. That the page makes no more is only tested. (unchanged_edit.stet)
+7. **Editing a round and saving it unchanged leaves every rating and record as it was.** There's one exception: a round that names an answer without that answer's argument loses the answer, which neither the log nor the form shows. Two tabs, or a hand-edited backup, once could leave such a round in a saved diary. Restore now mends it (rule 9), and that nothing else makes one is only tested. (unchanged_edit.stet)
 8. **A merge counts each round once.** The argument that's kept has each debate in which either was met, once, and the answers of both. Each answer keeps its versions, and each version its debates. Ratings, chances and the other arguments' debates are unchanged. (diary.stet, merging.stet)
+9. **Restore takes a readable backup unless it has two arguments of one name, or too large an id.** Each round then has the argument of each answer that it names, nothing new will get an id that a round or an answer names, and the rest is as in the file. That a diary made through the page always restores is only tested. (restoring.stet, diary.stet)
 
 It's also proved that the ranking has every argument once, costliest first, and that nothing on the short list was met fewer than three times or has won as much as expected. One version is never said to beat another unless it has won a round and the other has lost one. In app.stet, it's proved that Erase and Restore replace the diary, or erase an unreadable one, only after a yes.
 
@@ -70,7 +73,7 @@ These are only tested:
 - Which names count as the same, and whether a round is a first meeting.
 - The rest of the verdict on a rewrite, including how it weighs the other rounds. Also the short list's half a win and its leaving out what's set aside, an argument's status, and the suggested next step.
 - That what's typed and clicked reaches the form, each argument under its whole name, and that each button calls the right rule.
-- When an answer's form is accepted, deleting an argument or a whole answer, the browser's storage, backups, rescuing an unreadable diary, and two tabs at once.
+- When an answer's form is accepted, deleting an argument or a whole answer, the browser's storage, writing and reading a backup's file, rescuing an unreadable diary, and two tabs at once.
 - Everything that's drawn. Page tests read back the figures, lists, bars and chart. They also measure that nothing covers a form's buttons, and that the log fits a tablet.
 
 ## The code

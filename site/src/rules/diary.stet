@@ -99,9 +99,15 @@ pub fn Diary.restore_round(edit self, round: Round) {
   }
 
   if @round(round.id) is not none { return }
-  answered = @answers.filter(it => round.answer_ids.has(it.id)).map(it => it.argument_id)
+  @put_round(completed(round, @answers))
+}
+
+fn completed(round: Round, answers: [Answer]) -> Round {
+  claim is_completed(round, result, answers)
+
+  answered = answers.filter(it => round.answer_ids.has(it.id)).map(it => it.argument_id)
   missing = answered.filter(id => not round.argument_ids.has(id))
-  @put_round(Round { ..round, argument_ids: round.argument_ids + missing })
+  Round { ..round, argument_ids: round.argument_ids + missing }
 }
 
 // The round is as it was, but has also met the argument of each answer that it names.
@@ -128,7 +134,18 @@ pub spec fn Diary.is_mended(self, before: Diary) -> Bool {
   identical(self, Diary { ..before, rounds: @rounds, next_id: @next_id })
     and @rounds.size == before.rounds.size
     and (every at, was in before.rounds { is_completed(was, @rounds[at], @answers) })
-    and every id in before.ids_named() { id < @next_id }
+    and (every round in before.rounds {
+      (every id in round.argument_ids { id < @next_id })
+        and every id in round.answer_ids { id < @next_id }
+    })
+    and every answer in @answers { answer.argument_id < @next_id }
+}
+
+pub fn Diary.mend(edit self) {
+  claim @is_mended(old self)
+
+  if @ids_named().max() is some(highest) { @next_id = max(@next_id, highest + 1) }
+  @rounds = @rounds.map(round => completed(round, @answers))
 }
 
 // Returns the id of the argument with this title, which is added if there's none.

@@ -6,15 +6,29 @@ import ./names { is_same_name }
 // That leaves half of the ids, which nobody could use up through the page.
 const max_id = Int.max_value() / 2
 
+pub type Refusal = out_of_ids | same_name(Text, Text)
+
 pub fn accept(backup: Diary) -> Diary {
   claim succeeds == (backup.has_ids_up_to(max_id) and has_distinct_arguments(backup))
   claim if succeeds { result.is_mended(backup) }
 
-  backup
+  if not backup.has_ids_up_to(max_id) { fail Refusal.out_of_ids }
+  for at, argument in backup.arguments {
+    if backup.arguments[..at].first_where(it => is_same_name(it.title, argument.title))
+        is some(first) {
+      fail Refusal.same_name(first.title, argument.title)
+    }
+  }
+
+  var mended = copy backup
+  mended.mend()
+  mended
 }
 
 spec fn has_distinct_arguments(diary: Diary) -> Bool {
   every later, argument in diary.arguments {
-    every earlier in 0..later { not is_same_name(diary.arguments[earlier].title, argument.title) }
+    every earlier in 0..later {
+      not is_same_name(diary.arguments[earlier].title, argument.title)
+    }
   }
 }

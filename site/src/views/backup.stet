@@ -21,12 +21,14 @@ action restore(file: File) {
   skip if running
 
   text = await Files.read_text(file) else ""
-  found = json.try_decode<Diary>(text) else {
-    toasts.show("That file couldn't be read as a backup. Nothing was changed.", kind: :error)
-    return
+  found = json.try_decode<Diary>(text) else return refuse("That file couldn't be read as a backup.")
+  backup = restoring.accept(found) catch refusal {
+    return refuse(match refusal {
+      :out_of_ids => "That backup's ids are too large to leave room for new rounds."
+      :same_name(a, b) => "That backup has two arguments of one name, “{a}” and “{b}”."
+    })
   }
 
-  backup = restoring.accept(found)
   detail = "The backup has {backup.rounds.size.with_noun("round", "rounds")}, and your diary has {store.diary.rounds.size}."
   if await dialog.confirm(
     "Replace your diary?",
@@ -38,6 +40,8 @@ action restore(file: File) {
     tell_if_saved("Your diary has been restored.")
   }
 }
+
+fn refuse(reason: Str) { toasts.show("{reason} Nothing was changed.", kind: :error) }
 
 action erase() {
   skip if running
