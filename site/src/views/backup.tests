@@ -1,3 +1,4 @@
+import random
 import test_tabs { BrowserTab, css, open_tab, role, wait }
 import ../rules/fixtures { round_on }
 import ./setup { fill_in, meet, open_with, rewritten_season, small_season, table_rows }
@@ -172,8 +173,7 @@ test "Erase removes an unreadable diary that nothing has been saved over" {
   expect tab.stored_keys(:unsent).all(key => tab.stored(:unsent, key) != cut_off)
 }
 
-type Event = damage(Text) | log | restore | reload | erase
-type Events = List<Event> where it.size <= 5
+type Event = damage | log | restore | reload | erase
 
 // Presses each button under More that offers an unreadable diary.
 fn texts_on_offer(tab: BrowserTab) -> List<Text> {
@@ -182,19 +182,21 @@ fn texts_on_offer(tab: BrowserTab) -> List<Text> {
     .map(label => downloaded(tab, label))
 }
 
-test "whatever either tab does, each unreadable text is on offer in both until Erase" (
-  events: Events,
-) {
+test "whatever either tab does, each unreadable text is on offer in both until Erase" {
+  set_time_limit(120s)
+  var rng = random.new(each(0..8))
+  events = List.filled_by(12, _ => Event.all[rng.below(Event.all.size)])
   tabs = [open_unreadable(), open_tab("/#more")]
   var lost: List<Text> = [cut_off]
   for step, event in events {
     tab = tabs[step % 2]
     match event {
-      :damage(text) => {
+      :damage => {
         // A save comes first, or the page would have had no chance to keep the last text.
         log_a_round(tab)
-        lost.push("{step} {text}")
-        tab.store(:unsent, "diary", "{step} {text}")
+        text = " {step}\r\n“é” \u{0}\u{1f600}\n"
+        lost.push(text)
+        tab.store(:unsent, "diary", text)
       }
       :log => log_a_round(tab)
       :restore => {
