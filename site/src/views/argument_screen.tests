@@ -1,7 +1,7 @@
 import json
 import test_tabs { BrowserTab, css, open_tab }
 import ../rules/diary { Diary }
-import ../rules/fixtures { march }
+import ../rules/fixtures { march, round_on }
 import ./setup { open_with, rename, rewritten_season, small_season, table_rows }
 
 with test_tabs
@@ -33,6 +33,30 @@ test "a merge keeps the answers, and counts a round that had both arguments once
   expect tab.texts(css("h1, .answer h3")) == ["Safety", "Pays back"]
   tab.click("Arguments")
   expect table_rows(tab) == ["Safety Research this 7 2–5 3.58 −1.58"]
+}
+
+test "a merge numbers an answer whose name is taken, and each can then be rewritten" {
+  var diary = Diary()
+  (cost, price) = (diary.find_or_add_argument("Cost"), diary.find_or_add_argument("Price"))
+  kept = diary.add_answer(cost, "Pays back", "a")
+  _ = diary.add_answer(cost, "Pays back (2)", "b")
+  moved = diary.add_answer(price, "Pays back", "c")
+  diary.put_round(round_on(11, "Oak", :won, met: [cost], used: [kept]))
+  for day in [12, 13] {
+    diary.put_round(round_on(day, "Elm", :lost, met: [price], used: [moved]))
+  }
+
+  tab = open_with(diary, "/#arguments/{price}")
+  rename(tab, "Cost", "Merge")
+  expect tab.texts(css(".answer h3, .version-record strong"))
+    == ["Pays back", "1–0", "Pays back (2)", "Pays back (3)", "0–2"]
+  for title in tab.texts(css(".answer h3")) {
+    tab.click("Rewrite {title}")
+    tab.type(css("textarea"), "new")
+    tab.click("Save answer")
+  }
+
+  expect tab.texts(css(".wording")) == ["a", "new", "b", "new", "c", "new"]
 }
 
 test "an argument that's set aside is off the short list until it's brought back" {
