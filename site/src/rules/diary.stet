@@ -200,13 +200,30 @@ pub spec fn Diary.is_merge_of(self, before: Diary, from: Int, into: Int) -> Bool
   identical(@levels, before.levels)
     and @arguments == before.arguments.filter(argument => argument.id != from)
     and (any argument in @arguments { argument.id == into })
-    and @answers == before.answers.map(answer => if answer.argument_id == from {
-      Answer { ..answer, argument_id: into }
-    } else {
-      answer
+    and @answers.size == before.answers.size
+    and (every at, was in before.answers {
+      argument_id = if was.argument_id == from { into } else { was.argument_id }
+      @answers[at] == Answer { ..was, argument_id, title: @answers[at].title }
+        and is_named_apart(at, before.answers, @answers, from, into)
     })
     and @rounds.size == before.rounds.size
     and every at, was in before.rounds { is_merged(was, @rounds[at], from, into) }
+}
+
+// An answer keeps its name, unless it comes from `from`, and `into` has one of that name. Then no
+// other answer to either has its new name.
+spec fn is_named_apart(at: Size, was: [Answer], now: [Answer], from: Int, into: Int) -> Bool {
+  is_taken = any kept in was {
+    kept.argument_id == into and is_same_name(kept.title, was[at].title)
+  }
+
+  if was[at].argument_id != from or not is_taken { return now[at].title == was[at].title }
+
+  every i, other in now {
+    if i != at and (other.argument_id == from or other.argument_id == into) {
+      not is_same_name(other.title, now[at].title)
+    }
+  }
 }
 
 spec fn is_merged(was: Round, now: Round, from: Int, into: Int) -> Bool {
