@@ -38,7 +38,7 @@ With two tabs open, a round's form refuses to save if the other tab has changed 
 - **When is a rewrite better?** When it gains at least a tenth of a win per round against expectation, with three rounds on each side. If that puts a version ahead without a win, or behind without a loss, the draw is too uneven to tell.
 - **What if you've simply got better?** A version's *other rounds* are the debates that didn't use the answer, on any day that the version was in use. If a rewrite is better or worse, each version has three other rounds, and those moved the same way by at least half as much per round, it's "Better, but so were your other rounds" or "Worse, but so were your other rounds". Their wins and losses are shown with it. They're measured against expectation too, so a harder draw can make them better with no more wins.
 - **In what order are rounds rated?** By day, then by stage, and then as they were first logged.
-- **What if two merged arguments each have an answer of the same name?** Both are kept, with their own records. The later one needs a new name before it can be rewritten or corrected.
+- **What if two merged arguments each have an answer of the same name?** Both are kept, with their own records. The one from the argument that's merged away gets " (2)", or the next number that no answer to either has. Two that an older merge left with one name stay so until you rename one.
 - **Which argument lost the round?** The page can't know, so a round counts in full for each one met.
 - **How often is "often"?** The short list has up to three arguments, each met at least three times and shown as at least 0.50 wins below expectation. The suggested next step goes by the shown figure too.
 
@@ -59,7 +59,7 @@ These are proved of the code in site/src/rules, for every call that returns. It 
 5. **An argument's record is that of the debates it was met in.** It lists just those, in order, and its wins, losses, expected wins and cost are their totals. (ranking.stet)
 6. **Saving a round saves what the form holds.** That's its day, tournament, stage, result, notes and opponent (a bye has none), and for a debate the side, each argument, and just the answers that were ticked or typed under those. The other rounds, and the known arguments and answers, are unchanged. No starting level changes but the opponent's. A form is refused only if it's incomplete, dated in the future or overtaken by another tab, and then nothing changes. (round_draft.stet, met.stet)
 7. **Editing a round and saving it unchanged leaves every rating and record as it was.** There's one exception: a round that names an answer without that answer's argument loses the answer, which neither the log nor the form shows. Two tabs, or a hand-edited backup, once could leave such a round in a saved diary. Restore now mends it (rule 9), and that nothing else makes one is only tested. (unchanged_edit.stet)
-8. **A merge counts each round once.** The argument that's kept has each debate in which either was met, once, and the answers of both. Each answer keeps its versions, and each version its debates. Ratings, chances and the other arguments' debates are unchanged. (diary.stet, merging.stet)
+8. **A merge counts each round once.** The argument that's kept has each debate in which either was met, once, and the answers of both. Each answer keeps its versions, and each version its debates. One that comes across under a name that's taken gets a name of its own, and the rest keep theirs. Ratings, chances and the other arguments' debates are unchanged. (diary.stet, merging.stet)
 9. **Restore takes a readable backup unless it has two arguments of one name, or too large an id.** Each round then has the argument of each answer that it names, nothing new will get an id that a round or an answer names, and the rest is as in the file. That a diary made through the page always restores is only tested. (restoring.stet, diary.stet)
 
 It's also proved that the ranking has every argument once, costliest first, and that nothing on the short list was met fewer than three times or has won as much as expected. One version is never said to beat another unless it has won a round and the other has lost one. In app.stet, it's proved that Erase and Restore replace the diary, or erase an unreadable one, only after a yes.
@@ -70,7 +70,7 @@ These are only tested:
 
 - That raising the level of a pair who beat you doesn't raise an argument's total. It's tried on drawn seasons in which the argument is met in two rounds in five.
 - That a chance follows Elo's curve, how figures are rounded, and the opposition's present ratings on the Ratings screen.
-- Which names count as the same, and whether a round is a first meeting.
+- Which names count as the same, which number a merged answer gets, and whether a round is a first meeting.
 - The rest of the verdict on a rewrite, including how it weighs the other rounds. Also the short list's half a win and its leaving out what's set aside, an argument's status, and the suggested next step.
 - That what's typed and clicked reaches the form, each argument under its whole name, and that each button calls the right rule.
 - When an answer's form is accepted, deleting an argument or a whole answer, the browser's storage, writing and reading a backup's file, rescuing an unreadable diary, and two tabs at once.

@@ -241,11 +241,55 @@ fn Diary.merge_arguments(edit self, from: Int, into: Int) {
     round.argument_ids = round.argument_ids.map(id => if id == from { into } else { id })
   }
 
+  @answers = named_apart(@answers, from, into)
   for edit answer in @answers {
     if answer.argument_id == from { answer.argument_id = into }
   }
 
   @remove_argument(from)
+}
+
+// Numbers each answer to `from` that has the name of an answer to `into`.
+fn named_apart(answers: [Answer], from: Int, into: Int) -> List<Answer> {
+  claim result.size == answers.size and every at, was in answers {
+    result[at] == Answer { ..was, title: result[at].title }
+      and is_named_apart(at, answers, result, from, into)
+  }
+
+  var named: List<Answer> = copy answers
+  for at, answer in answers {
+    invariant named.size == answers.size and every i, was in answers {
+      named[i] == Answer { ..was, title: named[i].title }
+        and if i < at { is_named_apart(i, answers, named, from, into) } else { named[i] == was }
+    }
+
+    if answer.argument_id == from
+        and answers.any(it => it.argument_id == into and is_same_name(it.title, answer.title)) {
+      named[at].title = numbered(answer.title, named, from, into)
+    }
+  }
+
+  named
+}
+
+// Adds the first number, from 2, that gives a name which no answer to either argument has.
+fn numbered(title: Str, answers: [Answer], from: Int, into: Int) -> Text {
+  claim every other in answers {
+    if other.argument_id == from or other.argument_id == into {
+      not is_same_name(other.title, result)
+    }
+  }
+
+  var number = 2
+  loop {
+    name = "{title} ({number})"
+    is_taken = answers.any(it => {
+      (it.argument_id == from or it.argument_id == into) and is_same_name(it.title, name)
+    })
+
+    if not is_taken { return name }
+    number += 1
+  }
 }
 
 pub fn Diary.set_aside(edit self, id: Int, is_set_aside: Bool) {

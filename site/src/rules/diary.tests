@@ -99,6 +99,7 @@ test "whatever another tab does meanwhile, a round counts for just what the log 
     expect Set.of(diary.arguments.map(argument => argument.title)).size == diary.arguments.size
     for answer in diary.answers {
       expect diary.argument(answer.argument_id) is not none
+      expect diary.answer_titled(answer.argument_id, answer.title) == answer
       used_in = diary.rounds.filter(round => round.answer_ids.has(answer.id))
       expect used_in.all(round => round.argument_ids.has(answer.argument_id))
     }

@@ -38,3 +38,25 @@ test "an argument that another tab has just deleted gives its rounds to nobody" 
   _ = diary.rename_argument(2, "Cost")
   expect days_by_argument(diary) == [[11, 12]]
 }
+
+// The answers to "Cost", once "Price" is merged into it. "Jobs" has an answer that's in nobody's
+// way.
+fn merged_titles(kept: [Str], moved: [Str]) -> List<Text> {
+  var diary = Diary()
+  for (argument, titles) in [("Cost", kept), ("Price", moved), ("Jobs", ["Levy (2)"][..])] {
+    id = diary.find_or_add_argument(argument)
+    for title in titles { _ = diary.add_answer(id, title, "") }
+  }
+
+  cost =
+    diary.rename_argument(diary.argument_titled("Price")?.id else panic("it was added"), "Cost")
+  diary.answers_to(cost).map(answer => answer.title)
+}
+
+test merged_titles {
+  ["Levy"], ["Fares", "LEVY"]                => ["Levy", "Fares", "LEVY (2)"]
+  ["Levy", "levy (2)", "Levy (4)"], ["Levy"] => ["Levy", "levy (2)", "Levy (4)", "Levy (3)"]
+  ["Levy"], ["Levy", "Levy (2)"]             => ["Levy", "Levy (3)", "Levy (2)"]
+  ["Levy"], ["Levy", "Levy"]                 => ["Levy", "Levy (2)", "Levy (3)"]
+  ["Levy", "Levy (2)"], ["Levy", "Levy (2)"] => ["Levy", "Levy (2)", "Levy (3)", "Levy (2) (2)"]
+}
