@@ -9,6 +9,10 @@ It's written in Stet. Stet's pages are experimental, and this one has been tried
     stet test           # runs the tests
     stet release        # writes the site to site/dist, to serve from any folder
 
+## A question for the owner
+
+**Is a rare rise acceptable in a lopsided season?** An argument that's met in only two rounds in five can still rise by a hundredth or two when a pair who beat you is made stronger, if you lose or win about four rounds in five whoever you meet. That's in about one such correction in 3,000, and it happens with no rounding at all. ranking.tests has a 5–55 season that goes from 4.76 to 4.77 wins short. It comes of keeping your running rating in what's expected, so it's been left.
+
 ## Using it
 
 Press **Log a round** after each round, or **Explore a sample season** to look around first.
@@ -33,7 +37,7 @@ With two tabs open, a round's form refuses to save if the other tab has changed 
 
 - **What is a "stronger" opponent?** One with a higher rating going into the round, which the log shows.
 - **What was "expected"?** Ratings run from round to round by Elo's system. But a round's chance is measured from your *average* rating for the season. Measured from your rating on the day, a loss to a strong pair at your peak could outweigh a loss to a weak pair in a slump, which the brief forbids. The price is that past chances shift as you log more.
-- **Can losing to a stronger pair raise an argument's total?** Slightly. Ratings and chances are kept to a millionth and only rounded to be shown, so totals move steadily, and shown figures may not add up exactly. But a loss to a stronger pair lowers your average less, and every chance moves with that average. So an argument that's met in nearly every round of a long season can still rise: after 100 straight losses to it, changing the first pair from Strong to Elite takes it from 13.06 to 13.12 wins short. One that's met in two rounds in five can too, though seldom and by a hundredth or two, in a season that's nearly all wins or all losses.
+- **Can losing to a stronger pair raise an argument's total?** Slightly. Ratings and chances are kept to a millionth and only rounded to be shown, so totals move steadily, and shown figures may not add up exactly. But a loss to a stronger pair lowers your average less, and every chance moves with that average. So an argument that's met in nearly every round of a long season can still rise: after 100 straight losses to it, changing the first pair from Strong to Elite takes it from 13.06 to 13.12 wins short. In a lopsided season, one that's met less often occasionally can too (see the question above).
 - **What if an answer is rewritten on the day of a round?** A day has one version. If today already has a logged round that used the answer, the rewrite starts tomorrow. You can pick another day, and the form says how many rounds that would move.
 - **When is a rewrite better?** When it gains at least a tenth of a win per round against expectation, with three rounds on each side. If that puts a version ahead without a win, or behind without a loss, the draw is too uneven to tell.
 - **What if you've simply got better?** A version's *other rounds* are the debates that didn't use the answer, on any day that the version was in use. If a rewrite is better or worse, each version has three other rounds, and those moved the same way by at least half as much per round, it's "Better, but so were your other rounds" or "Worse, but so were your other rounds". Their wins and losses are shown with it. They're measured against expectation too, so a harder draw can make them better with no more wins.
@@ -54,7 +58,7 @@ These are proved of the code in site/src/rules, for every call that returns. It 
    - Correcting a version's text moves no round. Correcting its first day moves just the rounds between the old day and the new, to or from the version before.
    - Deleting a version gives its rounds to the one before, and every other round keeps its wording.
    - If the form saves, its count of moved rounds is the number of debates that changed version. No other answer changes, and nor does the log.
-3. **Byes and forfeits never affect ratings or records.** Put one anywhere in the log, holding anything, and the season that ratings and records are read from is identical. Saving one changes no starting level, argument, answer or other round, whatever was left in the form. (season.stet, round_draft.stet)
+3. **Byes and forfeits never affect ratings or records.** Put one anywhere in the log, holding anything, and the season that ratings, records and verdicts are read from is identical. Saving one changes no starting level, argument, answer or other round, whatever was left in the form. (season.stet, round_draft.stet)
 4. **Losing to a stronger opponent never counts more heavily.** Of any two losses in a season, the one to the higher-rated opponent costs no more. That doesn't compare one season with another (see above, on an argument's total). Each debate is rated exactly once, in the order above. Both pairs go into it with the rating that their own last debate left them, or else their starting level's, and it moves them by Elo's rule. (season.stet, ratings.stet, elo.stet)
 5. **An argument's record is that of the debates it was met in.** It lists just those, in order, and its wins, losses, expected wins and cost are their totals. (ranking.stet)
 6. **Saving a round saves what the form holds.** That's its day, tournament, stage, result, notes and opponent (a bye has none), and for a debate the side, each argument, and just the answers that were ticked or typed under those. The other rounds, and the known arguments and answers, are unchanged. No starting level changes but the opponent's. A form is refused only if it's incomplete, dated in the future or overtaken by another tab, and then nothing changes. (round_draft.stet, met.stet)
@@ -68,7 +72,7 @@ The proofs start at a filled-in form and stop at the figures. A saved diary or a
 
 These are only tested:
 
-- That raising the level of a pair who beat you doesn't raise an argument's total. It's tried on drawn seasons in which the argument is met in two rounds in five.
+- That raising the level of a pair who beat you doesn't raise an argument's total. It's tried on drawn seasons in which the argument is met in two rounds in five, and results go by a coin's toss or by the opponent's level.
 - That a chance follows Elo's curve, how figures are rounded, and the opposition's present ratings on the Ratings screen.
 - Which names count as the same, which number a merged answer gets, and whether a round is a first meeting.
 - The rest of the verdict on a rewrite, including how it weighs the other rounds. Also the short list's half a win and its leaving out what's set aside, an argument's status, and the suggested next step.

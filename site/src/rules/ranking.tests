@@ -2,7 +2,7 @@ import random
 import ./elo { Level }
 import ./fixtures { argument, round_on }
 import ./ratings { Levels }
-import ./round { Round }
+import ./round { Outcome, Round }
 
 fn titles(standings: [Standing]) -> List<Text> { standings.map(it => it.argument.title) }
 
@@ -98,4 +98,30 @@ test "raising the level of a pair who beat us with an argument doesn't raise its
       Level.all.get(Int(levels.of_opponent(loss.opponent)) + 1) else continue
     expect shown_cost(rounds, raised) <= before
   }
+}
+
+// These two are the limits that README.md gives.
+test "an argument that's met in every round of a long season can still rise slightly" {
+  rounds = List.filled_by(100, id => Round { ..round_on(1, "pair {id}", :lost, met: [1]), id })
+  (level, hundredths) = each((Level.strong, 1306), (Level.elite, 1312))
+  var levels = Levels {}
+  levels.opponents["pair 0"] = level
+  expect shown_cost(rounds, levels) == hundredths
+}
+
+test "so can one that's met in two rounds in five, if nearly every round is lost" {
+  // A digit is a new pair's level, and a capital is a round in which "Cost" was met.
+  draw = "433411320330101033301004143130044402404113400234013131113212"
+  results = "wlLlllLLLLlLLWLLlLlLllLllllllllwllllllLLlLlWLLLllllLllLlWLll"
+  var rounds = List<Round>(), levels = Levels {}
+  for id, letter in results.bytes {
+    levels.opponents["pair {id}"] = Level.all[draw[id] - '0']
+    met: List<Int> = if letter is 'W' | 'L' { [1] } else { [] }
+    outcome: Outcome = if letter is 'W' | 'w' { :won } else { :lost }
+    rounds.push(Round { ..round_on(1, "pair {id}", outcome, met: met), id })
+  }
+
+  expect shown_cost(rounds, levels) == 476
+  levels.opponents["pair 2"] = :elite
+  expect shown_cost(rounds, levels) == 477
 }

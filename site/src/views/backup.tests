@@ -228,4 +228,9 @@ test "with no room to save, both the unreadable diary and the unsaved round can 
   log_a_round(tab)
   expect texts_on_offer(tab) == [cut_off]
   expect json.decode<Diary>(downloaded(tab, "Download a backup")).rounds.size == 1
+
+  tab.set_storage_full(false)
+  erase_everything(tab)
+  expect texts_on_offer(tab).is_empty() and tab.count(css(".alert")) == 0
+  expect json.decode<Diary>(downloaded(tab, "Download a backup")) == Diary()
 }
