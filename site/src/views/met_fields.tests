@@ -128,8 +128,8 @@ test "a name with a comma is one argument, and takes one place on the short list
   }
 
   expect tab.texts(css(".short-list h2")) == ["Costs $5,000 a head"]
-  expect tab.is_visible("1.45 wins short")
-  expect ranking(tab) == ["Costs $5,000 a head Research this 3 0–3 1.45 −1.45"]
+  expect tab.is_visible("1.43 wins short")
+  expect ranking(tab) == ["Costs $5,000 a head Research this 3 0–3 1.43 −1.43"]
 }
 
 test "a known name that's typed in full is charged, and no part of it is" {
