@@ -9,17 +9,13 @@ It's written in Stet. Stet's pages are experimental, and this one has been tried
     stet test           # runs the tests
     stet release        # writes the site to site/dist, to serve from any folder
 
-## A question for the owner
-
-**Is a rare rise acceptable in a lopsided season?** An argument that's met in only two rounds in five can still rise by a hundredth or two when a pair who beat you is made stronger, if you lose or win about four rounds in five whoever you meet. That's in about one such correction in 3,000, and it happens with no rounding at all. ranking.tests has a 5–55 season that goes from 4.76 to 4.77 wins short. It comes of keeping your running rating in what's expected, so it's been left.
-
 ## Using it
 
 Press **Log a round** after each round, or **Explore a sample season** to look around first.
 
 - **Prep** has the short list to research, and each answer's latest rewrite beside what came before.
 - **Rounds** is the log, with each result beside your chance of winning.
-- **Arguments** ranks everything that you've met. Open one to write and rewrite its answers, merge it with a duplicate, or set it aside when the topic changes.
+- **Arguments** ranks everything that you've met. Open one to write and rewrite its answers, merge it with a duplicate, or set it aside.
 - **Ratings** charts yours, lists the opposition's, and lets you change anyone's starting level.
 - **More** has backups, and explains the numbers.
 
@@ -27,17 +23,31 @@ Under **Arguments you met**, a line that's typed or pasted is one argument, what
 
 If the saved diary can't be read, the page says so, and offers its text for download, exactly as it is, in place of an empty backup. That text stays on offer under **More** until **Erase everything**, as does any later one.
 
-**Restore** refuses a backup, and says why, if it has two arguments of one name, or ids so large that they might run out (over 2^62). A round that names an answer without its argument is restored as having met that argument. A diary that's already saved in the browser opens as it is.
+**Restore** refuses a backup, and says why, if it has two arguments of one name, a topic that the topic's form would refuse, or ids so large that they might run out (over 2^62). A round that names an answer without its argument is restored as having met that argument. A diary that's already saved in the browser opens as it is.
 
 No message covers the buttons of an open form. Messages move beside the form, or in a narrow window to its title bar, with the newest on top.
 
 With two tabs open, a round's form refuses to save if the other tab has changed that round, or has renamed, merged or deleted one of its arguments, and it says what to do. If you undo a round's deletion after the other tab has merged its argument away, the round counts for the merged argument only if it names that argument or used one of its answers, so the page asks you to check it. Undo is withdrawn once any tab erases or restores the diary. Nothing is deleted if another tab changes an argument or an answer while the page is asking you to confirm.
 
+### Topics
+
+Add, rename, re-date and delete topics on **Prep**. A topic has a name and a first day, past or future, and runs until the next begins. A round belongs to the topic running on its day, whenever it's logged. The days before the first topic are "Earlier", which is offered only while it includes a round or today. No two topics share a name or a first day, and none is named "Earlier" or "Whole season". Deleting one asks first, gives its days to the one before, and deletes nothing else. If another tab has changed the topic meanwhile, neither an edit nor a deletion goes through. Backups hold the topics, and older diaries and backups open with none.
+
+Once there's a topic, Prep, Rounds, Arguments and an argument's screen share one choice: a topic, or "Whole season". Until you choose, it's today's topic. Each tab keeps its own choice through a reload, and returns to today's if that topic goes or another diary is opened. With a topic chosen:
+
+- Those screens count only its rounds, and their headings and **Copy list** name it. Ratings and chances still come from the whole season.
+- Arguments and answers are shared by all topics, and so is setting aside. Arguments folds away those that weren't met in the topic.
+- Prep shows an answer only if a rewrite of it starts within the topic, after its first day, and compares the last such rewrite. The next step goes by the last version in use during the topic.
+- An argument's screen shows every version. One that was never in use during the topic says so, in place of a record and verdict.
+- Forms, merges, deletions and backups work on the whole diary, as do the counts in their warnings.
+
+Whatever is chosen, an argument's screen gives its record in each topic that it was met in. The round form shows the topic of its date, and suggests the arguments met in that topic first. Saving a round outside the chosen topic says where it went.
+
 ## Where the brief was open
 
 - **What is a "stronger" opponent?** One with a higher rating going into the round, which the log shows.
 - **What was "expected"?** Ratings run from round to round by Elo's system. But a round's chance is measured from your *average* rating for the season. Measured from your rating on the day, a loss to a strong pair at your peak could outweigh a loss to a weak pair in a slump, which the brief forbids. The price is that past chances shift as you log more.
-- **Can losing to a stronger pair raise an argument's total?** Slightly. Ratings and chances are kept to a millionth and only rounded to be shown, so totals move steadily, and shown figures may not add up exactly. But a loss to a stronger pair lowers your average less, and every chance moves with that average. So an argument that's met in nearly every round of a long season can still rise: after 100 straight losses to it, changing the first pair from Strong to Elite takes it from 13.06 to 13.12 wins short. In a lopsided season, one that's met less often occasionally can too (see the question above).
+- **Can losing to a stronger pair raise an argument's total?** Slightly. Ratings and chances are kept to a millionth and only rounded to be shown, so totals move steadily, and shown figures may not add up exactly. But a loss to a stronger pair lowers your average less, and every chance moves with that average. So an argument that's met in nearly every round of a long season can still rise: after 100 straight losses to it, changing the first pair from Strong to Elite takes it from 13.06 to 13.12 wins short. One that's met in only two rounds in five can rise by a hundredth or two in a lopsided season, where you lose or win about four rounds in five whoever you meet. That's in about one such correction in 3,000: ranking.tests has a 5–55 season that goes from 4.76 to 4.77. Both are accepted limits.
 - **What if an answer is rewritten on the day of a round?** A day has one version. If today already has a logged round that used the answer, the rewrite starts tomorrow. You can pick another day, and the form says how many rounds that would move.
 - **When is a rewrite better?** When it gains at least a tenth of a win per round against expectation, with three rounds on each side. If that puts a version ahead without a win, or behind without a loss, the draw is too uneven to tell.
 - **What if you've simply got better?** A version's *other rounds* are the debates that didn't use the answer, on any day that the version was in use. If a rewrite is better or worse, each version has three other rounds, and those moved the same way by at least half as much per round, it's "Better, but so were your other rounds" or "Worse, but so were your other rounds". Their wins and losses are shown with it. They're measured against expectation too, so a harder draw can make them better with no more wins.
@@ -45,6 +55,7 @@ With two tabs open, a round's form refuses to save if the other tab has changed 
 - **What if two merged arguments each have an answer of the same name?** Both are kept, with their own records. The one from the argument that's merged away gets " (2)", or the next number that no answer to either has. Two that an older merge left with one name stay so until you rename one.
 - **Which argument lost the round?** The page can't know, so a round counts in full for each one met.
 - **How often is "often"?** The short list has up to three arguments, each met at least three times and shown as at least 0.50 wins below expectation. The suggested next step goes by the shown figure too.
+- **When is it a "Hard draw"?** When an argument has beaten you more often than not, isn't half a win short, and your average chance against it, unrounded, was under 45%. From 45% up, it's "About as expected".
 
 A diary is one season: to start another, download a backup and erase it. Names that differ only in capitals are the same name. A round can't be dated in the future. After you log a past round, the next form that day starts on that round's date.
 
