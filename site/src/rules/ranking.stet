@@ -11,6 +11,9 @@ pub const short_list_size = 3
 pub const min_meetings = 3
 const min_hundredths = 50
 
+// A draw is hard if our average chance was under this.
+const hard_chance: Wins = 0.45
+
 pub data Standing { argument: Argument, debates: List<Debate>, record: Record }
 
 pub fn Standing.of(argument: Argument, season: Season) -> Standing {
@@ -62,6 +65,7 @@ pub table Status | label: Str {
   research       | "Research this"
   next_in_line   | "Next in line"
   hard_draw      | "Hard draw"
+  as_expected    | "About as expected"
   in_hand        | "In hand"
   too_few        | "Too few rounds"
   set_aside      | "Set aside"
@@ -72,5 +76,6 @@ pub fn Standing.status(self, listed: [Standing]) -> Status {
   if @needs_research() { return :next_in_line }
   if @argument.is_set_aside { return :set_aside }
   if @record.rounds() < min_meetings { return :too_few }
-  if @record.losses > @record.wins { :hard_draw } else { :in_hand }
+  if @record.losses <= @record.wins { return :in_hand }
+  if @record.expected < hard_chance * @record.rounds() { :hard_draw } else { :as_expected }
 }

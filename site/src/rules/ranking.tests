@@ -66,6 +66,13 @@ test "an argument that isn't on the short list is given the reason" {
   expect standing("A", 2, 2, 2.1).status([]) == :in_hand
 }
 
+test "a losing record is a hard draw only if our average chance was under 45%" {
+  expect standing("A", 1, 2, 1.349999).status([]) == :hard_draw
+  expect standing("A", 1, 2, 1.35).status([]) == :as_expected
+  expect standing("A", 14, 15, 14.32).status([]) == :as_expected
+  expect standing("A", 2, 2, 1).status([]) == :in_hand
+}
+
 // Some pairs are met again, and "Cost" is met in two rounds in five. Each result is a coin's toss,
 // or else is likelier to be a win against a weaker pair.
 fn drawn_season(seed: Int, is_toss: Bool) -> (List<Round>, Levels) {

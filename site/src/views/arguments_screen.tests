@@ -58,3 +58,18 @@ test "the stronger the first pair that we lost to, the fewer wins short we are" 
   expect open_with(up_and_down_season(level), "/#arguments/1").texts(css(".stats .margin"))
     == [margin]
 }
+
+test "losing two of three is about as expected against Average pairs, and a hard draw against Strong" {
+  (level, row) = each(
+    (Level.average, "Cost About as expected 3 1–2 1.48 −0.48"),
+    (Level.strong, "Cost Hard draw 3 1–2 0.89 +0.11"),
+  )
+  var diary = Diary()
+  cost = diary.find_or_add_argument("Cost")
+  for day in 1..=3 {
+    diary.set_opponent_level("Pair {day}", level)
+    diary.put_round(round_on(day, "Pair {day}", if day == 2 { :won } else { :lost }, met: [cost]))
+  }
+
+  expect table_rows(open_with(diary, "/#arguments")) == [row]
+}
