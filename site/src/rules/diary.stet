@@ -6,6 +6,7 @@ import ./names { is_same_name, is_typed_as }
 import ./playbook { Answer, Argument }
 import ./ratings { Levels }
 import ./round { Round }
+import ./topics { Topic }
 import ./wording { Wording }
 
 // An id is never handed out twice, so nothing new inherits the record of something deleted.
@@ -14,6 +15,7 @@ pub type Diary {
   pub readonly rounds: List<Round>,
   pub readonly arguments: List<Argument>,
   pub readonly answers: List<Answer>,
+  pub readonly topics: List<Topic> = [],
   next_id: Int,
 }
   // allow(slow-guard): A school career has several hundred rounds.
@@ -27,6 +29,10 @@ pub type Diary {
   // allow(slow-guard): An argument has a few answers.
   claim every i, answer in @answers {
     answer.id < @next_id and every j in 0..i { @answers[j].id != answer.id }
+  }
+  // allow(slow-guard): A season has a handful of topics.
+  claim every i, topic in @topics {
+    topic.id < @next_id and every j in 0..i { @topics[j].id != topic.id }
   }
 
 pub Diary is Json
@@ -198,6 +204,7 @@ pub fn Diary.rename_argument(edit self, id: Int, title: Str) -> Int {
 // changed.
 pub spec fn Diary.is_merge_of(self, before: Diary, from: Int, into: Int) -> Bool {
   identical(@levels, before.levels)
+    and @topics == before.topics
     and @arguments == before.arguments.filter(argument => argument.id != from)
     and (any argument in @arguments { argument.id == into })
     and @answers.size == before.answers.size
@@ -339,4 +346,25 @@ pub fn Diary.remove_answer(edit self, id: Int) { @answers.retain(answer => answe
 pub fn Diary.rename_answer(edit self, id: Int, title: Str) {
   at = @answers.find_where(answer => answer.id == id) else return
   @answers[at].title = unicode.trim(title)
+}
+
+// Ratings, chances and versions are worked out from these alone.
+pub spec fn Diary.is_same_but_for_topics(self, before: Diary) -> Bool {
+  identical(self, Diary { ..before, topics: @topics, next_id: @next_id })
+}
+
+// Adds the topic, or replaces the one that has its id.
+pub fn Diary.put_topic(edit self, topic: Topic) {
+  @next_id = max(@next_id, topic.id + 1)
+  match @topics.find_where(other => other.id == topic.id) {
+    some(at) => @topics[at] = topic
+    none => @topics.push(topic)
+  }
+}
+
+pub fn Diary.remove_topic(edit self, id: Int) {
+  claim @is_same_but_for_topics(old self)
+  claim @topics == (old @topics).filter(topic => topic.id != id)
+
+  @topics.retain(topic => topic.id != id)
 }

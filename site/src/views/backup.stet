@@ -6,6 +6,7 @@ import widgets/dialog
 import widgets/toasts
 import ../rules/diary { Diary }
 import ../rules/restoring
+import ../rules/topics { Fault, Topic }
 import ../store
 
 fn download() {
@@ -26,6 +27,7 @@ action restore(file: File) {
     return refuse(match refusal {
       :out_of_ids => "That backup's ids are too large to leave room for new rounds."
       :same_name(a, b) => "That backup has two arguments of one name, “{a}” and “{b}”."
+      :bad_topic(topic, fault) => "That backup has {describe(topic, fault)}."
     })
   }
 
@@ -41,12 +43,21 @@ action restore(file: File) {
   }
 }
 
+fn describe(topic: Topic, fault: Fault) -> Text {
+  match fault {
+    :no_name => "a topic with no name"
+    :reserved_name => "a topic named “{topic.name}”, which no topic can be"
+    :name_taken(other) => "two topics of one name, “{other.name}” and “{topic.name}”"
+    :day_taken(other) => "two topics that start on one day, “{other.name}” and “{topic.name}”"
+  }
+}
+
 fn refuse(reason: Str) { toasts.show("{reason} Nothing was changed.", kind: :error) }
 
 action erase() {
   skip if running
 
-  var detail = "Every round, argument and answer will go. Only a backup can bring them back."
+  var detail = "Every round, topic, argument and answer will go. Only a backup can bring them back."
   if not store.unreadable_texts.is_empty() { detail.add(" The unreadable diary will go too.") }
   if await dialog.confirm(
     "Erase your diary?",

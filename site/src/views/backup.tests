@@ -1,7 +1,9 @@
 import random
 import test_tabs { BrowserTab, css, open_tab, role, wait }
 import ../rules/fixtures { round_on }
-import ./setup { fill_in, meet, open_with, rewritten_season, small_season, table_rows }
+import ./setup {
+  fill_in, meet, open_with, rewritten_season, small_season, table_rows, two_topic_season,
+}
 
 with test_tabs
 
@@ -61,6 +63,25 @@ test "a backup that has run out of ids, or has two arguments of one name, is ref
   tab.reload()
   tab.click("Rounds")
   expect table_rows(tab).size == 8
+}
+
+test "a backup with a topic that the form would refuse is refused with the reason" {
+  (part, edited, reason) = each(
+    (
+      `"first_day":"2026-09-01"`,
+      `"first_day":"2026-11-01"`,
+      "That backup has two topics that start on one day, “Buses” and “Housing”.",
+    ),
+    ("Buses", "housing", "That backup has two topics of one name, “housing” and “Housing”."),
+    ("Buses", " ", "That backup has a topic with no name."),
+    ("Buses", "earlier", "That backup has a topic named “earlier”, which no topic can be."),
+    (`,"first_day":"2026-09-01"`, "", "That file couldn't be read as a backup."),
+    (`"id":2,"name"`, `"id":3,"name"`, "That file couldn't be read as a backup."),
+  )
+  tab = open_with(small_season(), "/#more")
+  choose_file(tab, json.encode(two_topic_season()).replace(part, edited))
+  expect tab.is_visible("{reason} Nothing was changed.")
+  expect saved(tab) == small_season()
 }
 
 test "a restored round that names an answer without its argument has met that argument" {

@@ -13,8 +13,11 @@
 // 82.44, 45.50, 12.93, 12.67, 43.40, 80.06 and 80.64, and it's those that are added up.
 import json
 import test_tabs { BrowserTab, css, open_tab }
+import time { Date }
 import ../rules/diary { Diary }
-import ../rules/fixtures { march, round_on }
+import ../rules/fixtures { in_2026, march, round_on }
+import ../rules/round { Outcome, Round }
+import ../rules/topics { Topic }
 
 pub fn small_season() -> Diary {
   var diary = Diary()
@@ -68,4 +71,41 @@ pub fn rename(tab: BrowserTab, title: Str, button: Str) {
   tab.click("Rename or merge")
   tab.type("Name", title)
   tab.click(button)
+}
+
+pub fn add_topic(edit diary: Diary, name: Str, first_day: Date) {
+  id = diary.new_id()
+  diary.put_topic(Topic { id, name, first_day })
+}
+
+// The opponent is new, and Average.
+pub fn add_round(edit diary: Diary, day: Date, outcome: Outcome, met: Int, used: List<Int> = []) {
+  id = diary.new_id()
+  diary.put_round(Round {
+    id,
+    day,
+    opponent: "Pair {id}",
+    outcome,
+    argument_ids: [met],
+    answer_ids: used,
+  })
+}
+
+// "Cost" is argument 1, and hasn't been met yet.
+pub fn buses_and_housing() -> Diary {
+  var diary = Diary()
+  _ = diary.find_or_add_argument("Cost")
+  add_topic(edit diary, "Buses", in_2026(9, 1))
+  add_topic(edit diary, "Housing", in_2026(11, 1))
+  diary
+}
+
+// "Cost" goes 0–4 in "Buses" and 3–0 in "Housing", where "Rents" goes 0–3.
+pub fn two_topic_season() -> Diary {
+  var diary = buses_and_housing()
+  rents = diary.find_or_add_argument("Rents")
+  for day in [10, 17, 24, 31] { add_round(edit diary, in_2026(10, day), :lost, 1) }
+  for day in [1, 7, 8] { add_round(edit diary, in_2026(11, day), :won, 1) }
+  for day in [14, 21, 28] { add_round(edit diary, in_2026(11, day), :lost, rents) }
+  diary
 }
