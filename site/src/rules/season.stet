@@ -1,6 +1,7 @@
 // Compares each result with what was expected. Every rating and record on the page is read from a
 // Season, and a Season holds no bye or forfeit.
 import ./elo { Chance, Points, Wins }
+import ./periods { Period }
 import ./ratings { Levels, Rated }
 import ./round { Round }
 
@@ -67,6 +68,16 @@ pub fn Season.new(rounds: [Round], levels: Levels) -> Season {
   debates = history.map(rated => Debate { rated, chance: elo.chance(strength, rated.theirs) })
   prove identical(debates.map(debate => debate.rated.round), history.map(rated => rated.round))
   Season { debates, rating: history.last()?.ours_after() else Points(levels.ours.rating), strength }
+}
+
+// Just the debates on the period's days, with the ratings and chances that the whole season gives.
+pub fn Season.during(self, period: Period) -> Season {
+  claim identical(result.debates, @debates.filter(debate => period.has(debate.rated.round.day)))
+  claim result.rating == @rating and result.strength == @strength
+  claim if period == periods.whole_season { identical(result, self) }
+
+  debates = @debates.filter(debate => period.has(debate.rated.round.day))
+  Season { debates, rating: @rating, strength: @strength }
 }
 
 fn average_rating(history: [Rated]) -> Points? {

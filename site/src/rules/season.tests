@@ -1,5 +1,5 @@
 import ./elo { Level }
-import ./fixtures { round_on }
+import ./fixtures { march, round_on }
 import ./round { Outcome }
 
 fn ratings_of(season: Season) -> List<(Int, Int, Int)> {
@@ -93,4 +93,11 @@ test "a season agrees with a plain model that rounds nothing" (
   (debates, costs) = (Season(rounds, levels).debates, plain_costs(log))
   expect debates.size == costs.size
   for at, debate in debates { expect (F64(debate.cost()) - costs[at]).abs() <= 0.00001 }
+}
+
+test "a period has the debates of its days, with the chances that the whole season gives them" {
+  rounds = [1, 2, 3, 4].map(day => round_on(day, "Pair {day}", :lost))
+  whole = Season(rounds, Levels {})
+  period = Period { scope: :topic(1), name: "Buses", first_day: march(2), end: march(4) }
+  expect whole.during(period).debates == whole.debates[1..3]
 }
