@@ -16,6 +16,7 @@ import ./views/prep_screen { PrepScreen }
 import ./views/ratings_screen { RatingsScreen }
 import ./views/round_form { RoundForm }
 import ./views/rounds_screen { RoundsScreen }
+import ./views/topic_bar { TopicBar }
 
 const config = site.Config { base: "./" }
 
@@ -44,6 +45,7 @@ view Page() {
     <main id="screen" class="flow" tabindex="-1">
       <UnreadableNotice/>
       <SampleNotice/>
+      if navigation.screen == :prep { <TopicBar/> }
       match navigation.screen {
         :prep if store.diary.rounds.is_empty() => <Welcome/>
         :prep => <PrepScreen/>

@@ -1,4 +1,6 @@
-// How the page writes its numbers.
+// How the page writes its numbers and dates.
+import locale
+import time { Date }
 import ../rules/elo { Wins }
 import ../rules/record { Record }
 
@@ -12,6 +14,16 @@ pub fn wins(amount: Wins) -> Text {
 pub fn signed_wins(amount: Wins) -> Text { "{sign(amount.hundredths())}{wins(amount.abs())}" }
 
 pub fn won_lost(record: Record) -> Text { "{record.wins}–{record.losses}" }
+
+// It's none if there's no limit on either side.
+pub fn days(first_day: Date?, last_day: Date?) -> Text? {
+  match (first_day, last_day) {
+    (none, none) => none
+    (none, some(last)) => "Until {locale.date(last)}"
+    (some(first), none) => "From {locale.date(first)}"
+    (some(first), some(last)) => "{locale.date(first)} to {locale.date(last)}"
+  }
+}
 
 fn sign(number: Int) -> Str {
   if number > 0 { "+" } else if number < 0 { "−" } else { "" }

@@ -109,3 +109,11 @@ pub fn two_topic_season() -> Diary {
   for day in [14, 21, 28] { add_round(edit diary, in_2026(11, day), :lost, rents) }
   diary
 }
+
+// The tab has to be showing the list of topics.
+pub fn save_topic(tab: BrowserTab, button: Str, name: Str, first_day: Str) {
+  tab.click(button)
+  tab.type("Name", name)
+  tab.type("First day", first_day)
+  tab.click("Save topic")
+}

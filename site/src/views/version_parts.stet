@@ -1,5 +1,4 @@
 // The parts of a before-and-after comparison, which two screens share.
-import locale
 import ../rules/record { Record }
 import ../rules/verdict { Comparison }
 import ../rules/versions { Version }
@@ -39,10 +38,5 @@ pub view VerdictBadge(of: Comparison) {
 }
 
 pub fn days_in_use(version: Version) -> Text {
-  match (version.first_day, version.last_day) {
-    (none, none) => "In use"
-    (none, some(last)) => "Until {locale.date(last)}"
-    (some(first), none) => "From {locale.date(first)}"
-    (some(first), some(last)) => "{locale.date(first)} to {locale.date(last)}"
-  }
+  figures.days(version.first_day, version.last_day) else "In use"
 }

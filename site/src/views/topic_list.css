@@ -1,0 +1,2 @@
+.topic-list > * { margin-block: 0 }
+li > div { min-width: 0; overflow-wrap: anywhere }
