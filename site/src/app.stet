@@ -45,7 +45,9 @@ view Page() {
     <main id="screen" class="flow" tabindex="-1">
       <UnreadableNotice/>
       <SampleNotice/>
-      if navigation.screen == :prep { <TopicBar/> }
+      if navigation.screen is :prep | :rounds | :arguments {
+        <TopicBar can_manage={navigation.screen == :prep}/>
+      }
       match navigation.screen {
         :prep if store.diary.rounds.is_empty() => <Welcome/>
         :prep => <PrepScreen/>

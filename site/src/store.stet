@@ -1,8 +1,10 @@
 // The diary that's open, and what's worked out from it.
+import json { Json }
 import locale
 import storage
 import time { Date }
 import ./rules/diary { Diary }
+import ./rules/periods { Scope }
 import ./rules/ranking
 import ./rules/sample
 import ./rules/season { Season }
@@ -36,7 +38,41 @@ pub live diary = @trial.value else @own.value
 pub live identity = (@is_sample, @replacements.value)
 
 pub live season = Season(@diary.rounds, @diary.levels)
-pub live standings = ranking.rank(@diary.arguments, @season)
+
+// A choice is only good for the diary that it was made in.
+data Choice is Json { scope: Scope, identity: (Bool, Int) }
+
+// It's none until one is made, and the tab shows today's topic.
+live choice = storage.slot<Choice?>("choice", none, area: :session, shows_notice: false)
+
+// A tab may be left open until the next topic begins.
+var calendar_day = today()
+
+task follow_calendar {
+  loop {
+    await sleep(1m)
+    @calendar_day = today()
+  }
+}
+
+pub live offered = periods.offered(@diary.topics, @diary.rounds, @calendar_day)
+live chosen = @offered.first_where(it => @choice.value == Choice { scope: it.scope, identity: @identity })
+
+// A choice that has lapsed stays that way, even if "Earlier" or its diary comes back.
+task forget_choice {
+  run while @choice.value is not none and @chosen is none
+
+  @choice.set(none)
+}
+
+pub fn choose(scope: Scope) { @choice.set(Choice { scope, identity: @identity }) }
+
+pub live period = @chosen else periods.on(@calendar_day, @diary.topics)
+pub live is_topic_chosen = @period.scope != :whole_season
+
+// The part of the season that's chosen. Records, rankings and verdicts are read from this.
+pub live counted = @season.during(@period)
+pub live standings = ranking.rank(@diary.arguments, @counted)
 pub live short_list = ranking.short_list(@standings)
 
 pub fn change<R: Owned, E>(make_change: pure fn(edit Diary) -> R fails E) -> R fails E {

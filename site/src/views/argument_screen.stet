@@ -11,6 +11,7 @@ import ./answer_panel { AnswerPanel }
 import ./arguments_screen { StatusBadge }
 import ./record_stats { RecordStats }
 import ./rounds_table { RoundsTable }
+import ./topic_bar { in_topic }
 
 pub view ArgumentScreen(id: Int) {
   if store.standings.first_where(it => it.argument.id == id) is some(standing) {
@@ -26,10 +27,10 @@ pub view ArgumentScreen(id: Int) {
 view Details(standing: Standing) {
   <header>
     <hgroup>
-      <h1>{standing.argument.title}</h1>
+      <h1>{standing.argument.title}<span class="muted">{in_topic()}</span></h1>
       <p>
         <StatusBadge status={standing.status(store.short_list)}/>
-        " Met in {standing.record.rounds()} of your {store.season.debates.size.with_noun("round", "rounds")}."
+        " Met in {standing.record.rounds()} of your {store.counted.debates.size.with_noun("round", "rounds")}."
       </p>
     </hgroup>
     <Options argument={standing.argument}/>
@@ -38,8 +39,8 @@ view Details(standing: Standing) {
   <Answers argument_id={standing.argument.id}/>
   if not standing.debates.is_empty() {
     <section>
-      <h2>"Where you met it"</h2>
-      <RoundsTable rounds={standing.debates.map(debate => debate.rated.round)}/>
+      <h2>"Where you met it{in_topic()}"</h2>
+      <RoundsTable key={store.period.scope} rounds={standing.debates.map(debate => debate.rated.round)}/>
     </section>
   }
 }

@@ -18,3 +18,5 @@
 .short, .over { position: absolute; inset-block: 0.35rem }
 .short { right: 50%; border-radius: 3px 0 0 3px; background: var(--loss) }
 .over { left: 50%; border-radius: 0 3px 3px 0; background: var(--win) }
+
+.not-met a { min-width: 0; overflow-wrap: anywhere }

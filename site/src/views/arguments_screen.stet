@@ -6,6 +6,7 @@ import ../rules/ranking { Standing, Status }
 import ../store
 import ./argument_form { ArgumentForm }
 import ./figures { Margin }
+import ./topic_bar { in_topic }
 
 data Row {
   id: Int,
@@ -33,23 +34,42 @@ fn row_of(standing: Standing, short_list: [Standing]) -> Row {
 
 pub view ArgumentsScreen() {
   var is_adding = false
+  live listed = store.standings.filter(standing => not is_folded(standing))
+  live folded = store.standings.filter(standing => is_folded(standing))
 
   <header>
     <hgroup>
-      <h1>"Arguments"</h1>
+      <h1>"Arguments{in_topic()}"</h1>
       <p>
         "What you've met, ranked by the wins that it has cost you. Open one to work on its answers."
       </p>
     </hgroup>
     <button on.click={@is_adding = true}><Icon name={icons.plus}/>"Add an argument"</button>
   </header>
-  <Ranking/>
+  <Ranking key={store.period.scope} standings={@listed}/>
+  if not @folded.is_empty() { <NotMet standings={@folded}/> }
   if @is_adding {
     <ArgumentForm key="new" existing={none} on.close={@is_adding = false}/>
   }
 }
 
-view Ranking() {
+fn is_folded(standing: Standing) -> Bool { store.is_topic_chosen and standing.debates.is_empty() }
+
+view NotMet(standings: [Standing]) {
+  <details>
+    <summary>"Not met in this topic"</summary>
+    <ul class="list not-met">
+      for standing in standings key standing.argument.id {
+        <li>
+          <a href="#arguments/{standing.argument.id}">{standing.argument.title}</a>
+          if standing.argument.is_set_aside { <StatusBadge status={:set_aside}/> }
+        </li>
+      }
+    </ul>
+  </details>
+}
+
+view Ranking(standings: [Standing]) {
   live columns = [
     column("title", "Argument", cell_class: "wrap"),
     column("status", "Status", cell_class: "card-top"),
@@ -58,7 +78,7 @@ view Ranking() {
     column("expected", "Expected wins"),
     column("margin", "Wins vs expected"),
   ]
-  live rows = store.standings.map(standing => row_of(standing, store.short_list))
+  live rows = standings.map(standing => row_of(standing, store.short_list))
   live table = data_table.table(@rows, row => "{row.id}", @columns)
 
   // The scale is at least one win each way, so that a small margin never looks large.

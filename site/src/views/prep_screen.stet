@@ -2,12 +2,15 @@ import ../store
 import ./record_stats { RecordStats }
 import ./rewrites { Rewrites }
 import ./short_list { ShortList }
+import ./topic_bar { in_topic }
 
 pub view PrepScreen() {
   <ShortList/>
   <Rewrites/>
   <section>
-    <h2>"The season so far"</h2>
-    <RecordStats debates={store.season.debates}/>
+    <h2>
+      if store.is_topic_chosen { "Your record{in_topic()}" } else { "The season so far" }
+    </h2>
+    <RecordStats debates={store.counted.debates}/>
   </section>
 }

@@ -1,13 +1,15 @@
 import ../store
 import ./rounds_table { RoundsTable }
+import ./topic_bar { in_topic }
 
 pub view RoundsScreen() {
-  live debated = store.season.debates.size
-  live walkovers = store.diary.rounds.size - @debated
+  live rounds = store.diary.rounds.filter(round => store.period.has(round.day))
+  live debated = store.counted.debates.size
+  live walkovers = @rounds.size - @debated
 
   <header>
     <hgroup>
-      <h1>"Rounds"</h1>
+      <h1>"Rounds{in_topic()}"</h1>
       <p>
         "{@debated.with_noun("round", "rounds")} debated"
         if @walkovers > 0 {
@@ -17,5 +19,5 @@ pub view RoundsScreen() {
       </p>
     </hgroup>
   </header>
-  <RoundsTable rounds={store.diary.rounds}/>
+  <RoundsTable key={store.period.scope} rounds={@rounds}/>
 }

@@ -10,6 +10,7 @@ import ../rules/season { Debate, Season }
 import ../store
 import ./figures
 import ./round_buttons { RoundButtons }
+import ./topic_bar { in_topic }
 
 // The date column sorts by `position`, which keeps the rounds of one day in order too. It's text,
 // since the table would align a number to the right.
@@ -91,7 +92,7 @@ pub view RoundsTable(rounds: List<Round>) {
     class="round-log"
     table={@table}
     label="Rounds"
-    empty="No rounds have been logged yet."
+    empty="No rounds have been logged{if store.is_topic_chosen { in_topic() } else { " yet" }}."
   >
     view cell(row, field) { <Cell row={row} field={field}/> }
   </DataTable>

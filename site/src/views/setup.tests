@@ -117,3 +117,5 @@ pub fn save_topic(tab: BrowserTab, button: Str, name: Str, first_day: Str) {
   tab.type("First day", first_day)
   tab.click("Save topic")
 }
+
+pub fn chosen(tab: BrowserTab) -> Text { tab.texts(css(".topic-bar option:checked")).join(", ") }

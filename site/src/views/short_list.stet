@@ -6,11 +6,12 @@ import ../rules/record { Record }
 import ../store
 import ./figures
 import ./result_bars { ResultBars }
+import ./topic_bar { in_topic }
 
 action copy_list() {
   skip if running
 
-  var text = "To research before the next tournament:"
+  var text = "To research before the next tournament{in_topic()}:"
   for i, standing in store.short_list {
     text.add("\n{i + 1}. {standing.argument.title}. {evidence(standing.record)}")
   }
@@ -25,7 +26,7 @@ action copy_list() {
 pub view ShortList() {
   <header>
     <hgroup>
-      <h1>"Research before the next tournament"</h1>
+      <h1>"Research before the next tournament{in_topic()}"</h1>
       <p>
         "The arguments that keep coming up, and beat you more than the opposition's strength explains."
       </p>
