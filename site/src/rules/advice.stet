@@ -1,4 +1,5 @@
 // What to do next about an argument that's on the short list.
+import ./periods { Period }
 import ./playbook { Answer }
 import ./ranking { Standing }
 import ./record { Record }
@@ -9,8 +10,14 @@ import ./versions
 // The cases that hold a text hold an answer's title.
 pub type Advice = write_answer | use_answer | keep(Text) | try_out(Text) | rewrite(Text)
 
-pub fn for_argument(standing: Standing, answers: [Answer], season: Season) -> Advice {
-  latest = answers.map(answer => (answer.title, latest_record(answer, season)))
+// It goes by each answer's last version in the period. `season` has just the period's debates.
+pub fn for_argument(
+  standing: Standing,
+  answers: [Answer],
+  season: Season,
+  period: Period,
+) -> Advice {
+  latest = answers.map(answer => (answer.title, latest_record(answer, season, period)))
   (costliest, _) = latest.max_by(((_, record)) => record.cost()) else return :write_answer
 
   if latest.first_where(((_, record)) => is_holding_up(record)) is some((title, _)) {
@@ -24,8 +31,8 @@ pub fn for_argument(standing: Standing, answers: [Answer], season: Season) -> Ad
   if is_mostly_lost_unprepared(standing, answers) { :use_answer } else { :rewrite(costliest) }
 }
 
-fn latest_record(answer: Answer, season: Season) -> Record {
-  versions.of_answer(answer, season)[answer.wording.latest()].record()
+fn latest_record(answer: Answer, season: Season, period: Period) -> Record {
+  versions.of_answer(answer, season)[answer.wording.last_version_in(period)].record()
 }
 
 // It goes by the figure that's shown, so a version that reads 0.00 is holding up.

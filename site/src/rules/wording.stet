@@ -1,6 +1,7 @@
 // The versions of a prepared answer, and the days on which each was in use.
 import json { Json }
 import time { Date }
+import ./periods { Period }
 
 pub data Rewrite { since: Date, text: Text }
 
@@ -41,6 +42,46 @@ pub fn Wording.version_on(self, day: Date) -> Size {
   claim every version in 0..=@rewrites.size { @is_in_use(version, day) == (version == result) }
 
   @rewrites.find_where(rewrite => day < rewrite.since) else @rewrites.size
+}
+
+// The version in use on the period's last day, or the latest if the period has no end.
+pub fn Wording.last_version_in(self, period: Period) -> Size {
+  claim result <= @latest()
+  claim every day: Date { not period.has(day) or @version_on(day) <= result }
+  claim if @first_day(result) is some(since) and period.end is some(end) { since < end }
+  claim if @first_day(result + 1) is some(next) { period.end is some(end) and end <= next }
+
+  @rewrites.find_where(it => period.end is some(end) and end <= it.since) else @rewrites.size
+}
+
+pub fn Wording.is_used_in(self, version: Size, period: Period) -> Bool {
+  // It starts before the period ends, and is replaced after the period's first day.
+  claim result
+    == (version <= @latest()
+      and (if @first_day(version) is some(since) and period.end is some(end) { since < end })
+      and if @first_day(version + 1) is some(next) and period.first_day is some(start) {
+        start < next
+      })
+
+  // So no version is said to be out of use when one of the period's rounds could count for it.
+  claim every day: Date {
+    if period.has(day) and @is_in_use(version, day) { result }
+  }
+
+  first = period.first_day.map(day => @version_on(day)) else 0
+  first <= version <= @last_version_in(period)
+}
+
+// The last rewrite that starts within the period. One that starts on its first day doesn't count,
+// since the period has nothing before it to compare it with.
+pub fn Wording.last_rewrite_in(self, period: Period) -> Size? {
+  spec found =
+    @rewrites.find_last_where(it => period.has(it.since) and period.first_day != it.since)
+  claim result == found.map(at => at + 1)
+
+  last = @last_version_in(period)
+  since = try @first_day(last)
+  if period.first_day is some(start) and since <= start { none } else { last }
 }
 
 pub fn Wording.rewrite(edit self, since: Date, text: Str) {

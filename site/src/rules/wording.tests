@@ -37,3 +37,27 @@ test "a withdrawn version gives its days to the one before" {
   wording.withdraw(1)
   expect texts_on(wording, [10, 19, 20]) == ["first", "first", "third"]
 }
+
+test "a period has the versions that were in use on its days, and the last rewrite after its first" {
+  var wording = Wording("a")
+  for day in [10, 20] { wording.rewrite(march(day), "{day}") }
+  (first, end, used, rewrite): (Int?, Int?, List<Size>, Size?) = each(
+    (none, none, [0, 1, 2], 2),
+    (none, 10, [0], none),
+    (9, 11, [0, 1], 1),
+    (10, 20, [1], none),
+    (10, 21, [1, 2], 2),
+    (11, 19, [1], none),
+    (20, none, [2], none),
+  )
+  period = Period {
+    scope: :topic(1),
+    name: "Buses",
+    first_day: first.map(march),
+    end: end.map(march),
+  }
+
+  expect [0, 1, 2].filter(version => wording.is_used_in(version, period)) == used
+  expect wording.last_version_in(period) == used.last()
+  expect wording.last_rewrite_in(period) == rewrite
+}

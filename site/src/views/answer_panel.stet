@@ -13,7 +13,7 @@ import ./version_parts { VerdictBadge, VersionRecord, days_in_use }
 
 // An answer, with its versions side by side.
 pub view AnswerPanel(answer: Answer) {
-  live all = versions.of_answer(answer, store.season)
+  live all = versions.of_answer(answer, store.counted)
 
   fn rewrite() {
     answer_form.open(AnswerDraft.rewriting(answer, store.diary, store.today()))
@@ -58,12 +58,16 @@ view Column(answer: Answer, version: Version, comparison: Comparison?) {
     } else {
       <p class="wording">{version.text}</p>
     }
-    <VersionRecord version={version}/>
-    if comparison is some(compared) {
-      <p class="caption">
-        <span class="muted">"Against version {compared.before.number()}: "</span>
-        <VerdictBadge of={compared}/>
-      </p>
+    if not answer.wording.is_used_in(version.index, store.period) {
+      <p class="muted">"Not in use during “{store.period.name}”."</p>
+    } else {
+      <VersionRecord version={version}/>
+      if comparison is some(compared) {
+        <p class="caption">
+          <span class="muted">"Against version {compared.before.number()}: "</span>
+          <VerdictBadge of={compared}/>
+        </p>
+      }
     }
   </div>
 }

@@ -1,8 +1,9 @@
 import test_tabs { css }
+import time { Date }
 import ../rules/diary { Diary }
-import ../rules/fixtures { march, round_on }
+import ../rules/fixtures { in_2026, march, round_on }
 import ../rules/round { Outcome, Round }
-import ./setup { open_with, rewritten_season, table_rows }
+import ./setup { add_round, buses_and_housing, open_with, rewritten_season, table_rows }
 
 with test_tabs
 
@@ -114,4 +115,78 @@ test "it takes three other rounds on each side, and half the gain" {
   )
   tab = open_with(season_with("WWLLLLLL WWWWWWLL", others), "/")
   expect tab.texts(css(".verdict, .other-rounds")) == shown
+}
+
+// "Pays back" is answer 4. It goes 0–6 in "Buses", and 2–1 in each of two spells in "Housing".
+fn rewritten_on(days: [Date]) -> Diary {
+  var diary = buses_and_housing()
+  answer = diary.add_answer(1, "Pays back", "a")
+  for since in days { diary.change_wording(answer, it => it.rewrite(since, "b")) }
+  for day in 10..=15 {
+    add_round(edit diary, in_2026(10, day), :lost, 1, used: [answer])
+  }
+
+  for day in [1, 2, 3, 11, 12, 13] {
+    add_round(edit diary, in_2026(11, day), if day % 10 == 3 { :lost } else { :won }, 1, used: [
+      answer,
+    ])
+  }
+
+  diary
+}
+
+test "Prep judges a rewrite by the chosen topic's rounds" {
+  (topic, shown): (Str, List<Text>) = each(
+    ("Housing", ["No real change", "2–1", "2–1"]),
+    ("Whole season", ["Better, but it could be luck", "2–7", "2–1"]),
+    ("Buses", []),
+  )
+  tab = open_with(rewritten_on([in_2026(11, 10)]), "/")
+  tab.type("Topic", topic)
+  expect tab.texts(css(".rewrite :is(.verdict, strong)")) == shown
+}
+
+test "a version that wasn't in use during the topic says so, and the next step passes over it" {
+  tab = open_with(rewritten_on([in_2026(11, 10)]), "/")
+  tab.type("Topic", "Buses")
+  expect tab.texts(css(".next-step, .short-list small")) == [
+    "“Pays back” isn't winning enough. Rewrite it.",
+    "That goes by the wording in use at the end of this topic.",
+  ]
+
+  tab.click("Cost")
+  expect tab.texts(css(".version-record strong")) == ["0–6"]
+  expect tab.texts(css(".version"))[1] == "Version 2 From Nov 10, 2026 b Not in use during “Buses”."
+}
+
+test "Prep compares a topic's last rewrite, unless that starts on its first day" {
+  tab = open_with(rewritten_on([in_2026(10, 11), in_2026(10, 13), in_2026(11, 1)]), "/")
+  expect tab.count(css(".rewrite")) == 0
+  tab.type("Topic", "Buses")
+  expect tab.texts(css(".rewrite :is(h4, strong)"))
+    == ["Before · version 2", "0–2", "After · version 3", "0–3"]
+}
+
+test "the warning on a corrected first day counts the rounds of every topic" {
+  tab = open_with(rewritten_on([in_2026(11, 10)]), "/#arguments/1")
+  tab.click("Correct version 2 of Pays back")
+  tab.type("In use from", "2026-10-13")
+  expect tab.is_visible("This date moves 6 logged rounds to a different version.")
+}
+
+test "a verdict's other rounds are the topic's too" {
+  var diary = buses_and_housing()
+  answer = diary.add_answer(1, "Pays back", "a")
+  diary.change_wording(answer, it => it.rewrite(in_2026(11, 10), "b"))
+  for day in 1..=3 {
+    add_round(edit diary, in_2026(10, day), :lost, 1)
+    add_round(edit diary, in_2026(11, day), :lost, 1, used: [answer])
+    add_round(edit diary, in_2026(11, day + 10), :won, 1, used: [answer])
+    add_round(edit diary, in_2026(11, day + 20), :won, 1)
+  }
+
+  tab = open_with(diary, each("/#prep", "/#arguments/1"))
+  expect tab.texts(css(".verdict")) == ["Clearly better"]
+  tab.type("Topic", "Whole season")
+  expect tab.texts(css(".verdict")) == ["Better, but so were your other rounds"]
 }

@@ -2,18 +2,19 @@ import ../rules/playbook { Answer }
 import ../rules/verdict { Comparison }
 import ../rules/versions { Version }
 import ../store
+import ./topic_bar { in_topic }
 import ./version_parts { VerdictBadge, VersionRecord }
 
-// The latest rewrite of each answer, beside what came before it.
+// Each answer's last rewrite in the chosen period, beside what came before it.
 pub view Rewrites() {
   live rewritten = store.diary.answers.filter(answer => {
-    answer.wording.latest() > 0 and store.diary.argument(answer.argument_id)?.is_set_aside == false
+    answer.wording.last_rewrite_in(store.period) is not none and store.diary.argument(answer.argument_id)?.is_set_aside == false
   })
 
   <section>
-    <h2>"Are the rewrites helping?"</h2>
+    <h2>"Are the rewrites helping{in_topic()}?"</h2>
     if @rewritten.is_empty() {
-      <p class="muted">"When you rewrite an answer, its records before and after will be here."</p>
+      <p class="muted">"When you rewrite an answer{if store.is_topic_chosen { " partway through this topic" } else { "" }}, its records before and after will be here."</p>
     } else {
       <div class="rewrites">
         for answer in @rewritten { <Summary answer={answer}/> }
@@ -23,9 +24,10 @@ pub view Rewrites() {
 }
 
 view Summary(answer: Answer) {
-  live all = versions.of_answer(answer, store.season)
+  live all = versions.of_answer(answer, store.counted)
 
-  comparison = verdict.compare(@all, answer.wording.latest()) else return
+  rewrite = answer.wording.last_rewrite_in(store.period) else return
+  comparison = verdict.compare(@all, rewrite) else return
   argument = store.diary.argument(answer.argument_id) else return
 
   <article class="panel rewrite">

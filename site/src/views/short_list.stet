@@ -1,6 +1,7 @@
 import icons { Icon }
 import widgets/toasts
 import ../rules/advice
+import ../rules/playbook { Answer }
 import ../rules/ranking { Standing }
 import ../rules/record { Record }
 import ../store
@@ -55,6 +56,8 @@ pub view ShortList() {
 }
 
 view Card(place: Int, standing: Standing) {
+  answers = store.diary.answers_to(standing.argument.id)
+
   <li class="index-card">
     <header>
       <h2><a href="#arguments/{standing.argument.id}">{standing.argument.title}</a></h2>
@@ -67,8 +70,11 @@ view Card(place: Int, standing: Standing) {
     <ResultBars debates={standing.debates}/>
     <p class="next-step">
       <Icon name={icons.pencil_line}/>
-      <a href="#arguments/{standing.argument.id}">{next_step(standing)}</a>
+      <a href="#arguments/{standing.argument.id}">{next_step(standing, answers)}</a>
     </p>
+    if answers.any(it => it.wording.last_version_in(store.period) < it.wording.latest()) {
+      <small class="muted">"That goes by the wording in use at the end of this topic."</small>
+    }
   </li>
 }
 
@@ -76,8 +82,8 @@ fn evidence(record: Record) -> Text {
   "You won {record.wins} of {record.rounds()}, where {figures.wins(record.expected)} were expected."
 }
 
-fn next_step(standing: Standing) -> Text {
-  match advice.for_argument(standing, store.diary.answers_to(standing.argument.id), store.season) {
+fn next_step(standing: Standing, answers: [Answer]) -> Text {
+  match advice.for_argument(standing, answers, store.counted, store.period) {
     :write_answer => "You have no prepared answer. Write one."
     :use_answer => "Most of those losses came without a prepared answer. Use one."
     :try_out(title) => "Give the latest “{title}” a few rounds."
