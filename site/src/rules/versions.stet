@@ -52,7 +52,7 @@ pub spec fn is_credited(debate: Debate, answer: Answer, index: Int) -> Bool {
   round.answer_ids.has(answer.id) and answer.wording.is_in_use(index, round.day)
 }
 
-spec fn is_other_round(debate: Debate, answer: Answer, index: Int) -> Bool {
+pub spec fn is_other_round(debate: Debate, answer: Answer, index: Int) -> Bool {
   round = debate.rated.round
   not round.answer_ids.has(answer.id) and answer.wording.is_in_use(index, round.day)
 }

@@ -12,6 +12,7 @@ import ./arguments_screen { StatusBadge }
 import ./record_stats { RecordStats }
 import ./rounds_table { RoundsTable }
 import ./topic_bar { in_topic }
+import ./topic_records { TopicRecords }
 
 pub view ArgumentScreen(id: Int) {
   if store.standings.first_where(it => it.argument.id == id) is some(standing) {
@@ -36,6 +37,7 @@ view Details(standing: Standing) {
     <Options argument={standing.argument}/>
   </header>
   <RecordStats debates={standing.debates}/>
+  if not store.diary.topics.is_empty() { <TopicRecords argument={standing.argument}/> }
   <Answers argument_id={standing.argument.id}/>
   if not standing.debates.is_empty() {
     <section>

@@ -41,7 +41,7 @@ view TopicSelect() {
   <small class="muted wide-only">{days_of(store.period)}</small>
 }
 
-fn value_of(scope: Scope) -> Text {
+pub fn value_of(scope: Scope) -> Text {
   match scope {
     :whole_season => "whole-season"
     :earlier => "earlier"
