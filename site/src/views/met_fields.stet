@@ -1,23 +1,38 @@
 // The part of the round form that says which arguments were met, and which answers they got.
 import time { Date }
 import ../rules/met { Met, choose }
+import ../rules/periods
 import ../rules/playbook { Answer }
 import ../store
 import ./phrases_field { PhrasesField }
 
 pub view MetFields(edit met: List<Met>, edit unended: Text, day: Date?) {
+  live suggested = suggestions(day)
+
   <div class="stack met-picker">
     <PhrasesField
       id="met"
       label="Arguments you met"
       chosen={@met.map(it => it.title)}
-      known={store.diary.arguments.map(it => it.title)}
+      known={@suggested}
       text={edit @unended}
       on.enter={@met = choose(value.lines, value.corrected, @met, store.diary)}
       on.remove={@met.retain(it => it.title != value)}
     />
   </div>
   for i, chosen in @met key chosen.title { <AnswersUsed met={edit @met[i]} day={day}/> }
+}
+
+// Those that were met in the day's topic come first.
+fn suggestions(day: Date?) -> List<Text> {
+  var arguments = copy store.diary.arguments
+  if day is some(date) and not store.diary.topics.is_empty() {
+    in_topic = store.season.during(periods.on(date, store.diary.topics))
+    met_ids = Set.of(in_topic.debates.flat_map(debate => debate.rated.round.argument_ids))
+    arguments.sort_by(argument => not met_ids.has(argument.id))
+  }
+
+  arguments.map(argument => argument.title)
 }
 
 view AnswersUsed(edit met: Met, day: Date?) {

@@ -2,7 +2,7 @@ import json
 import random
 import test_tabs { BrowserTab, css, open_tab, role }
 import ../rules/diary { Diary }
-import ./setup { fill_in, meet, open_with, rename, small_season, table_rows }
+import ./setup { fill_in, meet, open_with, rename, small_season, table_rows, two_topic_season }
 
 with test_tabs
 
@@ -268,4 +268,22 @@ test "every mark of punctuation stays in a name, however it's entered" {
 fn charged(tab: BrowserTab) -> List<Text> {
   diary = json.decode<Diary>(tab.stored(:unsent, "diary") else panic("nothing was saved"))
   diary.rounds[0].argument_ids.map(id => diary.argument(id)?.title else panic("no such argument"))
+}
+
+test "the arguments met in the date's topic are offered first, whichever topic is chosen" {
+  var diary = two_topic_season()
+  _ = diary.find_or_add_argument("Jobs")
+  for round in two_topic_season().rounds.filter(it => it.outcome == :won) {
+    diary.remove_round(round.id)
+  }
+
+  tab = open_with(diary, "/")
+  tab.type("Topic", each("Buses", "Housing", "Whole season"))
+  tab.click("Log a round")
+  tab.click(field)
+  expect offered(tab) == ["Rents", "Cost", "Jobs"]
+  tab.press("escape")
+  tab.type("Date", "2026-10-20")
+  tab.click(field)
+  expect offered(tab) == ["Cost", "Rents", "Jobs"]
 }

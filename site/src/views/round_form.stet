@@ -1,6 +1,7 @@
 import time { Date }
 import widgets/toasts
 import ../rules/elo { Level }
+import ../rules/periods
 import ../rules/round { Outcome, Round, Side, Stage }
 import ../rules/round_draft { Problem, RoundDraft }
 import ../store
@@ -45,7 +46,8 @@ view Form(start: RoundDraft) {
   }
 
   fn save() {
-    (filled_in, today) = (@draft, store.today())
+    // Saving can change the choice, if it moves the last round out of "Earlier".
+    (filled_in, today, chosen) = (@draft, store.today(), copy store.period)
     round = store.change(diary => filled_in.save(edit diary, today)) catch refusal {
       @problem = refusal
       return
@@ -53,7 +55,10 @@ view Form(start: RoundDraft) {
 
     @opened = none
     if start.original is none { @last_added = (round, today) }
-    if not store.has_save_failed { toasts.show(summary(round.id), kind: :success) }
+    place: Text = if chosen.has(round.day) { "" } else { " under “{topic_on(round.day)}”" }
+    if not store.has_save_failed {
+      toasts.show("Saved{place}. {effect(round.id)}", kind: :success)
+    }
   }
 
   <FormSheet
@@ -107,7 +112,12 @@ view WhenFields(edit draft: RoundDraft) {
     </label>
     <label>"Date" <input type="date" value={edit @draft.day}/></label>
   </div>
+  if @draft.day is some(day) and not store.diary.topics.is_empty() {
+    <p class="muted round-topic">"This date falls in " <strong>"“{topic_on(day)}”"</strong>"."</p>
+  }
 }
+
+fn topic_on(day: Date) -> Text { periods.on(day, store.diary.topics).name }
 
 view DebateFields(edit draft: RoundDraft, edit unended: Text) {
   if @draft.is_first_meeting(store.diary) {
@@ -135,9 +145,9 @@ view DebateFields(edit draft: RoundDraft, edit unended: Text) {
   <MetFields met={edit @draft.met} unended={edit @unended} day={@draft.day}/>
 }
 
-fn summary(round_id: Int) -> Text {
+fn effect(round_id: Int) -> Text {
   debate = store.season.debates.first_where(it => it.rated.round.id == round_id)
-    else return "Saved. Byes and forfeits don't count toward ratings or records."
+    else return "Byes and forfeits don't count toward ratings or records."
 
-  "Saved. Your chance was {debate.chance.hundredths()}%, and the round moved your rating by {figures.signed(debate.rated.change.whole())}."
+  "Your chance was {debate.chance.hundredths()}%, and the round moved your rating by {figures.signed(debate.rated.change.whole())}."
 }

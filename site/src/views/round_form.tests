@@ -1,5 +1,8 @@
 import test_tabs { BrowserTab, css, open_tab, role, wait }
-import ./setup { fill_in, meet, open_with, rename, small_season, table_rows }
+import ../rules/fixtures { in_2026 }
+import ./setup {
+  add_round, chosen, fill_in, meet, open_with, rename, small_season, table_rows, two_topic_season,
+}
 
 with test_tabs
 
@@ -175,4 +178,40 @@ test "an edit doesn't take a round from an argument that another tab has just re
   rename(second, "Price", "Save argument")
   first.click("Save round")
   expect table_rows(first)[0].ends_with("−26 Price → Pays back (v1)")
+}
+
+test "a bye outside the chosen topic says where it's going and where it went, and changes no record" {
+  tab = open_with(two_topic_season(), "/#rounds")
+  tab.click("Log a round")
+  tab.click("Bye")
+  expect tab.texts(css(".round-topic")) == ["This date falls in “Housing”."]
+  tab.type("Date", "2026-10-20")
+  expect tab.texts(css(".round-topic")) == ["This date falls in “Buses”."]
+  tab.click("Save round")
+  expect tab.is_visible(
+    "Saved under “Buses”. Byes and forfeits don't count toward ratings or records."
+  )
+  expect (chosen(tab), table_rows(tab).size) == ("Housing", 6)
+
+  tab.type("Topic", "Buses")
+  expect tab.is_visible("4 rounds debated, not counting 1 bye or forfeit.")
+  expect table_rows(tab).size == 5
+  tab.visit("/#arguments/1")
+  expect tab.texts(css(".topic-records tbody tr")) == ["Buses 0–4 −1.84", "Housing 3–0 +1.62"]
+}
+
+test "a saved round's topic is named only if it's outside the one that was chosen" {
+  var diary = two_topic_season()
+  add_round(edit diary, in_2026(8, 1), :won, 1)
+  (topic, day, start) = each(
+    ("Earlier", "2026-08-02", "Saved. Your chance"),
+    ("Whole season", "2026-12-01", "Saved. Your chance"),
+    ("Earlier", "2026-12-01", "Saved under “Housing”. Your chance"),
+  )
+  tab = open_with(diary, "/#rounds")
+  tab.type("Topic", topic)
+  tab.click("Edit Round 1 of Aug 1, 2026")
+  tab.type("Date", day)
+  tab.click("Save round")
+  expect tab.has_text(css(".toast"), start)
 }
