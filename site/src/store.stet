@@ -56,7 +56,9 @@ task follow_calendar {
 }
 
 pub live offered = periods.offered(@diary.topics, @diary.rounds, @calendar_day)
-live chosen = @offered.first_where(it => @choice.value == Choice { scope: it.scope, identity: @identity })
+
+live chosen =
+  @offered.first_where(it => @choice.value == Choice { scope: it.scope, identity: @identity })
 
 // A choice that has lapsed stays that way, even if "Earlier" or its diary comes back.
 task forget_choice {

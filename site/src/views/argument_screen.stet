@@ -42,7 +42,10 @@ view Details(standing: Standing) {
   if not standing.debates.is_empty() {
     <section>
       <h2>"Where you met it{in_topic()}"</h2>
-      <RoundsTable key={store.period.scope} rounds={standing.debates.map(debate => debate.rated.round)}/>
+      <RoundsTable
+        key={store.period.scope}
+        rounds={standing.debates.map(debate => debate.rated.round)}
+      />
     </section>
   }
 }

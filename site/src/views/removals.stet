@@ -36,14 +36,19 @@ pub action delete_version(answer: Answer, index: Size) {
 pub action delete_topic(topic: Topic, heir: Text) {
   skip if running
 
-  fate = if store.diary.topics.size == 1 { "It's your only topic." } else { "Its days will go to “{heir}”." }
+  fate = if store.diary.topics.size == 1 {
+    "It's your only topic."
+  } else {
+    "Its days will go to “{heir}”."
+  }
+
   (question, detail) = ("Delete “{topic.name}”?", "{fate} Your rounds, arguments and answers stay.")
   _ = await ask_and_delete(question, detail, diary => diary.remove_topic(topic.id), from: :topics)
 }
 
 table Part | label: Str {
   playbook | "arguments or answers"
-  topics | "topics"
+  topics   | "topics"
 }
 
 fn Part.is_same_in(self, a: Diary, b: Diary) -> Bool {
@@ -54,7 +59,12 @@ fn Part.is_same_in(self, a: Diary, b: Diary) -> Bool {
 }
 
 // A yes is only good for that part of the diary as it was when the question was asked.
-fn ask_and_delete(question: Str, detail: Str, delete: pure fn(edit Diary), from: Part = :playbook) -> Bool {
+fn ask_and_delete(
+  question: Str,
+  detail: Str,
+  delete: pure fn(edit Diary),
+  from: Part = :playbook,
+) -> Bool {
   shown = copy store.diary
   if not await dialog.confirm(question, detail: detail, accept: "Delete", is_destructive: true) {
     return false

@@ -8,13 +8,16 @@ import ./version_parts { VerdictBadge, VersionRecord }
 // Each answer's last rewrite in the chosen period, beside what came before it.
 pub view Rewrites() {
   live rewritten = store.diary.answers.filter(answer => {
-    answer.wording.last_rewrite_in(store.period) is not none and store.diary.argument(answer.argument_id)?.is_set_aside == false
+    answer.wording.last_rewrite_in(store.period) is not none
+      and store.diary.argument(answer.argument_id)?.is_set_aside == false
   })
 
   <section>
     <h2>"Are the rewrites helping{in_topic()}?"</h2>
     if @rewritten.is_empty() {
-      <p class="muted">"When you rewrite an answer{if store.is_topic_chosen { " partway through this topic" } else { "" }}, its records before and after will be here."</p>
+      <p class="muted">
+        "When you rewrite an answer{if store.is_topic_chosen { " partway through this topic" } else { "" }}, its records before and after will be here."
+      </p>
     } else {
       <div class="rewrites">
         for answer in @rewritten { <Summary answer={answer}/> }

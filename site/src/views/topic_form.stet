@@ -42,8 +42,7 @@ pub view TopicForm(start: TopicDraft, on.close) {
 fn explain(problem: Problem) -> Text {
   match problem {
     :fault(:no_name) => "Give the topic a name."
-    :fault(:reserved_name) =>
-      "A topic can't be named “{topics.earlier_name}” or “{topics.whole_season_name}”, since the page uses those names."
+    :fault(:reserved_name) => "A topic can't be named “{topics.earlier_name}” or “{topics.whole_season_name}”, since the page uses those names."
     :fault(:name_taken(other)) => "Another topic is already named “{other.name}”."
     :fault(:day_taken(other)) => "“{other.name}” already starts on that day."
     :no_day => "Enter the topic's first day."

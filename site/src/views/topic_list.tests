@@ -1,6 +1,5 @@
 import json
 import test_tabs { BrowserTab, css, open_tab }
-import ../rules/diary { Diary }
 import ./setup { open_with, save_topic, two_topic_season }
 
 with test_tabs
