@@ -1,8 +1,10 @@
-// A made-up season on the motion that public transit should be free, to show what the page does.
+// A made-up season, to show what the page does. Its first tournament is on the motion that school
+// meals should be free, and the rest are on the same for public transit.
 import time { Date }
 import ./diary { Diary }
 import ./elo { Level }
 import ./round { Outcome, Round, Side, Stage }
+import ./topics { Topic }
 
 table Rival | label: Str      | level: Level {
   ashby     | "Ashby Prep KL" | :elite
@@ -23,6 +25,8 @@ table Point | title: Str              | answer: Str            | text: Str {
   poor      | "Fares punish the poor" | "Target the help"      | "A discount pass helps poor riders without paying for rich ones."
   climate   | "Climate benefit"       | "Walkers, not drivers" | "The new riders mostly used to walk or cycle, so emissions hardly fall."
   boarding  | "Faster boarding"       | "Tap at every door"    | "Card readers at every door save the same time, and keep the fares."
+  waste     | "Food waste"            | ""                     | ""
+  stigma    | "Stigma"                | ""                     | ""
 }
 
 const budget_rewrite = "Fares cover only a small part of the budget, and collecting them costs money too. A downtown parking levy fills the gap, so the city will get the money back in the first year."
@@ -31,6 +35,17 @@ const poor_rewrite = "A discount pass, sent automatically to everyone on benefit
 type Entry = (Rival?, Side, Outcome, List<Point>)
 
 const tournaments: List<(Text, List<Entry>)> = [
+  (
+    "Preseason Cup",
+    [
+      (:north, :pro, :lost, [:waste]),
+      (:hill, :con, :won, [:stigma]),
+      (:lake, :pro, :won, [:budget]),
+      (:river, :pro, :lost, [:waste]),
+      (:kings, :con, :won, [:stigma]),
+      (:marlow, :pro, :lost, [:waste, :budget]),
+    ],
+  ),
   (
     "Season Opener",
     [
@@ -99,6 +114,8 @@ pub fn diary_up_to(today: Date) -> Diary {
   var diary = Diary()
   for rival in Rival.all { diary.set_opponent_level(rival.label, rival.level) }
   for point in Point.all { add_point(edit diary, point, rewritten: saturday(today, 7)) }
+  add_topic(edit diary, "Free school meals", saturday(today, 20))
+  add_topic(edit diary, "Free transit", saturday(today, 16))
   for index, (tournament, entries) in tournaments {
     day = saturday(today, 3 * (tournaments.size - 1 - index))
     for number, entry in entries {
@@ -111,6 +128,11 @@ pub fn diary_up_to(today: Date) -> Diary {
 
 fn saturday(today: Date, weeks_ago: Int) -> Date {
   today.monday().plus_days(-2 - 7 * weeks_ago) else panic("today is at the start of the calendar")
+}
+
+fn add_topic(edit diary: Diary, name: Str, first_day: Date) {
+  id = diary.new_id()
+  diary.put_topic(Topic { id, name, first_day })
 }
 
 fn add_point(edit diary: Diary, point: Point, rewritten: Date) {
@@ -132,7 +154,10 @@ fn add_point(edit diary: Diary, point: Point, rewritten: Date) {
 fn add_round(edit diary: Diary, tournament: Str, day: Date, stage: Stage, entry: Entry) {
   (rival, side, outcome, points) = entry
   argument_ids = points.filter_map(point => diary.argument_titled(point.title)?.id)
-  answer_ids = argument_ids.flat_map(id => diary.answers_to(id)).map(answer => answer.id)
+  var answer_ids = argument_ids.flat_map(id => diary.answers_to(id)).map(answer => answer.id)
+
+  // Every answer was written for the last topic.
+  if diary.topics.any(topic => day < topic.first_day) { answer_ids.clear() }
   opponent = rival?.label else ""
   id = diary.new_id()
   diary.put_round(Round {

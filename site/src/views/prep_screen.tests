@@ -1,5 +1,5 @@
 import test_tabs { css, open_tab }
-import ./setup { open_with, small_season }
+import ./setup { chosen, open_with, small_season }
 
 with test_tabs
 
@@ -56,4 +56,14 @@ test "the sample's short list is numbered from the costliest" {
   tab.click("Explore a sample season")
   expect tab.texts(css(".short-list header"))
     == ["Drivers won't switch No. 1", "Fares punish the poor No. 2", "Service cuts No. 3"]
+}
+
+test "the sample has two topics, each with its own short list, and opens on the second" {
+  tab = open_tab("/")
+  tab.click("Explore a sample season")
+  expect tab.texts(css(".topic-bar option"))
+    == ["Free school meals", "Free transit", "Whole season"]
+  expect (chosen(tab), tab.count(css(".rewrite"))) == ("Free transit", 2)
+  tab.type("Topic", "Free school meals")
+  expect (tab.texts(css(".short-list h2")), tab.count(css(".rewrite"))) == (["Food waste"], 0)
 }

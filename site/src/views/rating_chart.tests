@@ -22,10 +22,11 @@ test "each tournament's band is as wide as the rounds that were debated there" {
   tab = open_tab("/")
   tab.click("Explore a sample season")
   tab.click("Ratings")
-  round_width = tab.bounding_box(css(".plot")).width / 29.0
+  round_width = tab.bounding_box(css(".plot")).width / 35.0
   bands = tab.bounding_boxes(css(".stretches > div"))
-  expect bands.map(band => (band.width / round_width).round()) == [5.0, 4.0, 5.0, 5.0, 5.0, 5.0]
-  expect tab.texts(css(".stretches span"))[1] == "Lakeside Classic"
+  expect bands.map(band => (band.width / round_width).round())
+    == [6.0, 5.0, 4.0, 5.0, 5.0, 5.0, 5.0]
+  expect tab.texts(css(".stretches span"))[2] == "Lakeside Classic"
 }
 
 test "a tournament is one band, and one choice in the log's filter, however it's capitalized" {

@@ -41,7 +41,7 @@ test "on an upright tablet, a round with two arguments takes four lines at most"
   tab = sample_log()
   tab.resize(820, 1100)
   expect table_rows(tab)[1]
-    == "Feb 27, 2027 Regionals Round 4 Hillcrest AN rated 1385 Con Won 65% +11 Fares punish the poor → Target the help (v2) Climate benefit → Walkers, not drivers (v1)"
+    == "Feb 27, 2027 Regionals Round 4 Hillcrest AN rated 1376 Con Won 67% +10 Fares punish the poor → Target the help (v2) Climate benefit → Walkers, not drivers (v1)"
   expect most_lines(tab, "tbody tr:nth-child(2) .exchanges") <= 4.0
   for verb in ["Edit", "Delete"] {
     button = tab.bounding_box("{verb} Round 4 of Feb 27, 2027")
