@@ -1,5 +1,6 @@
 import test_tabs { css, open_tab }
-import ./views/setup { open_with, rewritten_season }
+import ./rules/fixtures { march }
+import ./views/setup { add_topic, open_with, rewritten_season, two_topic_season }
 
 with test_tabs
 
@@ -16,6 +17,38 @@ test "every screen fits a small phone, even with a very long name" {
 
   tab.visit("/#arguments/1")
   expect not tab.overflows_horizontally(css(".versions"))
+}
+
+test "topics fit a small phone, even with very long names" {
+  set_time_limit(120s)
+  var diary = rewritten_season()
+  _ = diary.find_or_add_argument("Antidisestablishment".repeat(4))
+  add_topic(edit diary, "Transportation".repeat(6), march(3))
+  tab = open_with(diary, "/")
+  tab.resize(360, 740)
+  for (screen, buttons) in [
+    ("rounds", ""),
+    ("arguments", "Not met in this topic"),
+    ("arguments/1", ""),
+    ("prep", "Manage topics|Log a round"),
+  ] {
+    tab.visit("/#{screen}")
+    for button in buttons.split('|') {
+      if not button.is_empty() { tab.click(button) }
+    }
+
+    scrolls =
+      tab.overflows_horizontally(css("html, .topic-bar, .topic-list, :has(> table), .fields"))
+    expect (screen, scrolls, tab.bounding_box(css(".topic-bar select")).width > 100.0)
+      == (screen, false, true)
+  }
+}
+
+test "clicking and typing at random among topics breaks nothing" {
+  set_time_limit(120s)
+  tab = open_with(two_topic_season(), "/")
+  tab.click("Manage topics")
+  tab.run_random_steps(80)
 }
 
 test "clicking and typing at random breaks nothing" {

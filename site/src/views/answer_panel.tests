@@ -167,6 +167,12 @@ test "Prep compares a topic's last rewrite, unless that starts on its first day"
     == ["Before · version 2", "0–2", "After · version 3", "0–3"]
 }
 
+test "a version that was in use during the topic but wasn't used in it says just that" {
+  tab = open_with(rewritten_on([in_2026(10, 20)]), "/#arguments/1")
+  tab.type("Topic", "Buses")
+  expect tab.texts(css(".version-record"))[1] == "Not used in any round in “Buses”."
+}
+
 test "the warning on a corrected first day counts the rounds of every topic" {
   tab = open_with(rewritten_on([in_2026(11, 10)]), "/#arguments/1")
   tab.click("Correct version 2 of Pays back")

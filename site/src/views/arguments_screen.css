@@ -19,4 +19,5 @@
 .short { right: 50%; border-radius: 3px 0 0 3px; background: var(--loss) }
 .over { left: 50%; border-radius: 0 3px 3px 0; background: var(--win) }
 
-.not-met a { min-width: 0; overflow-wrap: anywhere }
+.not-met { display: flex; flex-direction: column; gap: 0.6rem; padding: 0; list-style: none }
+.not-met li { margin: 0; overflow-wrap: anywhere }

@@ -58,11 +58,11 @@ fn is_folded(standing: Standing) -> Bool { store.is_topic_chosen and standing.de
 view NotMet(standings: [Standing]) {
   <details>
     <summary>"Not met in this topic"</summary>
-    <ul class="list not-met">
+    <ul class="not-met">
       for standing in standings key standing.argument.id {
         <li>
           <a href="#arguments/{standing.argument.id}">{standing.argument.title}</a>
-          if standing.argument.is_set_aside { <StatusBadge status={:set_aside}/> }
+          if standing.argument.is_set_aside { " " <StatusBadge status={:set_aside}/> }
         </li>
       }
     </ul>

@@ -39,7 +39,7 @@ pub view TopicRecords(argument: Argument) {
           }
         }
       </data_table.Table>
-      <data_table.Footer table={@table}/>
+      if @table.page_count > 1 { <data_table.Footer table={@table}/> }
     </section>
   }
 }

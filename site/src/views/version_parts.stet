@@ -4,13 +4,14 @@ import ../rules/verdict { Comparison }
 import ../rules/versions { Version }
 import ./figures { Margin }
 import ./result_bars { ResultBars }
+import ./topic_bar { in_topic }
 
 pub view VersionRecord(version: Version) {
   record = version.record()
 
   <div class="version-record">
     if record.rounds() == 0 {
-      <p class="muted">"Not used in any round."</p>
+      <p class="muted">"Not used in any round{in_topic()}."</p>
     } else {
       <p>
         <strong>{figures.won_lost(record)}</strong>" "
