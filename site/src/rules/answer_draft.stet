@@ -162,7 +162,7 @@ pub fn AnswerDraft.rounds_moved(self, diary: Diary) -> Int {
 pub fn AnswerDraft.save(self, edit diary: Diary) {
   claim if fails { identical(diary, old diary) }
   claim identical(diary.rounds, old diary.rounds) and identical(diary.levels, old diary.levels)
-  claim identical(diary.arguments, old diary.arguments)
+  claim identical(diary.arguments, old diary.arguments) and diary.topics == old diary.topics
   claim if succeeds and @purpose is :add {
     diary.answers.last() is some(added)
       and diary.answers == old diary.answers + [added]

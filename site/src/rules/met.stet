@@ -153,6 +153,7 @@ pub fn register(all_met: [Met], edit diary: Diary) -> (List<Int>, List<Int>) {
   claim has_no_other_answers(all_met, result.0, result.1, diary.answers)
   claim only_adds(old diary, diary, result.0, result.1)
   claim identical(diary.rounds, old diary.rounds) and identical(diary.levels, old diary.levels)
+  claim diary.topics == old diary.topics
 
   var argument_ids = List<Int>(), answer_ids = List<Int>()
   for at, met in all_met {

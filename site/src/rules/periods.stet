@@ -93,6 +93,15 @@ pub fn offered(known: [Topic], rounds: [Round], today: Date) -> List<Period> {
     result.has(on(today, known)) and every round in rounds { result.has(on(round.day, known)) }
   }
 
+  claim every period in all(known) {
+    if not known.is_empty() {
+      result.has(period)
+        == (period.scope != :earlier
+          or period.has(today)
+          or any round in rounds { period.has(round.day) })
+    }
+  }
+
   if known.is_empty() { return [] }
   all(known).filter(period => {
     period.scope != :earlier or period.has(today) or rounds.any(round => period.has(round.day))

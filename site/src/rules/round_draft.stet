@@ -120,6 +120,8 @@ pub fn RoundDraft.save(self, edit diary: Diary, today: Date) -> Round {
     }
   }
 
+  claim diary.topics == old diary.topics
+
   // No starting level changes but the opponent's, at a first meeting, to the one that the form
   // shows.
   claim diary.levels.ours == old diary.levels.ours

@@ -2,7 +2,7 @@ import json
 import test_tabs { BrowserTab, css, open_tab }
 import ../rules/diary { Diary }
 import ../rules/fixtures { march, round_on }
-import ./setup { open_with, rename, rewritten_season, small_season, table_rows }
+import ./setup { open_with, rename, rewritten_season, small_season, table_rows, two_topic_season }
 
 with test_tabs
 
@@ -136,4 +136,14 @@ test "no Delete removes anything but what was there when it asked" {
   expect tab.is_visible(
     "Nothing was deleted, since another tab has changed your arguments or answers."
   )
+}
+
+test "with a topic chosen, a merge and setting aside reach every topic" {
+  tab = open_with(two_topic_season(), "/#arguments/4")
+  tab.type("Topic", "Buses")
+  rename(tab, "Cost", "Merge")
+  expect tab.texts(css(".topic-records tbody tr")) == ["Buses 0–4 −1.84", "Housing 3–3 +0.24"]
+  choose(tab, "Set aside, off the short list")
+  tab.type("Topic", "Housing")
+  expect tab.is_visible("Set aside Met in 6 of your 6 rounds.")
 }

@@ -2,7 +2,7 @@ import random
 import test_tabs { BrowserTab, css, open_tab, role, wait }
 import ../rules/fixtures { round_on }
 import ./setup {
-  fill_in, meet, open_with, rewritten_season, small_season, table_rows, two_topic_season,
+  chosen, fill_in, meet, open_with, rewritten_season, small_season, table_rows, two_topic_season,
 }
 
 with test_tabs
@@ -27,6 +27,40 @@ test "a backup brings an erased diary back whole" {
   expect tab.is_visible("The backup has 8 rounds, and your diary has 0.")
   tab.click("Replace")
   expect saved(tab) == rewritten_season()
+}
+
+test "a backup holds the topics" {
+  tab = open_with(two_topic_season(), "/#more")
+  backup = downloaded(tab, "Download a backup")
+  erase_everything(tab)
+  expect saved(tab) == Diary()
+  choose_file(tab, backup)
+  tab.click("Replace")
+  expect saved(tab) == two_topic_season()
+  tab.click("Prep")
+  expect (chosen(tab), tab.texts(css(".short-list :is(h2, .cost)")))
+    == ("Housing", ["Rents", "1.38 wins short"])
+}
+
+test "a diary or a backup from before there were topics opens with none, and no choice" {
+  older = `{"levels":{"ours":"average","opponents":{}},"rounds":[{"id":1,"day":"2026-10-10","tournament":"","stage":"round_1","opponent":"Oak","side":"pro","outcome":"lost","argument_ids":[2],"answer_ids":[],"notes":""}],"arguments":[{"id":2,"title":"Cost","is_set_aside":false}],"answers":[],"next_id":3}`
+  tab = open_with(two_topic_season(), "/")
+  expect tab.count(css(".topic-bar select")) == 1
+  tab.click("More")
+  if each(true, false) {
+    choose_file(tab, older)
+    tab.click("Replace")
+  } else {
+    tab.store(:unsent, "diary", older)
+    tab.reload()
+  }
+
+  for screen in ["Prep", "Rounds", "Arguments"] {
+    tab.click(screen)
+    expect tab.count(css(".topic-bar select")) == 0
+  }
+
+  expect table_rows(tab) == ["Cost Too few rounds 1 0–1 0.50 −0.50"]
 }
 
 test "a file that isn't a backup, or that breaks a rule, is refused" {
