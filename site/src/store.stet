@@ -42,6 +42,9 @@ pub live season = Season(@diary.rounds, @diary.levels)
 // A choice is only good for the diary that it was made in.
 data Choice is Json { scope: Scope, identity: (Bool, Int) }
 
+// Erasing or restoring the pair's own diary doesn't replace the sample.
+live chosen_in = if @is_sample { (true, 0) } else { @identity }
+
 // It's none until one is made, and the tab shows today's topic.
 live choice = storage.slot<Choice?>("choice", none, area: :session, shows_notice: false)
 
@@ -58,7 +61,7 @@ task follow_calendar {
 pub live offered = periods.offered(@diary.topics, @diary.rounds, @calendar_day)
 
 live chosen =
-  @offered.first_where(it => @choice.value == Choice { scope: it.scope, identity: @identity })
+  @offered.first_where(it => @choice.value == Choice { scope: it.scope, identity: @chosen_in })
 
 // A choice that has lapsed stays that way, even if "Earlier" or its diary comes back.
 task forget_choice {
@@ -67,7 +70,7 @@ task forget_choice {
   @choice.set(none)
 }
 
-pub fn choose(scope: Scope) { @choice.set(Choice { scope, identity: @identity }) }
+pub fn choose(scope: Scope) { @choice.set(Choice { scope, identity: @chosen_in }) }
 
 pub live period = @chosen else periods.on(@calendar_day, @diary.topics)
 pub live is_topic_chosen = @period.scope != :whole_season

@@ -146,6 +146,14 @@ test "the choice returns to today's when another diary is opened, even one with 
   expect chosen(tab) == "Housing"
 }
 
+test "a choice in the sample stays when another tab erases the pair's own diary" {
+  (tab, other) = (open_tab("/"), open_tab("/#more"))
+  tab.click("Explore a sample season")
+  tab.type("Topic", "Free school meals")
+  for button in ["Erase everything", "Erase"] { other.click(button) }
+  expect chosen(tab) == "Free school meals"
+}
+
 test "a topic that starts tomorrow can be prepared for, and takes over when its day comes" {
   tab = open_with(two_topic_season(), "/")
   tab.click("Manage topics")
