@@ -13,7 +13,7 @@ It's written in Stet. Stet's pages are experimental, and this one has been tried
 
 Press **Log a round** after each round, or **Explore a sample season** to look around first.
 
-- **Prep** has the short list to research, and each answer's latest rewrite beside what came before.
+- **Prep** has the short list to research, each answer's latest rewrite beside what came before, and your topics.
 - **Rounds** is the log, with each result beside your chance of winning.
 - **Arguments** ranks everything that you've met. Open one to write and rewrite its answers, merge it with a duplicate, or set it aside.
 - **Ratings** charts yours, lists the opposition's, and lets you change anyone's starting level.
@@ -31,9 +31,9 @@ With two tabs open, a round's form refuses to save if the other tab has changed 
 
 ### Topics
 
-Add, rename, re-date and delete topics on **Prep**. A topic has a name and a first day, past or future, and runs until the next begins. A round belongs to the topic running on its day, whenever it's logged. The days before the first topic are "Earlier", which is offered only while it includes a round or today. No two topics share a name or a first day, and none is named "Earlier" or "Whole season". Deleting one asks first, gives its days to the one before, and deletes nothing else. If another tab has changed the topic meanwhile, neither an edit nor a deletion goes through. Backups hold the topics, and older diaries and backups open with none.
+Add, rename, re-date and delete topics under **Manage topics**, on Prep. A topic has a name and a first day, past or future, and runs until the next begins. A round belongs to the topic running on its day, whenever it's logged. The days before the first topic are "Earlier", which is offered only while it includes a round or today. No two topics share a name or a first day, and none is named "Earlier" or "Whole season". Deleting one asks first, gives its days to the one before, and deletes nothing else. If another tab has changed the topic meanwhile, neither an edit nor a deletion goes through. Backups hold the topics, and older diaries and backups open with none.
 
-Once there's a topic, Prep, Rounds, Arguments and an argument's screen share one choice: a topic, or "Whole season". Until you choose, it's today's topic. Each tab keeps its own choice through a reload, and returns to today's if that topic goes or another diary is opened. With a topic chosen:
+Once there's a topic, Prep, Rounds, Arguments and an argument's screen share one choice: a topic, or "Whole season". Until you choose, it's today's topic, even if the tab is left open until another begins. Each tab keeps its own choice through a reload, and returns to today's if that topic goes, or another diary is opened: the sample, a restored one or an erased one. With a topic chosen:
 
 - Those screens count only its rounds, and their headings and **Copy list** name it. Ratings and chances still come from the whole season.
 - Arguments and answers are shared by all topics, and so is setting aside. Arguments folds away those that weren't met in the topic.
@@ -51,11 +51,12 @@ Whatever is chosen, an argument's screen gives its record in each topic that it 
 - **What if an answer is rewritten on the day of a round?** A day has one version. If today already has a logged round that used the answer, the rewrite starts tomorrow. You can pick another day, and the form says how many rounds that would move.
 - **When is a rewrite better?** When it gains at least a tenth of a win per round against expectation, with three rounds on each side. If that puts a version ahead without a win, or behind without a loss, the draw is too uneven to tell.
 - **What if you've simply got better?** A version's *other rounds* are the debates that didn't use the answer, on any day that the version was in use. If a rewrite is better or worse, each version has three other rounds, and those moved the same way by at least half as much per round, it's "Better, but so were your other rounds" or "Worse, but so were your other rounds". Their wins and losses are shown with it. They're measured against expectation too, so a harder draw can make them better with no more wins.
+- **What if a version was already in use when the topic began?** Prep leaves it out. On the argument's screen it has its record in the topic, and is still set against the version before, which has no rounds there, so it isn't called better or worse. Choose "Whole season" to compare them.
 - **In what order are rounds rated?** By day, then by stage, and then as they were first logged.
 - **What if two merged arguments each have an answer of the same name?** Both are kept, with their own records. The one from the argument that's merged away gets " (2)", or the next number that no answer to either has. Two that an older merge left with one name stay so until you rename one.
 - **Which argument lost the round?** The page can't know, so a round counts in full for each one met.
 - **How often is "often"?** The short list has up to three arguments, each met at least three times and shown as at least 0.50 wins below expectation. The suggested next step goes by the shown figure too.
-- **When is it a "Hard draw"?** When an argument has beaten you more often than not, isn't half a win short, and your average chance against it, unrounded, was under 45%. From 45% up, it's "About as expected".
+- **When is it a "Hard draw"?** When an argument has beaten you more often than not, isn't shown as half a win short, and your average chance against it, unrounded, was under 45%. From 45% up, it's "About as expected".
 
 A diary is one season: to start another, download a backup and erase it. Names that differ only in capitals are the same name. A round can't be dated in the future. After you log a past round, the next form that day starts on that round's date.
 
@@ -75,7 +76,11 @@ These are proved of the code in site/src/rules, for every call that returns. It 
 6. **Saving a round saves what the form holds.** That's its day, tournament, stage, result, notes and opponent (a bye has none), and for a debate the side, each argument, and just the answers that were ticked or typed under those. The other rounds, and the known arguments and answers, are unchanged. No starting level changes but the opponent's. A form is refused only if it's incomplete, dated in the future or overtaken by another tab, and then nothing changes. (round_draft.stet, met.stet)
 7. **Editing a round and saving it unchanged leaves every rating and record as it was.** There's one exception: a round that names an answer without that answer's argument loses the answer, which neither the log nor the form shows. Two tabs, or a hand-edited backup, once could leave such a round in a saved diary. Restore now mends it (rule 9), and that nothing else makes one is only tested. (unchanged_edit.stet)
 8. **A merge counts each round once.** The argument that's kept has each debate in which either was met, once, and the answers of both. Each answer keeps its versions, and each version its debates. One that comes across under a name that's taken gets a name of its own, and the rest keep theirs. Ratings, chances and the other arguments' debates are unchanged. (diary.stet, merging.stet)
-9. **Restore takes a readable backup unless it has two arguments of one name, or too large an id.** Each round then has the argument of each answer that it names, nothing new will get an id that a round or an answer names, and the rest is as in the file. That a diary made through the page always restores is only tested. (restoring.stet, diary.stet)
+9. **Restore takes a readable backup unless it has two arguments of one name, a topic that the form would refuse, or too large an id.** Each round then has the argument of each answer that it names, nothing new will get an id that a round or an answer names, and the rest is as in the file. That a diary made through the page always restores is only tested. (restoring.stet, diary.stet)
+10. **Each debate counts in exactly one topic.** Every day is in just one: the topic that began most recently, or else "Earlier". With a topic chosen, an argument has just those of its debates that fall on the topic's days. Its wins, losses and expected wins in the topics, with "Earlier", add up to those of the whole season. "Earlier" is offered just when it includes a round or today, and every round's topic is offered. (periods.stet, by_topic.stet)
+11. **Topics change no rating or chance, and move no round to another version.** Adding, changing or deleting one leaves the rounds, levels, arguments, answers and other topics as they were. Choosing one keeps each debate's ratings and chance, and a version has just those of its own debates and other rounds that fall in the topic. A bye or a forfeit changes no topic's debates. (topic_draft.stet, diary.stet, season.stet, by_topic.stet)
+12. **A topic's form saves its name and first day,** unless one is missing or taken, the name is "Earlier" or "Whole season", or another tab has changed the topic. Then nothing changes. (topics.stet, topic_draft.stet)
+13. **A topic's versions are found by their days.** Its last rewrite is the last that starts within it, after its first day. Its last version is the one in use as it ends, and no version that's in use on one of its days is taken for unused. (wording.stet)
 
 It's also proved that the ranking has every argument once, costliest first, and that nothing on the short list was met fewer than three times or has won as much as expected. One version is never said to beat another unless it has won a round and the other has lost one. In app.stet, it's proved that Erase and Restore replace the diary, or erase an unreadable one, only after a yes.
 
@@ -87,12 +92,13 @@ These are only tested:
 - That a chance follows Elo's curve, how figures are rounded, and the opposition's present ratings on the Ratings screen.
 - Which names count as the same, which number a merged answer gets, and whether a round is a first meeting.
 - The rest of the verdict on a rewrite, including how it weighs the other rounds. Also the short list's half a win and its leaving out what's set aside, an argument's status, and the suggested next step.
+- Which topic a tab has chosen and when that lapses, that each screen goes by the choice, that deleting a topic asks first, and the round form's topic, suggestions and message.
 - That what's typed and clicked reaches the form, each argument under its whole name, and that each button calls the right rule.
 - When an answer's form is accepted, deleting an argument or a whole answer, the browser's storage, writing and reading a backup's file, rescuing an unreadable diary, and two tabs at once.
 - Everything that's drawn. Page tests read back the figures, lists, bars and chart. They also measure that nothing covers a form's buttons, and that the log fits a tablet.
 
 ## The code
 
-site/src/rules has the rules, as plain functions. Three of its files are only proofs, which the page doesn't import: unchanged_edit.stet, merging.stet, and the lemmas that they share in relabeling.stet. site/src/store.stet holds the open diary, and site/src/views has the screens and forms.
+site/src/rules has the rules, as plain functions. Three of its files are only proofs, which the page doesn't import: unchanged_edit.stet, merging.stet, and the lemmas that they share in relabeling.stet. site/src/store.stet holds the open diary and the tab's choice of topic, and site/src/views has the screens and forms.
 
 The page uses Stet's look, data tables, diff view, file button, icons, dialogs, toasts, menus, tooltips and comboboxes. It leaves out MultiSelect, since that always ends a new name at a comma or a semicolon (phrases_field.stet puts the combobox's list under a field of its own); tabs, since the screens are links that Back should work on; extra/undo, since going back to a whole earlier diary would erase another tab's work; and shortcuts, since it has only one frequent command. Stet has no part for charts, so those are drawn here.
