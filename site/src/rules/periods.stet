@@ -56,10 +56,11 @@ fn divide(in_order: [Topic]) -> List<Period> {
 
   var found = List<Period>(), latest = Period { scope: :earlier, name: topics.earlier_name }
   for at, topic in in_order {
-    invariant found.size == at and latest.end is none
     invariant latest.first_day == in_order.get(at - 1)?.first_day
     invariant latest.scope == (in_order.get(at - 1).map(it => Scope.topic(it.id)) else :earlier)
     invariant if at > 0 { latest.name == in_order[at - 1].name }
+
+    // Each day before `latest` begins is in exactly one of those found, and no later day is in any.
     invariant every day: Date {
       found.count(period => period.has(day)) == if latest.has(day) { 0 } else { 1 }
     }

@@ -151,6 +151,8 @@ proof fn same_order(a: [Round], b: [Round], a_in_order: [Round], b_in_order: [Ro
   permutation_distinct(a_in_order, a.filter(round => round.outcome.is_debated), round => round.id)
   prove a_in_order.all_distinct(round => round.id)
   prove b_in_order.all_distinct(round => round.id)
+
+  // Each result in the first list is in the second, and the next step is the converse.
   prove every round in a_in_order {
     any other in b_in_order { is_same_result(round, other) }
   }
