@@ -16,7 +16,7 @@ Press **Log a round** after each round, or **Explore a sample season** to look a
 - **Prep** has the short list to research, each answer's latest rewrite beside what came before, and your topics.
 - **Rounds** is the log, with each result beside your chance of winning.
 - **Arguments** ranks everything that you've met. Open one to write and rewrite its answers, merge it with a duplicate, or set it aside.
-- **Ratings** charts yours, lists the opposition's, and lets you change anyone's starting level.
+- **Ratings** charts yours, lists the opposition's, and lets you change anyone's starting level, or rename or merge a pair.
 - **More** has backups, and explains the numbers.
 
 Under **Arguments you met**, a line that's typed or pasted is one argument, whatever punctuation it has. Pasted text of several lines is one argument for each line that isn't blank. Enter ends a name, and a name that's left in the field is kept on saving. Typing also searches the known arguments: click one, or move to it with the arrows and press Enter. Enter alone keeps what you typed, so "Jobs" is never taken for "Jobs, not handouts". Click a name to correct it. An answer that was typed under it goes with it, unless the new name is already in the round. Ticked answers belong to their own argument, so to respell a known one, use **Rename or merge**.
@@ -29,9 +29,17 @@ No message covers the buttons of an open form. Messages move beside the form, or
 
 With two tabs open, a round's form refuses to save if the other tab has changed that round, or has renamed, merged or deleted one of its arguments, and it says what to do. If you undo a round's deletion after the other tab has merged its argument away, the round counts for the merged argument only if it names that argument or used one of its answers, so the page asks you to check it. Undo is withdrawn once any tab erases or restores the diary. Nothing is deleted if another tab changes an argument or an answer while the page is asking you to confirm.
 
+### Renaming or merging a pair
+
+**Rename or merge**, on Ratings, gives a new name to every entry in the log that has the old one, in every topic, forfeits included. The pair keeps its starting level, and a change of capitals is a rename too. The old name is forgotten, so a later round against it is a first meeting, and the form offers Average.
+
+If the log already has the new name, the two are merged, and all their entries take the name as it's typed. The pair starts from the level of whichever name was debated first. The form says which level that is, and warns that a merge can't be undone.
+
+A blank name is refused. So is any name, if another tab has renamed or merged the pair since the form opened, or the log no longer has them. Nothing changes then. A round that comes back with Undo has the name that it was deleted with, so if that name has been in a rename or a merge meanwhile, the page asks you to check it.
+
 ### Topics
 
-Add, rename, re-date and delete topics under **Manage topics**, on Prep. A topic has a name and a first day, past or future, and runs until the next begins. A round belongs to the topic running on its day, whenever it's logged. The days before the first topic are "Earlier", which is offered only while it includes a round or today. No two topics share a name or a first day, and none is named "Earlier" or "Whole season". Deleting one asks first, gives its days to the one before, and deletes nothing else. If another tab has changed the topic meanwhile, neither an edit nor a deletion goes through. Backups hold the topics, and older diaries and backups open with none.
+Add, rename, re-date and delete topics under **Manage topics**, on Prep. A topic has a name and a first day, past or future, and runs until the next begins. The form asks for a short name, since it goes in headings, but takes one of any length. A round belongs to the topic running on its day, whenever it's logged. The days before the first topic are "Earlier", which is offered only while it includes a round or today. No two topics share a name or a first day, and none is named "Earlier" or "Whole season". Deleting one asks first, gives its days to the one before, and deletes nothing else. If another tab has changed the topic meanwhile, neither an edit nor a deletion goes through. Backups hold the topics, and older diaries and backups open with none.
 
 Once there's a topic, Prep, Rounds, Arguments and an argument's screen share one choice: a topic, or "Whole season". Until you choose, it's today's topic, even if the tab is left open until another begins. Each tab keeps its own choice through a reload, and returns to today's if that topic goes, or another diary is opened: the sample, a restored one or an erased one. With a topic chosen:
 
@@ -54,6 +62,7 @@ Whatever is chosen, an argument's screen gives its record in each topic that it 
 - **What if a version was already in use when the topic began?** Prep leaves it out. On the argument's screen it has its record in the topic, and is still set against the version before, which has no rounds there, so it isn't called better or worse. Choose "Whole season" to compare them.
 - **In what order are rounds rated?** By day, then by stage, and then as they were first logged.
 - **What if two merged arguments each have an answer of the same name?** Both are kept, with their own records. The one from the argument that's merged away gets " (2)", or the next number that no answer to either has. Two that an older merge left with one name stay so until you rename one.
+- **What if the first entry of two merged pairs is a forfeit?** It's passed over, and their first debate decides the starting level. Going by the forfeit could start an Elite pair as Average, and the brief says that forfeits never affect ratings. A name that only a forfeit has is still in the log, so taking it is a merge.
 - **Which argument lost the round?** The page can't know, so a round counts in full for each one met.
 - **How often is "often"?** The short list has up to three arguments, each met at least three times and shown as at least 0.50 wins below expectation. The suggested next step goes by the shown figure too.
 - **When is it a "Hard draw"?** When an argument has beaten you more often than not, isn't shown as half a win short, and your average chance against it, unrounded, was under 45%. From 45% up, it's "About as expected".
