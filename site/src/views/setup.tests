@@ -113,7 +113,7 @@ pub fn two_topic_season() -> Diary {
 // The tab has to be showing the list of topics.
 pub fn save_topic(tab: BrowserTab, button: Str, name: Str, first_day: Str) {
   tab.click(button)
-  tab.type("Name", name)
+  tab.type("Short name", name)
   tab.type("First day", first_day)
   tab.click("Save topic")
 }

@@ -31,7 +31,9 @@ pub view TopicForm(start: TopicDraft, on.close) {
     on.submit={save()}
     on.close={on.close()}
   >
-    <label>"Name" <input value={edit @draft.name}/></label>
+    <label>
+      "Short name" <input placeholder="A few words, not the whole resolution" value={edit @draft.name}/>
+    </label>
     <label>"First day" <input type="date" value={edit @draft.first_day}/></label>
     <p class="muted">
       "It runs until the next topic begins. Rounds on its days count for it, whenever you log them."

@@ -34,6 +34,15 @@ test "topics are added, renamed, re-dated and deleted before the first round" {
   expect listed(tab).is_empty() and tab.is_visible("Log your first round")
 }
 
+test "the form asks for a short name, but takes a whole resolution" {
+  resolution = "Resolved: that cities should make all public transit free. ".repeat(3) + "Discuss."
+  tab = managing(open_tab("/"))
+  save_topic(tab, "Add a topic", resolution, "2026-11-01")
+  expect listed(tab) == ["{resolution} From Nov 1, 2026"]
+  tab.click("Add a topic")
+  expect tab.attribute("Short name", "placeholder") == "A few words, not the whole resolution"
+}
+
 test "a topic is refused with the reason" {
   reserved = "A topic can't be named “Earlier” or “Whole season”, since the page uses those names."
   (name, day, reason): (Str, Str, Str) = each(
@@ -53,7 +62,7 @@ test "a topic is refused with the reason" {
 test "two tabs can't add topics that start on one day" {
   (first, second) = (managing(open_tab("/")), managing(open_tab("/")))
   first.click("Add a topic")
-  first.type("Name", "Water")
+  first.type("Short name", "Water")
   first.type("First day", "2026-11-01")
   save_topic(second, "Add a topic", "Housing", "2026-11-01")
   first.click("Save topic")
