@@ -75,6 +75,26 @@ pub fn Diary.set_opponent_level(edit self, name: Str, level: Level) {
   @levels.opponents[unicode.name_key(name)] = level
 }
 
+pub fn Diary.has_opponent(self, name: Str) -> Bool { @rounds.any(round => round.is_against(name)) }
+
+// The level that a pair starts from, if `from` is renamed `to`. A forfeit has no say in which name
+// came first, since it would then affect the ratings.
+pub fn Diary.level_once_renamed(self, from: Str, to: Str) -> Level {
+  debates = @rounds.filter(round => round.outcome.is_debated)
+  theirs = debates.filter(round => round.is_against(from) or round.is_against(to))
+  @levels.of_opponent(theirs.min_by(round => round.order())?.opponent else from)
+}
+
+// If the log has `to` already, this merges the two pairs.
+pub fn Diary.rename_opponent(edit self, from: Str, to: Str) {
+  level = @level_once_renamed(from, to)
+  _ = @levels.opponents.swap_remove(unicode.name_key(from))
+  @set_opponent_level(to, level)
+  for edit round in @rounds {
+    if round.is_against(from) or round.is_against(to) { round.opponent = to }
+  }
+}
+
 // Adds the round, or replaces the one that has its id.
 pub fn Diary.put_round(edit self, round: Round) {
   claim @rounds.has(round)

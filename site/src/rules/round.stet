@@ -1,5 +1,6 @@
 // One entry in the diary.
 import time { Date }
+import ./names { is_same_name }
 
 pub table Side | label: Str {
   pro          | "Pro"
@@ -46,6 +47,11 @@ pub data Round {
   argument_ids: List<Int> = [],
   answer_ids: List<Int> = [],
   notes: Text = "",
+}
+
+// A bye names nobody. That isn't the pair whose name a hand-edited backup has left blank.
+pub fn Round.is_against(self, pair: Str) -> Bool {
+  is_same_name(@opponent, pair) and (@outcome.is_debated or not @opponent.is_empty())
 }
 
 // Rounds sort by this into the order in which they took place.
