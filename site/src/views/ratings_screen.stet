@@ -1,9 +1,11 @@
 import fields
 import extra/data_table { column }
 import ../rules/elo { Level }
+import ../rules/opponent_draft { OpponentDraft }
 import ../rules/opponents { Opponent }
 import ../store
 import ./figures
+import ./opponent_form { OpponentForm }
 import ./rating_chart { RatingChart }
 
 data Row { name: Text, level: Level, rating: Int, won_lost: Text, chance: Int }
@@ -40,19 +42,21 @@ pub view RatingsScreen() {
     </label>
   </header>
   <RatingChart debates={store.season.debates}/>
-  <section>
+  <section class="opposition">
     <h2>"The opposition"</h2>
     <Opposition/>
   </section>
 }
 
 view Opposition() {
+  var opened: OpponentDraft? = none
   live columns = [
     column("name", "Pair", cell_class: "wrap"),
     column("level", "Started as"),
     column("rating", "Rating now"),
     column("won_lost", "You won–lost", sortable: false, numeric: true),
     column("chance", "Your chance now"),
+    data_table.actions_column("Rename or merge", width: 160),
   ]
   live rows = opponents.of_season(store.season).map(opponent => row_of(opponent))
   live table = data_table.table(@rows, row => row.name, @columns, default_sort: "-rating")
@@ -72,11 +76,19 @@ view Opposition() {
         />
         "rating" => "{row.rating}"
         "won_lost" => "{row.won_lost}"
+        "actions" => <button
+          class="small"
+          aria-label="Rename or merge {row.name}"
+          on.click={@opened = OpponentDraft.editing(row.name)}
+        >
+          "Rename or merge"
+        </button>
         else => "{row.chance}%"
       }
     }
   </data_table.Table>
   <data_table.Footer table={@table}/>
+  if @opened is some(start) { <OpponentForm start={start} on.close={@opened = none}/> }
 }
 
 view LevelSelect(level: Level, on.pick: Level, ...select) {

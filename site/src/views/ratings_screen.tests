@@ -4,7 +4,7 @@ import ./setup { open_with, small_season }
 
 with test_tabs
 
-const figure_cells = "tbody :is(th, td):not(:has(select))"
+const figure_cells = "tbody :is(th, td):not(:has(select, button))"
 
 test "opponents are listed by rating, and one who only forfeited isn't rated" {
   var diary = small_season()

@@ -1,0 +1,47 @@
+import unicode
+import ../rules/opponent_draft { OpponentDraft, Problem }
+import ../store
+import ./controls { FormSheet }
+
+// Renames a pair. Giving them another pair's name merges the two.
+pub view OpponentForm(start: OpponentDraft, on.close) {
+  var draft = start
+  var problem: Problem? = none
+  live merged_level = @draft.merged_level(store.diary)
+
+  task forget_problem {
+    restart on @draft.name
+
+    @problem = none
+  }
+
+  fn save() {
+    filled_in = @draft
+    store.change(diary => filled_in.save(edit diary)) catch refusal {
+      @problem = refusal
+      return
+    }
+
+    on.close()
+  }
+
+  <FormSheet
+    title="Rename or merge"
+    submit_label={if @merged_level is none { "Save name" } else { "Merge" }}
+    is_changed={@draft.name != start.name}
+    problem={@problem?.message}
+    on.submit={save()}
+    on.close={on.close()}
+  >
+    <label>"Name" <input value={edit @draft.name}/></label>
+    if @merged_level is some(level) {
+      <p class="alert warning" role="status">
+        "Your log already has “{unicode.trim(@draft.name)}”. Merging “{start.original}” with them can't be undone. The pair will start as {level.label}."
+      </p>
+    } else {
+      <p class="muted">
+        "Every round against “{start.original}” gets this name. If you've logged one pair under two names, type the other name to merge them."
+      </p>
+    }
+  </FormSheet>
+}

@@ -1,0 +1,182 @@
+import json
+import test_tabs { BrowserTab, css }
+import ../rules/diary { Diary }
+import ../rules/fixtures { in_2026 }
+import ../rules/round { Outcome, Round }
+import ./setup { add_topic, chosen, fill_in, open_with, table_rows }
+
+with test_tabs
+
+fn log(edit diary: Diary, october: Int, opponent: Str, outcome: Outcome) {
+  id = diary.new_id()
+  diary.put_round(Round { id, day: in_2026(10, october), opponent, outcome, argument_ids: [1] })
+}
+
+// "Oak A/B" is a slip for "Oak AB", so "Cost" gets the blame for two losses to an Elite pair.
+fn base_diary() -> Diary {
+  var diary = Diary()
+  _ = diary.find_or_add_argument("Cost")
+  diary.set_opponent_level("Oak AB", :elite)
+  log(edit diary, 3, "Oak AB", :lost)
+  log(edit diary, 10, "Elm", :won)
+  log(edit diary, 17, "Oak A/B", :lost)
+  log(edit diary, 24, "Oak A/B", :lost)
+  diary
+}
+
+fn start_renaming(tab: BrowserTab, pair: Str, name: Str) {
+  tab.click("Rename or merge {pair}")
+  tab.type("Name", name)
+}
+
+fn rename(tab: BrowserTab, pair: Str, name: Str, button: Str) {
+  start_renaming(tab, pair, name)
+  tab.click(button)
+}
+
+fn warnings(tab: BrowserTab) -> List<Text> { tab.texts(css("dialog .warning")) }
+
+// Each pair's name, starting level, rating and record.
+fn pairs(tab: BrowserTab) -> List<Text> {
+  tab.click("Ratings")
+  cells = tab.texts(css("tbody tr > :is(:nth-child(1), :nth-child(3), :nth-child(4))"))
+  var rows = List<Text>()
+  for row in cells.chunks(3) {
+    rows.push("{row[0]}: {tab.value("{row[0]} started as")} {row[1]} {row[2]}")
+  }
+
+  rows
+}
+
+// Our rating and average, the ranking, and the short list.
+fn figures(tab: BrowserTab) -> List<Text> {
+  tab.click("Ratings")
+  ours = tab.texts(css("hgroup strong"))
+  tab.click("Arguments")
+  ranking = table_rows(tab)
+  tab.click("Prep")
+  ours + ranking + tab.texts(css(".short-list h2"))
+}
+
+const base_figures: List<Text> = ["1480", "1500", "Cost Research this 4 1–3 1.63 −0.63", "Cost"]
+const merged_figures: List<Text> = ["1502", "1503", "Cost Hard draw 4 1–3 0.95 +0.05"]
+
+test "a rename changes no figure, and the old name is then a new, Average pair" {
+  tab = open_with(base_diary(), "/")
+  expect figures(tab) == base_figures
+  tab.click("Rounds")
+  log_before = table_rows(tab)
+  tab.click("Ratings")
+  tab.click("Rename or merge Oak AB")
+  expect tab.value("Name") == "Oak AB"
+  tab.type("Name", "Oakwood")
+  expect warnings(tab).is_empty()
+  tab.click("Save name")
+  tab.reload()
+  expect pairs(tab)[0] == "Oakwood: elite 1805 0–1" and figures(tab) == base_figures
+  tab.click("Rounds")
+  expect table_rows(tab) == log_before.map(row => row.replace("Oak AB", "Oakwood"))
+
+  fill_in(tab, "Lost", "Oak AB")
+  expect tab.is_visible("How strong were they, going in?") and tab.is_checked("Average")
+}
+
+test "a merge either way warns first, and starts the pair from the earlier name's level" {
+  (pair, name) = each(("Oak A/B", "Oak AB"), ("Oak AB", "Oak A/B"), ("Oak A/B", "OAK ab"))
+  tab = open_with(base_diary(), "/#ratings")
+  start_renaming(tab, pair, name)
+  expect warnings(tab) == [
+    "Your log already has “{name}”. Merging “{pair}” with them can't be undone. The pair will start as Elite.",
+  ]
+  tab.click("Merge")
+  expect pairs(tab) == ["{name}: elite 1815 0–3", "Elm: average 1484 1–0"]
+  expect figures(tab) == merged_figures
+}
+
+test "a merge reaches every topic, and a forfeit" {
+  var diary = base_diary()
+  add_topic(edit diary, "Housing", in_2026(10, 20))
+  log(edit diary, 31, "Oak A/B", :they_forfeited)
+  tab = open_with(diary, "/#rounds")
+  expect chosen(tab) == "Housing"
+  tab.click("Ratings")
+  rename(tab, "Oak A/B", "Oak AB", "Merge")
+  tab.click("Rounds")
+  tab.type("Topic", "Whole season")
+  expect table_rows(tab).map(row => row.contains("Oak AB")) == [true, true, true, false, true]
+  expect figures(tab) == merged_figures
+}
+
+test "on one day, the earlier stage gives the level, though it was logged later" {
+  var diary = Diary()
+  day = in_2026(10, 3)
+  diary.set_opponent_level("Yew", :strong)
+  diary.set_opponent_level("Yew CD", :novice)
+  diary.put_round(Round { id: 1, day, stage: :round_3, opponent: "Yew", outcome: :lost })
+  diary.put_round(Round { id: 2, day, stage: :round_1, opponent: "Yew CD", outcome: :won })
+  tab = open_with(diary, "/#ratings")
+  rename(tab, "Yew CD", "Yew", "Merge")
+  expect pairs(tab) == ["Yew: novice 1223 1–1"] and tab.texts(css("hgroup strong"))[0] == "1477"
+}
+
+test "a forfeit that comes first is merged, but doesn't decide the level" {
+  var diary = base_diary()
+  log(edit diary, 1, "Oak A/B", :they_forfeited)
+  log(edit diary, 2, "Oakwood", :we_forfeited)
+  tab = open_with(diary, "/#ratings")
+  rename(tab, "Oak A/B", "Oak AB", "Merge")
+  rename(tab, "Oak AB", "Oakwood", "Merge")
+  expect pairs(tab)[0] == "Oakwood: elite 1815 0–3" and figures(tab) == merged_figures
+}
+
+test "a name whose only round was deleted is free, and brings no level with it" {
+  tab = open_with(base_diary(), "/#rounds")
+  fill_in(tab, "Lost", "Ash")
+  tab.click("Strong")
+  tab.click("Save round")
+  tab.click("Delete Round 1 of Mar 1, 2027")
+  tab.click("Ratings")
+  start_renaming(tab, "Elm", "Ash")
+  expect warnings(tab).is_empty()
+  tab.click("Save name")
+  expect pairs(tab).has("Ash: average 1484 1–0") and figures(tab) == base_figures
+}
+
+test "a change of capitals is a rename" {
+  tab = open_with(base_diary(), "/#ratings")
+  start_renaming(tab, "Elm", " ELM ")
+  expect warnings(tab).is_empty()
+  tab.click("Save name")
+  expect pairs(tab).has("ELM: average 1484 1–0")
+  expect tab.stored(:unsent, "diary")?.contains(`"opponent":"ELM"`) == true
+}
+
+test "a blank name is refused, and isn't taken for a bye's" {
+  var diary = base_diary()
+  log(edit diary, 4, "", :bye)
+  tab = open_with(diary, "/#ratings")
+  rename(tab, "Elm", each("", "   ", "\u{a0}"), "Save name")
+  expect tab.is_visible("Give the pair a name.")
+  expect tab.stored(:unsent, "diary") == json.encode(diary)
+  tab.type("Name", "Ash")
+  expect not tab.is_visible("Give the pair a name.")
+}
+
+test "the button and the form fit from a small phone up, even with a very long name" {
+  set_time_limit(120s)
+  var diary = base_diary()
+  long = "Antidisestablishment".repeat(4)
+  log(edit diary, 25, long, :won)
+  tab = open_with(diary, "/#ratings")
+  for width in [1280, 992, 820, 769, 768, 640, 360] {
+    tab.resize(width, 740)
+    button = tab.bounding_box("Rename or merge Elm")
+    expect (width, tab.overflows_horizontally(css("html, :has(> table), td"))) == (width, false)
+    expect button.x + button.width <= F64(width)
+  }
+
+  start_renaming(tab, "Elm", long)
+  expect not tab.overflows_horizontally(css("dialog, .fields, dialog .warning"))
+  button = tab.bounding_box("Merge")
+  expect button.x + button.width <= 360.0 and button.y + button.height <= 740.0
+}
