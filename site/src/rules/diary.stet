@@ -95,6 +95,18 @@ pub fn Diary.rename_opponent(edit self, from: Str, to: Str) {
   }
 }
 
+// Whether a name has been renamed or merged, to or from `pair`, since the log was `earlier`. That
+// changes every entry that has the name, so it doesn't count if one of them has kept it.
+pub fn Diary.has_renamed(self, pair: Str, earlier: [Round]) -> Bool {
+  names = Map.of(@rounds, round => (round.id, round.opponent))
+  kept = Set.of(earlier.filter(was => names.get(was.id) == was.opponent).map(was => was.opponent))
+  earlier.any(was => {
+    not kept.has(was.opponent)
+      and names.get(was.id) is some(now)
+      and (is_same_name(was.opponent, pair) or is_same_name(now, pair))
+  })
+}
+
 // Adds the round, or replaces the one that has its id.
 pub fn Diary.put_round(edit self, round: Round) {
   claim @rounds.has(round)

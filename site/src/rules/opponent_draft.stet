@@ -3,15 +3,29 @@ import unicode
 import ./diary { Diary }
 import ./elo { Level }
 import ./names { is_same_name }
+import ./round { Round }
 
-// `original` is the name that they had when the draft began.
-pub data OpponentDraft { original: Text, name: Text }
+// `original` is the name that they had when the draft began, and `seen` is the log as it last was.
+pub data OpponentDraft { original: Text, name: Text, seen: List<Round>, was_renamed: Bool = false }
 
 pub table Problem | message: Str {
   no_name         | "Give the pair a name."
+  stale_pair      | "This pair was renamed, merged or removed in another tab. Cancel, and start again."
 }
 
-pub fn OpponentDraft.editing(name: Str) -> OpponentDraft { OpponentDraft { original: name, name } }
+pub fn OpponentDraft.editing(name: Str, diary: Diary) -> OpponentDraft {
+  OpponentDraft { original: name, name, seen: diary.rounds }
+}
+
+// Takes in another tab's change. A rename then counts even if a later change hides it.
+pub fn OpponentDraft.follow(edit self, diary: Diary) {
+  if diary.has_renamed(@original, @seen) { @was_renamed = true }
+  @seen = diary.rounds
+}
+
+fn OpponentDraft.is_stale(self, diary: Diary) -> Bool {
+  @was_renamed or diary.has_renamed(@original, @seen) or not diary.has_opponent(@original)
+}
 
 // If saving would merge two pairs, this is the level that they'd start from.
 pub fn OpponentDraft.merged_level(self, diary: Diary) -> Level? {
@@ -24,6 +38,7 @@ pub fn OpponentDraft.merged_level(self, diary: Diary) -> Level? {
 }
 
 pub fn OpponentDraft.save(self, edit diary: Diary) fails Problem {
+  if @is_stale(diary) { fail Problem.stale_pair }
   name = unicode.trim(@name)
   if name.is_empty() { fail Problem.no_name }
   diary.rename_opponent(@original, name)

@@ -15,6 +15,12 @@ pub view OpponentForm(start: OpponentDraft, on.close) {
     @problem = none
   }
 
+  task follow_other_tabs {
+    restart on store.diary.rounds
+
+    @draft.follow(store.diary)
+  }
+
   fn save() {
     filled_in = @draft
     store.change(diary => filled_in.save(edit diary)) catch refusal {

@@ -1,5 +1,5 @@
 import json
-import test_tabs { BrowserTab, css }
+import test_tabs { BrowserTab, css, open_tab }
 import ../rules/diary { Diary }
 import ../rules/fixtures { in_2026 }
 import ../rules/round { Outcome, Round }
@@ -160,6 +160,63 @@ test "a blank name is refused, and isn't taken for a bye's" {
   expect tab.stored(:unsent, "diary") == json.encode(diary)
   tab.type("Name", "Ash")
   expect not tab.is_visible("Give the pair a name.")
+}
+
+const stale = "This pair was renamed, merged or removed in another tab. Cancel, and start again."
+
+test "the form refuses once another tab has renamed or merged the pair, in whichever way" {
+  renames: List<(Text, Text, Text)> = each(
+    [("Elm", "Elmhurst", "Save name")],
+    [("Elm", "ELM", "Save name")],
+    [("Elm", "Oak AB", "Merge")],
+    [("Oak A/B", "Elm", "Merge")],
+    [("Elm", "Elmhurst", "Save name"), ("Oak AB", "Elm", "Save name")],
+    [("Elm", "Elmhurst", "Save name"), ("Elmhurst", "Elm", "Save name")],
+  )
+  (first, second) = (open_with(base_diary(), "/#ratings"), open_tab("/#ratings"))
+  start_renaming(first, "Elm", "Elm Park")
+  for (pair, name, button) in renames { rename(second, pair, name, button) }
+  (saved, listed) = (second.stored(:unsent, "diary"), pairs(second))
+  first.click("Save name")
+  expect first.is_visible(stale)
+  expect second.stored(:unsent, "diary") == saved and pairs(second) == listed
+}
+
+test "the form refuses once another tab has deleted the pair's only round" {
+  (first, second) = (open_with(base_diary(), "/#ratings"), open_tab("/#rounds"))
+  start_renaming(first, "Elm", "Oak AB")
+  second.click("Delete Round 1 of Oct 10, 2026")
+  saved = second.stored(:unsent, "diary")
+  first.click("Merge")
+  expect first.is_visible(stale) and second.stored(:unsent, "diary") == saved
+}
+
+test "the form follows whatever else another tab does, and keeps it" {
+  (first, second) = (open_with(base_diary(), "/#ratings"), open_tab("/#ratings"))
+  start_renaming(first, "Oak A/B", "Oakwood")
+  expect warnings(first).is_empty()
+  rename(second, "Oak AB", "Oakwood", "Save name")
+  second.type("Oakwood started as", "Strong (1650)")
+  fill_in(second, "Won", "oak a/b")
+  second.click("Save round")
+  second.click("Rounds")
+  second.click("Edit Round 1 of Oct 24, 2026")
+  second.type("Opponent", "Ash")
+  second.click("Save round")
+
+  expect warnings(first)[0].ends_with("The pair will start as Strong.")
+  first.click("Merge")
+  expect table_rows(second).map(row => row.contains("Oakwood")) == [true, false, true, false, true]
+  expect first.value("Oakwood started as") == "strong"
+}
+
+test "a round's open form doesn't bring back a name that another tab has corrected" {
+  (first, second) = (open_with(base_diary(), "/#rounds"), open_tab("/#ratings"))
+  first.click("Edit Round 1 of Oct 17, 2026")
+  rename(second, "Oak A/B", "Oak AB", "Merge")
+  first.click("Save round")
+  expect first.is_visible("This round was changed in another tab. Cancel, and start again.")
+  expect figures(second) == merged_figures
 }
 
 test "the button and the form fit from a small phone up, even with a very long name" {

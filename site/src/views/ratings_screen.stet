@@ -79,7 +79,7 @@ view Opposition() {
         "actions" => <button
           class="small"
           aria-label="Rename or merge {row.name}"
-          on.click={@opened = OpponentDraft.editing(row.name)}
+          on.click={@opened = OpponentDraft.editing(row.name, store.diary)}
         >
           "Rename or merge"
         </button>
