@@ -11,12 +11,21 @@ pub action delete(round: Round) {
 
   met = store.diary.arguments.filter(argument => round.argument_ids.has(argument.id))
   store.change(diary => diary.remove_round(round.id))
+  others = copy store.diary.rounds
   if not await toasts.show_with_button("Deleted {describe(round)}.", "Undo") { return }
 
   store.change(diary => diary.restore_round(round))
   if met.first_where(argument => store.diary.argument(argument.id) is none) is some(gone) {
     toasts.show(
       "The round is back, but “{gone.title}” has been merged or deleted. Check its arguments.",
+      kind: :warning,
+      duration: 0s,
+    )
+  }
+
+  if not round.opponent.is_empty() and store.diary.has_renamed(round.opponent, others) {
+    toasts.show(
+      "The round is back against “{round.opponent}”, but a rename or a merge has changed who has that name. Check its opponent.",
       kind: :warning,
       duration: 0s,
     )

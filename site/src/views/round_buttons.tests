@@ -142,3 +142,25 @@ test "whatever another tab does, Undo brings back the round's own arguments, or 
 
   expect row.ends_with(ending) and first.count(css(".toast[data-kind=warning]")) == warnings
 }
+
+test "Undo says so if a pair has been renamed from or to the round's opponent, in any tab" {
+  (pair, name, is_warned) = each(
+    ("Oak", "Oakwood", true),
+    ("Oak", "OAK", true),
+    ("Elm", "Oak", true),
+    ("Elm", "Ash", false),
+  )
+  first = open_with(small_season(), "/#rounds")
+  first.click("Delete Round 1 of Mar 13, 2025")
+  renamer = if each(false, true) { open_tab("/") } else { first }
+  renamer.click("Ratings")
+  renamer.click("Rename or merge {pair}")
+  renamer.type("Name", name)
+  renamer.press("enter")
+  first.click("Undo")
+  expect is_warned == first.is_visible(
+    "The round is back against “Oak”, but a rename or a merge has changed who has that name. Check its opponent."
+  )
+  first.click("Rounds")
+  expect table_rows(first)[0].starts_with("Mar 13, 2025 Round 1 Oak rated ")
+}
