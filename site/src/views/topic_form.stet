@@ -32,7 +32,8 @@ pub view TopicForm(start: TopicDraft, on.close) {
     on.close={on.close()}
   >
     <label>
-      "Short name" <input placeholder="A few words, not the whole resolution" value={edit @draft.name}/>
+      "Short name"
+      <input placeholder="A few words, not the whole resolution" value={edit @draft.name}/>
     </label>
     <label>"First day" <input type="date" value={edit @draft.first_day}/></label>
     <p class="muted">
