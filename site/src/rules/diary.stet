@@ -80,13 +80,55 @@ pub fn Diary.has_opponent(self, name: Str) -> Bool { @rounds.any(round => round.
 // The level that a pair starts from, if `from` is renamed `to`. A forfeit has no say in which name
 // came first, since it would then affect the ratings.
 pub fn Diary.level_once_renamed(self, from: Str, to: Str) -> Level {
+  claim every first in @rounds {
+    if @is_first_debate(first, from, to) { result == @levels.of_opponent(first.opponent) }
+  }
+
+  claim if not @would_merge(from, to) { result == @levels.of_opponent(from) }
+
   debates = @rounds.filter(round => round.outcome.is_debated)
   theirs = debates.filter(round => round.is_against(from) or round.is_against(to))
   @levels.of_opponent(theirs.min_by(round => round.order())?.opponent else from)
 }
 
+spec fn Diary.is_first_debate(self, first: Round, a: Str, b: Str) -> Bool {
+  first.outcome.is_debated and names_either(first, a, b) and every other in @rounds {
+    if other.outcome.is_debated and names_either(other, a, b) { not other.is_before(first) }
+  }
+}
+
+spec fn names_either(round: Round, a: Str, b: Str) -> Bool {
+  (is_same_name(round.opponent, a) or is_same_name(round.opponent, b))
+    and (round.opponent != "" or round.outcome.is_debated)
+}
+
+pub spec fn Diary.would_merge(self, from: Str, to: Str) -> Bool {
+  not is_same_name(from, to) and any round in @rounds { names_either(round, to, to) }
+}
+
+pub spec fn renamed(round: Round, from: Str, to: Str) -> Round {
+  if names_either(round, from, to) { Round { ..round, opponent: to } } else { round }
+}
+
+// Every round is still there, once, and only its opponent's name can differ. The old name has no
+// level, and no other pair's has changed.
+pub spec fn Diary.is_renaming_of(self, before: Diary, from: Str, to: Str) -> Bool {
+  identical(self, Diary { ..before, rounds: @rounds, levels: @levels })
+    and @rounds == before.rounds.map(round => renamed(round, from, to))
+    and @levels.ours == before.levels.ours
+    and @levels.of_opponent(to) == before.level_once_renamed(from, to)
+    and every name: Text {
+      if not is_same_name(name, to) {
+        @levels.of_opponent(name)
+          == if is_same_name(name, from) { Level.average } else { before.levels.of_opponent(name) }
+      }
+    }
+}
+
 // If the log has `to` already, this merges the two pairs.
 pub fn Diary.rename_opponent(edit self, from: Str, to: Str) {
+  claim @is_renaming_of(old self, from, to)
+
   level = @level_once_renamed(from, to)
   _ = @levels.opponents.swap_remove(unicode.name_key(from))
   @set_opponent_level(to, level)

@@ -29,6 +29,9 @@ fn OpponentDraft.is_stale(self, diary: Diary) -> Bool {
 
 // If saving would merge two pairs, this is the level that they'd start from.
 pub fn OpponentDraft.merged_level(self, diary: Diary) -> Level? {
+  claim (result is not none)
+    == (not unicode.trim(@name).is_empty() and diary.would_merge(@original, unicode.trim(@name)))
+
   name = unicode.trim(@name)
   if name.is_empty() or is_same_name(name, @original) or not diary.has_opponent(name) {
     return none
@@ -38,6 +41,18 @@ pub fn OpponentDraft.merged_level(self, diary: Diary) -> Level? {
 }
 
 pub fn OpponentDraft.save(self, edit diary: Diary) fails Problem {
+  claim succeeds == (not @is_stale(old diary) and not unicode.trim(@name).is_empty())
+  claim if fails { identical(diary, old diary) }
+  claim if succeeds {
+    diary.is_renaming_of(old diary, @original, unicode.trim(@name))
+  }
+
+  // The pair starts from the level that the form warned of, or with no warning, from its own.
+  claim if succeeds {
+    diary.levels.of_opponent(unicode.trim(@name))
+      == (@merged_level(old diary) else (old diary).levels.of_opponent(@original))
+  }
+
   if @is_stale(diary) { fail Problem.stale_pair }
   name = unicode.trim(@name)
   if name.is_empty() { fail Problem.no_name }
