@@ -80,15 +80,20 @@ pub fn Diary.has_opponent(self, name: Str) -> Bool { @rounds.any(round => round.
 // The level that a pair starts from, if `from` is renamed `to`. A forfeit has no say in which name
 // came first, since it would then affect the ratings.
 pub fn Diary.level_once_renamed(self, from: Str, to: Str) -> Level {
-  claim every first in @rounds {
-    if @is_first_debate(first, from, to) { result == @levels.of_opponent(first.opponent) }
-  }
-
-  claim if not @would_merge(from, to) { result == @levels.of_opponent(from) }
+  claim @is_starting_level(result, from, to)
 
   debates = @rounds.filter(round => round.outcome.is_debated)
   theirs = debates.filter(round => round.is_against(from) or round.is_against(to))
   @levels.of_opponent(theirs.min_by(round => round.order())?.opponent else from)
+}
+
+spec fn Diary.is_starting_level(self, level: Level, from: Str, to: Str) -> Bool {
+  (if not @would_merge(from, to) {
+    level == (@levels.opponents.get(unicode.name_key(from)) else Level.average)
+  })
+    and every first in @rounds {
+      if @is_first_debate(first, from, to) { level == @levels.of_opponent(first.opponent) }
+    }
 }
 
 spec fn Diary.is_first_debate(self, first: Round, a: Str, b: Str) -> Bool {
@@ -98,12 +103,14 @@ spec fn Diary.is_first_debate(self, first: Round, a: Str, b: Str) -> Bool {
 }
 
 spec fn names_either(round: Round, a: Str, b: Str) -> Bool {
-  (is_same_name(round.opponent, a) or is_same_name(round.opponent, b))
+  key = unicode.name_key(round.opponent)
+  (key == unicode.name_key(a) or key == unicode.name_key(b))
     and (round.opponent != "" or round.outcome.is_debated)
 }
 
 pub spec fn Diary.would_merge(self, from: Str, to: Str) -> Bool {
-  not is_same_name(from, to) and any round in @rounds { names_either(round, to, to) }
+  unicode.name_key(from) != unicode.name_key(to)
+    and any round in @rounds { names_either(round, to, to) }
 }
 
 pub spec fn renamed(round: Round, from: Str, to: Str) -> Round {
@@ -116,11 +123,12 @@ pub spec fn Diary.is_renaming_of(self, before: Diary, from: Str, to: Str) -> Boo
   identical(self, Diary { ..before, rounds: @rounds, levels: @levels })
     and @rounds == before.rounds.map(round => renamed(round, from, to))
     and @levels.ours == before.levels.ours
-    and @levels.of_opponent(to) == before.level_once_renamed(from, to)
-    and every name: Text {
-      if not is_same_name(name, to) {
-        @levels.of_opponent(name)
-          == if is_same_name(name, from) { Level.average } else { before.levels.of_opponent(name) }
+    and @levels.opponents.get(unicode.name_key(to)) is some(level)
+    and before.is_starting_level(level, from, to)
+    and every key: Text {
+      if key != unicode.name_key(to) {
+        @levels.opponents.get(key)
+          == if key == unicode.name_key(from) { none } else { before.levels.opponents.get(key) }
       }
     }
 }
@@ -128,11 +136,14 @@ pub spec fn Diary.is_renaming_of(self, before: Diary, from: Str, to: Str) -> Boo
 // If the log has `to` already, this merges the two pairs.
 pub fn Diary.rename_opponent(edit self, from: Str, to: Str) {
   claim @is_renaming_of(old self, from, to)
+  claim @levels.of_opponent(to) == (old self).level_once_renamed(from, to)
 
   level = @level_once_renamed(from, to)
   _ = @levels.opponents.swap_remove(unicode.name_key(from))
   @set_opponent_level(to, level)
-  for edit round in @rounds {
+  for at, edit round in @rounds {
+    invariant every done in 0..at { @rounds[done] == renamed((old @rounds)[done], from, to) }
+
     if round.is_against(from) or round.is_against(to) { round.opponent = to }
   }
 }

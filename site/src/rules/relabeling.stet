@@ -24,7 +24,7 @@ pub spec fn have_same_results(a: [Round], b: [Round]) -> Bool {
   a.size == b.size and every at in 0..a.size { is_same_result(a[at], b[at]) }
 }
 
-spec fn is_same_rating(a: Rated, b: Rated) -> Bool {
+pub spec fn is_same_rating(a: Rated, b: Rated) -> Bool {
   a.ours == b.ours and a.theirs == b.theirs and a.change == b.change
 }
 
@@ -127,7 +127,7 @@ pub proof fn same_totals(a: [Debate], b: [Debate]) {
   claim a.sum(debate => Wins(debate.chance)) == b.sum(debate => Wins(debate.chance))
 }
 
-proof fn debates_are_logged(season: Season, diary: Diary) {
+pub proof fn debates_are_logged(season: Season, diary: Diary) {
   require season.is_of(diary.rounds, diary.levels)
   claim every debate in season.debates { diary.rounds.has(debate.rated.round) }
 }
@@ -139,7 +139,7 @@ proof fn same_picks(a: [Debate], b: [Debate], in_a: fn(Debate) -> Bool, in_b: fn
   if a.size > 0 { same_picks(a[..a.size - 1], b[..b.size - 1], in_a, in_b) }
 }
 
-proof fn same_order(a: [Round], b: [Round], a_in_order: [Round], b_in_order: [Round]) {
+pub proof fn same_order(a: [Round], b: [Round], a_in_order: [Round], b_in_order: [Round]) {
   require have_same_results(a, b)
   require every later in 0..a.size {
     every earlier in 0..later { a[earlier].id != a[later].id }
