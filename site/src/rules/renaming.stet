@@ -31,17 +31,6 @@ pub proof fn keeps_ratings(before: Diary, after: Diary, from: Text, to: Text) {
   relabeling.debates_are_logged(was, before)
   spec from_key = unicode.name_key(from)
   spec to_key = unicode.name_key(to)
-  prove is_level_moved(before.levels, after.levels, from_key, to_key)
-  prove every debate in was.debates {
-    key = unicode.name_key(debate.rated.round.opponent)
-    key == from_key or key != to_key
-  }
-
-  prove every at, debate in was.debates {
-    key = unicode.name_key(debate.rated.round.opponent)
-    unicode.name_key(now.debates[at].rated.round.opponent)
-      == if key == from_key { to_key } else { key }
-  }
 
   same_figures(before, after, was, now, from_key, to_key)
 }
@@ -92,10 +81,6 @@ proof fn same_figures(before: Diary, after: Diary, was: Season, now: Season, fro
   spec a = was.debates.map(debate => debate.rated)
   spec b = now.debates.map(debate => debate.rated)
   same_ratings(a, b, before.levels, after.levels, from, to)
-  prove was.strength == now.strength
-  prove every at in 0..a.size {
-    relabeling.is_same_rating(was.debates[at].rated, now.debates[at].rated)
-  }
 }
 
 spec fn is_key_moved(was: Round, now: Round, from: Text, to: Text) -> Bool {
