@@ -90,6 +90,10 @@ These are proved of the code in site/src/rules, for every call that returns. It 
 11. **Topics change no rating or chance, and move no round to another version.** Adding, changing or deleting one leaves the rounds, levels, arguments, answers and other topics as they were. Choosing one keeps each debate's ratings and chance, and a version has just those of its own debates and other rounds that fall in the topic. A bye or a forfeit changes no topic's debates. (topic_draft.stet, diary.stet, season.stet, by_topic.stet)
 12. **A topic's form saves its name and first day,** unless one is missing or taken, the name is "Earlier" or "Whole season", or another tab has changed the topic. Then nothing changes. (topics.stet, topic_draft.stet)
 13. **A topic's versions are found by their days.** Its last rewrite is the last that starts within it, after its first day. Its last version is the one in use as it ends, and no version that's in use on one of its days is taken for unused. (wording.stet)
+14. **Renaming a pair without merging changes no rating, chance or record.** Your rating, your average, and each debate's ratings and chance are as they were. So are each argument's debates and record, and each version's debates. The pairs' own rows on Ratings are only tested. (renaming.stet)
+15. **Merging two pairs keeps every round, once, and changes only its opponent's name.** In a merge or a rename, just the entries that had either name get the new one. The old name's level is forgotten, and no other pair's changes, nor yours. Nor do the arguments, answers and topics. (diary.stet)
+    - A renamed pair keeps its level. A merged one gets that of the name that was debated first, whatever byes and forfeits the log has. (diary.stet, renaming.stet)
+    - The form has a level to warn of just when saving would merge, and the pair gets that level. It's refused just if the name is blank, or it finds that the pair has gone or been renamed, and then nothing changes. Finding that is only tested. (opponent_draft.stet)
 
 It's also proved that the ranking has every argument once, costliest first, and that nothing on the short list was met fewer than three times or has won as much as expected. One version is never said to beat another unless it has won a round and the other has lost one. In app.stet, it's proved that Erase and Restore replace the diary, or erase an unreadable one, only after a yes.
 
@@ -103,11 +107,11 @@ These are only tested:
 - The rest of the verdict on a rewrite, including how it weighs the other rounds. Also the short list's half a win and its leaving out what's set aside, an argument's status, and the suggested next step.
 - Which topic a tab has chosen and when that lapses, that each screen goes by the choice, that deleting a topic asks first, and the round form's topic, suggestions and message.
 - That what's typed and clicked reaches the form, each argument under its whole name, and that each button calls the right rule.
-- When an answer's form is accepted, deleting an argument or a whole answer, the browser's storage, writing and reading a backup's file, rescuing an unreadable diary, and two tabs at once.
+- When an answer's form is accepted, deleting an argument or a whole answer, the browser's storage, writing and reading a backup's file, rescuing an unreadable diary, Undo's warnings, and two tabs at once.
 - Everything that's drawn. Page tests read back the figures, lists, bars and chart. They also measure that nothing covers a form's buttons, and that the log fits a tablet.
 
 ## The code
 
-site/src/rules has the rules, as plain functions. Three of its files are only proofs, which the page doesn't import: unchanged_edit.stet, merging.stet, and the lemmas that they share in relabeling.stet. site/src/store.stet holds the open diary and the tab's choice of topic, and site/src/views has the screens and forms.
+site/src/rules has the rules, as plain functions. Four of its files are only proofs, which the page doesn't import: unchanged_edit.stet, merging.stet, renaming.stet, and the lemmas that they share in relabeling.stet. site/src/store.stet holds the open diary and the tab's choice of topic, and site/src/views has the screens and forms.
 
-The page uses Stet's look, data tables, diff view, file button, icons, dialogs, toasts, menus, tooltips and comboboxes. It leaves out MultiSelect, since that always ends a new name at a comma or a semicolon (phrases_field.stet puts the combobox's list under a field of its own); tabs, since the screens are links that Back should work on; extra/undo, since going back to a whole earlier diary would erase another tab's work; and shortcuts, since it has only one frequent command. Stet has no part for charts, so those are drawn here.
+The page uses Stet's look, data tables, diff view, file button, icons, dialogs, toasts, menus, tooltips and comboboxes. It leaves out MultiSelect, since that always ends a new name at a comma or a semicolon (phrases_field.stet puts the combobox's list under a field of its own); tabs, since the screens are links that Back should work on; extra/undo, since going back to a whole earlier diary would erase another tab's work; and shortcuts, since it has only one frequent command. A pair's new name has a plain field and no combobox, whose list would cover the warning of a merge. Stet has no part for charts, so those are drawn here.
