@@ -55,7 +55,7 @@ Whatever is chosen, an argument's screen gives its record in each topic that it 
 
 - **What is a "stronger" opponent?** One with a higher rating going into the round, which the log shows.
 - **What was "expected"?** Ratings run from round to round by Elo's system. But a round's chance is measured from your *average* rating for the season. Measured from your rating on the day, a loss to a strong pair at your peak could outweigh a loss to a weak pair in a slump, which the brief forbids. The price is that past chances shift as you log more.
-- **Can losing to a stronger pair raise an argument's total?** Slightly. Ratings and chances are kept to a millionth and only rounded to be shown, so totals move steadily, and shown figures may not add up exactly. But a loss to a stronger pair lowers your average less, and every chance moves with that average. So an argument that's met in nearly every round of a long season can still rise: after 100 straight losses to it, changing the first pair from Strong to Elite takes it from 13.06 to 13.12 wins short. One that's met in only two rounds in five can rise by a hundredth or two in a lopsided season, where you lose or win about four rounds in five whoever you meet. That's in about one such correction in 3,000: ranking.tests has a 5–55 season that goes from 4.76 to 4.77. Both are accepted limits.
+- **Can losing to a stronger pair raise an argument's total?** Yes, though usually only slightly. Ratings and chances are kept to a millionth and only rounded to be shown, so totals move steadily, and shown figures may not add up exactly. But a loss to a stronger pair lowers your average less, and every chance moves with that average. So an argument that's met in nearly every round of a long season can still rise: after 100 straight losses to it, changing the first pair from Strong to Elite takes it from 13.06 to 13.12 wins short. One that's met in only two rounds in five can rise by a hundredth or two in a lopsided season, where you lose or win about four rounds in five whoever you meet. That's in about one such correction in 3,000: ranking.tests has a 5–55 season that goes from 4.76 to 4.77. Both are accepted limits. It can rise further when you mark a pair stronger whom you've met several times, since your wins over them then raise your average. REVIEWS.md has a case that goes from 0.41 to 0.56, and so onto the short list.
 - **What if an answer is rewritten on the day of a round?** A day has one version. If today already has a logged round that used the answer, the rewrite starts tomorrow. You can pick another day, and the form says how many rounds that would move.
 - **When is a rewrite better?** When it gains at least a tenth of a win per round against expectation, with three rounds on each side. If that puts a version ahead without a win, or behind without a loss, the draw is too uneven to tell.
 - **What if you've simply got better?** A version's *other rounds* are the debates that didn't use the answer, on any day that the version was in use. If a rewrite is better or worse, each version has three other rounds, and those moved the same way by at least half as much per round, it's "Better, but so were your other rounds" or "Worse, but so were your other rounds". Their wins and losses are shown with it. They're measured against expectation too, so a harder draw can make them better with no more wins.
@@ -71,39 +71,46 @@ A diary is one season: to start another, download a backup and erase it. Names t
 
 ## The rules, and what's proved
 
-These are proved of the code in site/src/rules, for every call that returns. It isn't proved that nothing panics.
+These rules are proved of the code in site/src/rules. A *debate* is a round that was won or lost, so not a bye or a forfeit. Three gaps apply throughout:
 
-1. **A round is credited to the version in use that day.** Exactly one version is in use on any day, and a version's record has just the debates that used the answer on its days. Its other rounds are just the debates on those days that didn't. (wording.stet, versions.stet)
+- The proofs start at a filled-in form and stop at the figures. What you type and what's drawn are only tested.
+- They don't show that a form still means the argument or answer that you chose, once another tab has restored a backup. It may not (see REVIEWS.md).
+- They don't show that the code never stops with an error.
+
+The rules are:
+
+1. **A round is credited to the version in use that day.** Exactly one version is in use on any day, and a version's record has just the debates that used the answer on its days. Its "other rounds" are just the debates on those days that didn't use the answer. (wording.stet, versions.stet)
 2. **Changing an answer moves only the rounds that it should.** (wording.stet, answer_draft.stet, diary.stet)
    - A rewrite takes just the rounds from its first day on. The day that's offered is the earliest, from today, that takes no logged round and follows the last rewrite.
    - Correcting a version's text moves no round. Correcting its first day moves just the rounds between the old day and the new, to or from the version before.
    - Deleting a version gives its rounds to the one before, and every other round keeps its wording.
    - If the form saves, its count of moved rounds is the number of debates that changed version. No other answer changes, and nor does the log.
-3. **Byes and forfeits never affect ratings or records.** Put one anywhere in the log, holding anything, and the season that ratings, records and verdicts are read from is identical. Saving one changes no starting level, argument, answer or other round, whatever was left in the form. (season.stet, round_draft.stet)
-4. **Losing to a stronger opponent never counts more heavily.** Of any two losses in a season, the one to the higher-rated opponent costs no more. That doesn't compare one season with another (see above, on an argument's total). Each debate is rated exactly once, in the order above. Both pairs go into it with the rating that their own last debate left them, or else their starting level's, and it moves them by Elo's rule. (season.stet, ratings.stet, elo.stet)
+3. **Byes and forfeits never affect ratings or records.** Wherever one is in the log, and whatever it holds, every rating, chance and record is the same as without it. Saving one changes no starting level, argument, answer or other round, whatever was left in the form. (season.stet, round_draft.stet)
+4. **Losing to a stronger opponent never counts more heavily.** Of any two losses in a season, the one to the higher-rated opponent costs no more. That's about single losses: marking a pair stronger can still raise an argument's total (see above). Each debate is rated exactly once: by day, then by stage, then as first logged. Both pairs go into it with the rating that their own last debate left them, or else their starting level's, and it moves them by Elo's rule. (season.stet, ratings.stet, elo.stet)
 5. **An argument's record is that of the debates it was met in.** It lists just those, in order, and its wins, losses, expected wins and cost are their totals. (ranking.stet)
 6. **Saving a round saves what the form holds.** That's its day, tournament, stage, result, notes and opponent (a bye has none), and for a debate the side, each argument, and just the answers that were ticked or typed under those. The other rounds, and the known arguments and answers, are unchanged. No starting level changes but the opponent's. A form is refused only if it's incomplete, dated in the future or overtaken by another tab, and then nothing changes. (round_draft.stet, met.stet)
-7. **Editing a round and saving it unchanged leaves every rating and record as it was.** There's one exception: a round that names an answer without that answer's argument loses the answer, which neither the log nor the form shows. Two tabs, or a hand-edited backup, once could leave such a round in a saved diary. Restore now mends it (rule 9), and that nothing else makes one is only tested. (unchanged_edit.stet)
-8. **A merge counts each round once.** The argument that's kept has each debate in which either was met, once, and the answers of both. Each answer keeps its versions, and each version its debates. One that comes across under a name that's taken gets a name of its own, and the rest keep theirs. Ratings, chances and the other arguments' debates are unchanged. (diary.stet, merging.stet)
-9. **Restore takes a readable backup unless it has two arguments of one name, a topic that the form would refuse, or too large an id.** Each round then has the argument of each answer that it names, nothing new will get an id that a round or an answer names, and the rest is as in the file. That a diary made through the page always restores is only tested. (restoring.stet, diary.stet)
-10. **Each debate counts in exactly one topic.** Every day is in just one: the topic that began most recently, or else "Earlier". With a topic chosen, an argument has just those of its debates that fall on the topic's days. Its wins, losses and expected wins in the topics, with "Earlier", add up to those of the whole season. "Earlier" is offered just when it includes a round or today, and every round's topic is offered. (periods.stet, by_topic.stet)
+7. **Editing a round and saving it unchanged leaves every rating and record as it was.** The exception is a damaged round, which names an answer but not that answer's argument. Saving it drops the answer. An older diary may have such a round, and Restore mends it (rule 9). It's only tested that the page makes no new ones. (unchanged_edit.stet)
+8. **Merging two arguments counts each round once.** The argument that's kept has each debate in which either was met, once, and the answers of both. Each answer keeps its versions, and each version its debates. One that comes across under a name that's taken gets a name of its own, and the rest keep theirs. Ratings, chances and the other arguments' debates are unchanged. (diary.stet, merging.stet)
+9. **Restore takes a readable backup unless it has two arguments of one name, a topic that the form would refuse, or too large an id.** A round that names an answer gets that answer's argument too, and the rest is as in the file. Nothing new will get an id that a round or an answer already names. Which ids are too large is only tested, as is that a diary made through the page always restores. (restoring.stet, diary.stet)
+10. **Each debate counts in exactly one topic.** Every day is in just one: the topic that began most recently, or else "Earlier". With a topic chosen, an argument has just those of its debates that fall on the topic's days. Its wins, losses and expected wins in all the topics and "Earlier" add up to the whole season's. "Earlier" is offered just when it includes a round or today, and every round's topic is offered. (periods.stet, by_topic.stet)
 11. **Topics change no rating or chance, and move no round to another version.** Adding, changing or deleting one leaves the rounds, levels, arguments, answers and other topics as they were. Choosing one keeps each debate's ratings and chance, and a version has just those of its own debates and other rounds that fall in the topic. A bye or a forfeit changes no topic's debates. (topic_draft.stet, diary.stet, season.stet, by_topic.stet)
 12. **A topic's form saves its name and first day,** unless one is missing or taken, the name is "Earlier" or "Whole season", or another tab has changed the topic. Then nothing changes. (topics.stet, topic_draft.stet)
-13. **A topic's versions are found by their days.** Its last rewrite is the last that starts within it, after its first day. Its last version is the one in use as it ends, and no version that's in use on one of its days is taken for unused. (wording.stet)
+13. **In a topic, an answer's versions go by their days.** The last rewrite is the last that starts in the topic, after the topic's first day. The last version is the one in use as the topic ends. A version that's in use on any of the topic's days is never called "Not in use". (wording.stet)
 14. **Renaming a pair without merging changes no rating, chance or record.** Your rating, your average, and each debate's ratings and chance are as they were. So are each argument's debates and record, and each version's debates. The pairs' own rows on Ratings are only tested. (renaming.stet)
 15. **Merging two pairs keeps every round, once, and changes only its opponent's name.** In a merge or a rename, just the entries that had either name get the new one. The old name's level is forgotten, and no other pair's changes, nor yours. Nor do the arguments, answers and topics. (diary.stet)
     - A renamed pair keeps its level. A merged one gets that of the name that was debated first, whatever byes and forfeits the log has. (diary.stet, renaming.stet)
-    - The form has a level to warn of just when saving would merge, and the pair gets that level. It's refused just if the name is blank, or it finds that the pair has gone or been renamed, and then nothing changes. Finding that is only tested. (opponent_draft.stet)
+    - The form works out a warning exactly when saving would merge, and the pair gets the level in that warning.
+    - The form refuses only a blank name, or a pair that it finds has gone or been renamed, and then nothing changes. Noticing that the pair has gone or been renamed is only tested. (opponent_draft.stet)
 
-It's also proved that the ranking has every argument once, costliest first, and that nothing on the short list was met fewer than three times or has won as much as expected. One version is never said to beat another unless it has won a round and the other has lost one. In app.stet, it's proved that Erase and Restore replace the diary, or erase an unreadable one, only after a yes.
+It's also proved that the ranking has every argument once, costliest first. You've met each argument on the short list at least three times, and won less than expected against it. One version is never said to beat another unless it has won a round and the other has lost one. In app.stet, it's proved that Erase and Restore replace the diary, or erase an unreadable one, only after a yes.
 
-The proofs start at a filled-in form and stop at the figures. A saved diary or a backup is checked as it's read, and refused if it repeats an id or has versions out of order.
+A saved diary or a backup is checked as it's read, and refused if it repeats an id or has versions out of order.
 
 These are only tested:
 
-- That raising the level of a pair who beat you doesn't raise an argument's total. It's tried on drawn seasons in which the argument is met in two rounds in five, and results go by a coin's toss or by the opponent's level.
+- That marking a pair one level stronger doesn't raise the total of an argument that they beat you with. It's tried only for pairs that you've met once, in random seasons where the argument comes up in two rounds in five. It isn't always true (see above).
 - That a chance follows Elo's curve, how figures are rounded, and the opposition's present ratings on the Ratings screen.
-- Which names count as the same, which number a merged answer gets, and whether a round is a first meeting.
+- Which names count as the same, which number a merged answer gets, whether a round is a first meeting, and which level the round form offers.
 - The rest of the verdict on a rewrite, including how it weighs the other rounds. Also the short list's half a win and its leaving out what's set aside, an argument's status, and the suggested next step.
 - Which topic a tab has chosen and when that lapses, that each screen goes by the choice, that deleting a topic asks first, and the round form's topic, suggestions and message.
 - That what's typed and clicked reaches the form, each argument under its whole name, and that each button calls the right rule.
