@@ -2,17 +2,11 @@ import random
 import test_tabs { BrowserTab, css, open_tab, role, wait }
 import ../rules/fixtures { round_on }
 import ./setup {
-  chosen, fill_in, meet, open_with, rewritten_season, small_season, table_rows, two_topic_season,
+  choose_file, chosen, erase_everything, fill_in, meet, open_with, rewritten_season, saved,
+  small_season, table_rows, two_topic_season,
 }
 
 with test_tabs
-
-fn choose_file(tab: BrowserTab, text: Str) {
-  tab.add_file("backup.json", "application/json", text.bytes)
-  tab.type(css("input[type=file]"), "backup.json")
-}
-
-fn saved(tab: BrowserTab) -> Diary? { json.try_decode<Diary>(try tab.stored(:unsent, "diary")) }
 
 test "a backup brings an erased diary back whole" {
   tab = open_with(rewritten_season(), "/#more")
@@ -198,11 +192,6 @@ fn log_a_round(tab: BrowserTab) {
   for button in ["Log a round", "Bye", "Save round"] { tab.click(button) }
 }
 
-fn erase_everything(tab: BrowserTab) {
-  tab.click("Erase everything")
-  tab.click("Erase")
-}
-
 test "an unreadable diary is offered as it is, in place of an empty backup, until it's erased" {
   tab = open_unreadable()
   expect tab.has_text(css(".alert"), "The diary that's saved in this browser can't be read.")
@@ -254,11 +243,7 @@ test "whatever either tab does, each unreadable text is on offer in both until E
         tab.store(:unsent, "diary", text)
       }
       :log => log_a_round(tab)
-      :restore => {
-        tab.click("More")
-        choose_file(tab, json.encode(small_season()))
-        tab.click("Replace")
-      }
+      :restore => setup.restore(tab, small_season())
       :reload => tab.reload()
       :erase => {
         erase_everything(tab)

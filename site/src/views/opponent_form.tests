@@ -2,27 +2,10 @@ import json
 import test_tabs { BrowserTab, css, open_tab }
 import ../rules/diary { Diary }
 import ../rules/fixtures { in_2026 }
-import ../rules/round { Outcome, Round }
-import ./setup { add_topic, chosen, fill_in, open_with, table_rows }
+import ../rules/round { Round }
+import ./setup { add_topic, base_diary, chosen, fill_in, log, open_with, table_rows }
 
 with test_tabs
-
-fn log(edit diary: Diary, october: Int, opponent: Str, outcome: Outcome) {
-  id = diary.new_id()
-  diary.put_round(Round { id, day: in_2026(10, october), opponent, outcome, argument_ids: [1] })
-}
-
-// "Oak A/B" is a slip for "Oak AB", so "Cost" gets the blame for two losses to an Elite pair.
-fn base_diary() -> Diary {
-  var diary = Diary()
-  _ = diary.find_or_add_argument("Cost")
-  diary.set_opponent_level("Oak AB", :elite)
-  log(edit diary, 3, "Oak AB", :lost)
-  log(edit diary, 10, "Elm", :won)
-  log(edit diary, 17, "Oak A/B", :lost)
-  log(edit diary, 24, "Oak A/B", :lost)
-  diary
-}
 
 fn start_renaming(tab: BrowserTab, pair: Str, name: Str) {
   tab.click("Rename or merge {pair}")

@@ -119,3 +119,39 @@ pub fn save_topic(tab: BrowserTab, button: Str, name: Str, first_day: Str) {
 }
 
 pub fn chosen(tab: BrowserTab) -> Text { tab.texts(css(".topic-bar option:checked")).join(", ") }
+
+// The round met argument 1.
+pub fn log(edit diary: Diary, october: Int, opponent: Str, outcome: Outcome) {
+  id = diary.new_id()
+  diary.put_round(Round { id, day: in_2026(10, october), opponent, outcome, argument_ids: [1] })
+}
+
+// "Oak A/B" is a slip for "Oak AB", so "Cost" gets the blame for two losses to an Elite pair.
+pub fn base_diary(elite: Str = "Oak AB", slip: Str = "Oak A/B") -> Diary {
+  var diary = Diary()
+  _ = diary.add_answer(diary.find_or_add_argument("Cost"), "Pays back", "")
+  diary.set_opponent_level(elite, :elite)
+  log(edit diary, 3, elite, :lost)
+  log(edit diary, 10, "Elm", :won)
+  log(edit diary, 17, slip, :lost)
+  log(edit diary, 24, slip, :lost)
+  diary
+}
+
+pub fn choose_file(tab: BrowserTab, text: Str) {
+  tab.add_file("backup.json", "application/json", text.bytes)
+  tab.type(css("input[type=file]"), "backup.json")
+}
+
+pub fn restore(tab: BrowserTab, backup: Diary) {
+  tab.click("More")
+  choose_file(tab, json.encode(backup))
+  tab.click("Replace")
+}
+
+pub fn erase_everything(tab: BrowserTab) {
+  tab.click("Erase everything")
+  tab.click("Erase")
+}
+
+pub fn saved(tab: BrowserTab) -> Diary? { json.try_decode<Diary>(try tab.stored(:unsent, "diary")) }
