@@ -1,5 +1,7 @@
 import test_tabs { BrowserTab, css, open_tab, role }
-import ./setup { fill_in, meet, open_with, small_season }
+import ../rules/diary { Diary }
+import ../rules/fixtures { round_on }
+import ./setup { erase_everything, fill_in, meet, open_with, restore, saved, small_season }
 
 with test_tabs
 
@@ -118,4 +120,54 @@ test "no form closes without asking once something's been typed, in whichever fi
     expect (field, tab.is_visible("Keep editing")) == (field, true)
     tab.click("Discard")
   }
+}
+
+const replaced = "Another tab has restored or erased your diary, so this can't be saved. Copy what you need, and start again."
+
+fn with_arguments(titles: [Str]) -> Diary {
+  var diary = Diary()
+  for title in titles { _ = diary.find_or_add_argument(title) }
+  diary
+}
+
+test "what was begun for one argument isn't done to another, once a backup is restored" {
+  set_time_limit(120s)
+  var backup = with_arguments(["Safety", "Cost", "Price"])
+  backup.put_round(round_on(5, "Oak", :lost, met: [1]))
+  (steps, field, text, button) = each(
+    ("Options|Rename or merge", "Name", "Price", "Merge"),
+    ("Options|Rename or merge", "Name", "Expense", "Save argument"),
+    ("Add an answer", "Short name", "Pays back", "Save answer"),
+  )
+  tab = open_with(with_arguments(["Cost", "Price"]), "/#arguments/1")
+  for step in steps.split('|') { tab.click(step) }
+  tab.type(field, text)
+  restore(open_tab("/"), backup)
+  tab.click(button)
+  expect saved(tab) == backup
+  expect tab.is_visible(replaced) and tab.value(field) == text
+
+  for step in ["Cancel", "Discard", "Arguments", "Cost"] { tab.click(step) }
+  for step in steps.split('|') { tab.click(step) }
+  tab.type(field, text)
+  tab.click(button)
+  expect tab.count(role(:dialog)) == 0 and saved(tab) != backup
+  expect saved(tab)?.argument(1)?.title == "Safety"
+}
+
+test "a round isn't saved with another diary's answer, and its note can still be copied" {
+  set_time_limit(120s)
+  var ours = with_arguments(["Cost"]), backup = with_arguments(["Cost"])
+  _ = ours.add_answer(1, "Pays back", "")
+  for title in ["Levy", "Pays back"] { _ = backup.add_answer(1, title, "") }
+  (tab, other) = (open_with(ours, "/#rounds"), open_tab("/#more"))
+  fill_in(tab, "Lost", "Elm")
+  meet(tab, "Cost")
+  tab.click("Pays back · version 1")
+  tab.type("Notes", "Too fast")
+  if each(true, false) { restore(other, backup) } else { erase_everything(other) }
+  tab.click("Save round")
+  expect other.stored(:unsent, "diary")?.contains("Elm") == false
+  expect tab.is_visible(replaced) and tab.value("Notes") == "Too fast"
+  expect tab.is_visible("0 rounds debated.")
 }
