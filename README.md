@@ -27,7 +27,9 @@ If the saved diary can't be read, the page says so, and offers its text for down
 
 No message covers the buttons of an open form. Messages move beside the form, or in a narrow window to its title bar, with the newest on top.
 
-With two tabs open, a round's form refuses to save if the other tab has changed that round, or has renamed, merged or deleted one of its arguments, and it says what to do. If you undo a round's deletion after the other tab has merged its argument away, the round counts for the merged argument only if it names that argument or used one of its answers, so the page asks you to check it. Undo is withdrawn once any tab erases or restores the diary. Nothing is deleted if another tab changes an argument or an answer while the page is asking you to confirm.
+A form that was open when another tab restored or erased its diary saves nothing. It says so, and keeps its text for you to copy. A deletion that was waiting for your yes is called off too.
+
+With two tabs open, a round's form refuses to save if the other tab has changed that round, or has renamed, merged or deleted one of its arguments, and it says what to do. An argument's form refuses if the other tab has merged or deleted it. If you undo a round's deletion after the other tab has merged its argument away, the round counts for the merged argument only if it names that argument or used one of its answers, so the page asks you to check it. Undo is withdrawn once any tab erases or restores the diary. Nothing is deleted if another tab changes an argument or an answer while the page is asking you to confirm.
 
 ### Renaming or merging a pair
 
@@ -74,7 +76,7 @@ A diary is one season: to start another, download a backup and erase it. Names t
 These rules are proved of the code in site/src/rules. A *debate* is a round that was won or lost, so not a bye or a forfeit. Three gaps apply throughout:
 
 - The proofs start at a filled-in form and stop at the figures. What you type and what's drawn are only tested.
-- They don't show that a form still means the argument or answer that you chose, once another tab has restored a backup. It may not (see REVIEWS.md).
+- They don't show that a form still means the argument or answer that you chose, once another tab has restored or erased the diary. That every form then refuses is only tested.
 - They don't show that the code never stops with an error.
 
 The rules are:

@@ -37,13 +37,21 @@ pub live diary = @trial.value else @own.value
 // This changes whenever a different diary is open, in which the same ids mean different things.
 pub live identity = (@is_sample, @replacements.value)
 
+// The same, but erasing or restoring the pair's own diary doesn't replace the sample.
+pub live diary_id = if @is_sample { (true, 0) } else { @identity }
+
+// Whether that diary has been erased or restored since. A tab that was frozen may not have heard.
+pub fn is_replaced(id: (Bool, Int)) -> Bool {
+  heard = @replacements.value
+  @replacements.read_again()
+  if @replacements.value != heard { @own.read_again() }
+  @diary_id != id
+}
+
 pub live season = Season(@diary.rounds, @diary.levels)
 
 // A choice is only good for the diary that it was made in.
 data Choice is Json { scope: Scope, identity: (Bool, Int) }
-
-// Erasing or restoring the pair's own diary doesn't replace the sample.
-live chosen_in = if @is_sample { (true, 0) } else { @identity }
 
 // It's none until one is made, and the tab shows today's topic.
 live choice = storage.slot<Choice?>("choice", none, area: :session, shows_notice: false)
@@ -61,7 +69,7 @@ task follow_calendar {
 pub live offered = periods.offered(@diary.topics, @diary.rounds, @calendar_day)
 
 live chosen =
-  @offered.first_where(it => @choice.value == Choice { scope: it.scope, identity: @chosen_in })
+  @offered.first_where(it => @choice.value == Choice { scope: it.scope, identity: @diary_id })
 
 // A choice that has lapsed stays that way, even if "Earlier" or its diary comes back.
 task forget_choice {
@@ -70,7 +78,7 @@ task forget_choice {
   @choice.set(none)
 }
 
-pub fn choose(scope: Scope) { @choice.set(Choice { scope, identity: @chosen_in }) }
+pub fn choose(scope: Scope) { @choice.set(Choice { scope, identity: @diary_id }) }
 
 pub live period = @chosen else periods.on(@calendar_day, @diary.topics)
 pub live is_topic_chosen = @period.scope != :whole_season

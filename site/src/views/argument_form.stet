@@ -10,12 +10,20 @@ pub view ArgumentForm(existing: Argument?, on.close) {
   var title: Text = existing?.title else ""
   var was_sent = false
   live is_blank = unicode.trim(@title).is_empty()
+  live is_gone = existing is some(argument) and store.diary.argument(argument.id) is none
   live namesake = store.diary.argument_titled(@title)
   live is_merge = existing is not none and @namesake is not none and @namesake?.id != existing?.id
+  live problem: Text? = if @is_gone {
+    "This argument was merged or deleted in another tab."
+  } else if @was_sent and @is_blank {
+    "Give the argument a name."
+  } else {
+    none
+  }
 
   fn save() {
     @was_sent = true
-    if @is_blank { return }
+    if @problem is not none { return }
 
     // A round that came back after a merge would name an argument that has gone.
     if @is_merge { round_buttons.delete.stop() }
@@ -33,7 +41,7 @@ pub view ArgumentForm(existing: Argument?, on.close) {
     title={if existing is none { "Add an argument" } else { "Rename or merge" }}
     submit_label={if @is_merge { "Merge" } else { "Save argument" }}
     is_changed={@title != (existing?.title else "")}
-    problem={if @was_sent and @is_blank { "Give the argument a name." } else { none }}
+    problem={@problem}
     on.submit={save()}
     on.close={on.close()}
   >

@@ -15,17 +15,23 @@ import ./topic_bar { in_topic }
 import ./topic_records { TopicRecords }
 
 pub view ArgumentScreen(id: Int) {
+  // The form outlasts its argument, so that it can say why it won't save.
+  var renaming: Argument? = none
+
   if store.standings.first_where(it => it.argument.id == id) is some(standing) {
-    <Details standing={standing}/>
+    <Details standing={standing} on.rename={@renaming = standing.argument}/>
   } else {
     <div class="empty">
       <h1>"That argument isn't in this diary"</h1>
       <a href="#arguments">"See all the arguments"</a>
     </div>
   }
+  if @renaming is some(argument) {
+    <ArgumentForm key={argument.id} existing={argument} on.close={@renaming = none}/>
+  }
 }
 
-view Details(standing: Standing) {
+view Details(standing: Standing, on.rename) {
   <header>
     <hgroup>
       <h1>{standing.argument.title}<span class="muted">{in_topic()}</span></h1>
@@ -34,7 +40,7 @@ view Details(standing: Standing) {
         " Met in {standing.record.rounds()} of your {store.counted.debates.size.with_noun("round", "rounds")}."
       </p>
     </hgroup>
-    <Options argument={standing.argument}/>
+    <Options argument={standing.argument} on.rename={on.rename()}/>
   </header>
   <RecordStats debates={standing.debates}/>
   if not store.diary.topics.is_empty() { <TopicRecords argument={standing.argument}/> }
@@ -67,9 +73,7 @@ view Answers(argument_id: Int) {
   </section>
 }
 
-view Options(argument: Argument) {
-  var is_renaming = false
-
+view Options(argument: Argument, on.rename) {
   fn toggle_set_aside() {
     (id, is_set_aside) = (argument.id, not argument.is_set_aside)
     store.change(diary => diary.set_aside(id, is_set_aside))
@@ -77,13 +81,10 @@ view Options(argument: Argument) {
 
   <menus.Menu>
     view label() { "Options" <Icon name={icons.chevron_down}/> }
-    <menus.MenuItem on.click={@is_renaming = true}>"Rename or merge"</menus.MenuItem>
+    <menus.MenuItem on.click={on.rename()}>"Rename or merge"</menus.MenuItem>
     <menus.MenuItem on.click={toggle_set_aside()}>
       if argument.is_set_aside { "Bring back" } else { "Set aside, off the short list" }
     </menus.MenuItem>
     <menus.MenuItem on.click={removals.delete_argument(argument)}>"Delete argument"</menus.MenuItem>
   </menus.Menu>
-  if @is_renaming {
-    <ArgumentForm key={argument.id} existing={argument} on.close={@is_renaming = false}/>
-  }
 }

@@ -112,6 +112,16 @@ test "deleting an argument doesn't take an answer that another tab has merged in
   expect second.texts(css(".answer h3")) == ["Pays back"]
 }
 
+test "a rename is refused, with its reason, once another tab has merged the argument away" {
+  (first, second) = (open_with(small_season(), "/#arguments/1"), open_tab("/#arguments/1"))
+  choose(first, "Rename or merge")
+  first.type("Name", "Price")
+  rename(second, "Safety", "Merge")
+  first.click("Save argument")
+  expect first.is_visible("This argument was merged or deleted in another tab.")
+  expect second.texts(css("h1")) == ["Safety"]
+}
+
 // What another tab might make of `rewritten_season`, in which "Cost" is 1 and "Pays back" is 3.
 fn changed_diaries() -> List<Diary> {
   var rewritten = rewritten_season(), merged = rewritten_season(), partners = Diary()

@@ -261,6 +261,14 @@ test "a yes deletes nothing from a diary that has been restored since the questi
   expect tab.has_text(css(".toast"), "Nothing was deleted, since another tab has")
 }
 
+test "a tab that missed a restore shows the new diary once a form is refused" {
+  tab = open_with(base_diary(), "/#ratings")
+  begin(:pair, tab)
+  _ = replace_under(tab, :unheard)
+  for step in ["Save name", "Cancel", "Discard"] { tab.press_in(step, "enter") }
+  expect tab.value("You started as") == "strong"
+}
+
 test "a form in the sample still saves, since a restore doesn't replace the sample" {
   tab = open_tab("/")
   tab.click("Explore a sample season")

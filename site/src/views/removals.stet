@@ -65,8 +65,16 @@ fn ask_and_delete(
   delete: pure fn(edit Diary),
   from: Part = :playbook,
 ) -> Bool {
-  shown = copy store.diary
+  (shown, asked_in) = (copy store.diary, copy store.diary_id)
   if not await dialog.confirm(question, detail: detail, accept: "Delete", is_destructive: true) {
+    return false
+  }
+
+  if store.is_replaced(asked_in) {
+    toasts.show(
+      "Nothing was deleted, since another tab has restored or erased your diary.",
+      kind: :warning,
+    )
     return false
   }
 
