@@ -2,7 +2,9 @@ import json
 import random
 import test_tabs { BrowserTab, css, open_tab, role }
 import ../rules/diary { Diary }
-import ./setup { fill_in, meet, open_with, rename, small_season, table_rows, two_topic_season }
+import ./setup {
+  base_diary, fill_in, meet, open_with, rename, small_season, table_rows, two_topic_season,
+}
 
 with test_tabs
 
@@ -286,4 +288,30 @@ test "the arguments met in the date's topic are offered first, whichever topic i
   tab.type("Date", "2026-10-20")
   tab.click(field)
   expect offered(tab) == ["Cost", "Rents", "Jobs"]
+}
+
+fn press(tab: BrowserTab, target: Str, is_finger: Bool) {
+  if is_finger { tab.tap(target) } else { tab.click(target) }
+}
+
+// It's a loss to "Elm", with "Cost" entered.
+fn base_form(width: Int) -> BrowserTab {
+  tab = open_with(base_diary(), "/#rounds")
+  tab.resize(width, 1100)
+  fill_in(tab, "Lost", "Elm")
+  meet(tab, "Cost")
+  tab
+}
+
+test "one tap or click ticks an answer, while a long name is still being typed" {
+  set_time_limit(120s)
+  (width, is_finger, name) = each(
+    (390, true, "Fares punish the poor most"),
+    (1280, false, "Drivers will not switch to the bus even if it is free and runs often"),
+  )
+  tab = base_form(width)
+  tab.type(field, name)
+  press(tab, "Pays back · version 1", is_finger)
+  press(tab, "Save round", is_finger)
+  expect tab.texts(css("tbody tr:first-child .exchanges > div")) == ["Cost → Pays back (v1)", name]
 }
