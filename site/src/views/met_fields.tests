@@ -315,3 +315,70 @@ test "one tap or click ticks an answer, while a long name is still being typed" 
   press(tab, "Save round", is_finger)
   expect tab.texts(css("tbody tr:first-child .exchanges > div")) == ["Cost → Pays back (v1)", name]
 }
+
+// It's pressed near its corner, so that the least move would make the press miss.
+fn press_corner(tab: BrowserTab, target: Str, is_finger: Bool) {
+  if is_finger {
+    tab.finger_down(target, 8.0, 8.0)
+    tab.finger_up()
+  } else {
+    tab.point_at(target, 8.0, 8.0)
+    tab.pointer_down()
+    tab.pointer_up()
+  }
+}
+
+const long = "Fares punish the poor most, and have done for years"
+
+test "whatever is being typed, one press works any control, and the name is kept" {
+  set_time_limit(120s)
+  (is_correcting, typed, names): (Bool, Text, List<Text>) = each(
+    (false, "Tax", ["Cost", "Jbos", "Tax"]),
+    (false, long, ["Cost", "Jbos", long]),
+    (true, long, ["Cost", long]),
+    (true, "", ["Cost"]),
+  )
+  is_finger = each(true, false)
+  tab = base_form(390)
+
+  // Each target has a selector for what the press should leave ticked or focused.
+  var controls: List<(Text, Text)> = [
+    (css(".answers-used label"), ".answers-used :checked"),
+    (css(".answers-used [type=checkbox]"), ".answers-used [type=checkbox]:not(:checked)"),
+    (css(".choice label", text: "Pro"), "label:first-of-type > [name=side]:checked"),
+    (css(".fields > label:last-child"), "textarea:focus"),
+    ("New answer to Cost", "[aria-label='New answer to Cost']:focus"),
+  ]
+  if not typed.is_empty() {
+    controls.push(("New answer to Jbos", "[aria-label='New answer to {names[1]}']:focus"))
+  }
+
+  for (target, done) in controls {
+    for name in chips(tab)[1..] { tab.click("Remove: {name}") }
+    meet(tab, "Jbos")
+    if is_correcting { tab.press("backspace") }
+    tab.type(field, typed)
+    press_corner(tab, target, is_finger)
+    expect (target, tab.count(css(done)), chips(tab)) == (target, 1, names)
+  }
+}
+
+// A press that opens a menu may never be released.
+test "a name is saved even if the press that left it hasn't ended" {
+  tab = base_form(390)
+  meet(tab, "Jbos")
+  tab.press("backspace")
+  tab.type(field, "Jobs")
+  tab.point_at("New answer to Cost", 8.0, 8.0)
+  tab.pointer_down()
+  tab.press("enter")
+  expect tab.texts(css("tbody tr:first-child .exchanges > div")) == ["Cost", "Jobs"]
+}
+
+test "one press on Save round says what's missing, while a name is being typed" {
+  tab = base_form(390)
+  tab.type("Opponent", "")
+  tab.type(field, long)
+  press(tab, "Save round", each(true, false))
+  expect tab.is_visible("Say who you debated.") and chips(tab) == ["Cost", long]
+}
