@@ -19,7 +19,7 @@ Press **Log a round** after each round, or **Explore a sample season** to look a
 - **Ratings** charts yours, lists the opposition's, and lets you change anyone's starting level, or rename or merge a pair.
 - **More** has backups, and explains the numbers.
 
-Under **Arguments you met**, a line that's typed or pasted is one argument, whatever punctuation it has. Pasted text of several lines is one argument for each line that isn't blank. Enter ends a name, and a name that's left in the field is kept on saving. Typing also searches the known arguments: click one, or move to it with the arrows and press Enter. Enter alone keeps what you typed, so "Jobs" is never taken for "Jobs, not handouts". Click a name to correct it. An answer that was typed under it goes with it, unless the new name is already in the round. Ticked answers belong to their own argument, so to respell a known one, use **Rename or merge**.
+Under **Arguments you met**, a line that's typed or pasted is one argument, whatever punctuation it has. Pasted text of several lines is one argument for each line that isn't blank. Enter ends a name. So does a tap or a click elsewhere, which still does its own job, and a name that's left in the field is kept on saving. Typing also searches the known arguments: click one, or move to it with the arrows and press Enter. Enter alone keeps what you typed, so "Jobs" is never taken for "Jobs, not handouts". Click a name to correct it. An answer that was typed under it goes with it, unless the new name is already in the round. Ticked answers belong to their own argument, so to respell a known one, use **Rename or merge**.
 
 If the saved diary can't be read, the page says so, and offers its text for download, exactly as it is, in place of an empty backup. That text stays on offer under **More** until **Erase everything**, as does any later one.
 

@@ -6,9 +6,11 @@ import ./playbook { Answer, Argument }
 import ./round { Round }
 
 // An argument that was met, and what was said to it. The argument has no id if it's new to the
-// diary, and `new_answer` may name an answer that is.
+// diary, and `new_answer` may name an answer that is. Its `row` on the form, and so the focus
+// there, outlasts a correction of its name.
 pub data Met {
-  key title: Text,
+  key row: Int = 0,
+  title: Text,
   argument_id: Int? = none,
   answer_ids: List<Int> = [],
   new_answer: Text = "",
@@ -181,17 +183,19 @@ pub fn choose(lines: [Text], corrected: Text?, before: [Met], diary: Diary) -> L
 
   var entered = List<Met>()
   others = before.filter(met => met.title != corrected)
+  last_row = before.map(met => met.row).max() else 0
   for line in lines {
     known = diary.argument_titled(line)
     title: Text = known?.title else unicode.trim(line)
     if title.is_empty() or has_name(others, title) or has_name(entered, title) { continue }
-    entered.push(Met { title, argument_id: known?.id })
+    entered.push(Met { row: last_row + 1 + entered.size, title, argument_id: known?.id })
   }
 
   at = before.find_where(met => met.title == corrected) else return others + entered
   if entered.find_where(met => met.title == corrected) is some(unchanged) {
     entered[unchanged] = before[at]
   } else if not entered.is_empty() {
+    entered[0].row = before[at].row
     entered[0].answer_ids = before[at].answer_ids
     entered[0].new_answer = before[at].new_answer
   }

@@ -56,6 +56,7 @@ pub fn RoundDraft.editing(round: Round, diary: Diary) -> RoundDraft {
     side: if round.outcome.is_debated { round.side } else { none },
     outcome: round.outcome,
     met: arguments.map(argument => Met {
+      row: argument.id,
       title: argument.title,
       argument_id: argument.id,
       answer_ids: answers_among(round.answer_ids, argument.id, diary),

@@ -12,6 +12,14 @@ pub const clear_of_buttons = floating.Placement { window_padding: 66 }
 
 const replaced_message = "Another tab has restored or erased your diary, so this can't be saved. Copy what you need, and start again."
 
+// This runs from a press among a form's fields to its release. Nothing there may move meanwhile, or
+// the click would miss. A tap sends these two events too, after the finger has lifted.
+pub action press() {
+  restart if running
+
+  await Window.wait_for(["mouseup"])
+}
+
 // A form in a sheet at the side of the window. It asks before it throws away any changes, and is
 // only submitted to the diary that it was opened in, since another has other things under its ids.
 pub view FormSheet(
@@ -41,7 +49,7 @@ pub view FormSheet(
   <dialog.Sheet side={:right} class="form-sheet" aria-label={title} on.close={close()}>
     <form on.submit={if not store.is_replaced(@opened_in) { on.submit() }}>
       <h2>{title}</h2>
-      <div class="fields">children()</div>
+      <div class="fields" on.mousedown={press()}>children()</div>
       <footer>
         if @shown_problem is some(message) { <p class="danger" role="alert">{message}</p> }
         <button type="button" on.click={close()}>"Cancel"</button>

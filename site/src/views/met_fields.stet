@@ -6,7 +6,10 @@ import ../rules/playbook { Answer }
 import ../store
 import ./phrases_field { PhrasesField }
 
-pub view MetFields(edit met: List<Met>, edit unended: Text, day: Date?) {
+// An argument's name that's still in the field, and the one that it's to replace.
+pub data Unended { text: Text = "", correcting: Text? = none }
+
+pub view MetFields(edit met: List<Met>, edit unended: Unended, day: Date?) {
   live suggested = suggestions(day)
 
   <div class="stack met-picker">
@@ -15,12 +18,13 @@ pub view MetFields(edit met: List<Met>, edit unended: Text, day: Date?) {
       label="Arguments you met"
       chosen={@met.map(it => it.title)}
       known={@suggested}
-      text={edit @unended}
+      text={edit @unended.text}
+      correcting={edit @unended.correcting}
       on.enter={@met = choose(value.lines, value.corrected, @met, store.diary)}
       on.remove={@met.retain(it => it.title != value)}
     />
   </div>
-  for i, chosen in @met key chosen.title { <AnswersUsed met={edit @met[i]} day={day}/> }
+  for i, chosen in @met key chosen.row { <AnswersUsed met={edit @met[i]} day={day}/> }
 }
 
 // Those that were met in the day's topic come first.

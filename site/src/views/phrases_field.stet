@@ -11,24 +11,31 @@ import ./controls
 // that they replace.
 pub data Entry { lines: List<Text>, corrected: Text? }
 
-// `text` is what's been typed and not yet entered.
+// `text` is what's been typed and not yet entered. `correcting` is the phrase that's back in the
+// field to be corrected, which stays chosen meanwhile.
 pub view PhrasesField(
   id: HtmlName,
   label: Str,
   chosen: [Text],
   known: [Text],
   edit text: Text,
+  edit correcting: Text?,
   on.enter: Entry,
   on.remove: Text,
 ) {
   var announcement = ""
-
-  // The phrase that's back in the field to be corrected. It stays chosen meanwhile.
-  var correcting: Text? = none
+  var was_left = false
   live chips = chosen.filter(it => it != @correcting)
   live search = unicode.trim(@text)
   live matches = known.filter(it => not @chips.has(it) and text_search.contains(it, @search))
   live list = combobox.choices(@matches, on.pick: enter([value]))
+
+  // Leaving the field ends the entry, but that moves what's below, so it waits for any press.
+  task end_once_left {
+    run while @was_left and not controls.press.running
+
+    end_entry()
+  }
 
   fn reset() {
     (@text, @correcting) = ("", none)
@@ -143,11 +150,12 @@ pub view PhrasesField(
       on.click={@list.open()}
       on.keydown={press_in_field(event)}
       on.paste={paste(event)}
+      on.focus={@was_left = false}
       on.blur={
         @list.close()
 
         // It's still the active element if they've only gone to another window.
-        if document.active_element?.id != id { end_entry() }
+        @was_left = document.active_element?.id != id
       }
     />
     <combobox.Listbox

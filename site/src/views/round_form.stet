@@ -1,13 +1,14 @@
 import time { Date }
 import widgets/toasts
 import ../rules/elo { Level }
+import ../rules/met { choose }
 import ../rules/periods
 import ../rules/round { Outcome, Round, Side, Stage }
 import ../rules/round_draft { Problem, RoundDraft }
 import ../store
 import ./controls { Choice, FormSheet, NameField }
 import ./figures
-import ./met_fields { MetFields }
+import ./met_fields { MetFields, Unended }
 
 // The draft as it was when the form opened, or none while the form is closed.
 var opened: RoundDraft? = none
@@ -36,7 +37,7 @@ view Form(start: RoundDraft) {
   var problem: Problem? = none
 
   // An argument's name isn't in the draft while it's still being typed.
-  var unended = ""
+  var unended = Unended {}
   live is_debated = @draft.outcome?.is_debated else true
 
   task forget_problem {
@@ -46,8 +47,11 @@ view Form(start: RoundDraft) {
   }
 
   fn save() {
+    all_met = choose([@unended.text], @unended.correcting, @draft.met, store.diary)
+    filled_in = RoundDraft { ..@draft, met: all_met }
+
     // Saving can change the choice, if it moves the last round out of "Earlier".
-    (filled_in, today, chosen) = (@draft, store.today(), copy store.period)
+    (today, chosen) = (store.today(), copy store.period)
     round = store.change(diary => filled_in.save(edit diary, today)) catch refusal {
       @problem = refusal
       return
@@ -64,7 +68,7 @@ view Form(start: RoundDraft) {
   <FormSheet
     title={if start.original is none { "Log a round" } else { "Edit round" }}
     submit_label="Save round"
-    is_changed={@draft != start or not @unended.is_blank()}
+    is_changed={@draft != start or not @unended.text.is_blank()}
     problem={@problem?.message}
     on.submit={save()}
     on.close={@opened = none}
@@ -119,7 +123,7 @@ view WhenFields(edit draft: RoundDraft) {
 
 fn topic_on(day: Date) -> Text { periods.on(day, store.diary.topics).name }
 
-view DebateFields(edit draft: RoundDraft, edit unended: Text) {
+view DebateFields(edit draft: RoundDraft, edit unended: Unended) {
   if @draft.is_first_meeting(store.diary) {
     <Choice
       legend="How strong were they, going in?"
