@@ -3,7 +3,7 @@ import test_tabs { BrowserTab, css, open_tab }
 import ../rules/diary { Diary }
 import ../rules/fixtures { in_2026 }
 import ../rules/round { Round }
-import ./setup { add_topic, base_diary, chosen, fill_in, log, open_with, table_rows }
+import ./setup { add_topic, base_diary, choose_file, chosen, fill_in, log, open_with, table_rows }
 
 with test_tabs
 
@@ -219,4 +219,56 @@ test "the button and the form fit from a small phone up, even with a very long n
   expect not tab.overflows_horizontally(css("dialog, .fields, dialog .warning"))
   button = tab.bounding_box("Merge")
   expect button.x + button.width <= 360.0 and button.y + button.height <= 740.0
+}
+
+test "a pair that's typed with a doubled space is the pair that we know" {
+  tab = open_with(base_diary(), "/#ratings")
+  fill_in(tab, "Lost", "Oak  AB")
+  tab.type("Date", "2026-10-31")
+  expect not tab.is_visible("How strong were they, going in?")
+  tab.click("Save round")
+  expect pairs(tab).filter(pair => pair.contains("AB")) == ["Oak AB: elite 1809 0–2"]
+  expect figures(tab)[0] == "1476"
+}
+
+test "renaming a pair to a known name with a doubled space is a merge" {
+  tab = open_with(base_diary(), "/#ratings")
+  start_renaming(tab, "Oak A/B", "Oak  AB")
+  expect warnings(tab) == [
+    "Your log already has “Oak AB”. Merging “Oak A/B” with them can't be undone. The pair will start as Elite.",
+  ]
+  tab.click("Merge")
+  expect pairs(tab) == ["Oak AB: elite 1815 0–3", "Elm: average 1484 1–0"]
+}
+
+// It's written out as the page saved it before such names were matched.
+const with_lookalikes = `{"levels":{"ours":"average","opponents":{"st mary’s ab":"elite"}},"rounds":[{"id":3,"day":"2026-10-03","opponent":"St Mary’s AB","outcome":"lost","argument_ids":[1]},{"id":4,"day":"2026-10-10","opponent":"Elm","outcome":"won","argument_ids":[1]},{"id":5,"day":"2026-10-17","opponent":"St Mary's AB","outcome":"lost","argument_ids":[1]},{"id":6,"day":"2026-10-24","opponent":"St Mary's AB","outcome":"lost","argument_ids":[1]}],"arguments":[{"id":1,"title":"Cost"},{"id":7,"title":"It won't work"},{"id":8,"title":"It won’t work"}],"answers":[],"next_id":9}`
+
+test "a diary or a backup with names that look alike keeps both, until they're merged" {
+  set_time_limit(120s)
+  tab = open_tab("/")
+  tab.click("More")
+  if each(true, false) {
+    tab.store(:unsent, "diary", with_lookalikes)
+    tab.reload()
+  } else {
+    choose_file(tab, with_lookalikes)
+    tab.click("Replace")
+  }
+
+  expect pairs(tab)[..2] == ["St Mary’s AB: elite 1805 0–1", "St Mary's AB: average 1532 0–2"]
+  expect figures(tab)[..3] == base_figures[..3]
+  tab.click("Arguments")
+  expect tab.texts(css(".row-link")) == ["Cost", "It won't work", "It won’t work"]
+  tab.click("It won't work")
+  setup.rename(tab, "It won’t work", "Merge")
+  tab.click("Arguments")
+  expect tab.texts(css(".row-link")) == ["Cost", "It won’t work"]
+
+  tab.click("Ratings")
+  start_renaming(tab, "St Mary's AB", "St Mary’s AB")
+  expect warnings(tab).size == 1
+  tab.click("Merge")
+  expect pairs(tab) == ["St Mary’s AB: elite 1815 0–3", "Elm: average 1484 1–0"]
+  expect figures(tab)[0] == "1502"
 }

@@ -1,7 +1,8 @@
 import test_tabs { BrowserTab, css, open_tab, role, wait }
 import ../rules/fixtures { in_2026 }
 import ./setup {
-  add_round, chosen, fill_in, meet, open_with, rename, small_season, table_rows, two_topic_season,
+  add_round, base_diary, chosen, fill_in, meet, open_with, rename, small_season, table_rows,
+  two_topic_season,
 }
 
 with test_tabs
@@ -214,4 +215,33 @@ test "a saved round's topic is named only if it's outside the one that was chose
   tab.type("Date", day)
   tab.click("Save round")
   expect tab.has_text(css(".toast"), start)
+}
+
+test "an argument that's typed with a curly apostrophe is the one with a straight one" {
+  set_time_limit(120s)
+  tab = open_tab("/#arguments")
+  for (opponent, name) in [
+    ("Oak", "Drivers won't switch"),
+    ("Elm", "Drivers won't switch"),
+    ("Ash", "Drivers won’t switch"),
+  ] {
+    fill_in(tab, "Lost", opponent)
+    meet(tab, name)
+    tab.click("Save round")
+  }
+
+  expect table_rows(tab) == ["Drivers won't switch Research this 3 0–3 1.43 −1.43"]
+  fill_in(tab, "Lost", "Yew")
+  meet(tab, "Drivers wont switch")
+  tab.click("Save round")
+  expect table_rows(tab).size == 2
+}
+
+test "a new answer that's typed with a doubled space is the one that we have" {
+  tab = open_with(base_diary(), "/#arguments/1")
+  fill_in(tab, "Lost", "Elm")
+  meet(tab, "Cost")
+  tab.type("New answer to Cost", "Pays  back")
+  tab.click("Save round")
+  expect tab.texts(css(".answer h3, .version-record strong")) == ["Pays back", "0–1"]
 }

@@ -127,14 +127,14 @@ pub fn log(edit diary: Diary, october: Int, opponent: Str, outcome: Outcome) {
 }
 
 // "Oak A/B" is a slip for "Oak AB", so "Cost" gets the blame for two losses to an Elite pair.
-pub fn base_diary(elite: Str = "Oak AB", slip: Str = "Oak A/B") -> Diary {
+pub fn base_diary() -> Diary {
   var diary = Diary()
   _ = diary.add_answer(diary.find_or_add_argument("Cost"), "Pays back", "")
-  diary.set_opponent_level(elite, :elite)
-  log(edit diary, 3, elite, :lost)
+  diary.set_opponent_level("Oak AB", :elite)
+  log(edit diary, 3, "Oak AB", :lost)
   log(edit diary, 10, "Elm", :won)
-  log(edit diary, 17, slip, :lost)
-  log(edit diary, 24, slip, :lost)
+  log(edit diary, 17, "Oak A/B", :lost)
+  log(edit diary, 24, "Oak A/B", :lost)
   diary
 }
 
