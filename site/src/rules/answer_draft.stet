@@ -161,6 +161,7 @@ pub fn AnswerDraft.rounds_moved(self, diary: Diary) -> Int {
 
 pub fn AnswerDraft.save(self, edit diary: Diary) {
   claim if fails { identical(diary, old diary) }
+  claim diary.has_no_new_lookalikes(old diary)
   claim identical(diary.rounds, old diary.rounds) and identical(diary.levels, old diary.levels)
   claim identical(diary.arguments, old diary.arguments) and diary.topics == old diary.topics
   claim if succeeds and @purpose is :add {

@@ -2,7 +2,7 @@
 import json { Json }
 import unicode
 import ./elo { Level }
-import ./names { is_same_name, is_typed_as }
+import ./names { is_same_name, is_typed_as, look }
 import ./playbook { Answer, Argument }
 import ./ratings { Levels }
 import ./round { Round }
@@ -67,6 +67,47 @@ pub spec fn Diary.shows_answer(self, round: Round, answer: Answer) -> Bool {
   round.answer_ids.has(answer.id)
     and round.argument_ids.has(answer.argument_id)
     and any argument in @arguments { argument.id == answer.argument_id }
+}
+
+// If two pairs, two arguments or two answers to one argument look alike, each had that look before.
+pub spec fn Diary.has_no_new_lookalikes(self, before: Diary) -> Bool {
+  has_no_new_pairs_alike(@rounds, before.rounds)
+    and has_no_new_arguments_alike(@arguments, before.arguments)
+    and has_no_new_answers_alike(@answers, before.answers)
+}
+
+// A bye names nobody.
+spec fn has_no_new_pairs_alike(now: [Round], before: [Round]) -> Bool {
+  every a in now {
+    key = unicode.name_key(a.opponent)
+    every b in now {
+      if a.opponent != ""
+          and look(a.opponent) == look(b.opponent)
+          and key != unicode.name_key(b.opponent) {
+        any was in before { unicode.name_key(was.opponent) == key }
+      }
+    }
+  }
+}
+
+spec fn has_no_new_arguments_alike(now: [Argument], before: [Argument]) -> Bool {
+  every a in now {
+    every b in now {
+      if a.id != b.id and look(a.title) == look(b.title) {
+        any was in before { was.id == a.id and look(was.title) == look(a.title) }
+      }
+    }
+  }
+}
+
+spec fn has_no_new_answers_alike(now: [Answer], before: [Answer]) -> Bool {
+  every a in now {
+    every b in now {
+      if a.id != b.id and a.argument_id == b.argument_id and look(a.title) == look(b.title) {
+        any was in before { was.id == a.id and look(was.title) == look(a.title) }
+      }
+    }
+  }
 }
 
 pub fn Diary.set_our_level(edit self, level: Level) { @levels.ours = level }
@@ -241,6 +282,7 @@ pub fn Diary.mend(edit self) {
 
 // Returns the id of the argument with this title, which is added if there's none.
 pub fn Diary.find_or_add_argument(edit self, title: Str) -> Int {
+  claim @has_no_new_lookalikes(old self)
   claim any argument in @arguments { argument.id == result and is_typed_as(argument.title, title) }
   claim if (old @arguments).any(argument => is_same_name(argument.title, title)) {
     identical(self, old self)
@@ -264,6 +306,7 @@ pub fn Diary.rename_argument(edit self, id: Int, title: Str) -> Int {
   }
 
   claim if result != id { @is_merge_of(old self, id, result) }
+  claim @has_no_new_lookalikes(old self)
 
   // A plain renaming changes that title, and nothing else.
   claim if result == id {

@@ -1,5 +1,8 @@
 import json
+import ./answer_draft { AnswerDraft }
 import ./fixtures { march, round_on }
+import ./opponent_draft { OpponentDraft }
+import ./opponents
 import ./round { Outcome, Stage }
 import ./met { choose }
 import ./ranking
@@ -166,4 +169,65 @@ test "naming a pair that a backup left blank gives the name to no bye" {
   diary.put_round(round_on(2, "", :lost))
   diary.rename_opponent("", "Oak")
   expect opponents_in(diary) == ["", "Oak"]
+}
+
+// Each is one of two names, as some keyboard might type it.
+type Spelling = (Bool, u8, u8, u8)
+
+fn spelled(spelling: Spelling) -> Text {
+  (is_first, space, apostrophe, quotes) = spelling
+  gap = [" ", "  ", "\u{a0}", " \u{2009}\t"][space % 4]
+  (open, close) = [(`"`, `"`), ("“", "”"), ("„", "“")][quotes % 3]
+  "{if is_first { "We" } else { "They" }}{gap}won{["'", "’", "‘"][apostrophe % 3]}t {open}pay{close}"
+}
+
+type Typing = round | edited_round | pair | argument | renamed_argument | answer | renamed_answer
+type Typings = List<(Typing, u8, Spelling, Spelling)> where it.size <= 16
+
+// A form may refuse the name.
+fn type_in(typing: Typing, pick: u8, name: Text, another: Text, edit diary: Diary) {
+  round = picked(pick, diary)
+  argument = copy diary.arguments[pick % diary.arguments.size]
+  answer = copy diary.answers[pick % diary.answers.size]
+  match typing {
+    :round => {
+      var all_met = choose([name, another], none, [], diary)
+      for edit met in all_met { met.new_answer = another }
+      draft = RoundDraft { ..filled_in([], diary), opponent: name, met: all_met }
+      _ = draft.save(edit diary, march(5))
+    }
+    :edited_round => _ =
+      RoundDraft { ..RoundDraft.editing(round, diary), opponent: name }.save(edit diary, march(5))
+    :pair => OpponentDraft { ..OpponentDraft.editing(round.opponent, diary), name }.save(edit diary)
+    :argument => _ = diary.find_or_add_argument(name)
+    :renamed_argument => _ = diary.rename_argument(argument.id, name)
+    :answer => AnswerDraft { argument_id: argument.id, title: name }.save(
+      edit diary
+    ) catch :title_taken {}
+    :renamed_answer => AnswerDraft { ..AnswerDraft.correcting(answer, 0), title: name }.save(
+      edit diary
+    ) catch :title_taken {}
+  }
+}
+
+fn has_each_name_once(names: [Text]) -> Bool {
+  ["We", "They"].all(
+    start => names.count(name => name.starts_with(start) and not name.ends_with(")")) <= 1
+  )
+}
+
+test "wherever and however a name is typed, no pair, argument or answer has it twice" (
+  typings: Typings,
+) {
+  var diary = Diary()
+  log(["cost", "safety"], :nothing, edit diary)
+  for (typing, pick, name, another) in typings {
+    type_in(typing, pick, spelled(name), spelled(another), edit diary)
+    pairs = opponents.of_season(Season(diary.rounds, diary.levels))
+    expect has_each_name_once(pairs.map(pair => pair.name))
+    expect has_each_name_once(diary.arguments.map(argument => argument.title))
+    for argument in diary.arguments {
+      expect has_each_name_once(diary.answers_to(argument.id).map(answer => answer.title))
+    }
+  }
 }

@@ -43,6 +43,7 @@ pub fn OpponentDraft.merged_level(self, diary: Diary) -> Level? {
 pub fn OpponentDraft.save(self, edit diary: Diary) fails Problem {
   claim succeeds == (not @is_stale(old diary) and not unicode.trim(@name).is_empty())
   claim if fails { identical(diary, old diary) }
+  claim diary.has_no_new_lookalikes(old diary)
   claim if succeeds {
     diary.is_renaming_of(old diary, @original, unicode.trim(@name))
   }

@@ -122,6 +122,7 @@ pub fn RoundDraft.save(self, edit diary: Diary, today: Date) -> Round {
   }
 
   claim diary.topics == old diary.topics
+  claim diary.has_no_new_lookalikes(old diary)
 
   // No starting level changes but the opponent's, at a first meeting, to the one that the form
   // shows.
