@@ -31,11 +31,17 @@ A form that was open when another tab restored or erased its diary saves nothing
 
 With two tabs open, a round's form refuses to save if the other tab has changed that round, or has renamed, merged or deleted one of its arguments, and it says what to do. An argument's form refuses if the other tab has merged or deleted it. If you undo a round's deletion after the other tab has merged its argument away, the round counts for the merged argument only if it names that argument or used one of its answers, so the page asks you to check it. Undo is withdrawn once any tab erases or restores the diary. Nothing is deleted if another tab changes an argument or an answer while the page is asking you to confirm.
 
+### Names that look alike
+
+A pair, an argument or an answer that you type is a known one if it differs only in capitals, in a run of spaces of any kind for one space, or in a curly apostrophe or quotation mark for a straight one. It takes the known one's spacing and marks. Other punctuation counts, so "wont" isn't "won't". Topics and tournaments are matched by capitals alone.
+
+An older diary or backup may have two names that look alike, and keeps both until you merge them. A name that's typed just like one of them, capitals aside, means that one. **If it's typed like neither, it means the older:** the argument or answer that was added first, or the pair that you debated first. Whatever you're renaming is left out of that choice, so a name can be respelled.
+
 ### Renaming or merging a pair
 
 **Rename or merge**, on Ratings, gives a new name to every entry in the log that has the old one, in every topic, forfeits included. The pair keeps its starting level, and a change of capitals is a rename too. The old name is forgotten, so a later round against it is a first meeting, and the form offers Average.
 
-If the log already has the new name, the two are merged, and all their entries take the name as it's typed. The pair starts from the level of whichever name was debated first. The form says which level that is, and warns that a merge can't be undone.
+If the log already has the new name, the two are merged, and all their entries take the name as it's typed, with the log's spacing and quotation marks. The pair starts from the level of whichever name was debated first. The form says which level that is, and warns that a merge can't be undone.
 
 A blank name is refused. So is any name, if another tab has renamed or merged the pair since the form opened, or the log no longer has them. Nothing changes then. A round that comes back with Undo has the name that it was deleted with, so if that name has been in a rename or a merge meanwhile, the page asks you to check it.
 
@@ -63,13 +69,13 @@ Whatever is chosen, an argument's screen gives its record in each topic that it 
 - **What if you've simply got better?** A version's *other rounds* are the debates that didn't use the answer, on any day that the version was in use. If a rewrite is better or worse, each version has three other rounds, and those moved the same way by at least half as much per round, it's "Better, but so were your other rounds" or "Worse, but so were your other rounds". Their wins and losses are shown with it. They're measured against expectation too, so a harder draw can make them better with no more wins.
 - **What if a version was already in use when the topic began?** Prep leaves it out. On the argument's screen it has its record in the topic, and is still set against the version before, which has no rounds there, so it isn't called better or worse. Choose "Whole season" to compare them.
 - **In what order are rounds rated?** By day, then by stage, and then as they were first logged.
-- **What if two merged arguments each have an answer of the same name?** Both are kept, with their own records. The one from the argument that's merged away gets " (2)", or the next number that no answer to either has. Two that an older merge left with one name stay so until you rename one.
+- **What if two merged arguments each have an answer of the same name?** Both are kept, with their own records, as are two that look alike. The one from the argument that's merged away gets " (2)", or the next number that no answer to either has. Two that an older merge left with one name stay so until you rename one.
 - **What if the first entry of two merged pairs is a forfeit?** It's passed over, and their first debate decides the starting level. Going by the forfeit could start an Elite pair as Average, and the brief says that forfeits never affect ratings. A name that only a forfeit has is still in the log, so taking it is a merge.
 - **Which argument lost the round?** The page can't know, so a round counts in full for each one met.
 - **How often is "often"?** The short list has up to three arguments, each met at least three times and shown as at least 0.50 wins below expectation. The suggested next step goes by the shown figure too.
 - **When is it a "Hard draw"?** When an argument has beaten you more often than not, isn't shown as half a win short, and your average chance against it, unrounded, was under 45%. From 45% up, it's "About as expected".
 
-A diary is one season: to start another, download a backup and erase it. Names that differ only in capitals are the same name. A round can't be dated in the future. After you log a past round, the next form that day starts on that round's date.
+A diary is one season: to start another, download a backup and erase it. A round can't be dated in the future. After you log a past round, the next form that day starts on that round's date.
 
 ## The rules, and what's proved
 
@@ -90,10 +96,10 @@ The rules are:
 3. **Byes and forfeits never affect ratings or records.** Wherever one is in the log, and whatever it holds, every rating, chance and record is the same as without it. Saving one changes no starting level, argument, answer or other round, whatever was left in the form. (season.stet, round_draft.stet)
 4. **Losing to a stronger opponent never counts more heavily.** Of any two losses in a season, the one to the higher-rated opponent costs no more. That's about single losses: marking a pair stronger can still raise an argument's total (see above). Each debate is rated exactly once: by day, then by stage, then as first logged. Both pairs go into it with the rating that their own last debate left them, or else their starting level's, and it moves them by Elo's rule. (season.stet, ratings.stet, elo.stet)
 5. **An argument's record is that of the debates it was met in.** It lists just those, in order, and its wins, losses, expected wins and cost are their totals. (ranking.stet)
-6. **Saving a round saves what the form holds.** That's its day, tournament, stage, result, notes and opponent (a bye has none), and for a debate the side, each argument, and just the answers that were ticked or typed under those. The other rounds, and the known arguments and answers, are unchanged. No starting level changes but the opponent's. A form is refused only if it's incomplete, dated in the future or overtaken by another tab, and then nothing changes. (round_draft.stet, met.stet)
+6. **Saving a round saves what the form holds.** That's its day, tournament, stage, result, notes and opponent (a bye has none, and a known one keeps its spacing and quotation marks), and for a debate the side, each argument, and just the answers that were ticked or typed under those. The other rounds, and the known arguments and answers, are unchanged. No starting level changes but the opponent's. A form is refused only if it's incomplete, dated in the future or overtaken by another tab, and then nothing changes. (round_draft.stet, met.stet)
 7. **Editing a round and saving it unchanged leaves every rating and record as it was.** The exception is a damaged round, which names an answer but not that answer's argument. Saving it drops the answer. An older diary may have such a round, and Restore mends it (rule 9). It's only tested that the page makes no new ones. (unchanged_edit.stet)
-8. **Merging two arguments counts each round once.** The argument that's kept has each debate in which either was met, once, and the answers of both. Each answer keeps its versions, and each version its debates. One that comes across under a name that's taken gets a name of its own, and the rest keep theirs. Ratings, chances and the other arguments' debates are unchanged. (diary.stet, merging.stet)
-9. **Restore takes a readable backup unless it has two arguments of one name, a topic that the form would refuse, or too large an id.** A round that names an answer gets that answer's argument too, and the rest is as in the file. Nothing new will get an id that a round or an answer already names. Which ids are too large is only tested, as is that a diary made through the page always restores. (restoring.stet, diary.stet)
+8. **Merging two arguments counts each round once.** The argument that's kept has each debate in which either was met, once, and the answers of both. Each answer keeps its versions, and each version its debates. One that comes across under a name that's taken, or that looks like one, gets a name of its own, and the rest keep theirs. Ratings, chances and the other arguments' debates are unchanged. (diary.stet, merging.stet)
+9. **Restore takes a readable backup unless it has two arguments of one name (capitals aside), a topic that the form would refuse, or too large an id.** A round that names an answer gets that answer's argument too, and the rest is as in the file. Nothing new will get an id that a round or an answer already names. Which ids are too large is only tested, as is that a diary made through the page always restores. (restoring.stet, diary.stet)
 10. **Each debate counts in exactly one topic.** Every day is in just one: the topic that began most recently, or else "Earlier". With a topic chosen, an argument has just those of its debates that fall on the topic's days. Its wins, losses and expected wins in all the topics and "Earlier" add up to the whole season's. "Earlier" is offered just when it includes a round or today, and every round's topic is offered. (periods.stet, by_topic.stet)
 11. **Topics change no rating or chance, and move no round to another version.** Adding, changing or deleting one leaves the rounds, levels, arguments, answers and other topics as they were. Choosing one keeps each debate's ratings and chance, and a version has just those of its own debates and other rounds that fall in the topic. A bye or a forfeit changes no topic's debates. (topic_draft.stet, diary.stet, season.stet, by_topic.stet)
 12. **A topic's form saves its name and first day,** unless one is missing or taken, the name is "Earlier" or "Whole season", or another tab has changed the topic. Then nothing changes. (topics.stet, topic_draft.stet)
@@ -103,6 +109,7 @@ The rules are:
     - A renamed pair keeps its level. A merged one gets that of the name that was debated first, whatever byes and forfeits the log has. (diary.stet, renaming.stet)
     - The form works out a warning exactly when saving would merge, and the pair gets the level in that warning.
     - The form refuses only a blank name, or a pair that it finds has gone or been renamed, and then nothing changes. Noticing that the pair has gone or been renamed is only tested. (opponent_draft.stet)
+16. **Typing a known name with other spacing or quotation marks never makes a second pair, argument or answer.** If two look alike once a round, a pair's name, an argument or an answer is saved, each had that look before. Looking a name up gives one that it's typed just like, if there is one. Which characters look alike is only tested, as is that a name typed like neither of two means the older. (names.stet, diary.stet, and the three drafts)
 
 It's also proved that the ranking has every argument once, costliest first. You've met each argument on the short list at least three times, and won less than expected against it. One version is never said to beat another unless it has won a round and the other has lost one. In app.stet, it's proved that Erase and Restore replace the diary, or erase an unreadable one, only after a yes.
 

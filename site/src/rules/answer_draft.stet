@@ -2,6 +2,7 @@
 import time { Date }
 import unicode
 import ./diary { Diary }
+import ./names { look }
 import ./playbook { Answer }
 import ./round { Round }
 import ./wording { Clash, Wording }
@@ -194,14 +195,30 @@ pub fn AnswerDraft.save(self, edit diary: Diary) {
   if diary.argument(@argument_id) is none { fail Problem.changed_elsewhere }
   if original is some(answer) and not diary.answers.has(answer) { fail Problem.changed_elsewhere }
   if unicode.trim(@title).is_empty() { fail Problem.no_title }
-  if diary.answer_titled(@argument_id, @title) is some(namesake) and namesake.id != original?.id {
+  argument_id = original?.argument_id else @argument_id
+  if diary.answer_titled(argument_id, @title, renamed_id: original?.id) is some(namesake)
+      and namesake.id != original?.id {
     fail Problem.title_taken
   }
+
+  // The title is the one that the answer had, or is like no other.
+  prove (original is some(answer) and look(answer.title) == look(unicode.trim(@title)))
+    or every other in diary.answers {
+      if other.argument_id == argument_id and other.id != original?.id {
+        look(other.title) != look(unicode.trim(@title))
+      }
+    }
 
   changed = @new_wording()
   if original is some(answer) {
     diary.rename_answer(answer.id, @title)
     diary.change_wording(answer.id, it => it = changed)
+    prove diary.answers.size == old diary.answers.size and every at, now in diary.answers {
+      was = (old diary.answers)[at]
+      now.id == was.id
+        and now.argument_id == was.argument_id
+        and now.title == if was.id == answer.id { unicode.trim(@title) } else { was.title }
+    }
   } else {
     _ = diary.add_answer(@argument_id, @title, changed.original)
   }

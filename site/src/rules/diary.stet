@@ -2,7 +2,7 @@
 import json { Json }
 import unicode
 import ./elo { Level }
-import ./names { is_same_name, is_typed_as, look }
+import ./names { is_same_name, is_typed_as, look, look_alike }
 import ./playbook { Answer, Argument }
 import ./ratings { Levels }
 import ./round { Round }
@@ -50,16 +50,47 @@ pub fn Diary.round(self, id: Int) -> Round? { @rounds.first_where(it => it.id ==
 
 pub fn Diary.argument(self, id: Int) -> Argument? { @arguments.first_where(it => it.id == id) }
 
-pub fn Diary.argument_titled(self, title: Str) -> Argument? {
-  @arguments.first_where(argument => is_same_name(argument.title, title))
+// The argument that a typed title means: the one of that name, or else the oldest that looks like
+// it. One that's being renamed isn't matched by its look, so that it can be respelled.
+pub fn Diary.argument_titled(self, title: Str, renamed_id: Int? = none) -> Argument? {
+  claim if @arguments.any(it => is_same_name(it.title, title)) {
+    result is some(meant) and is_same_name(meant.title, title)
+  }
+
+  @arguments.first_where(it => is_same_name(it.title, title))
+    else @arguments.first_where(it => it.id != renamed_id and look_alike(it.title, title))
 }
 
 pub fn Diary.answers_to(self, argument_id: Int) -> List<Answer> {
   @answers.filter(answer => answer.argument_id == argument_id)
 }
 
-pub fn Diary.answer_titled(self, argument_id: Int, title: Str) -> Answer? {
+// An answer is found in the same way.
+pub fn Diary.answer_titled(self, argument_id: Int, title: Str, renamed_id: Int? = none) -> Answer? {
+  claim if @answers.any(it => it.argument_id == argument_id and is_same_name(it.title, title)) {
+    result is some(meant) and is_same_name(meant.title, title)
+  }
+
   @answers.first_where(it => it.argument_id == argument_id and is_same_name(it.title, title))
+    else @answers.first_where(it => {
+      it.argument_id == argument_id and it.id != renamed_id and look_alike(it.title, title)
+    })
+}
+
+// So is a pair, whose name is returned. Ratings go by `is_same_name`, so a name that only looks
+// like theirs has to be saved in their spelling. The oldest is the one that was debated first.
+pub fn Diary.opponent_named(self, typed: Str, is_renamed: fn(Round) -> Bool) -> Text {
+  claim if @rounds.all(it => is_renamed(it) or not look_alike(it.opponent, typed))
+      or @rounds.any(it => is_same_name(it.opponent, typed)) {
+    result == unicode.trim(typed)
+  } else {
+    any round in @rounds { round.opponent == result and look_alike(result, typed) }
+  }
+
+  name = unicode.trim(typed)
+  if @rounds.any(round => is_same_name(round.opponent, typed)) { return name }
+  alike = @rounds.filter(round => not is_renamed(round) and look_alike(round.opponent, typed))
+  alike.min_by(round => (not round.outcome.is_debated, round.order()))?.opponent else name
 }
 
 // The log and the round's form show an answer under its argument, so the round has to name both.
@@ -90,7 +121,7 @@ spec fn has_no_new_pairs_alike(now: [Round], before: [Round]) -> Bool {
   }
 }
 
-spec fn has_no_new_arguments_alike(now: [Argument], before: [Argument]) -> Bool {
+pub spec fn has_no_new_arguments_alike(now: [Argument], before: [Argument]) -> Bool {
   every a in now {
     every b in now {
       if a.id != b.id and look(a.title) == look(b.title) {
@@ -100,7 +131,7 @@ spec fn has_no_new_arguments_alike(now: [Argument], before: [Argument]) -> Bool 
   }
 }
 
-spec fn has_no_new_answers_alike(now: [Answer], before: [Answer]) -> Bool {
+pub spec fn has_no_new_answers_alike(now: [Answer], before: [Answer]) -> Bool {
   every a in now {
     every b in now {
       if a.id != b.id and a.argument_id == b.argument_id and look(a.title) == look(b.title) {
@@ -284,8 +315,8 @@ pub fn Diary.mend(edit self) {
 pub fn Diary.find_or_add_argument(edit self, title: Str) -> Int {
   claim @has_no_new_lookalikes(old self)
   claim any argument in @arguments { argument.id == result and is_typed_as(argument.title, title) }
-  claim if (old @arguments).any(argument => is_same_name(argument.title, title)) {
-    identical(self, old self)
+  claim if (old self).argument_titled(title) is some(known) {
+    result == known.id and identical(self, old self)
   } else {
     @arguments == old @arguments + [Argument { id: result, title: unicode.trim(title) }]
   }
@@ -299,7 +330,7 @@ pub fn Diary.find_or_add_argument(edit self, title: Str) -> Int {
 // Returns the id that the argument has afterward, which is another's if that had the title already.
 pub fn Diary.rename_argument(edit self, id: Int, title: Str) -> Int {
   claim if (old self).argument(id) is not none
-      and (old self).argument_titled(title) is some(namesake) {
+      and (old self).argument_titled(title, renamed_id: id) is some(namesake) {
     result == namesake.id
   } else {
     result == id
@@ -319,7 +350,7 @@ pub fn Diary.rename_argument(edit self, id: Int, title: Str) -> Int {
   }
 
   at = @arguments.find_where(argument => argument.id == id) else return id
-  if @argument_titled(title) is some(namesake) and namesake.id != id {
+  if @argument_titled(title, renamed_id: id) is some(namesake) and namesake.id != id {
     @merge_arguments(id, namesake.id)
     return namesake.id
   }
@@ -345,18 +376,18 @@ pub spec fn Diary.is_merge_of(self, before: Diary, from: Int, into: Int) -> Bool
     and every at, was in before.rounds { is_merged(was, @rounds[at], from, into) }
 }
 
-// An answer keeps its name, unless it comes from `from`, and `into` has one of that name. Then no
-// other answer to either has its new name.
+// An answer keeps its name, unless it comes from `from`, and `into` has one that looks like it.
+// Then no other answer to either looks like its new name.
 spec fn is_named_apart(at: Size, was: [Answer], now: [Answer], from: Int, into: Int) -> Bool {
   is_taken = any kept in was {
-    kept.argument_id == into and is_same_name(kept.title, was[at].title)
+    kept.argument_id == into and look_alike(kept.title, was[at].title)
   }
 
   if was[at].argument_id != from or not is_taken { return now[at].title == was[at].title }
 
   every i, other in now {
     if i != at and (other.argument_id == from or other.argument_id == into) {
-      not is_same_name(other.title, now[at].title)
+      not look_alike(other.title, now[at].title)
     }
   }
 }
@@ -384,7 +415,7 @@ fn Diary.merge_arguments(edit self, from: Int, into: Int) {
   @remove_argument(from)
 }
 
-// Numbers each answer to `from` that has the name of an answer to `into`.
+// Numbers each answer to `from` whose name looks like that of an answer to `into`.
 fn named_apart(answers: [Answer], from: Int, into: Int) -> List<Answer> {
   claim result.size == answers.size and every at, was in answers {
     result[at] == Answer { ..was, title: result[at].title }
@@ -399,7 +430,7 @@ fn named_apart(answers: [Answer], from: Int, into: Int) -> List<Answer> {
     }
 
     if answer.argument_id == from
-        and answers.any(it => it.argument_id == into and is_same_name(it.title, answer.title)) {
+        and answers.any(it => it.argument_id == into and look_alike(it.title, answer.title)) {
       named[at].title = numbered(answer.title, named, from, into)
     }
   }
@@ -411,7 +442,7 @@ fn named_apart(answers: [Answer], from: Int, into: Int) -> List<Answer> {
 fn numbered(title: Str, answers: [Answer], from: Int, into: Int) -> Text {
   claim every other in answers {
     if other.argument_id == from or other.argument_id == into {
-      not is_same_name(other.title, result)
+      not look_alike(other.title, result)
     }
   }
 
@@ -419,7 +450,7 @@ fn numbered(title: Str, answers: [Answer], from: Int, into: Int) -> Text {
   loop {
     name = "{title} ({number})"
     is_taken = answers.any(it => {
-      (it.argument_id == from or it.argument_id == into) and is_same_name(it.title, name)
+      (it.argument_id == from or it.argument_id == into) and look_alike(it.title, name)
     })
 
     if not is_taken { return name }

@@ -57,6 +57,7 @@ test merged_titles {
   ["Levy"], ["Fares", "LEVY"]                => ["Levy", "Fares", "LEVY (2)"]
   ["Levy", "levy (2)", "Levy (4)"], ["Levy"] => ["Levy", "levy (2)", "Levy (4)", "Levy (3)"]
   ["Levy"], ["Levy", "Levy (2)"]             => ["Levy", "Levy (3)", "Levy (2)"]
+  ["It's so"], ["It’s  so"]                  => ["It's so", "It’s  so (2)"]
   ["Levy"], ["Levy", "Levy"]                 => ["Levy", "Levy (2)", "Levy (3)"]
   ["Levy", "Levy (2)"], ["Levy", "Levy (2)"] => ["Levy", "Levy (2)", "Levy (3)", "Levy (2) (2)"]
 }

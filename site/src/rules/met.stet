@@ -1,7 +1,7 @@
 // The arguments and answers on a round's form, and how they get into the diary.
 import unicode
-import ./diary { Diary }
-import ./names { is_same_name, is_typed_as }
+import ./diary { Diary, has_no_new_answers_alike, has_no_new_arguments_alike }
+import ./names { is_same_name, is_typed_as, look_alike }
 import ./playbook { Answer, Argument }
 import ./round { Round }
 
@@ -156,6 +156,8 @@ pub fn register(all_met: [Met], edit diary: Diary) -> (List<Int>, List<Int>) {
   claim only_adds(old diary, diary, result.0, result.1)
   claim identical(diary.rounds, old diary.rounds) and identical(diary.levels, old diary.levels)
   claim diary.topics == old diary.topics
+  claim has_no_new_arguments_alike(diary.arguments, old diary.arguments)
+  claim has_no_new_answers_alike(diary.answers, old diary.answers)
 
   var argument_ids = List<Int>(), answer_ids = List<Int>()
   for at, met in all_met {
@@ -163,6 +165,8 @@ pub fn register(all_met: [Met], edit diary: Diary) -> (List<Int>, List<Int>) {
     invariant are_arguments_of(all_met[..at], argument_ids, diary.arguments)
     invariant has_typed_answers(all_met[..at], argument_ids, answer_ids, diary.answers)
     invariant has_no_other_answers(all_met[..at], argument_ids, answer_ids, diary.answers)
+    invariant has_no_new_arguments_alike(diary.arguments, old diary.arguments)
+    invariant has_no_new_answers_alike(diary.answers, old diary.answers)
 
     argument_id = met.argument_id else diary.find_or_add_argument(met.title)
     argument_ids.push(argument_id)
@@ -187,8 +191,9 @@ pub fn choose(lines: [Text], corrected: Text?, before: [Met], diary: Diary) -> L
   for line in lines {
     known = diary.argument_titled(line)
     title: Text = known?.title else unicode.trim(line)
-    if title.is_empty() or has_name(others, title) or has_name(entered, title) { continue }
-    entered.push(Met { row: last_row + 1 + entered.size, title, argument_id: known?.id })
+    met = Met { row: last_row + 1 + entered.size, title, argument_id: known?.id }
+    if title.is_empty() or met.is_among(others) or met.is_among(entered) { continue }
+    entered.push(met)
   }
 
   at = before.find_where(met => met.title == corrected) else return others + entered
@@ -203,6 +208,11 @@ pub fn choose(lines: [Text], corrected: Text?, before: [Met], diary: Diary) -> L
   others[..at] + entered + others[at..]
 }
 
-fn has_name(all_met: [Met], title: Str) -> Bool {
-  all_met.any(met => is_same_name(met.title, title))
+// Two known arguments may look alike, and a round can have met both.
+fn Met.is_among(self, all_met: [Met]) -> Bool {
+  all_met.any(met => if @argument_id is none or met.argument_id is none {
+    look_alike(met.title, @title)
+  } else {
+    is_same_name(met.title, @title)
+  })
 }

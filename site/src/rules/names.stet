@@ -1,3 +1,4 @@
+import text_search
 import unicode
 
 // Whether two names that were typed differ only in their capitals, or the spaces around them.
@@ -10,6 +11,10 @@ pub fn look_alike(a: Str, b: Str) -> Bool {
 }
 
 pub spec fn look(name: Str) -> Text { plain(unicode.name_key(name)) }
+
+pub fn is_suggested(name: Str, typed: Str) -> Bool {
+  text_search.contains(plain(name), plain(typed))
+}
 
 // The text with one ordinary space for each run of spaces, and with straight quotation marks.
 fn plain(text: Str) -> Text {
@@ -41,9 +46,10 @@ test look_alike {
   "Tax-free", "Tax–free"                   => false
 }
 
-// A name that's typed is matched with the same name, or else is saved without the spaces around it.
+// A name that's typed is matched with one that looks like it, or else is saved without the spaces
+// around it.
 pub spec fn is_typed_as(saved: Str, typed: Str) -> Bool {
-  is_same_name(saved, typed) or saved == unicode.trim(typed)
+  look_alike(saved, typed) or saved == unicode.trim(typed)
 }
 
 // Splits text at every kind of line break, since word processors have their own.

@@ -27,15 +27,19 @@ fn OpponentDraft.is_stale(self, diary: Diary) -> Bool {
   @was_renamed or diary.has_renamed(@original, @seen) or not diary.has_opponent(@original)
 }
 
+// The name that the pair would get.
+pub fn OpponentDraft.new_name(self, diary: Diary) -> Text {
+  diary.opponent_named(@name, round => round.is_against(@original))
+}
+
 // If saving would merge two pairs, this is the level that they'd start from.
 pub fn OpponentDraft.merged_level(self, diary: Diary) -> Level? {
   claim (result is not none)
-    == (not unicode.trim(@name).is_empty() and diary.would_merge(@original, unicode.trim(@name)))
+    == (not unicode.trim(@name).is_empty() and diary.would_merge(@original, @new_name(diary)))
 
-  name = unicode.trim(@name)
-  if name.is_empty() or is_same_name(name, @original) or not diary.has_opponent(name) {
-    return none
-  }
+  if unicode.trim(@name).is_empty() { return none }
+  name = @new_name(diary)
+  if is_same_name(name, @original) or not diary.has_opponent(name) { return none }
 
   diary.level_once_renamed(@original, name)
 }
@@ -45,17 +49,17 @@ pub fn OpponentDraft.save(self, edit diary: Diary) fails Problem {
   claim if fails { identical(diary, old diary) }
   claim diary.has_no_new_lookalikes(old diary)
   claim if succeeds {
-    diary.is_renaming_of(old diary, @original, unicode.trim(@name))
+    diary.is_renaming_of(old diary, @original, @new_name(old diary))
   }
 
   // The pair starts from the level that the form warned of, or with no warning, from its own.
   claim if succeeds {
-    diary.levels.of_opponent(unicode.trim(@name))
+    diary.levels.of_opponent(@new_name(old diary))
       == (@merged_level(old diary) else (old diary).levels.of_opponent(@original))
   }
 
   if @is_stale(diary) { fail Problem.stale_pair }
-  name = unicode.trim(@name)
-  if name.is_empty() { fail Problem.no_name }
+  if unicode.trim(@name).is_empty() { fail Problem.no_name }
+  name = @new_name(diary)
   diary.rename_opponent(@original, name)
 }

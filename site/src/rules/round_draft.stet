@@ -65,18 +65,24 @@ pub fn RoundDraft.editing(round: Round, diary: Diary) -> RoundDraft {
   }
 }
 
+// The name that the round is saved with.
+fn RoundDraft.opponent_in(self, diary: Diary) -> Text {
+  diary.opponent_named(@opponent, round => round.id == @original?.id)
+}
+
 // A first impression is only asked for, and only saved, while this is true.
 pub fn RoundDraft.is_first_meeting(self, diary: Diary) -> Bool {
+  opponent = @opponent_in(diary)
   not diary.rounds.any(round => {
     round.id != @original?.id
       and round.outcome.is_debated
-      and is_same_name(round.opponent, @opponent)
+      and is_same_name(round.opponent, opponent)
   })
 }
 
 // Until a level is chosen, the opponent keeps the one they have, even if their name is corrected.
 pub fn RoundDraft.level(self, diary: Diary) -> Level {
-  @first_impression else diary.levels.of_opponent(@original?.opponent else @opponent)
+  @first_impression else diary.levels.of_opponent(@original?.opponent else @opponent_in(diary))
 }
 
 spec fn RoundDraft.can_be_saved(self, diary: Diary, today: Date) -> Bool {
@@ -91,11 +97,12 @@ spec fn RoundDraft.can_be_saved(self, diary: Diary, today: Date) -> Bool {
 }
 
 pub fn RoundDraft.save(self, edit diary: Diary, today: Date) -> Round {
+  spec meant = @opponent_in(old diary)
   claim succeeds == @can_be_saved(old diary, today)
   claim if fails { identical(diary, old diary) } else { diary.rounds.has(result) }
   claim if succeeds { @day == result.day and @outcome == result.outcome }
   claim if succeeds {
-    result.opponent == (if result.outcome == :bye { "" } else { unicode.trim(@opponent) })
+    result.opponent == (if result.outcome == :bye { "" } else { meant })
       and result.stage == @stage
       and result.tournament == unicode.trim(@tournament)
       and result.notes == unicode.trim(@notes)
@@ -127,7 +134,7 @@ pub fn RoundDraft.save(self, edit diary: Diary, today: Date) -> Round {
   // No starting level changes but the opponent's, at a first meeting, to the one that the form
   // shows.
   claim diary.levels.ours == old diary.levels.ours
-  claim if @level(old diary) == (old diary).levels.of_opponent(@opponent) {
+  claim if @level(old diary) == (old diary).levels.of_opponent(meant) {
     identical(diary.levels, old diary.levels)
   }
 
@@ -136,7 +143,7 @@ pub fn RoundDraft.save(self, edit diary: Diary, today: Date) -> Round {
       diary.levels.of_opponent(name)
         == if result.outcome.is_debated
             and @is_first_meeting(old diary)
-            and is_same_name(name, @opponent) {
+            and is_same_name(name, meant) {
               @level(old diary)
             } else {
               (old diary).levels.of_opponent(name)
@@ -166,21 +173,33 @@ pub fn RoundDraft.save(self, edit diary: Diary, today: Date) -> Round {
   if outcome.is_debated and @side is none { fail Problem.no_side }
   if outcome.is_debated and @met.any(met => met.is_stale(diary)) { fail Problem.stale_argument }
 
+  (opponent, level, is_first) = (@opponent_in(diary), @level(diary), @is_first_meeting(diary))
+  prove opponent == meant
+  prove is_first == @is_first_meeting(old diary)
+  prove level == @level(old diary)
   var round = Round {
     id: @original?.id else diary.new_id(),
     day,
     tournament: unicode.trim(@tournament),
     stage: @stage,
-    opponent: if outcome == :bye { "" } else { unicode.trim(@opponent) },
+    opponent: if outcome == :bye { "" } else { opponent },
     side: @side else :pro,
     outcome,
     notes: unicode.trim(@notes),
   }
 
   if outcome.is_debated {
-    level = @level(diary)
-    if @is_first_meeting(diary) and level != diary.levels.of_opponent(@opponent) {
-      diary.set_opponent_level(@opponent, level)
+    if is_first and level != diary.levels.of_opponent(opponent) {
+      diary.set_opponent_level(opponent, level)
+    }
+
+    prove every name: Text {
+      diary.levels.of_opponent(name)
+        == if is_first and is_same_name(name, opponent) {
+          level
+        } else {
+          (old diary).levels.of_opponent(name)
+        }
     }
 
     (round.argument_ids, round.answer_ids) = register(@met, edit diary)

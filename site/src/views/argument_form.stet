@@ -11,7 +11,7 @@ pub view ArgumentForm(existing: Argument?, on.close) {
   var was_sent = false
   live is_blank = unicode.trim(@title).is_empty()
   live is_gone = existing is some(argument) and store.diary.argument(argument.id) is none
-  live namesake = store.diary.argument_titled(@title)
+  live namesake = store.diary.argument_titled(@title, renamed_id: existing?.id)
   live is_merge = existing is not none and @namesake is not none and @namesake?.id != existing?.id
   live problem: Text? = if @is_gone {
     "This argument was merged or deleted in another tab."

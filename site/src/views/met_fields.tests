@@ -382,3 +382,14 @@ test "one press on Save round says what's missing, while a name is being typed" 
   press(tab, "Save round", each(true, false))
   expect tab.is_visible("Say who you debated.") and chips(tab) == ["Cost", long]
 }
+
+test "a known name is suggested, however its spaces and apostrophes are typed" {
+  var diary = base_diary()
+  _ = diary.find_or_add_argument("Drivers won't switch")
+  tab = open_with(diary, "/")
+  tab.click("Log a round")
+  tab.type("Opponent", "oak  ab")
+  expect offered(tab) == ["Oak AB"]
+  tab.type(field, "won’t  sw")
+  expect offered(tab) == ["Drivers won't switch"]
+}

@@ -1,4 +1,3 @@
-import unicode
 import ../rules/opponent_draft { OpponentDraft, Problem }
 import ../store
 import ./controls { FormSheet }
@@ -42,7 +41,7 @@ pub view OpponentForm(start: OpponentDraft, on.close) {
     <label>"Name" <input value={edit @draft.name}/></label>
     if @merged_level is some(level) {
       <p class="alert warning" role="status">
-        "Your log already has “{unicode.trim(@draft.name)}”. Merging “{start.original}” with them can't be undone. The pair will start as {level.label}."
+        "Your log already has “{@draft.new_name(store.diary)}”. Merging “{start.original}” with them can't be undone. The pair will start as {level.label}."
       </p>
     } else {
       <p class="muted">

@@ -1,7 +1,6 @@
 // A field for several phrases, shown as chips. A line is one phrase, whatever punctuation it has.
 // It stands in for combobox.MultiSelect, which ends an entry at a comma, and borrows its look.
 import browser
-import text_search
 import unicode
 import widgets/combobox
 import ../rules/names { lines_of }
@@ -27,7 +26,7 @@ pub view PhrasesField(
   var was_left = false
   live chips = chosen.filter(it => it != @correcting)
   live search = unicode.trim(@text)
-  live matches = known.filter(it => not @chips.has(it) and text_search.contains(it, @search))
+  live matches = known.filter(it => not @chips.has(it) and names.is_suggested(it, @search))
   live list = combobox.choices(@matches, on.pick: enter([value]))
 
   // Leaving the field ends the entry, but that moves what's below, so it waits for any press.
