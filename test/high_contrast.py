@@ -59,15 +59,18 @@ class Tab:
         reply = self.send("Runtime.evaluate", expression=script, returnByValue=True, awaitPromise=True)
         return sys.exit(f"{script}: {reply}") if "exceptionDetails" in reply else reply["result"].get("value")
 
+    def wait_for(self, script):
+        for _ in range(600):
+            if value := self.run(script):
+                return value
+            time.sleep(0.05)
+        sys.exit(f"This never came true: {script}")
+
     def find(self, selector, text=""):
         """Waits for a match, and returns an expression for each one."""
         found = f"[...document.querySelectorAll({json.dumps(selector)})]"
         found += f".filter(it => it.textContent.trim().startsWith({json.dumps(text)}))"
-        for _ in range(600):
-            if count := self.run(f"{found}.length"):
-                return [f"{found}[{at}]" for at in range(count)]
-            time.sleep(0.05)
-        sys.exit(f"Nothing matches {selector} {text}")
+        return [f"{found}[{at}]" for at in range(self.wait_for(f"{found}.length"))]
 
     def click(self, selector, text=""):
         self.run(f"{self.find(selector, text)[0]}.click()")
@@ -77,20 +80,23 @@ class Tab:
 
     def picture(self, element):
         """The pixels where the element is, once they've stopped changing."""
+        self.run(f"{element}.scrollIntoView({{ block: 'center', behavior: 'instant' }})")
         self.run("Promise.allSettled(document.getAnimations().map(it => it.finished)).then(() => {})")
         box = self.run(f"{element}.getBoundingClientRect().toJSON()")
-        clip = dict(x=box["x"], y=box["y"], width=box["width"], height=box["height"], scale=1)
+        top = box["y"] + self.run("scrollY")
+        clip = dict(x=box["x"], y=top, width=box["width"], height=box["height"], scale=1)
         return self.send("Page.captureScreenshot", clip=clip)["data"]
 
     def shows(self, element):
+        """Whether the element's own background can be told from the page's."""
         drawn = self.picture(element)
-        self.run(f"{element}.style.opacity = 0")
-        hidden = self.picture(element)
-        self.run(f"{element}.style.opacity = ''")
-        return drawn != hidden
+        self.run(f"{element}.style.background = 'Canvas'")
+        blank = self.picture(element)
+        self.run(f"{element}.style.background = ''")
+        return drawn != blank
 
-    def force_colors(self, scheme):
-        features = {"forced-colors": "active", "prefers-color-scheme": scheme, "prefers-reduced-motion": "reduce"}
+    def set_colors(self, scheme, forced="active"):
+        features = {"forced-colors": forced, "prefers-color-scheme": scheme}
         self.send("Emulation.setEmulatedMedia", features=[dict(name=k, value=v) for k, v in features.items()])
 
     def restore(self, path):
@@ -103,6 +109,7 @@ class Tab:
 
 def faults_on_prep(tab):
     tab.click("nav a", "Prep")
+    tab.find(".short-list h2", "Cost")
     bars = tab.find(".short-list .result-bars > span > span")
     shown = sum(tab.shows(bar) for bar in bars)
     if shown != 4:
@@ -113,17 +120,50 @@ def faults_in_form(tab):
     tab.click("button", "Log a round")
     tab.focus("dialog .fields > label input")
     tab.send("Input.insertText", text="Yew")
-    tab.focus("dialog textarea")
-    for chosen, other in [("Lost", "Won"), ("Elite", "Novice"), ("Pro", "Con")]:
-        tab.click(".choice label", other)
-        tab.focus("dialog textarea")
-        unchosen = tab.picture(tab.find(".choice label", chosen)[0])
-        tab.click(".choice label", chosen)
-        tab.focus("dialog textarea")
-        if tab.picture(tab.find(".choice label", chosen)[0]) == unchosen:
-            yield f"{chosen} looks the same whether or not it's chosen"
+    # The result comes last, since a bye or a forfeit hides the other choices.
+    for group in ["level", "side", "outcome"]:
+        labels = tab.find(f".choice label:has([name={group}])")
+        for at, label in enumerate(labels):
+            pictures = set()
+            for picked in [labels[at - 1], label]:
+                tab.run(f"{picked}.click()")
+                tab.focus("dialog textarea")
+                pictures.add(tab.picture(label))
+            if len(pictures) == 1:
+                yield f"{tab.run(f'{label}.textContent')} looks the same whether or not it's chosen"
     tab.click("dialog button", "Cancel")
     tab.click("dialog button", "Discard")
+
+
+# Marks one of each kind of element that has no text, and that the usual colors draw by its background.
+MARK_SHAPES = """{
+  const kinds = new Set()
+  for (const it of document.querySelectorAll("main :is(div, span)")) {
+    const kind = `${it.className} in ${it.closest("li, article, td, figure")?.classList[0] ?? "a table"}`
+    const paint = getComputedStyle(it).background
+    const is_blank = ["none", "var(--card)"].some(blank => {
+      it.style.background = blank
+      return getComputedStyle(it).background == paint
+    })
+    it.style.background = ""
+    if (is_blank || it.textContent || it.offsetWidth < 2 || kinds.has(kind)) continue
+    kinds.add(it.dataset.shape = kind)
+  }
+}"""
+
+
+def faults_in_shapes(tab, scheme):
+    for link, screen in [("nav a", "Prep"), (".rewrite h3 a", ""), ("nav a", "Arguments"), ("nav a", "Ratings")]:
+        heading = tab.run(f"{tab.find('h1')[0]}.textContent")
+        tab.set_colors(scheme, forced="none")
+        tab.click(link, screen)
+        tab.wait_for(f"document.querySelector('h1')?.textContent != {json.dumps(heading)}")
+        tab.find(".result-bars, .track, .dot")
+        tab.run(MARK_SHAPES)
+        tab.set_colors(scheme)
+        for shape in tab.find("[data-shape]"):
+            if not tab.shows(shape):
+                yield f"{screen or 'an argument'} doesn't show {tab.run(f'{shape}.dataset.shape')}"
 
 
 class QuietHandler(http.server.SimpleHTTPRequestHandler):
@@ -144,9 +184,16 @@ def main():
             tab.restore(backup.name)
             faults = []
             for scheme in ["light", "dark"]:
-                tab.force_colors(scheme)
-                for check in [faults_on_prep, faults_in_form]:
-                    faults += [f"In a {scheme} theme, {fault}." for fault in check(tab)]
+                tab.set_colors(scheme)
+                found = [*faults_on_prep(tab), *faults_in_form(tab)]
+                tab.click("nav a", "More")
+                tab.click("button", "Explore a sample season")
+                tab.find(".rewrite")
+                tab.click("nav a", "More")
+                tab.find(".method")
+                found += faults_in_shapes(tab, scheme)
+                tab.click("button", "Back to my diary")
+                faults += [f"In a {scheme} theme, {fault}." for fault in found]
         finally:
             tab.browser.terminate()
             tab.browser.wait()
