@@ -134,6 +134,26 @@ textarea.speech { min-height: 10rem }
 
 .choice label:has(:focus-visible) { outline: 2px solid var(--ring); outline-offset: 2px }
 
+/* A contrast theme takes away every background that isn't in one of its own colors. */
+@media (forced-colors: active) {
+  .choice label:has(:checked) {
+    forced-color-adjust: none;
+    border-color: Highlight;
+    outline-color: CanvasText;
+    background: Highlight;
+    color: HighlightText;
+  }
+
+  .result-bars, .track, .dot {
+    forced-color-adjust: none;
+    --win: CanvasText;
+    --loss: CanvasText;
+    --input: CanvasText;
+    --card: Canvas;
+    --ring: Highlight;
+  }
+}
+
 .answers-used { padding: 0.75rem 1rem 1rem; border-radius: var(--radius); background: var(--muted) }
 .answers-used legend { float: left; margin: 0 }
 
