@@ -1,5 +1,6 @@
 import test_tabs { BrowserTab, css, open_tab }
-import ./setup { open_with, small_season, table_rows }
+import ../rules/round { Round }
+import ./setup { base_diary, open_with, small_season, table_rows }
 
 with test_tabs
 
@@ -63,4 +64,22 @@ test "from a tablet up, however it's sorted, no exchange takes over two lines an
       expect (heading, width, is_roomy, scrolls) == (heading, width, true, false)
     }
   }
+}
+
+// The buttons of all four rounds are in the window, and nothing in the log is cut off or scrolls.
+fn expect_log_fits(tab: BrowserTab, width: Int) {
+  tab.resize(width, 1100)
+  buttons = tab.bounding_boxes(css(".round-log .row-buttons button"))
+  in_view = buttons.count(button => button.x + button.width <= F64(width))
+  is_cut = tab.overflows_horizontally(css("html, :has(> table), td, td div"))
+  expect (width, in_view, is_cut) == (width, 8, false)
+}
+
+test "a long link in a note leaves every row's buttons in view" {
+  link = "https://docs.example.org/document/d/1aB3dE5fG7hJ9kL2mN4pQ6rS8tU0vW1xY3zA5bC7dE9f/edit"
+  var diary = base_diary()
+  diary.put_round(Round { ..diary.rounds[3], notes: link })
+  tab = open_with(diary, "/#rounds")
+  for width in [820, 1024] { expect_log_fits(tab, width) }
+  expect tab.is_visible(link)
 }
