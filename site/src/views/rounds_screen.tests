@@ -83,3 +83,29 @@ test "a long link in a note leaves every row's buttons in view" {
   for width in [820, 1024] { expect_log_fits(tab, width) }
   expect tab.is_visible(link)
 }
+
+type Part = tournament | opponent | argument | answer | notes
+
+test "however long a word is in any part of a round, or in all of them, the log fits" {
+  set_time_limit(120s)
+  parts: List<Part> = each([:tournament], [:opponent], [:argument], [:answer], [:notes], Part.all)
+  word = "W".repeat(200)
+  var diary = base_diary()
+  var round = Round { ..diary.rounds[3], answer_ids: [2] }
+  for part in parts {
+    match part {
+      :tournament => round.tournament = word
+      :opponent => round.opponent = word
+      :argument => _ = diary.rename_argument(1, word)
+      :answer => diary.rename_answer(2, word)
+      :notes => round.notes = word
+    }
+  }
+
+  diary.put_round(round)
+  tab = open_with(diary, "/")
+  for screen in ["rounds", "arguments/1"] {
+    tab.visit("/#{screen}")
+    for width in [360, 640, 768, 769, 820, 1024, 1088, 1280] { expect_log_fits(tab, width) }
+  }
+}
