@@ -44,7 +44,10 @@ h3 { font-size: 1.2rem }
     white-space: normal;
   }
 
-  .round-log td.wrap { width: 32%; min-width: 0 }
+  .round-log td.wrap { width: 32%; min-width: 0; overflow-wrap: anywhere }
+
+  /* A name widens its column only so far, and then a word in it is broken. */
+  .round-log td:not(.wrap) > div { max-width: min(14vw, 16rem); overflow-wrap: break-word }
 }
 
 /* On a tablet, the short columns give their spare room to the arguments. They keep none for a sort

@@ -102,10 +102,14 @@ test "however long a word is in any part of a round, or in all of them, the log 
     }
   }
 
+  // A forfeit and a sort arrow each widen a column. A forfeit isn't on an argument's screen.
   diary.put_round(round)
-  tab = open_with(diary, "/")
-  for screen in ["rounds", "arguments/1"] {
-    tab.visit("/#{screen}")
-    for width in [360, 640, 768, 769, 820, 1024, 1088, 1280] { expect_log_fits(tab, width) }
+  screen = each("rounds", "arguments/1")
+  if screen == "rounds" {
+    diary.put_round(Round { ..diary.rounds[0], outcome: :they_forfeited })
   }
+
+  tab = open_with(diary, "/#{screen}")
+  tab.click(css(".round-log th button", text: "Chance"))
+  for width in [360, 640, 768, 769, 820, 1024, 1088, 1280, 2560] { expect_log_fits(tab, width) }
 }
