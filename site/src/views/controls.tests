@@ -287,3 +287,21 @@ test "a form saves after an erase that the browser had no room to count" {
   tab.press_in("Save round", "enter")
   expect saved(tab)?.rounds.last()?.notes == "Ours"
 }
+
+// The pointer can only be put on a message that nothing covers.
+fn expect_on_top(tab: BrowserTab, message: Str) {
+  expect tab.point_at(css(".toast", showing: message), 20.0, 20.0) succeeds
+}
+
+test "on a phone, the message that can be read over a form is the newer one" {
+  tab = open_tab("/#rounds")
+  tab.resize(390, 800)
+  for (result, opponent) in [("Lost", "Oak"), ("Won", "Elm")] {
+    fill_in(tab, result, opponent)
+    tab.click("Save round")
+  }
+
+  tab.click("Log a round")
+  expect tab.count(css(".toast")) == 2
+  expect_on_top(tab, "Saved. Your chance was 49%, and the round moved your rating by +17.")
+}
