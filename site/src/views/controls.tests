@@ -3,7 +3,8 @@ import test_tabs { BrowserTab, css, open_tab, role }
 import ../rules/diary { Diary }
 import ../rules/fixtures { in_2026, round_on }
 import ./setup {
-  add_topic, base_diary, erase_everything, fill_in, meet, open_with, restore, saved, small_season,
+  add_topic, base_diary, choose_file, erase_everything, fill_in, meet, open_with, restore, saved,
+  small_season,
 }
 
 with test_tabs
@@ -304,4 +305,38 @@ test "on a phone, the message that can be read over a form is the newer one" {
   tab.click("Log a round")
   expect tab.count(css(".toast")) == 2
   expect_on_top(tab, "Saved. Your chance was 49%, and the round moved your rating by +17.")
+}
+
+test "whatever messages are piled up, the newest is on top, and then the one before it" {
+  set_time_limit(120s)
+  tab = open_with(small_season(), "/#rounds")
+  tab.resize(each(390, 1000), 800)
+  var messages = List<Text>()
+  for step in each(["2", "save", "3"], ["refuse", "2", "save"], ["save", "3", "2", "refuse"]) {
+    match step {
+      "save" => {
+        for button in ["Log a round", "Bye", "Save round"] {
+          tab.press_in(button, if button == "Bye" { "space" } else { "enter" })
+        }
+
+        messages.push("Saved.")
+      }
+      "refuse" => {
+        tab.visit("/#more")
+        choose_file(tab, "my essay")
+        tab.visit("/#rounds")
+        messages.push("That file couldn't be read")
+      }
+      day => {
+        tab.press_in("Delete Round 1 of Mar {day}, 2025", "enter")
+        messages.push("Deleted Round 1 of Mar {day},")
+      }
+    }
+  }
+
+  tab.press_in("Log a round", "enter")
+  for message in reverse messages {
+    expect_on_top(tab, message)
+    tab.click(css(".toast:first-child [aria-label=Dismiss]"))
+  }
 }
