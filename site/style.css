@@ -84,7 +84,8 @@ dialog.form-sheet { width: min(38rem, 100vw); max-width: 100vw; padding: 0; over
   @media (width < 72rem) {
     .toasts { --toasts-inset: 0.25rem 0.5rem auto auto; display: grid; align-items: stretch }
     .toast { grid-area: 1 / 1; margin: 0 }
-    .toast:focus-within { z-index: 1 }
+    .toast:first-child { z-index: 1 } /* It's the newest. */
+    .toast:focus-within { z-index: 2 }
   }
 }
 
