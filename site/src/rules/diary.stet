@@ -87,10 +87,12 @@ pub fn Diary.opponent_named(self, typed: Str, is_renamed: fn(Round) -> Bool) -> 
     any round in @rounds { round.opponent == result and look_alike(result, typed) }
   }
 
-  name = unicode.trim(typed)
-  if @rounds.any(round => is_same_name(round.opponent, typed)) { return name }
-  alike = @rounds.filter(round => not is_renamed(round) and look_alike(round.opponent, typed))
-  alike.min_by(round => (not round.outcome.is_debated, round.order()))?.opponent else name
+  // A form asks this at every key, so the log is only gone through once.
+  (name, wanted) = (unicode.trim(typed), look(typed))
+  alike = @rounds.filter(round => look(round.opponent) == wanted)
+  if alike.any(round => is_same_name(round.opponent, typed)) { return name }
+  others = alike.filter(round => not is_renamed(round))
+  others.min_by(round => (not round.outcome.is_debated, round.order()))?.opponent else name
 }
 
 // The log and the round's form show an answer under its argument, so the round has to name both.

@@ -6,11 +6,9 @@ pub fn is_same_name(a: Str, b: Str) -> Bool { unicode.name_key(a) == unicode.nam
 
 // Whether they differ only in those ways, or in their spacing, or in whether their quotation marks
 // are curly. An older diary may have two such names, so this is only for matching what's typed.
-pub fn look_alike(a: Str, b: Str) -> Bool {
-  plain(unicode.name_key(a)) == plain(unicode.name_key(b))
-}
+pub fn look_alike(a: Str, b: Str) -> Bool { look(a) == look(b) }
 
-pub spec fn look(name: Str) -> Text { plain(unicode.name_key(name)) }
+pub fn look(name: Str) -> Text { plain(unicode.name_key(name)) }
 
 pub fn is_suggested(name: Str, typed: Str) -> Bool {
   text_search.contains(plain(name), plain(typed))

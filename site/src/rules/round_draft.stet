@@ -72,11 +72,11 @@ fn RoundDraft.opponent_in(self, diary: Diary) -> Text {
 
 // A first impression is only asked for, and only saved, while this is true.
 pub fn RoundDraft.is_first_meeting(self, diary: Diary) -> Bool {
-  opponent = @opponent_in(diary)
+  key = unicode.name_key(@opponent_in(diary))
   not diary.rounds.any(round => {
     round.id != @original?.id
       and round.outcome.is_debated
-      and is_same_name(round.opponent, opponent)
+      and unicode.name_key(round.opponent) == key
   })
 }
 
