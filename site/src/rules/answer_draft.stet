@@ -213,6 +213,8 @@ pub fn AnswerDraft.save(self, edit diary: Diary) {
   if original is some(answer) {
     diary.rename_answer(answer.id, @title)
     diary.change_wording(answer.id, it => it = changed)
+
+    // No other answer's title has changed.
     prove diary.answers.size == old diary.answers.size and every at, now in diary.answers {
       was = (old diary.answers)[at]
       now.id == was.id

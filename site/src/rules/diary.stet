@@ -426,6 +426,7 @@ fn named_apart(answers: [Answer], from: Int, into: Int) -> List<Answer> {
 
   var named: List<Answer> = copy answers
   for at, answer in answers {
+    // The answers before this one are named apart, and the rest are untouched.
     invariant named.size == answers.size and every i, was in answers {
       named[i] == Answer { ..was, title: named[i].title }
         and if i < at { is_named_apart(i, answers, named, from, into) } else { named[i] == was }

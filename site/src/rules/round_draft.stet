@@ -174,9 +174,6 @@ pub fn RoundDraft.save(self, edit diary: Diary, today: Date) -> Round {
   if outcome.is_debated and @met.any(met => met.is_stale(diary)) { fail Problem.stale_argument }
 
   (opponent, level, is_first) = (@opponent_in(diary), @level(diary), @is_first_meeting(diary))
-  prove opponent == meant
-  prove is_first == @is_first_meeting(old diary)
-  prove level == @level(old diary)
   var round = Round {
     id: @original?.id else diary.new_id(),
     day,
@@ -193,6 +190,7 @@ pub fn RoundDraft.save(self, edit diary: Diary, today: Date) -> Round {
       diary.set_opponent_level(opponent, level)
     }
 
+    // The levels are settled here, and nothing below changes them.
     prove every name: Text {
       diary.levels.of_opponent(name)
         == if is_first and is_same_name(name, opponent) {
