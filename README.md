@@ -6,8 +6,10 @@ It's written in Stet. Stet's pages are experimental, and this one has been tried
 
     stet run --watch    # serves it at http://127.0.0.1:8080
     stet prove          # proves the claims
-    stet test           # runs the tests
+    stet test           # runs the tests, and with --scripts the one in test/ (it needs Python)
     stet release        # writes the site to site/dist, to serve from any folder
+
+Copies of the page on one site share one diary, even in different folders. So in one browser, erasing or restoring in one copy does the same to the others.
 
 ## Using it
 
@@ -25,25 +27,25 @@ If the saved diary can't be read, the page says so, and offers its text for down
 
 **Restore** refuses a backup, and says why, if it has two arguments of one name, a topic that the topic's form would refuse, or ids so large that they might run out (over 2^62). A round that names an answer without its argument is restored as having met that argument. A diary that's already saved in the browser opens as it is.
 
-No message covers the buttons of an open form. Messages move beside the form, or in a narrow window to its title bar, with the newest on top.
+No message covers the buttons of an open form. Messages move beside the form, or in a narrow window to its title bar, with the newest on top. A warning that your changes couldn't be saved stays above them.
 
-A form that was open when another tab restored or erased its diary saves nothing. It says so, and keeps its text for you to copy. A deletion that was waiting for your yes is called off too.
+A form that was open when another tab restored or erased its diary saves nothing. It says so, and keeps its text for you to copy, though the answers that it offers to tick are then the new diary's. A deletion that was waiting for your yes is called off too.
 
-With two tabs open, a round's form refuses to save if the other tab has changed that round, or has renamed, merged or deleted one of its arguments, and it says what to do. An argument's form refuses if the other tab has merged or deleted it. If you undo a round's deletion after the other tab has merged its argument away, the round counts for the merged argument only if it names that argument or used one of its answers, so the page asks you to check it. Undo is withdrawn once any tab erases or restores the diary. Nothing is deleted if another tab changes an argument or an answer while the page is asking you to confirm.
+With two tabs open, a round's form refuses to save if the other tab has changed that round, or has renamed, merged or deleted one of its arguments, and it says what to do. An argument's form refuses if the other tab has merged or deleted it. If you undo a round's deletion after the other tab has merged its argument away, the round counts for the merged argument only if it names that argument or used one of its answers, so the page asks you to check it. Undo is withdrawn once any tab erases or restores the diary. Merging two arguments withdraws it in that tab, even for a round that met neither. Nothing is deleted if another tab changes an argument or an answer while the page is asking you to confirm.
 
 ### Names that look alike
 
-A pair, an argument or an answer that you type is a known one if it differs only in capitals, in a run of spaces of any kind for one space, or in a curly apostrophe or quotation mark for a straight one. It takes the known one's spacing and marks. Other punctuation counts, so "wont" isn't "won't". Topics and tournaments are matched by capitals alone.
+A pair, an argument or an answer that you type is a known one if it differs only in capitals, in a run of spaces of any kind for one space, or in a curly apostrophe or quotation mark for a straight one. It takes the known one's spacing and marks. Other punctuation counts, so "wont" isn't "won't". None of this applies to topics and tournaments, where only capitals are ignored.
 
 An older diary or backup may have two names that look alike, and keeps both until you merge them. A name that's typed just like one of them, capitals aside, means that one. **If it's typed like neither, it means the older:** the argument or answer that was added first, or the pair that you debated first. Whatever you're renaming is left out of that choice, so a name can be respelled.
 
 ### Renaming or merging a pair
 
-**Rename or merge**, on Ratings, gives a new name to every entry in the log that has the old one, in every topic, forfeits included. The pair keeps its starting level, and a change of capitals is a rename too. The old name is forgotten, so a later round against it is a first meeting, and the form offers Average.
+**Rename or merge**, on Ratings, gives a new name to every entry in the log that has the old one, in every topic, forfeits included. The pair keeps its starting level, and a change of capitals is a rename too. The old name is forgotten, so a later round against it is a first meeting, and a new round's form offers Average. Editing a round to a name that's new, or forgotten, offers the round's present level.
 
 If the log already has the new name, the two are merged, and all their entries take the name as it's typed, with the log's spacing and quotation marks. The pair starts from the level of whichever name was debated first. The form says which level that is, and warns that a merge can't be undone.
 
-A blank name is refused. So is any name, if another tab has renamed or merged the pair since the form opened, or the log no longer has them. Nothing changes then. A round that comes back with Undo has the name that it was deleted with, so if that name has been in a rename or a merge meanwhile, the page asks you to check it.
+A blank name is refused. So is any name, if another tab has renamed or merged the pair since the form opened, or the log no longer has them. Nothing changes then. A round that comes back with Undo has the name that it was deleted with, so if that name has been in a rename or a merge meanwhile, the page asks you to check it. That warning can miss a rename, such as one that was renamed back, or whose other rounds have since been deleted.
 
 ### Topics
 
@@ -63,7 +65,7 @@ Whatever is chosen, an argument's screen gives its record in each topic that it 
 
 - **What is a "stronger" opponent?** One with a higher rating going into the round, which the log shows.
 - **What was "expected"?** Ratings run from round to round by Elo's system. But a round's chance is measured from your *average* rating for the season. Measured from your rating on the day, a loss to a strong pair at your peak could outweigh a loss to a weak pair in a slump, which the brief forbids. The price is that past chances shift as you log more.
-- **Can losing to a stronger pair raise an argument's total?** Yes, though usually only slightly. Ratings and chances are kept to a millionth and only rounded to be shown, so totals move steadily, and shown figures may not add up exactly. But a loss to a stronger pair lowers your average less, and every chance moves with that average. So an argument that's met in nearly every round of a long season can still rise: after 100 straight losses to it, changing the first pair from Strong to Elite takes it from 13.06 to 13.12 wins short. One that's met in only two rounds in five can rise by a hundredth or two in a lopsided season, where you lose or win about four rounds in five whoever you meet. That's in about one such correction in 3,000: ranking.tests has a 5–55 season that goes from 4.76 to 4.77. Both are accepted limits. It can rise further when you mark a pair stronger whom you've met several times, since your wins over them then raise your average. REVIEWS.md has a case that goes from 0.41 to 0.56, and so onto the short list.
+- **Can losing to a stronger pair raise an argument's total?** Yes, though usually only slightly. Ratings and chances are kept to a millionth and only rounded to be shown, so totals move steadily, and shown figures may not add up exactly. But a loss to a stronger pair lowers your average less, and every chance moves with that average. So an argument that's met in nearly every round of a long season can still rise: after 100 straight losses to it, changing the first pair from Strong to Elite takes it from 13.06 to 13.12 wins short. One that's met in only two rounds in five can rise by a hundredth or two in a lopsided season, where you lose or win about four rounds in five whoever you meet. That's in about one such correction in 3,000: ranking.tests has a 5–55 season that goes from 4.76 to 4.77. It can rise further when you mark a pair stronger whom you've also beaten, since your wins over them then raise your average. REVIEWS.md has a case that goes from 0.41 to 0.56, and so onto the short list. All three are accepted limits.
 - **What if an answer is rewritten on the day of a round?** A day has one version. If today already has a logged round that used the answer, the rewrite starts tomorrow. You can pick another day, and the form says how many rounds that would move.
 - **When is a rewrite better?** When it gains at least a tenth of a win per round against expectation, with three rounds on each side. If that puts a version ahead without a win, or behind without a loss, the draw is too uneven to tell.
 - **What if you've simply got better?** A version's *other rounds* are the debates that didn't use the answer, on any day that the version was in use. If a rewrite is better or worse, each version has three other rounds, and those moved the same way by at least half as much per round, it's "Better, but so were your other rounds" or "Worse, but so were your other rounds". Their wins and losses are shown with it. They're measured against expectation too, so a harder draw can make them better with no more wins.
@@ -109,7 +111,7 @@ The rules are:
     - A renamed pair keeps its level. A merged one gets that of the name that was debated first, whatever byes and forfeits the log has. (diary.stet, renaming.stet)
     - The form works out a warning exactly when saving would merge, and the pair gets the level in that warning.
     - The form refuses only a blank name, or a pair that it finds has gone or been renamed, and then nothing changes. Noticing that the pair has gone or been renamed is only tested. (opponent_draft.stet)
-16. **Typing a known name with other spacing or quotation marks never makes a second pair, argument or answer.** If two look alike once a round, a pair's name, an argument or an answer is saved, each had that look before. Looking a name up gives one that it's typed just like, if there is one. Which characters look alike is only tested, as is that a name typed like neither of two means the older. (names.stet, diary.stet, and the three drafts)
+16. **Typing a known name with other spacing or quotation marks never makes a second pair, argument or answer.** Two names look alike after a form is saved only if both were there before, in some such spelling. Looking a name up gives the one that it's typed just like, if there is one, and that the forms use that one is only tested. Undo isn't covered: a round comes back in its own spelling, even if you've typed its opponent another way since. Which characters look alike is only tested, as is that a name typed like neither of two means the older. (names.stet, diary.stet, and the three drafts)
 
 It's also proved that the ranking has every argument once, costliest first. You've met each argument on the short list at least three times, and won less than expected against it. One version is never said to beat another unless it has won a round and the other has lost one. In app.stet, it's proved that Erase and Restore replace the diary, or erase an unreadable one, only after a yes.
 
@@ -122,9 +124,9 @@ These are only tested:
 - Which names count as the same, which number a merged answer gets, whether a round is a first meeting, and which level the round form offers.
 - The rest of the verdict on a rewrite, including how it weighs the other rounds. Also the short list's half a win and its leaving out what's set aside, an argument's status, and the suggested next step.
 - Which topic a tab has chosen and when that lapses, that each screen goes by the choice, that deleting a topic asks first, and the round form's topic, suggestions and message.
-- That what's typed and clicked reaches the form, each argument under its whole name, and that each button calls the right rule.
+- That what's typed and clicked reaches the form, each argument under its whole name and each press at the first try, and that each button calls the right rule.
 - When an answer's form is accepted, deleting an argument or a whole answer, the browser's storage, writing and reading a backup's file, rescuing an unreadable diary, Undo's warnings, and two tabs at once.
-- Everything that's drawn. Page tests read back the figures, lists, bars and chart. They also measure that nothing covers a form's buttons, and that the log fits a tablet.
+- Everything that's drawn. Page tests read back the figures, lists, bars and chart. They also measure that nothing covers a form's buttons, that the newest message is on top, and that the log's buttons stay in view however long a word is. test/high_contrast.py checks that choices, bars and dots show in a contrast theme. Touch and contrast themes are emulated, and haven't been tried on real devices.
 
 ## The code
 

@@ -1,5 +1,7 @@
 # Reviews
 
+These describe the page as it was. Since then, the first review's bug 1 has been fixed, and so have the second's three bugs and its names that look the same. The owner has let the rest stand.
+
 ## 2027-01-08, after "Rename or merge" for pairs
 
 I drove the built page in Chromium, at desktop and phone widths. "The base diary" is TICKET.md's.
