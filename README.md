@@ -27,7 +27,7 @@ If the saved diary can't be read, the page says so, and offers its text for down
 
 **Restore** refuses a backup, and says why, if it has two arguments of one name, a topic that the topic's form would refuse, or ids so large that they might run out (over 2^62). A round that names an answer without its argument is restored as having met that argument. A diary that's already saved in the browser opens as it is.
 
-No message covers the buttons of an open form. Messages move beside the form, or in a narrow window to its title bar, with the newest on top. A warning that your changes couldn't be saved stays above them.
+No message covers the buttons of an open form. Messages move beside the form, or in a narrow window to its title bar, with the newest on top.
 
 A form that was open when another tab restored or erased its diary saves nothing. It says so, and keeps its text for you to copy, though the answers that it offers to tick are then the new diary's. A deletion that was waiting for your yes is called off too.
 
@@ -35,7 +35,7 @@ With two tabs open, a round's form refuses to save if the other tab has changed 
 
 ### Names that look alike
 
-A pair, an argument or an answer that you type is a known one if it differs only in capitals, in a run of spaces of any kind for one space, or in a curly apostrophe or quotation mark for a straight one. It takes the known one's spacing and marks. Other punctuation counts, so "wont" isn't "won't". None of this applies to topics and tournaments, where only capitals are ignored.
+A pair, an argument or an answer that you type is a known one if it differs only in capitals, in a run of spaces of any kind for one space, or in a curly apostrophe or quotation mark for a straight one. It takes the known one's spacing and marks. A name that only a forfeit has is known too. Other punctuation counts, so "wont" isn't "won't". None of this applies to topics and tournaments, where only capitals are ignored.
 
 An older diary or backup may have two names that look alike, and keeps both until you merge them. A name that's typed just like one of them, capitals aside, means that one. **If it's typed like neither, it means the older:** the argument or answer that was added first, or the pair that you debated first. Whatever you're renaming is left out of that choice, so a name can be respelled.
 
