@@ -238,6 +238,11 @@ pub fn Diary.has_renamed(self, pair: Str, earlier: [Round]) -> Bool {
 pub fn Diary.put_round(edit self, round: Round) {
   claim @rounds.has(round)
   claim every i, other in old @rounds { other.id == round.id or @rounds[i] == other }
+  claim if (old @rounds).any(other => other.id == round.id) {
+    @rounds == (old @rounds).map(other => if other.id == round.id { round } else { other })
+  } else {
+    @rounds == old @rounds + [round]
+  }
 
   @next_id = max(@next_id, round.id + 1)
   match @rounds.find_where(other => other.id == round.id) {

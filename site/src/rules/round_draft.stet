@@ -203,6 +203,8 @@ pub fn RoundDraft.save(self, edit diary: Diary, today: Date) -> Round {
     (round.argument_ids, round.answer_ids) = register(@met, edit diary)
   }
 
+  // Only the round that's being edited has this id.
+  prove every other in old diary.rounds { (other.id == round.id) == (other == @original) }
   diary.put_round(round)
   round
 }
