@@ -29,7 +29,7 @@ If the saved diary can't be read, the page says so, and offers its text for down
 
 No message covers the buttons of an open form. Messages move beside the form, or in a narrow window to its title bar, with the newest on top.
 
-A form that was open when another tab restored or erased its diary saves nothing. It says so, and keeps its text for you to copy, though the answers that it offers to tick are then the new diary's. A deletion that was waiting for your yes is called off too.
+A form that was open when another tab restored or erased its diary saves nothing. It says so, and keeps its text for you to copy, though the answers that it offers to tick are then the new diary's. A deletion that was waiting for your yes is called off too. But a yes to "Erase" or "Replace" still goes through after another tab's restore.
 
 With two tabs open, a round's form refuses to save if the other tab has changed that round, or has renamed, merged or deleted one of its arguments, and it says what to do. An argument's form refuses if the other tab has merged or deleted it. If you undo a round's deletion after the other tab has merged its argument away, the round counts for the merged argument only if it names that argument or used one of its answers, so the page asks you to check it. Undo is withdrawn once any tab erases or restores the diary. Merging two arguments withdraws it in that tab, even for a round that met neither. Nothing is deleted if another tab changes an argument or an answer while the page is asking you to confirm.
 
@@ -65,7 +65,7 @@ Whatever is chosen, an argument's screen gives its record in each topic that it 
 
 - **What is a "stronger" opponent?** One with a higher rating going into the round, which the log shows.
 - **What was "expected"?** Ratings run from round to round by Elo's system. But a round's chance is measured from your *average* rating for the season. Measured from your rating on the day, a loss to a strong pair at your peak could outweigh a loss to a weak pair in a slump, which the brief forbids. The price is that past chances shift as you log more.
-- **Can losing to a stronger pair raise an argument's total?** Yes, though usually only slightly. Ratings and chances are kept to a millionth and only rounded to be shown, so totals move steadily, and shown figures may not add up exactly. But a loss to a stronger pair lowers your average less, and every chance moves with that average. So an argument that's met in nearly every round of a long season can still rise: after 100 straight losses to it, changing the first pair from Strong to Elite takes it from 13.06 to 13.12 wins short. One that's met in only two rounds in five can rise by a hundredth or two in a lopsided season, where you lose or win about four rounds in five whoever you meet. That's in about one such correction in 3,000: ranking.tests has a 5–55 season that goes from 4.76 to 4.77. It can rise further when you mark a pair stronger whom you've also beaten, since your wins over them then raise your average. REVIEWS.md has a case that goes from 0.41 to 0.56, and so onto the short list. All three are accepted limits.
+- **Can losing to a stronger pair raise an argument's total?** Yes, though usually only slightly. Ratings and chances are kept to a millionth and only rounded to be shown, so totals move steadily, and shown figures may not add up exactly. But a loss to a stronger pair lowers your average less, and every chance moves with that average. So an argument that's met in nearly every round of a long season can still rise: after 100 straight losses to it, changing the first pair from Strong to Elite takes it from 13.06 to 13.12 wins short. One that's met in only two rounds in five can rise by a hundredth or two in a lopsided season, where you lose or win about four rounds in five whoever you meet. That's in about one such correction in 3,000: ranking.tests has a 5–55 season that goes from 4.76 to 4.77. It can rise further when you mark a pair stronger whom you've also beaten, since your wins over them then raise your average. In one 16-round season it goes from 0.41 to 0.56, and so onto the short list. All three are accepted limits.
 - **What if an answer is rewritten on the day of a round?** A day has one version. If today already has a logged round that used the answer, the rewrite starts tomorrow. You can pick another day, and the form says how many rounds that would move.
 - **When is a rewrite better?** When it gains at least a tenth of a win per round against expectation, with three rounds on each side. If that puts a version ahead without a win, or behind without a loss, the draw is too uneven to tell.
 - **What if you've simply got better?** A version's *other rounds* are the debates that didn't use the answer, on any day that the version was in use. If a rewrite is better or worse, each version has three other rounds, and those moved the same way by at least half as much per round, it's "Better, but so were your other rounds" or "Worse, but so were your other rounds". Their wins and losses are shown with it. They're measured against expectation too, so a harder draw can make them better with no more wins.
