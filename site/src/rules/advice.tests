@@ -1,4 +1,4 @@
-import ./fixtures { argument, march, round_on }
+import ./fixtures { argument, march, outcomes, round_on }
 import ./ratings { Levels }
 import ./round { Round }
 import ./wording { Wording }
@@ -6,11 +6,9 @@ import ./wording { Wording }
 // `results` has a letter for each day from March 1. W and L used the answer, and l didn't.
 fn advice_after(results: Str, answers: [Answer], period: Period = periods.whole_season) -> Advice {
   var rounds = List<Round>()
-  for i, letter in results.bytes {
-    used: List<Int> = if letter == 'l' { [] } else { [2] }
-    rounds.push(
-      round_on(i + 1, "Pair {i}", if letter == 'W' { :won } else { :lost }, met: [1], used: used)
-    )
+  for i, outcome in outcomes(results) {
+    used: List<Int> = if results[i] == 'l' { [] } else { [2] }
+    rounds.push(round_on(i + 1, "Pair {i}", outcome, met: [1], used: used))
   }
 
   season = Season(rounds, Levels {}).during(period)

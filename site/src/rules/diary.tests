@@ -15,7 +15,7 @@ import ./versions
 // With so few names, steps often meet.
 type Name = cost | safety | jobs
 type Change = nothing | rename(Name, Name) | delete_argument(Name) | delete_answer(Name)
-type Job = log(Name, Name) | edit_unchanged(u8) | delete_and_undo(u8)
+type Job = enter_round(Name, Name) | edit_unchanged(u8) | delete_and_undo(u8)
 
 // One tab begins the job, another makes the change, and then the first finishes.
 type Steps = List<(Job, Change)> where it.size <= 16
@@ -51,7 +51,7 @@ fn records(diary: Diary) -> List<Record> {
     + diary.answers.flat_map(answer => versions.of_answer(answer, season)).map(it => it.record())
 }
 
-fn log(titles: [Text], meanwhile: Change, edit diary: Diary) {
+fn enter_round(titles: [Text], meanwhile: Change, edit diary: Diary) {
   draft = filled_in(titles, diary)
   entered = diary.arguments.filter(argument => titles.has(argument.title))
   make(meanwhile, edit diary)
@@ -85,10 +85,10 @@ test "whatever another tab does meanwhile, a round counts for just what the log 
   steps: Steps,
 ) {
   var diary = Diary()
-  log(["cost", "safety"], :nothing, edit diary)
+  enter_round(["cost", "safety"], :nothing, edit diary)
   for (job, meanwhile) in steps {
     match job {
-      :log(first, second) => log([first.name, second.name], meanwhile, edit diary)
+      :enter_round(first, second) => enter_round([first.name, second.name], meanwhile, edit diary)
       :edit_unchanged(pick) => edit_unchanged(picked(pick, diary), meanwhile, edit diary)
       :delete_and_undo(pick) => {
         round = picked(pick, diary)
@@ -220,7 +220,7 @@ test "wherever and however a name is typed, no pair, argument or answer has it t
   typings: Typings,
 ) {
   var diary = Diary()
-  log(["cost", "safety"], :nothing, edit diary)
+  enter_round(["cost", "safety"], :nothing, edit diary)
   for (typing, pick, name, another) in typings {
     type_in(typing, pick, spelled(name), spelled(another), edit diary)
     pairs = opponents.of_season(Season(diary.rounds, diary.levels))

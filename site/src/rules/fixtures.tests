@@ -1,4 +1,6 @@
+// The days and rounds that tests are made of.
 import time { Date }
+import ./diary { Diary }
 import ./playbook { Argument }
 import ./round { Outcome, Round }
 
@@ -17,6 +19,32 @@ pub fn round_on(
   used: List<Int> = [],
 ) -> Round {
   Round { id: day, day: march(day), opponent, outcome, argument_ids: met, answer_ids: used }
+}
+
+// Adds a round on any day, with a new id. Unless it's told otherwise, the round is against a new,
+// Average pair, and met argument 1.
+pub fn add_round(
+  edit diary: Diary,
+  day: Date,
+  outcome: Outcome,
+  against: Text? = none,
+  met: List<Int> = [1],
+  used: List<Int> = [],
+) {
+  id = diary.new_id()
+  round = round_on(1, against else "Pair {id}", outcome, met: met, used: used)
+  diary.put_round(Round { ..round, id, day })
+}
+
+// Each letter, capital or small, is a result: won, lost, a bye or a forfeit.
+pub fn outcomes(results: Str) -> List<Outcome> {
+  results.upper_ascii().bytes.map(letter => match letter {
+    'W' => Outcome.won
+    'L' => Outcome.lost
+    'B' => Outcome.bye
+    'F' => Outcome.they_forfeited
+    else => panic("no result has that letter")
+  })
 }
 
 pub fn argument(id: Int, title: Str) -> Argument { Argument { id, title } }

@@ -1,8 +1,8 @@
 import random
 import ./elo { Level }
-import ./fixtures { argument, round_on }
+import ./fixtures { argument, outcomes, round_on }
 import ./ratings { Levels }
-import ./round { Outcome, Round }
+import ./round { Round }
 
 fn titles(standings: [Standing]) -> List<Text> { standings.map(it => it.argument.title) }
 
@@ -121,10 +121,9 @@ test "so can one that's met in two rounds in five, if nearly every round is lost
   draw = "433411320330101033301004143130044402404113400234013131113212"
   results = "wlLlllLLLLlLLWLLlLlLllLllllllllwllllllLLlLlWLLLllllLllLlWLll"
   var rounds = List<Round>(), levels = Levels {}
-  for id, letter in results.bytes {
+  for id, outcome in outcomes(results) {
     levels.opponents["pair {id}"] = Level.all[draw[id] - '0']
-    met: List<Int> = if letter is 'W' | 'L' { [1] } else { [] }
-    outcome: Outcome = if letter is 'W' | 'w' { :won } else { :lost }
+    met: List<Int> = if results[id] is 'W' | 'L' { [1] } else { [] }
     rounds.push(Round { ..round_on(1, "pair {id}", outcome, met: met), id })
   }
 

@@ -1,11 +1,10 @@
 import ./elo { Chance }
-import ./fixtures { round_on }
+import ./fixtures { outcomes, round_on }
 import ./ratings { Rated }
 
-// `results` has a W or an L for each round.
 fn debates(results: Str, chance: Chance = 0.5) -> List<Debate> {
-  results.bytes.map(letter => {
-    round = round_on(1, "Oak", if letter == 'W' { :won } else { :lost })
+  outcomes(results).map(outcome => {
+    round = round_on(1, "Oak", outcome)
     Debate { rated: Rated { round, ours: 1500, theirs: 1500, change: 0 }, chance }
   })
 }

@@ -1,9 +1,9 @@
 import test_tabs { css }
 import time { Date }
 import ../rules/diary { Diary }
-import ../rules/fixtures { in_2026, march, round_on }
-import ../rules/round { Outcome, Round }
-import ./setup { add_round, buses_and_housing, open_with, rewritten_season, table_rows }
+import ../rules/fixtures { add_round, in_2026, march, outcomes, round_on }
+import ../rules/round { Outcome }
+import ./setup { buses_and_housing, open_with, rewritten_season, table_rows }
 
 with test_tabs
 
@@ -67,7 +67,7 @@ test "a change in the draw alone doesn't make a rewrite better or worse" {
   expect tab.texts(css(".verdict")) == ["Too uneven a draw to tell"]
 }
 
-// A letter is a round against a new pair: won, lost, a bye or a forfeit. The space is the rewrite.
+// A letter is the result of a round against a new pair, and the space is the rewrite.
 // The rounds that used the answer and the others are on different days of each version's.
 fn season_with(used: Str, others: Str) -> Diary {
   var diary = Diary()
@@ -77,22 +77,13 @@ fn season_with(used: Str, others: Str) -> Diary {
   for (results, is_used, days) in [(used, true, [1, 20]), (others, false, [10, 11])] {
     ids: List<Int> = if is_used { [answer] } else { [] }
     for version, letters in results.split(' ').list() {
-      for letter in letters.bytes {
-        id = diary.new_id()
-        round = round_on(days[version], "Pair {id}", outcome_of(letter), met: [cost], used: ids)
-        diary.put_round(Round { ..round, id })
+      for outcome in outcomes(letters) {
+        add_round(edit diary, march(days[version]), outcome, used: ids)
       }
     }
   }
 
   diary
-}
-
-table outcome_of(letter: u8) -> Outcome {
-  'W'  => :won
-  'L'  => :lost
-  'B'  => :bye
-  else => :they_forfeited
 }
 
 test "a rewrite doesn't get the credit or the blame when our other rounds did the same" {
@@ -123,13 +114,12 @@ fn rewritten_on(days: [Date]) -> Diary {
   answer = diary.add_answer(1, "Pays back", "a")
   for since in days { diary.change_wording(answer, it => it.rewrite(since, "b")) }
   for day in 10..=15 {
-    add_round(edit diary, in_2026(10, day), :lost, 1, used: [answer])
+    add_round(edit diary, in_2026(10, day), :lost, used: [answer])
   }
 
   for day in [1, 2, 3, 11, 12, 13] {
-    add_round(edit diary, in_2026(11, day), if day % 10 == 3 { :lost } else { :won }, 1, used: [
-      answer,
-    ])
+    outcome: Outcome = if day % 10 == 3 { :lost } else { :won }
+    add_round(edit diary, in_2026(11, day), outcome, used: [answer])
   }
 
   diary
@@ -185,10 +175,10 @@ test "a verdict's other rounds are the topic's too" {
   answer = diary.add_answer(1, "Pays back", "a")
   diary.change_wording(answer, it => it.rewrite(in_2026(11, 10), "b"))
   for day in 1..=3 {
-    add_round(edit diary, in_2026(10, day), :lost, 1)
-    add_round(edit diary, in_2026(11, day), :lost, 1, used: [answer])
-    add_round(edit diary, in_2026(11, day + 10), :won, 1, used: [answer])
-    add_round(edit diary, in_2026(11, day + 20), :won, 1)
+    add_round(edit diary, in_2026(10, day), :lost)
+    add_round(edit diary, in_2026(11, day), :lost, used: [answer])
+    add_round(edit diary, in_2026(11, day + 10), :won, used: [answer])
+    add_round(edit diary, in_2026(11, day + 20), :won)
   }
 
   tab = open_with(diary, each("/#prep", "/#arguments/1"))

@@ -1,9 +1,9 @@
 import json
 import test_tabs { BrowserTab, css, open_tab }
 import ../rules/diary { Diary }
-import ../rules/fixtures { in_2026 }
+import ../rules/fixtures { add_round, in_2026 }
 import ../rules/round { Round }
-import ./setup { add_topic, base_diary, choose_file, chosen, fill_in, log, open_with, table_rows }
+import ./setup { add_topic, base_diary, choose_file, chosen, fill_in, open_with, table_rows }
 
 with test_tabs
 
@@ -79,7 +79,7 @@ test "a merge either way warns first, and starts the pair from the earlier name'
 test "a merge reaches every topic, and a forfeit" {
   var diary = base_diary()
   add_topic(edit diary, "Housing", in_2026(10, 20))
-  log(edit diary, 31, "Oak A/B", :they_forfeited)
+  add_round(edit diary, in_2026(10, 31), :they_forfeited, against: "Oak A/B")
   tab = open_with(diary, "/#rounds")
   expect chosen(tab) == "Housing"
   tab.click("Ratings")
@@ -104,8 +104,8 @@ test "on one day, the earlier stage gives the level, though it was logged later"
 
 test "a forfeit that comes first is merged, but doesn't decide the level" {
   var diary = base_diary()
-  log(edit diary, 1, "Oak A/B", :they_forfeited)
-  log(edit diary, 2, "Oakwood", :we_forfeited)
+  add_round(edit diary, in_2026(10, 1), :they_forfeited, against: "Oak A/B")
+  add_round(edit diary, in_2026(10, 2), :we_forfeited, against: "Oakwood")
   tab = open_with(diary, "/#ratings")
   rename(tab, "Oak A/B", "Oak AB", "Merge")
   rename(tab, "Oak AB", "Oakwood", "Merge")
@@ -136,7 +136,7 @@ test "a change of capitals is a rename" {
 
 test "a blank name is refused, and isn't taken for a bye's" {
   var diary = base_diary()
-  log(edit diary, 4, "", :bye)
+  add_round(edit diary, in_2026(10, 4), :bye, against: "")
   tab = open_with(diary, "/#ratings")
   rename(tab, "Elm", each("", "   ", "\u{a0}"), "Save name")
   expect tab.is_visible("Give the pair a name.")
@@ -206,7 +206,7 @@ test "the button and the form fit from a small phone up, even with a very long n
   set_time_limit(120s)
   var diary = base_diary()
   long = "Antidisestablishment".repeat(4)
-  log(edit diary, 25, long, :won)
+  add_round(edit diary, in_2026(10, 25), :won, against: long)
   tab = open_with(diary, "/#ratings")
   for width in [1280, 992, 820, 769, 768, 640, 360] {
     tab.resize(width, 740)

@@ -1,8 +1,7 @@
 import test_tabs { BrowserTab, css, open_tab, role, wait }
-import ../rules/fixtures { in_2026 }
+import ../rules/fixtures { add_round, in_2026 }
 import ./setup {
-  add_round, base_diary, chosen, fill_in, meet, open_with, rename, small_season, table_rows,
-  two_topic_season,
+  base_diary, chosen, fill_in, meet, open_with, rename, small_season, table_rows, two_topic_season,
 }
 
 with test_tabs
@@ -203,7 +202,7 @@ test "a bye outside the chosen topic says where it's going and where it went, an
 
 test "a saved round's topic is named only if it's outside the one that was chosen" {
   var diary = two_topic_season()
-  add_round(edit diary, in_2026(8, 1), :won, 1)
+  add_round(edit diary, in_2026(8, 1), :won)
   (topic, day, start) = each(
     ("Earlier", "2026-08-02", "Saved. Your chance"),
     ("Whole season", "2026-12-01", "Saved. Your chance"),

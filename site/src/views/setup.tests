@@ -15,8 +15,7 @@ import json
 import test_tabs { BrowserTab, css, open_tab }
 import time { Date }
 import ../rules/diary { Diary }
-import ../rules/fixtures { in_2026, march, round_on }
-import ../rules/round { Outcome, Round }
+import ../rules/fixtures { add_round, in_2026, march, round_on }
 import ../rules/topics { Topic }
 
 pub fn small_season() -> Diary {
@@ -78,19 +77,6 @@ pub fn add_topic(edit diary: Diary, name: Str, first_day: Date) {
   diary.put_topic(Topic { id, name, first_day })
 }
 
-// The opponent is new, and Average.
-pub fn add_round(edit diary: Diary, day: Date, outcome: Outcome, met: Int, used: List<Int> = []) {
-  id = diary.new_id()
-  diary.put_round(Round {
-    id,
-    day,
-    opponent: "Pair {id}",
-    outcome,
-    argument_ids: [met],
-    answer_ids: used,
-  })
-}
-
 // "Cost" is argument 1, and hasn't been met yet.
 pub fn buses_and_housing() -> Diary {
   var diary = Diary()
@@ -104,9 +90,9 @@ pub fn buses_and_housing() -> Diary {
 pub fn two_topic_season() -> Diary {
   var diary = buses_and_housing()
   rents = diary.find_or_add_argument("Rents")
-  for day in [10, 17, 24, 31] { add_round(edit diary, in_2026(10, day), :lost, 1) }
-  for day in [1, 7, 8] { add_round(edit diary, in_2026(11, day), :won, 1) }
-  for day in [14, 21, 28] { add_round(edit diary, in_2026(11, day), :lost, rents) }
+  for day in [10, 17, 24, 31] { add_round(edit diary, in_2026(10, day), :lost) }
+  for day in [1, 7, 8] { add_round(edit diary, in_2026(11, day), :won) }
+  for day in [14, 21, 28] { add_round(edit diary, in_2026(11, day), :lost, met: [rents]) }
   diary
 }
 
@@ -120,21 +106,15 @@ pub fn save_topic(tab: BrowserTab, button: Str, name: Str, first_day: Str) {
 
 pub fn chosen(tab: BrowserTab) -> Text { tab.texts(css(".topic-bar option:checked")).join(", ") }
 
-// The round met argument 1.
-pub fn log(edit diary: Diary, october: Int, opponent: Str, outcome: Outcome) {
-  id = diary.new_id()
-  diary.put_round(Round { id, day: in_2026(10, october), opponent, outcome, argument_ids: [1] })
-}
-
 // "Oak A/B" is a slip for "Oak AB", so "Cost" gets the blame for two losses to an Elite pair.
 pub fn base_diary() -> Diary {
   var diary = Diary()
   _ = diary.add_answer(diary.find_or_add_argument("Cost"), "Pays back", "")
   diary.set_opponent_level("Oak AB", :elite)
-  log(edit diary, 3, "Oak AB", :lost)
-  log(edit diary, 10, "Elm", :won)
-  log(edit diary, 17, "Oak A/B", :lost)
-  log(edit diary, 24, "Oak A/B", :lost)
+  add_round(edit diary, in_2026(10, 3), :lost, against: "Oak AB")
+  add_round(edit diary, in_2026(10, 10), :won, against: "Elm")
+  add_round(edit diary, in_2026(10, 17), :lost, against: "Oak A/B")
+  add_round(edit diary, in_2026(10, 24), :lost, against: "Oak A/B")
   diary
 }
 

@@ -1,7 +1,7 @@
 import json
 import test_tabs { BrowserTab, css, open_tab, role, wait }
-import ../rules/fixtures { in_2026 }
-import ./setup { add_round, chosen, open_with, save_topic, table_rows, two_topic_season }
+import ../rules/fixtures { add_round, in_2026 }
+import ./setup { chosen, open_with, save_topic, table_rows, two_topic_season }
 
 with test_tabs
 
@@ -122,7 +122,7 @@ test "each tab keeps its own choice, through a reload and a renaming" {
 
 test "once Earlier has gone, the choice doesn't go back to it" {
   var diary = two_topic_season()
-  add_round(edit diary, in_2026(8, 1), :won, 1)
+  add_round(edit diary, in_2026(8, 1), :won)
   tab = open_with(diary, "/#rounds")
   tab.type("Topic", "Earlier")
   tab.click("Delete Round 1 of Aug 1, 2026")

@@ -1,6 +1,6 @@
 import test_tabs { BrowserTab, css }
-import ../rules/fixtures { in_2026 }
-import ./setup { add_round, add_topic, open_with, save_topic, small_season, two_topic_season }
+import ../rules/fixtures { add_round, in_2026 }
+import ./setup { add_topic, open_with, save_topic, small_season, two_topic_season }
 
 with test_tabs
 
@@ -35,7 +35,7 @@ test "Earlier has a record too, and a topic with only a forfeit has none" {
   var diary = two_topic_season()
   diary.remove_topic(2)
   add_topic(edit diary, "Water", in_2026(12, 1))
-  add_round(edit diary, in_2026(12, 2), :we_forfeited, 1)
+  add_round(edit diary, in_2026(12, 2), :we_forfeited)
   expect records(open_with(diary, "/#arguments/1")) == ["Earlier 0–4 −1.84", "Housing 3–0 +1.62"]
 }
 
