@@ -1,6 +1,7 @@
 import test_tabs { css, open_tab }
 import ./rules/fixtures { march }
-import ./views/setup { add_topic, open_with, rewritten_season, two_topic_season }
+import ./views/diaries { add_topic, rewritten_season, two_topic_season }
+import ./views/steps { open_with }
 
 with test_tabs
 

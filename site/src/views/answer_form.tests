@@ -1,5 +1,6 @@
 import test_tabs { BrowserTab, css, open_tab }
-import ./setup { open_with, rewritten_season, small_season }
+import ./diaries { rewritten_season, small_season }
+import ./steps { open_with }
 
 with test_tabs
 

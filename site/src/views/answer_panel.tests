@@ -3,7 +3,8 @@ import time { Date }
 import ../rules/diary { Diary }
 import ../rules/fixtures { add_round, in_2026, march, outcomes, round_on }
 import ../rules/round { Outcome }
-import ./setup { buses_and_housing, open_with, rewritten_season, table_rows }
+import ./diaries { buses_and_housing, rewritten_season }
+import ./steps { open_with, table_rows }
 
 with test_tabs
 

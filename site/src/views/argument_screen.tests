@@ -2,14 +2,10 @@ import json
 import test_tabs { BrowserTab, css, open_tab }
 import ../rules/diary { Diary }
 import ../rules/fixtures { march, round_on }
-import ./setup { open_with, rename, rewritten_season, small_season, table_rows, two_topic_season }
+import ./diaries { rewritten_season, small_season, two_topic_season }
+import ./steps { open_with, pick_option, rename_argument, table_rows }
 
 with test_tabs
-
-fn choose(tab: BrowserTab, option: Str) {
-  tab.click("Options")
-  tab.click(option)
-}
 
 test "an argument can be added before it's been met, and renamed" {
   tab = open_tab("/#arguments")
@@ -19,7 +15,7 @@ test "an argument can be added before it's been met, and renamed" {
   tab.type("Name", "jobs")
   tab.click("Save argument")
   expect tab.is_visible("You haven't prepared an answer to this yet.")
-  choose(tab, "Rename or merge")
+  pick_option(tab, "Rename or merge")
   tab.type("Name", "Jobs")
   tab.click("Save argument")
   expect tab.texts(css("h1")) == ["Jobs"]
@@ -27,7 +23,7 @@ test "an argument can be added before it's been met, and renamed" {
 
 test "a merge keeps the answers, and counts a round that had both arguments once" {
   tab = open_with(small_season(), "/#arguments/1")
-  choose(tab, "Rename or merge")
+  pick_option(tab, "Rename or merge")
   tab.type("Name", "safety")
   tab.click("Merge")
   expect tab.texts(css("h1, .answer h3")) == ["Safety", "Pays back"]
@@ -47,7 +43,7 @@ test "a merge numbers an answer whose name is taken, and each can then be rewrit
   }
 
   tab = open_with(diary, "/#arguments/{price}")
-  rename(tab, "Cost", "Merge")
+  rename_argument(tab, "Cost", "Merge")
   expect tab.texts(css(".answer h3, .version-record strong"))
     == ["Pays back", "1–0", "Pays back (2)", "Pays back (3)", "0–2"]
   for title in tab.texts(css(".answer h3")) {
@@ -61,20 +57,20 @@ test "a merge numbers an answer whose name is taken, and each can then be rewrit
 
 test "an argument that's set aside is off the short list until it's brought back" {
   tab = open_with(small_season(), "/#arguments/1")
-  choose(tab, "Set aside, off the short list")
+  pick_option(tab, "Set aside, off the short list")
   tab.click("Prep")
   expect tab.is_visible("Nothing stands out yet")
   tab.back()
-  choose(tab, "Bring back")
+  pick_option(tab, "Bring back")
   tab.click("Prep")
   expect tab.texts(css(".short-list h2")) == ["Cost"]
 }
 
 test "deleting an argument asks first, and keeps the rounds" {
   tab = open_with(small_season(), "/#arguments/1")
-  choose(tab, "Delete argument")
+  pick_option(tab, "Delete argument")
   tab.click("Cancel")
-  choose(tab, "Delete argument")
+  pick_option(tab, "Delete argument")
   tab.click("Delete")
   expect table_rows(tab) == ["Safety Hard draw 3 1–2 0.69 +0.31"]
   tab.click("Rounds")
@@ -106,17 +102,17 @@ test "a version isn't deleted if another tab has changed the answer since the qu
 
 test "deleting an argument doesn't take an answer that another tab has merged into it meanwhile" {
   (first, second) = (open_with(small_season(), "/#arguments/2"), open_tab("/#arguments/1"))
-  choose(first, "Delete argument")
-  rename(second, "Safety", "Merge")
+  pick_option(first, "Delete argument")
+  rename_argument(second, "Safety", "Merge")
   first.click("Delete")
   expect second.texts(css(".answer h3")) == ["Pays back"]
 }
 
 test "a rename is refused, with its reason, once another tab has merged the argument away" {
   (first, second) = (open_with(small_season(), "/#arguments/1"), open_tab("/#arguments/1"))
-  choose(first, "Rename or merge")
+  pick_option(first, "Rename or merge")
   first.type("Name", "Price")
-  rename(second, "Safety", "Merge")
+  rename_argument(second, "Safety", "Merge")
   first.click("Save argument")
   expect first.is_visible("This argument was merged or deleted in another tab.")
   expect second.texts(css("h1")) == ["Safety"]
@@ -135,7 +131,7 @@ fn changed_diaries() -> List<Diary> {
 test "no Delete removes anything but what was there when it asked" {
   tab = open_with(rewritten_season(), "/#arguments/1")
   match each("Delete argument", "Delete Pays back", "Delete version 2 of Pays back") {
-    "Delete argument" => choose(tab, "Delete argument")
+    "Delete argument" => pick_option(tab, "Delete argument")
     button => tab.click(button)
   }
 
@@ -151,9 +147,9 @@ test "no Delete removes anything but what was there when it asked" {
 test "with a topic chosen, a merge and setting aside reach every topic" {
   tab = open_with(two_topic_season(), "/#arguments/4")
   tab.type("Topic", "Buses")
-  rename(tab, "Cost", "Merge")
+  rename_argument(tab, "Cost", "Merge")
   expect tab.texts(css(".topic-records tbody tr")) == ["Buses 0–4 −1.84", "Housing 3–3 +0.24"]
-  choose(tab, "Set aside, off the short list")
+  pick_option(tab, "Set aside, off the short list")
   tab.type("Topic", "Housing")
   expect tab.is_visible("Set aside Met in 6 of your 6 rounds.")
 }

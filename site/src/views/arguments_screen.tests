@@ -2,7 +2,8 @@ import test_tabs { css, open_tab }
 import ../rules/diary { Diary }
 import ../rules/elo { Level }
 import ../rules/fixtures { round_on }
-import ./setup { open_with, small_season, table_rows }
+import ./diaries { small_season }
+import ./steps { open_with, table_rows }
 
 with test_tabs
 

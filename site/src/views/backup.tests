@@ -1,9 +1,9 @@
 import random
 import test_tabs { BrowserTab, css, open_tab, role, wait }
 import ../rules/fixtures { round_on }
-import ./setup {
-  choose_file, chosen, erase_everything, fill_in, meet, open_with, rewritten_season, saved,
-  small_season, table_rows, two_topic_season,
+import ./diaries { rewritten_season, small_season, two_topic_season }
+import ./steps {
+  choose_file, chosen, erase_everything, fill_in, meet, open_with, restore, saved, table_rows,
 }
 
 with test_tabs
@@ -13,8 +13,7 @@ test "a backup brings an erased diary back whole" {
   tab.click("Download a backup")
   file = tab.downloads()[0]
   expect file.name == "debate-diary-2027-03-01.json"
-  tab.click("Erase everything")
-  tab.click("Erase")
+  erase_everything(tab)
   expect saved(tab) == Diary()
 
   choose_file(tab, file.text())
@@ -243,7 +242,7 @@ test "whatever either tab does, each unreadable text is on offer in both until E
         tab.store(:unsent, "diary", text)
       }
       :log => log_a_round(tab)
-      :restore => setup.restore(tab, small_season())
+      :restore => restore(tab, small_season())
       :reload => tab.reload()
       :erase => {
         erase_everything(tab)

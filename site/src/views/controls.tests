@@ -2,10 +2,8 @@ import json
 import test_tabs { BrowserTab, css, open_tab, role }
 import ../rules/diary { Diary }
 import ../rules/fixtures { in_2026, round_on }
-import ./setup {
-  add_topic, base_diary, choose_file, erase_everything, fill_in, meet, open_with, restore, saved,
-  small_season,
-}
+import ./diaries { add_topic, base_diary, small_season }
+import ./steps { choose_file, erase_everything, fill_in, meet, open_with, restore, saved }
 
 with test_tabs
 

@@ -2,9 +2,8 @@ import json
 import random
 import test_tabs { BrowserTab, css, open_tab, role }
 import ../rules/diary { Diary }
-import ./setup {
-  base_diary, fill_in, meet, open_with, rename, small_season, table_rows, two_topic_season,
-}
+import ./diaries { base_diary, small_season, two_topic_season }
+import ./steps { fill_in, meet, open_with, ranking, rename_argument, table_rows }
 
 with test_tabs
 
@@ -66,7 +65,7 @@ test "the answer that was typed under a name is saved once the name is corrected
 test "adding an argument doesn't untick one whose capitals another tab has changed" {
   (first, second) = (open_with(small_season(), "/#rounds"), open_tab("/#arguments/1"))
   first.click("Edit Round 1 of Mar 13, 2025")
-  rename(second, "COST", "Save argument")
+  rename_argument(second, "COST", "Save argument")
   meet(first, "Jobs")
   expect first.is_checked("Pays back · version 1")
 }
@@ -114,11 +113,6 @@ test "leaving the field ends a name, but a look at another window doesn't" {
   expect (chips(tab).size, tab.value(field)) == (0, "Jobs")
   tab.press("tab")
   expect (chips(tab), tab.value(field)) == (["Jobs"], "")
-}
-
-fn ranking(tab: BrowserTab) -> List<Text> {
-  tab.visit("/#arguments")
-  table_rows(tab)
 }
 
 test "a name with a comma is one argument, and takes one place on the short list" {

@@ -3,19 +3,13 @@ import test_tabs { BrowserTab, css, open_tab }
 import ../rules/diary { Diary }
 import ../rules/fixtures { add_round, in_2026 }
 import ../rules/round { Round }
-import ./setup { add_topic, base_diary, choose_file, chosen, fill_in, open_with, table_rows }
+import ./diaries { add_topic, base_diary }
+import ./steps {
+  choose_file, chosen, fill_in, open_with, ranking, rename_argument, rename_pair,
+  start_renaming_pair, table_rows,
+}
 
 with test_tabs
-
-fn start_renaming(tab: BrowserTab, pair: Str, name: Str) {
-  tab.click("Rename or merge {pair}")
-  tab.type("Name", name)
-}
-
-fn rename(tab: BrowserTab, pair: Str, name: Str, button: Str) {
-  start_renaming(tab, pair, name)
-  tab.click(button)
-}
 
 fn warnings(tab: BrowserTab) -> List<Text> { tab.texts(css("dialog .warning")) }
 
@@ -35,10 +29,9 @@ fn pairs(tab: BrowserTab) -> List<Text> {
 fn figures(tab: BrowserTab) -> List<Text> {
   tab.click("Ratings")
   ours = tab.texts(css("hgroup strong"))
-  tab.click("Arguments")
-  ranking = table_rows(tab)
+  ranked = ranking(tab)
   tab.click("Prep")
-  ours + ranking + tab.texts(css(".short-list h2"))
+  ours + ranked + tab.texts(css(".short-list h2"))
 }
 
 const base_figures: List<Text> = ["1480", "1500", "Cost Research this 4 1–3 1.63 −0.63", "Cost"]
@@ -67,7 +60,7 @@ test "a rename changes no figure, and the old name is then a new, Average pair" 
 test "a merge either way warns first, and starts the pair from the earlier name's level" {
   (pair, name) = each(("Oak A/B", "Oak AB"), ("Oak AB", "Oak A/B"), ("Oak A/B", "OAK ab"))
   tab = open_with(base_diary(), "/#ratings")
-  start_renaming(tab, pair, name)
+  start_renaming_pair(tab, pair, name)
   expect warnings(tab) == [
     "Your log already has “{name}”. Merging “{pair}” with them can't be undone. The pair will start as Elite.",
   ]
@@ -83,7 +76,7 @@ test "a merge reaches every topic, and a forfeit" {
   tab = open_with(diary, "/#rounds")
   expect chosen(tab) == "Housing"
   tab.click("Ratings")
-  rename(tab, "Oak A/B", "Oak AB", "Merge")
+  rename_pair(tab, "Oak A/B", "Oak AB", "Merge")
   tab.click("Rounds")
   tab.type("Topic", "Whole season")
   expect table_rows(tab).map(row => row.contains("Oak AB")) == [true, true, true, false, true]
@@ -98,7 +91,7 @@ test "on one day, the earlier stage gives the level, though it was logged later"
   diary.put_round(Round { id: 1, day, stage: :round_3, opponent: "Yew", outcome: :lost })
   diary.put_round(Round { id: 2, day, stage: :round_1, opponent: "Yew CD", outcome: :won })
   tab = open_with(diary, "/#ratings")
-  rename(tab, "Yew CD", "Yew", "Merge")
+  rename_pair(tab, "Yew CD", "Yew", "Merge")
   expect pairs(tab) == ["Yew: novice 1223 1–1"] and tab.texts(css("hgroup strong"))[0] == "1477"
 }
 
@@ -107,8 +100,8 @@ test "a forfeit that comes first is merged, but doesn't decide the level" {
   add_round(edit diary, in_2026(10, 1), :they_forfeited, against: "Oak A/B")
   add_round(edit diary, in_2026(10, 2), :we_forfeited, against: "Oakwood")
   tab = open_with(diary, "/#ratings")
-  rename(tab, "Oak A/B", "Oak AB", "Merge")
-  rename(tab, "Oak AB", "Oakwood", "Merge")
+  rename_pair(tab, "Oak A/B", "Oak AB", "Merge")
+  rename_pair(tab, "Oak AB", "Oakwood", "Merge")
   expect pairs(tab)[0] == "Oakwood: elite 1815 0–3" and figures(tab) == merged_figures
 }
 
@@ -119,7 +112,7 @@ test "a name whose only round was deleted is free, and brings no level with it" 
   tab.click("Save round")
   tab.click("Delete Round 1 of Mar 1, 2027")
   tab.click("Ratings")
-  start_renaming(tab, "Elm", "Ash")
+  start_renaming_pair(tab, "Elm", "Ash")
   expect warnings(tab).is_empty()
   tab.click("Save name")
   expect pairs(tab).has("Ash: average 1484 1–0") and figures(tab) == base_figures
@@ -127,7 +120,7 @@ test "a name whose only round was deleted is free, and brings no level with it" 
 
 test "a change of capitals is a rename" {
   tab = open_with(base_diary(), "/#ratings")
-  start_renaming(tab, "Elm", " ELM ")
+  start_renaming_pair(tab, "Elm", " ELM ")
   expect warnings(tab).is_empty()
   tab.click("Save name")
   expect pairs(tab).has("ELM: average 1484 1–0")
@@ -138,7 +131,7 @@ test "a blank name is refused, and isn't taken for a bye's" {
   var diary = base_diary()
   add_round(edit diary, in_2026(10, 4), :bye, against: "")
   tab = open_with(diary, "/#ratings")
-  rename(tab, "Elm", each("", "   ", "\u{a0}"), "Save name")
+  rename_pair(tab, "Elm", each("", "   ", "\u{a0}"), "Save name")
   expect tab.is_visible("Give the pair a name.")
   expect tab.stored(:unsent, "diary") == json.encode(diary)
   tab.type("Name", "Ash")
@@ -157,8 +150,8 @@ test "the form refuses once another tab has renamed or merged the pair, in which
     [("Elm", "Elmhurst", "Save name"), ("Elmhurst", "Elm", "Save name")],
   )
   (first, second) = (open_with(base_diary(), "/#ratings"), open_tab("/#ratings"))
-  start_renaming(first, "Elm", "Elm Park")
-  for (pair, name, button) in renames { rename(second, pair, name, button) }
+  start_renaming_pair(first, "Elm", "Elm Park")
+  for (pair, name, button) in renames { rename_pair(second, pair, name, button) }
   (saved, listed) = (second.stored(:unsent, "diary"), pairs(second))
   first.click("Save name")
   expect first.is_visible(stale)
@@ -167,7 +160,7 @@ test "the form refuses once another tab has renamed or merged the pair, in which
 
 test "the form refuses once another tab has deleted the pair's only round" {
   (first, second) = (open_with(base_diary(), "/#ratings"), open_tab("/#rounds"))
-  start_renaming(first, "Elm", "Oak AB")
+  start_renaming_pair(first, "Elm", "Oak AB")
   second.click("Delete Round 1 of Oct 10, 2026")
   saved = second.stored(:unsent, "diary")
   first.click("Merge")
@@ -176,9 +169,9 @@ test "the form refuses once another tab has deleted the pair's only round" {
 
 test "the form follows whatever else another tab does, and keeps it" {
   (first, second) = (open_with(base_diary(), "/#ratings"), open_tab("/#ratings"))
-  start_renaming(first, "Oak A/B", "Oakwood")
+  start_renaming_pair(first, "Oak A/B", "Oakwood")
   expect warnings(first).is_empty()
-  rename(second, "Oak AB", "Oakwood", "Save name")
+  rename_pair(second, "Oak AB", "Oakwood", "Save name")
   second.type("Oakwood started as", "Strong (1650)")
   fill_in(second, "Won", "oak a/b")
   second.click("Save round")
@@ -196,7 +189,7 @@ test "the form follows whatever else another tab does, and keeps it" {
 test "a round's open form doesn't bring back a name that another tab has corrected" {
   (first, second) = (open_with(base_diary(), "/#rounds"), open_tab("/#ratings"))
   first.click("Edit Round 1 of Oct 17, 2026")
-  rename(second, "Oak A/B", "Oak AB", "Merge")
+  rename_pair(second, "Oak A/B", "Oak AB", "Merge")
   first.click("Save round")
   expect first.is_visible("This round was changed in another tab. Cancel, and start again.")
   expect figures(second) == merged_figures
@@ -215,7 +208,7 @@ test "the button and the form fit from a small phone up, even with a very long n
     expect button.x + button.width <= F64(width)
   }
 
-  start_renaming(tab, "Elm", long)
+  start_renaming_pair(tab, "Elm", long)
   expect not tab.overflows_horizontally(css("dialog, .fields, dialog .warning"))
   button = tab.bounding_box("Merge")
   expect button.x + button.width <= 360.0 and button.y + button.height <= 740.0
@@ -233,7 +226,7 @@ test "a pair that's typed with a doubled space is the pair that we know" {
 
 test "renaming a pair to a known name with a doubled space is a merge" {
   tab = open_with(base_diary(), "/#ratings")
-  start_renaming(tab, "Oak A/B", "Oak  AB")
+  start_renaming_pair(tab, "Oak A/B", "Oak  AB")
   expect warnings(tab) == [
     "Your log already has “Oak AB”. Merging “Oak A/B” with them can't be undone. The pair will start as Elite.",
   ]
@@ -261,12 +254,12 @@ test "a diary or a backup with names that look alike keeps both, until they're m
   tab.click("Arguments")
   expect tab.texts(css(".row-link")) == ["Cost", "It won't work", "It won’t work"]
   tab.click("It won't work")
-  setup.rename(tab, "It won’t work", "Merge")
+  rename_argument(tab, "It won’t work", "Merge")
   tab.click("Arguments")
   expect tab.texts(css(".row-link")) == ["Cost", "It won’t work"]
 
   tab.click("Ratings")
-  start_renaming(tab, "St Mary's AB", "St Mary’s AB")
+  start_renaming_pair(tab, "St Mary's AB", "St Mary’s AB")
   expect warnings(tab).size == 1
   tab.click("Merge")
   expect pairs(tab) == ["St Mary’s AB: elite 1815 0–3", "Elm: average 1484 1–0"]

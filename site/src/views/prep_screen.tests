@@ -1,5 +1,6 @@
 import test_tabs { css, open_tab }
-import ./setup { chosen, open_with, small_season }
+import ./diaries { small_season }
+import ./steps { chosen, open_with }
 
 with test_tabs
 

@@ -1,5 +1,6 @@
 import test_tabs { css, open_tab, role, wait }
-import ./setup { fill_in, open_with, small_season, table_rows }
+import ./diaries { small_season }
+import ./steps { fill_in, open_with, table_rows }
 
 with test_tabs
 

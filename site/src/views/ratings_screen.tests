@@ -1,6 +1,7 @@
 import test_tabs { css, open_tab }
 import ../rules/fixtures { round_on }
-import ./setup { open_with, small_season }
+import ./diaries { small_season }
+import ./steps { open_with }
 
 with test_tabs
 

@@ -2,7 +2,8 @@ import json
 import test_tabs { BrowserTab, css, open_tab }
 import ../rules/diary { Diary }
 import ../rules/fixtures { round_on }
-import ./setup { fill_in, meet, open_with, rename, small_season, table_rows }
+import ./diaries { small_season }
+import ./steps { erase_everything, fill_in, meet, open_with, rename_argument, restore, table_rows }
 
 with test_tabs
 
@@ -72,7 +73,7 @@ test "an unchanged edit doesn't undo a starting level that another tab has set" 
 test "Undo follows a round's answer to the argument that another tab has merged it into" {
   (first, second) = (open_with(small_season(), "/#rounds"), open_tab("/#arguments/1"))
   first.click("Delete Round 1 of Mar 13, 2025")
-  rename(second, "Safety", "Merge")
+  rename_argument(second, "Safety", "Merge")
   first.click("Undo")
   expect table_rows(first)[0].ends_with("−26 Safety → Pays back (v1)")
 }
@@ -84,15 +85,14 @@ test "Undo isn't offered once another tab has erased the diary" {
   first.click("Save round")
   first.click("Delete Round 1 of Mar 1, 2027")
   expect first.is_visible("Undo")
-  second.click("Erase everything")
-  second.click("Erase")
+  erase_everything(second)
   expect not first.is_visible("Undo")
 }
 
 test "Undo says so if the round's argument has been merged away" {
   (first, second) = (open_with(small_season(), "/#rounds"), open_tab("/#arguments/2"))
   first.click("Delete Round 1 of Mar 10, 2025")
-  rename(second, "Cost", "Merge")
+  rename_argument(second, "Cost", "Merge")
   first.click("Undo")
   expect first.is_visible(
     "The round is back, but “Safety” has been merged or deleted. Check its arguments."
@@ -108,17 +108,14 @@ fn make(change: Change, tab: BrowserTab) {
       fill_in(tab, "Won", "Ash")
       tab.click("Save round")
     }
-    :rename => rename(tab, "Crime", "Save argument")
-    :merge => rename(tab, "Cost", "Merge")
+    :rename => rename_argument(tab, "Crime", "Save argument")
+    :merge => rename_argument(tab, "Cost", "Merge")
     :delete => for step in ["Options", "Delete argument", "Delete"] { tab.click(step) }
-    :erase => for step in ["More", "Erase everything", "Erase"] { tab.click(step) }
+    :erase => erase_everything(tab)
     :restore => {
       var partners = Diary()
       for title in ["Jobs", "Fares"] { _ = partners.find_or_add_argument(title) }
-      tab.click("More")
-      tab.add_file("backup.json", "application/json", json.encode(partners).bytes)
-      tab.type(css("input[type=file]"), "backup.json")
-      tab.click("Replace")
+      restore(tab, partners)
     }
   }
 }

@@ -1,8 +1,7 @@
 import test_tabs { BrowserTab, css, open_tab, role, wait }
 import ../rules/fixtures { add_round, in_2026 }
-import ./setup {
-  base_diary, chosen, fill_in, meet, open_with, rename, small_season, table_rows, two_topic_season,
-}
+import ./diaries { base_diary, small_season, two_topic_season }
+import ./steps { chosen, fill_in, meet, open_with, rename_argument, table_rows }
 
 with test_tabs
 
@@ -158,7 +157,7 @@ test "a round doesn't bring back an argument that another tab has just renamed o
   fill_in(first, "Won", "Ash")
   meet(first, "Cost")
   first.click("Pays back · version 1")
-  rename(second, title, button)
+  rename_argument(second, title, button)
   first.click("Save round")
   expect table_rows(first)[0].starts_with("Mar 13, 2025")
   expect first.is_visible(
@@ -175,7 +174,7 @@ test "a round doesn't bring back an argument that another tab has just renamed o
 test "an edit doesn't take a round from an argument that another tab has just renamed" {
   (first, second) = (open_with(small_season(), "/#rounds"), open_tab("/#arguments/1"))
   first.click("Edit Round 1 of Mar 13, 2025")
-  rename(second, "Price", "Save argument")
+  rename_argument(second, "Price", "Save argument")
   first.click("Save round")
   expect table_rows(first)[0].ends_with("−26 Price → Pays back (v1)")
 }

@@ -1,6 +1,7 @@
 import test_tabs { BrowserTab, css, open_tab }
 import ../rules/round { Round }
-import ./setup { base_diary, open_with, small_season, table_rows }
+import ./diaries { base_diary, small_season }
+import ./steps { open_with, table_rows }
 
 with test_tabs
 

@@ -1,17 +1,13 @@
 import json
 import test_tabs { BrowserTab, css, open_tab, role, wait }
 import ../rules/fixtures { add_round, in_2026 }
-import ./setup { chosen, open_with, save_topic, table_rows, two_topic_season }
+import ./diaries { two_topic_season }
+import ./steps { chosen, erase_everything, open_with, ranking, restore, save_topic, table_rows }
 
 with test_tabs
 
 fn offered(tab: BrowserTab) -> List<Text> { tab.texts(css(".topic-bar option")) }
 fn short_list(tab: BrowserTab) -> List<Text> { tab.texts(css(".short-list :is(h2, .cost)")) }
-
-fn ranking(tab: BrowserTab) -> List<Text> {
-  tab.click("Arguments")
-  table_rows(tab)
-}
 
 // The tab has to be on Prep.
 fn delete_topic(tab: BrowserTab, name: Str) {
@@ -138,9 +134,7 @@ test "the choice returns to today's when another diary is opened, even one with 
     for button in ["More", "Explore a sample season", "Back to my diary"] { tab.click(button) }
   } else {
     other.click("Restore a backup")
-    other.add_file("backup.json", "application/json", json.encode(two_topic_season()).bytes)
-    other.type(css("input[type=file]"), "backup.json")
-    other.click("Replace")
+    restore(other, two_topic_season())
   }
 
   expect chosen(tab) == "Housing"
@@ -150,7 +144,7 @@ test "a choice in the sample stays when another tab erases the pair's own diary"
   (tab, other) = (open_tab("/"), open_tab("/#more"))
   tab.click("Explore a sample season")
   tab.type("Topic", "Free school meals")
-  for button in ["Erase everything", "Erase"] { other.click(button) }
+  erase_everything(other)
   expect chosen(tab) == "Free school meals"
 }
 

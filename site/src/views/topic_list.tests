@@ -1,6 +1,7 @@
 import json
 import test_tabs { BrowserTab, css, open_tab }
-import ./setup { open_with, save_topic, two_topic_season }
+import ./diaries { two_topic_season }
+import ./steps { open_with, save_topic }
 
 with test_tabs
 

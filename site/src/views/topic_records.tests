@@ -1,6 +1,7 @@
 import test_tabs { BrowserTab, css }
 import ../rules/fixtures { add_round, in_2026 }
-import ./setup { add_topic, open_with, save_topic, small_season, two_topic_season }
+import ./diaries { add_topic, small_season, two_topic_season }
+import ./steps { open_with, save_topic }
 
 with test_tabs
 

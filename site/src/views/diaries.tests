@@ -1,4 +1,10 @@
-// A small season for the page tests. Its figures were worked out separately from Elo's formula.
+// The diaries that page tests start from.
+import time { Date }
+import ../rules/diary { Diary }
+import ../rules/fixtures { add_round, in_2026, march, round_on }
+import ../rules/topics { Topic }
+
+// Its figures were worked out separately from Elo's formula.
 //
 //   March  Opponent  Result  Ours  Theirs  Change  Chance
 //       1  Oak       lost    1500    1200     -27     82%
@@ -11,13 +17,6 @@
 //
 // Our rating ends at 1450, and its average is 1469. To a hundredth of a percent, the chances are
 // 82.44, 45.50, 12.93, 12.67, 43.40, 80.06 and 80.64, and it's those that are added up.
-import json
-import test_tabs { BrowserTab, css, open_tab }
-import time { Date }
-import ../rules/diary { Diary }
-import ../rules/fixtures { add_round, in_2026, march, round_on }
-import ../rules/topics { Topic }
-
 pub fn small_season() -> Diary {
   var diary = Diary()
   cost = diary.find_or_add_argument("Cost")
@@ -37,14 +36,6 @@ pub fn small_season() -> Diary {
   diary
 }
 
-pub fn open_with(diary: Diary, address: Str) -> BrowserTab {
-  tab = open_tab(address)
-  tab.store(:unsent, "diary", json.encode(diary))
-  tab
-}
-
-pub fn table_rows(tab: BrowserTab) -> List<Text> { tab.texts(css("tbody tr")) }
-
 // "Pays back" is rewritten on the day of the fourth round that it was used in.
 pub fn rewritten_season() -> Diary {
   var diary = small_season()
@@ -52,24 +43,16 @@ pub fn rewritten_season() -> Diary {
   diary
 }
 
-pub fn fill_in(tab: BrowserTab, result: Str, opponent: Str) {
-  tab.click("Log a round")
-  tab.click(result)
-  tab.type("Opponent", opponent)
-  tab.click("Con")
-}
-
-pub fn meet(tab: BrowserTab, argument: Str) {
-  tab.type("Arguments you met", argument)
-  tab.press("enter")
-}
-
-// The tab has to be on an argument's screen.
-pub fn rename(tab: BrowserTab, title: Str, button: Str) {
-  tab.click("Options")
-  tab.click("Rename or merge")
-  tab.type("Name", title)
-  tab.click(button)
+// "Oak A/B" is a slip for "Oak AB", so "Cost" gets the blame for two losses to an Elite pair.
+pub fn base_diary() -> Diary {
+  var diary = Diary()
+  _ = diary.add_answer(diary.find_or_add_argument("Cost"), "Pays back", "")
+  diary.set_opponent_level("Oak AB", :elite)
+  add_round(edit diary, in_2026(10, 3), :lost, against: "Oak AB")
+  add_round(edit diary, in_2026(10, 10), :won, against: "Elm")
+  add_round(edit diary, in_2026(10, 17), :lost, against: "Oak A/B")
+  add_round(edit diary, in_2026(10, 24), :lost, against: "Oak A/B")
+  diary
 }
 
 pub fn add_topic(edit diary: Diary, name: Str, first_day: Date) {
@@ -95,43 +78,3 @@ pub fn two_topic_season() -> Diary {
   for day in [14, 21, 28] { add_round(edit diary, in_2026(11, day), :lost, met: [rents]) }
   diary
 }
-
-// The tab has to be showing the list of topics.
-pub fn save_topic(tab: BrowserTab, button: Str, name: Str, first_day: Str) {
-  tab.click(button)
-  tab.type("Short name", name)
-  tab.type("First day", first_day)
-  tab.click("Save topic")
-}
-
-pub fn chosen(tab: BrowserTab) -> Text { tab.texts(css(".topic-bar option:checked")).join(", ") }
-
-// "Oak A/B" is a slip for "Oak AB", so "Cost" gets the blame for two losses to an Elite pair.
-pub fn base_diary() -> Diary {
-  var diary = Diary()
-  _ = diary.add_answer(diary.find_or_add_argument("Cost"), "Pays back", "")
-  diary.set_opponent_level("Oak AB", :elite)
-  add_round(edit diary, in_2026(10, 3), :lost, against: "Oak AB")
-  add_round(edit diary, in_2026(10, 10), :won, against: "Elm")
-  add_round(edit diary, in_2026(10, 17), :lost, against: "Oak A/B")
-  add_round(edit diary, in_2026(10, 24), :lost, against: "Oak A/B")
-  diary
-}
-
-pub fn choose_file(tab: BrowserTab, text: Str) {
-  tab.add_file("backup.json", "application/json", text.bytes)
-  tab.type(css("input[type=file]"), "backup.json")
-}
-
-pub fn restore(tab: BrowserTab, backup: Diary) {
-  tab.click("More")
-  choose_file(tab, json.encode(backup))
-  tab.click("Replace")
-}
-
-pub fn erase_everything(tab: BrowserTab) {
-  tab.click("Erase everything")
-  tab.click("Erase")
-}
-
-pub fn saved(tab: BrowserTab) -> Diary? { json.try_decode<Diary>(try tab.stored(:unsent, "diary")) }
