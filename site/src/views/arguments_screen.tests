@@ -1,9 +1,9 @@
 import test_tabs { css, open_tab }
 import ../rules/diary { Diary }
 import ../rules/elo { Level }
-import ../rules/fixtures { round_on }
+import ../rules/fixtures { add_round, in_2026, outcomes, round_on }
 import ./diaries { small_season }
-import ./steps { open_with, table_rows }
+import ./steps { open_with, ranking, table_rows }
 
 with test_tabs
 
@@ -73,4 +73,21 @@ test "losing two of three is about as expected against Average pairs, and a hard
   }
 
   expect table_rows(open_with(diary, "/#arguments")) == [row]
+}
+
+// This is a limit that README.md gives.
+test "marking a pair stronger whom we've also beaten can put an argument on the short list" {
+  var diary = Diary()
+  cost = diary.find_or_add_argument("Cost")
+  for i, outcome in outcomes("LW".repeat(8)) {
+    met: List<Int> = if 1 <= i <= 3 { [] } else { [cost] }
+    against: Text? = if i <= 3 { "Oak" } else { none }
+    add_round(edit diary, in_2026(10, i + 1), outcome, against: against, met: met)
+  }
+
+  tab = open_with(diary, "/")
+  expect ranking(tab) == ["Cost About as expected 13 6–7 6.41 −0.41"]
+  tab.click("Ratings")
+  tab.type("Oak started as", "Elite (1800)")
+  expect ranking(tab) == ["Cost Research this 13 6–7 6.56 −0.56"]
 }

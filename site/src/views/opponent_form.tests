@@ -265,3 +265,24 @@ test "a diary or a backup with names that look alike keeps both, until they're m
   expect pairs(tab) == ["St Mary’s AB: elite 1815 0–3", "Elm: average 1484 1–0"]
   expect figures(tab)[0] == "1502"
 }
+
+test "a round that's edited back to a merged name keeps its present level" {
+  tab = open_with(base_diary(), "/#ratings")
+  rename_pair(tab, "Oak A/B", "Oak AB", "Merge")
+  for step in ["Rounds", "Edit Round 1 of Oct 17, 2026"] { tab.click(step) }
+  tab.type("Opponent", "Oak A/B")
+  tab.click("Save round")
+  expect pairs(tab)[..2] == ["Oak AB: elite 1810 0–2", "Oak A/B: elite 1805 0–1"]
+  expect figures(tab)[0] == "1501"
+}
+
+test "a blank name's message stays until the name changes, and then waits for the next save" {
+  (tab, other) = (open_with(base_diary(), "/#ratings"), open_tab("/#rounds"))
+  rename_pair(tab, "Elm", "", "Save name")
+  other.click("Delete Round 1 of Oct 24, 2026")
+  expect tab.is_visible("Give the pair a name.")
+  for name in ["Jobs", ""] {
+    tab.type("Name", name)
+    expect not tab.is_visible("Give the pair a name.")
+  }
+}

@@ -4,7 +4,7 @@ import test_tabs { BrowserTab, css, open_tab, role }
 import ../rules/diary { Diary }
 import ../rules/fixtures { in_2026, round_on }
 import ./diaries { add_topic, base_diary }
-import ./steps { erase_everything, fill_in, meet, open_with, restore, saved }
+import ./steps { choose_file, erase_everything, fill_in, meet, open_with, restore, saved }
 
 with test_tabs
 
@@ -169,4 +169,20 @@ test "a form saves after an erase that the browser had no room to count" {
   begin(:new_round, tab)
   tab.press_in("Save round", "enter")
   expect saved(tab)?.rounds.last()?.notes == "Ours"
+}
+
+// This is a limit that README.md gives.
+test "a yes to Erase or Replace still goes through after another tab's restore" {
+  tab = open_with(base_diary(), "/#more")
+  (button, wanted) = each(("Erase", Diary()), ("Replace", with_arguments(["Jobs"])))
+  if button == "Erase" {
+    tab.click("Erase everything")
+  } else {
+    tab.click("Restore a backup")
+    choose_file(tab, json.encode(wanted))
+  }
+
+  _ = replace_under(tab, :restored)
+  tab.click(button)
+  expect saved(tab) == wanted
 }

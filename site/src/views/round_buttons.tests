@@ -2,8 +2,10 @@ import json
 import test_tabs { BrowserTab, css, open_tab }
 import ../rules/diary { Diary }
 import ../rules/fixtures { round_on }
-import ./diaries { small_season }
-import ./steps { erase_everything, fill_in, meet, open_with, rename_argument, restore, table_rows }
+import ./diaries { base_diary, small_season }
+import ./steps {
+  erase_everything, fill_in, meet, open_with, ranking, rename_argument, restore, table_rows,
+}
 
 with test_tabs
 
@@ -160,4 +162,31 @@ test "Undo says so if a pair has been renamed from or to the round's opponent, i
   )
   first.click("Rounds")
   expect table_rows(first)[0].starts_with("Mar 13, 2025 Round 1 Oak rated ")
+}
+
+test "merging two arguments withdraws Undo in that tab, but renaming one doesn't" {
+  var diary = base_diary()
+  for title in ["Price", "Fares"] { _ = diary.find_or_add_argument(title) }
+  tab = open_with(diary, "/#rounds")
+  for step in ["Delete Round 1 of Oct 3, 2026", "Arguments", "Price"] { tab.click(step) }
+  expect tab.is_visible("Undo")
+  if each(true, false) {
+    rename_argument(tab, "Fares", "Merge")
+    expect not tab.is_visible("Undo")
+  } else {
+    rename_argument(tab, "Tax", "Save argument")
+    tab.click("Undo")
+    expect ranking(tab)[0] == "Cost Research this 4 1–3 1.63 −0.63"
+  }
+}
+
+test "Undo in the sample is withdrawn when another tab erases our own diary" {
+  tab = open_with(base_diary(), "/#more")
+  for step in ["Explore a sample season", "Rounds", "Delete Round 5 of Feb 27, 2027"] {
+    tab.click(step)
+  }
+
+  expect tab.is_visible("Undo")
+  erase_everything(open_tab("/"))
+  expect not tab.is_visible("Undo") and tab.is_visible("Back to my diary")
 }

@@ -189,3 +189,15 @@ test "a filter on one topic's log doesn't hide the next one's rounds" {
   tab.type("Topic", "Buses")
   expect table_rows(tab).size == 4
 }
+
+test "a choice is saved as it always was, in our own diary and in the sample" {
+  tab = open_with(two_topic_season(), "/")
+  tab.store(:unsent, "replacements", "2")
+  tab.store(:session, "choice", `{"scope":{"topic":2},"identity":[false,2]}`)
+  tab.reload()
+  expect chosen(tab) == "Buses"
+
+  for step in ["More", "Explore a sample season"] { tab.click(step) }
+  tab.type("Topic", "Whole season")
+  expect tab.stored(:session, "choice") == `{"scope":"whole_season","identity":[true,0]}`
+}
