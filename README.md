@@ -100,15 +100,15 @@ The rules are:
 5. **An argument's record is that of the debates it was met in.** It lists just those, in order, and its wins, losses, expected wins and cost are their totals. (ranking.stet)
 6. **Saving a round saves what the form holds.** That's its day, tournament, stage, result, notes and opponent (a bye has none, and a known one keeps its spacing and quotation marks), and for a debate the side, each argument, and just the answers that were ticked or typed under those. The other rounds, and the known arguments and answers, are unchanged. No starting level changes but the opponent's. A form is refused only if it's incomplete, dated in the future or overtaken by another tab, and then nothing changes. (round_draft.stet, met.stet)
 7. **Editing a round and saving it unchanged leaves every rating and record as it was.** The exception is a damaged round, which names an answer but not that answer's argument. Saving it drops the answer. An older diary may have such a round, and Restore mends it (rule 9). It's only tested that the page makes no new ones. (unchanged_edit.stet)
-8. **Merging two arguments counts each round once.** The argument that's kept has each debate in which either was met, once, and the answers of both. Each answer keeps its versions, and each version its debates. One that comes across under a name that's taken, or that looks like one, gets a name of its own, and the rest keep theirs. Ratings, chances and the other arguments' debates are unchanged. (diary.stet, merging.stet)
+8. **Merging two arguments counts each round once.** The argument that's kept has each debate in which either was met, once, and the answers of both. Each answer keeps its versions, and each version its debates. One that comes across under a name that's taken, or that looks like one, gets a name of its own, and the rest keep theirs. Ratings, chances and the other arguments' debates are unchanged. (diary.stet, argument_merge.stet)
 9. **Restore takes a readable backup unless it has two arguments of one name (capitals aside), a topic that the form would refuse, or too large an id.** A round that names an answer gets that answer's argument too, and the rest is as in the file. Nothing new will get an id that a round or an answer already names. Which ids are too large is only tested, as is that a diary made through the page always restores. (restoring.stet, diary.stet)
 10. **Each debate counts in exactly one topic.** Every day is in just one: the topic that began most recently, or else "Earlier". With a topic chosen, an argument has just those of its debates that fall on the topic's days. Its wins, losses and expected wins in all the topics and "Earlier" add up to the whole season's. "Earlier" is offered just when it includes a round or today, and every round's topic is offered. (periods.stet, by_topic.stet)
 11. **Topics change no rating or chance, and move no round to another version.** Adding, changing or deleting one leaves the rounds, levels, arguments, answers and other topics as they were. Choosing one keeps each debate's ratings and chance, and a version has just those of its own debates and other rounds that fall in the topic. A bye or a forfeit changes no topic's debates. (topic_draft.stet, diary.stet, season.stet, by_topic.stet)
 12. **A topic's form saves its name and first day,** unless one is missing or taken, the name is "Earlier" or "Whole season", or another tab has changed the topic. Then nothing changes. (topics.stet, topic_draft.stet)
 13. **In a topic, an answer's versions go by their days.** The last rewrite is the last that starts in the topic, after the topic's first day. The last version is the one in use as the topic ends. A version that's in use on any of the topic's days is never called "Not in use". (wording.stet)
-14. **Renaming a pair without merging changes no rating, chance or record.** Your rating, your average, and each debate's ratings and chance are as they were. So are each argument's debates and record, and each version's debates. The pairs' own rows on Ratings are only tested. (renaming.stet)
+14. **Renaming a pair without merging changes no rating, chance or record.** Your rating, your average, and each debate's ratings and chance are as they were. So are each argument's debates and record, and each version's debates. The pairs' own rows on Ratings are only tested. (pair_rename.stet)
 15. **Merging two pairs keeps every round, once, and changes only its opponent's name.** In a merge or a rename, just the entries that had either name get the new one. The old name's level is forgotten, and no other pair's changes, nor yours. Nor do the arguments, answers and topics. (diary.stet)
-    - A renamed pair keeps its level. A merged one gets that of the name that was debated first, whatever byes and forfeits the log has. (diary.stet, renaming.stet)
+    - A renamed pair keeps its level. A merged one gets that of the name that was debated first, whatever byes and forfeits the log has. (diary.stet, pair_rename.stet)
     - The form works out a warning exactly when saving would merge, and the pair gets the level in that warning.
     - The form refuses only a blank name, or a pair that it finds has gone or been renamed, and then nothing changes. Noticing that the pair has gone or been renamed is only tested. (opponent_draft.stet)
 16. **Typing a known name with other spacing or quotation marks never makes a second pair, argument or answer.** Two names look alike after a form is saved only if both were there before, in some such spelling. Looking a name up gives the one that it's typed just like, if there is one, and that the forms use that one is only tested. Undo isn't covered: a round comes back in its own spelling, even if you've typed its opponent another way since. Which characters look alike is only tested, as is that a name typed like neither of two means the older. (names.stet, diary.stet, and the three drafts)
@@ -130,6 +130,6 @@ These are only tested:
 
 ## The code
 
-site/src/rules has the rules, as plain functions. Four of its files are only proofs, which the page doesn't import: unchanged_edit.stet, merging.stet, renaming.stet, and the lemmas that they share in relabeling.stet. site/src/store.stet holds the open diary and the tab's choice of topic, and site/src/views has the screens and forms.
+site/src/rules has the rules, as plain functions. The four files in its folder proofs are only proofs, which the page doesn't import: unchanged_edit.stet, argument_merge.stet, pair_rename.stet, and the lemmas that they share in lemmas.stet. site/src/store.stet holds the open diary and the tab's choice of topic, and site/src/views has the screens and forms.
 
 The page uses Stet's look, data tables, diff view, file button, icons, dialogs, toasts, menus, tooltips and comboboxes. It leaves out MultiSelect, since that always ends a new name at a comma or a semicolon (phrases_field.stet puts the combobox's list under a field of its own); tabs, since the screens are links that Back should work on; extra/undo, since going back to a whole earlier diary would erase another tab's work; and shortcuts, since it has only one frequent command. A pair's new name has a plain field and no combobox, whose list would cover the warning of a merge. Stet has no part for charts, so those are drawn here.

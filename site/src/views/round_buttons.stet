@@ -14,7 +14,7 @@ pub action delete(round: Round) {
   others = copy store.diary.rounds
   if not await toasts.show_with_button("Deleted {describe(round)}.", "Undo") { return }
 
-  store.change(diary => diary.restore_round(round))
+  store.change(diary => diary.undo_removal(round))
   if met.first_where(argument => store.diary.argument(argument.id) is none) is some(gone) {
     toasts.show(
       "The round is back, but “{gone.title}” has been merged or deleted. Check its arguments.",

@@ -1,5 +1,5 @@
 import json
-import ./fixtures { march, round_on }
+import ../fixtures { march, round_on }
 
 test "an unchanged edit doesn't bring back what's been deleted" {
   var diary = Diary()

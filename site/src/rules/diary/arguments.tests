@@ -1,5 +1,7 @@
-import ./fixtures { march, round_on }
-import ./season { Debate }
+import ../fixtures { march, round_on }
+import ../ranking { Standing }
+import ../season { Debate, Season }
+import ../versions
 
 // Cost and Price each have an answer called Levy, and both were met on March 12.
 fn with_duplicate() -> Diary {

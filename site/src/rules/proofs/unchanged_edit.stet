@@ -1,15 +1,15 @@
 // Opening a round to edit it, and saving it unchanged, leaves every rating and record as it was.
 import time { Date }
 import unicode
-import ./diary { Diary }
-import ./met { Met }
-import ./playbook { Answer, Argument }
-import ./ranking { Standing }
-import ./relabeling { are_same_debates, have_same_figures, have_same_results }
-import ./round { Round }
-import ./round_draft { RoundDraft }
-import ./season { Season }
-import ./versions
+import ../diary { Diary }
+import ../met { Met }
+import ../playbook { Answer, Argument }
+import ../ranking { Standing }
+import ./lemmas { are_same_debates, have_same_figures, have_same_results }
+import ../round { Round }
+import ../round_draft { RoundDraft }
+import ../season { Season }
+import ../versions
 
 pub proof fn keeps_ratings(before: Diary, round: Round, today: Date, after: Diary) {
   require before.rounds.has(round)
@@ -20,7 +20,7 @@ pub proof fn keeps_ratings(before: Diary, round: Round, today: Date, after: Diar
   spec now = Season(after.rounds, after.levels)
   claim have_same_figures(was, now)
 
-  relabeling.same_results_give_same_figures(before, after, was, now)
+  lemmas.same_results_give_same_figures(before, after, was, now)
 }
 
 pub proof fn keeps_argument_record(
@@ -41,7 +41,7 @@ pub proof fn keeps_argument_record(
   claim Standing.of(argument, was).record == Standing.of(argument, now).record
 
   keeps_ratings(before, round, today, after)
-  relabeling.same_rounds_give_same_record(
+  lemmas.same_rounds_give_same_record(
     before,
     after,
     was,
@@ -49,7 +49,7 @@ pub proof fn keeps_argument_record(
     it => it.argument_ids.has(argument.id),
     it => it.argument_ids.has(argument.id),
   )
-  relabeling.same_totals(Standing.of(argument, was).debates, Standing.of(argument, now).debates)
+  lemmas.same_totals(Standing.of(argument, was).debates, Standing.of(argument, now).debates)
 }
 
 // A round loses an answer that it names without its argument, since the form has no box for that.
@@ -65,7 +65,7 @@ pub proof fn keeps_version_record(
     and resaved(before, round, today) returns saved
     and identical(saved, after)
   require before.answers.has(answer) and version <= answer.wording.latest()
-  require if round.answer_ids.has(answer.id) { before.shows_answer(round, answer) }
+  require if round.answer_ids.has(answer.id) { shows_answer(before, round, answer) }
 
   spec was = Season(before.rounds, before.levels)
   spec now = Season(after.rounds, after.levels)
@@ -75,7 +75,14 @@ pub proof fn keeps_version_record(
   )
 
   keeps_ratings(before, round, today, after)
-  relabeling.same_version_record(before, after, was, now, answer, version)
+  lemmas.same_version_record(before, after, was, now, answer, version)
+}
+
+// The log and the round's form show an answer under its argument, so the round has to name both.
+spec fn shows_answer(diary: Diary, round: Round, answer: Answer) -> Bool {
+  round.answer_ids.has(answer.id)
+    and round.argument_ids.has(answer.argument_id)
+    and any argument in diary.arguments { argument.id == answer.argument_id }
 }
 
 // This is what Edit and then Save do.
@@ -127,7 +134,7 @@ spec fn names_the_same(was: Round, now: Round, diary: Diary) -> Bool {
     now.argument_ids.has(argument.id) == was.argument_ids.has(argument.id)
   })
     and every answer in diary.answers {
-      now.answer_ids.has(answer.id) == diary.shows_answer(was, answer)
+      now.answer_ids.has(answer.id) == shows_answer(diary, was, answer)
     }
 }
 

@@ -1,11 +1,11 @@
 // What a merge does to the ratings and records. `Diary.rename_argument` claims `is_merge_of`.
-import ./diary { Diary }
-import ./playbook { Answer, Argument }
-import ./ranking { Standing }
-import ./relabeling { are_same_debates, have_same_figures }
-import ./round { Round }
-import ./season { Season }
-import ./versions
+import ../diary { Diary }
+import ../playbook { Answer, Argument }
+import ../ranking { Standing }
+import ./lemmas { are_same_debates, have_same_figures }
+import ../round { Round }
+import ../season { Season }
+import ../versions
 
 pub proof fn keeps_ratings(before: Diary, after: Diary, from: Int, into: Int) {
   require after.is_merge_of(before, from, into)
@@ -14,7 +14,7 @@ pub proof fn keeps_ratings(before: Diary, after: Diary, from: Int, into: Int) {
   spec now = Season(after.rounds, after.levels)
   claim have_same_figures(was, now)
 
-  relabeling.same_results_give_same_figures(before, after, was, now)
+  lemmas.same_results_give_same_figures(before, after, was, now)
 }
 
 // The argument that's kept has each debate in which either was met, once, even if both were. Every
@@ -42,7 +42,7 @@ pub proof fn counts_each_round_once(
     has_once_replaced(round.argument_ids, after.rounds[at].argument_ids, from, into, argument.id)
   }
 
-  relabeling.same_rounds_give_same_record(
+  lemmas.same_rounds_give_same_record(
     before,
     after,
     was,
@@ -82,5 +82,5 @@ pub proof fn keeps_version_record(
   )
 
   keeps_ratings(before, after, from, into)
-  relabeling.same_version_record(before, after, was, now, before.answers[at], version)
+  lemmas.same_version_record(before, after, was, now, before.answers[at], version)
 }

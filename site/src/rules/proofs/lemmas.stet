@@ -1,14 +1,14 @@
 // A merge or an edit may change the arguments and answers that rounds name, and leave their results
 // alone. These lemmas show that the ratings and chances are then as they were.
-import ./diary { Diary }
-import ./elo { Wins }
-import ./names { is_same_name }
-import ./playbook { Answer }
-import ./ratings { Levels, Rated, is_running, their_rating_after }
-import ./record { Record }
-import ./round { Round }
-import ./season { Debate, Season }
-import ./versions
+import ../diary { Diary }
+import ../elo { Wins }
+import ../names { is_same_name }
+import ../playbook { Answer }
+import ../ratings { Levels, Rated, is_running, their_rating_after }
+import ../record { Record }
+import ../round { Round }
+import ../season { Debate, Season }
+import ../versions
 
 pub spec fn is_same_result(a: Round, b: Round) -> Bool {
   a.id == b.id

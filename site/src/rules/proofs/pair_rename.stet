@@ -1,15 +1,15 @@
 // What renaming a pair does to the ratings and records. `OpponentDraft.save` claims
 // `is_renaming_of`.
 import unicode
-import ./diary { Diary, renamed }
-import ./elo { Level }
-import ./playbook { Answer, Argument }
-import ./ranking { Standing }
-import ./ratings { Levels, Rated, is_running, their_rating_after }
-import ./relabeling
-import ./round { Round }
-import ./season { Debate, Season }
-import ./versions
+import ../diary { Diary, renamed }
+import ../elo { Level }
+import ../playbook { Answer, Argument }
+import ../ranking { Standing }
+import ../ratings { Levels, Rated, is_running, their_rating_after }
+import ./lemmas
+import ../round { Round }
+import ../season { Debate, Season }
+import ../versions
 
 // They're the same debates in the same order, with the same ratings and chances.
 spec fn differ_only_in_names(a: [Debate], b: [Debate]) -> Bool {
@@ -28,7 +28,7 @@ pub proof fn keeps_ratings(before: Diary, after: Diary, from: Text, to: Text) {
   claim differ_only_in_names(was.debates, now.debates)
 
   same_order(before, after, was, now, from, to)
-  relabeling.debates_are_logged(was, before)
+  lemmas.debates_are_logged(was, before)
   spec from_key = unicode.name_key(from)
   spec to_key = unicode.name_key(to)
 
@@ -42,15 +42,15 @@ proof fn same_order(before: Diary, after: Diary, was: Season, now: Season, from:
     now.debates[at].rated.round == renamed(debate.rated.round, from, to)
   }
 
-  relabeling.debates_are_logged(was, before)
-  relabeling.debates_are_logged(now, after)
+  lemmas.debates_are_logged(was, before)
+  lemmas.debates_are_logged(now, after)
   permutation_map(
     was.debates.map(debate => debate.rated.round),
     before.rounds.filter(round => round.outcome.is_debated),
     round => renamed(round, from, to),
   )
   same_debated(before.rounds, from, to)
-  relabeling.same_order(
+  lemmas.same_order(
     after.rounds,
     after.rounds,
     was.debates.map(debate => debate.rated.round).map(round => renamed(round, from, to)),
@@ -102,7 +102,7 @@ proof fn same_ratings(a: [Rated], b: [Rated], was: Levels, now: Levels, from: Te
   require is_running(a, was) and is_running(b, now) and a.size == b.size
   require every at, rated in a { is_key_moved(rated.round, b[at].round, from, to) }
   require is_level_moved(was, now, from, to)
-  claim every at in 0..a.size { relabeling.is_same_rating(a[at], b[at]) }
+  claim every at in 0..a.size { lemmas.is_same_rating(a[at], b[at]) }
   claim their_rating_after(a, from, was) == their_rating_after(b, to, now)
   claim every key: Text {
     if key != from and key != to {
