@@ -2,7 +2,7 @@
 import time { Date }
 import unicode
 import ./diary { Diary }
-import ./names { look }
+import ./names { typed_key }
 import ./playbook { Answer }
 import ./round { Round }
 import ./wording { Clash, Wording }
@@ -202,10 +202,10 @@ pub fn AnswerDraft.save(self, edit diary: Diary) {
   }
 
   // The title is the one that the answer had, or is like no other.
-  prove (original is some(answer) and look(answer.title) == look(unicode.trim(@title)))
+  prove (original is some(answer) and typed_key(answer.title) == typed_key(unicode.trim(@title)))
     or every other in diary.answers {
       if other.argument_id == argument_id and other.id != original?.id {
-        look(other.title) != look(unicode.trim(@title))
+        typed_key(other.title) != typed_key(unicode.trim(@title))
       }
     }
 

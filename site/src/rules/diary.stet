@@ -3,7 +3,7 @@
 import json { Json }
 import unicode
 import ./elo { Level }
-import ./names { is_same_name, is_typed_as, look, look_alike }
+import ./names { is_same_saved_name, is_same_typed_name, is_typed_as, saved_key, typed_key }
 import ./playbook { Answer, Argument }
 import ./ratings { Levels }
 import ./round { Round }

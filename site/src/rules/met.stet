@@ -1,7 +1,7 @@
 // The arguments and answers on a round's form, and how they get into the diary.
 import unicode
 import ./diary { Diary, has_no_new_answers_alike, has_no_new_arguments_alike }
-import ./names { is_same_name, is_typed_as, look_alike }
+import ./names { is_same_saved_name, is_typed_as, is_same_typed_name }
 import ./playbook { Answer, Argument }
 import ./round { Round }
 
@@ -211,8 +211,8 @@ pub fn choose(lines: [Text], corrected: Text?, before: [Met], diary: Diary) -> L
 // Two known arguments may look alike, and a round can have met both.
 fn Met.is_among(self, all_met: [Met]) -> Bool {
   all_met.any(met => if @argument_id is none or met.argument_id is none {
-    look_alike(met.title, @title)
+    is_same_typed_name(met.title, @title)
   } else {
-    is_same_name(met.title, @title)
+    is_same_saved_name(met.title, @title)
   })
 }

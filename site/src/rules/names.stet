@@ -1,21 +1,29 @@
+// When two names are the same. Saved names are told apart more finely than typed ones are matched,
+// since an older diary may have two that look alike, and has to keep both.
 import text_search
 import unicode
 
-// Whether two names that were typed differ only in their capitals, or the spaces around them.
-pub fn is_same_name(a: Str, b: Str) -> Bool { unicode.name_key(a) == unicode.name_key(b) }
+// Saved names are one name if they differ only in their capitals, or the spaces around them.
+pub fn saved_key(name: Str) -> Text {
+  // Starting levels are saved under these keys, and the specs of the ratings rely on them.
+  claim result == unicode.name_key(name)
 
-// Whether they differ only in those ways, or in their spacing, or in whether their quotation marks
-// are curly. An older diary may have two such names, so this is only for matching what's typed.
-pub fn look_alike(a: Str, b: Str) -> Bool { look(a) == look(b) }
+  unicode.name_key(name)
+}
 
-pub fn look(name: Str) -> Text { plain(unicode.name_key(name)) }
+pub fn is_same_saved_name(a: Str, b: Str) -> Bool { saved_key(a) == saved_key(b) }
+
+// A typed name also matches one that looks like it, with other spacing or quotation marks.
+pub fn typed_key(name: Str) -> Text { with_plain_marks(saved_key(name)) }
+
+pub fn is_same_typed_name(a: Str, b: Str) -> Bool { typed_key(a) == typed_key(b) }
 
 pub fn is_suggested(name: Str, typed: Str) -> Bool {
-  text_search.contains(plain(name), plain(typed))
+  text_search.contains(with_plain_marks(name), with_plain_marks(typed))
 }
 
 // The text with one ordinary space for each run of spaces, and with straight quotation marks.
-fn plain(text: Str) -> Text {
+fn with_plain_marks(text: Str) -> Text {
   var typed = "", is_after_space = false
   for char in text.chars {
     match char {
@@ -31,7 +39,7 @@ fn plain(text: Str) -> Text {
   typed
 }
 
-test look_alike {
+test is_same_typed_name {
   "Oak AB", " oak \u{a0}\t\u{3000}AB"      => true
   "Oak AB", "Oak\u{202f}AB"                => true
   `Won't 'go' "free"`, "WON’T ‘GO’ “FREE”" => true
@@ -47,17 +55,17 @@ test look_alike {
 // A name that's typed is matched with one that looks like it, or else is saved without the spaces
 // around it.
 pub spec fn is_typed_as(saved: Str, typed: Str) -> Bool {
-  look_alike(saved, typed) or saved == unicode.trim(typed)
+  is_same_typed_name(saved, typed) or saved == unicode.trim(typed)
 }
 
 // Splits text at every kind of line break, since word processors have their own.
 pub fn lines_of(text: Str) -> List<Text> {
-  var plain = Text(text)
+  var unified = Text(text)
   for line_break in ["\r\n", "\r", "\u{b}", "\u{c}", "\u{85}", "\u{2028}", "\u{2029}"] {
-    plain = plain.replace(line_break, "\n")
+    unified = unified.replace(line_break, "\n")
   }
 
-  plain.split('\n').list().map(line => Text(line))
+  unified.split('\n').list().map(line => Text(line))
 }
 
 expect lines_of("a, b;\tc") == ["a, b;\tc"]

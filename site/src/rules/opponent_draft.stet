@@ -2,7 +2,7 @@
 import unicode
 import ./diary { Diary }
 import ./elo { Level }
-import ./names { is_same_name }
+import ./names { is_same_saved_name }
 import ./round { Round }
 
 // `original` is the name that they had when the draft began, and `seen` is the log as it last was.
@@ -39,7 +39,7 @@ pub fn OpponentDraft.merged_level(self, diary: Diary) -> Level? {
 
   if unicode.trim(@name).is_empty() { return none }
   name = @new_name(diary)
-  if is_same_name(name, @original) or not diary.has_opponent(name) { return none }
+  if is_same_saved_name(name, @original) or not diary.has_opponent(name) { return none }
 
   diary.level_once_renamed(@original, name)
 }

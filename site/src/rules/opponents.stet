@@ -1,5 +1,5 @@
-import unicode
 import ./elo { Points }
+import ./names { saved_key }
 import ./record { Record }
 import ./season { Debate, Season }
 
@@ -9,7 +9,7 @@ pub data Opponent { name: Text, rating: Points, record: Record }
 pub fn of_season(season: Season) -> List<Opponent> {
   var meetings = Map<Text, List<Debate>>()
   for debate in season.debates {
-    meetings.get_or_insert(unicode.name_key(debate.rated.round.opponent), []).push(debate)
+    meetings.get_or_insert(saved_key(debate.rated.round.opponent), []).push(debate)
   }
 
   meetings.map((_, debates) => Opponent {

@@ -1,13 +1,13 @@
 // The running ratings, which are worked out afresh from the rounds whenever the diary changes.
-import unicode
 import ./elo { Level, Points }
+import ./names { saved_key }
 import ./round { Round }
 
-// Where each pair's rating starts. An opponent is known by the `name_key` of their name.
+// Where each pair's rating starts. An opponent is known by the `saved_key` of their name.
 pub data Levels { ours: Level = :average, opponents: Map<Text, Level> = Map() }
 
 pub fn Levels.of_opponent(self, name: Str) -> Level {
-  @opponents.get(unicode.name_key(name)) else :average
+  @opponents.get(saved_key(name)) else :average
 }
 
 // A debated round, with both ratings as they were going into it, and the change in ours.
@@ -23,19 +23,17 @@ pub spec fn our_rating_after(history: [Rated], levels: Levels) -> Points {
 }
 
 // A pair's rating is where the last of their own debates left it, or else their starting level.
-pub spec fn their_rating_after(history: [Rated], name_key: Text, levels: Levels) -> Points {
-  last =
-    history.last() else return Points((levels.opponents.get(name_key) else Level.average).rating)
-  if unicode.name_key(last.round.opponent) == name_key { return last.theirs - last.change }
-  their_rating_after(history[..history.size - 1], name_key, levels)
+pub spec fn their_rating_after(history: [Rated], key: Text, levels: Levels) -> Points {
+  last = history.last() else return Points((levels.opponents.get(key) else Level.average).rating)
+  if saved_key(last.round.opponent) == key { return last.theirs - last.change }
+  their_rating_after(history[..history.size - 1], key, levels)
 }
 
 // Both pairs go into each debate with their own ratings, which then move by Elo's rule.
 pub spec fn is_running(history: [Rated], levels: Levels) -> Bool {
   every at, rated in history {
     rated.ours == our_rating_after(history[..at], levels)
-      and rated.theirs
-        == their_rating_after(history[..at], unicode.name_key(rated.round.opponent), levels)
+      and rated.theirs == their_rating_after(history[..at], saved_key(rated.round.opponent), levels)
       and rated.change
         == elo.change(elo.chance(rated.ours, rated.theirs), rated.round.outcome == :won)
   }
@@ -54,7 +52,7 @@ pub fn rate(rounds: [Round], levels: Levels) -> List<Rated> {
         == (opponents.get(key) else their_rating_after([], key, levels))
     }
 
-    name = unicode.name_key(round.opponent)
+    name = saved_key(round.opponent)
     theirs = opponents.get(name) else Points(levels.of_opponent(round.opponent).rating)
     change = elo.change(elo.chance(ours, theirs), round.outcome == :won)
     history.push(Rated { round, ours, theirs, change })

@@ -1,7 +1,7 @@
 // What Restore makes of a backup, which may have been edited by hand. It asks more of one than of a
 // saved diary, since refusing a file loses nothing.
 import ./diary { Diary }
-import ./names { is_same_name }
+import ./names { is_same_saved_name }
 import ./topics { Fault, Topic }
 
 // That leaves half of the ids, which nobody could use up through the page.
@@ -18,7 +18,7 @@ pub fn accept(backup: Diary) -> Diary {
 
   if not backup.has_ids_up_to(max_id) { fail Refusal.out_of_ids }
   for at, argument in backup.arguments {
-    if backup.arguments[..at].first_where(it => is_same_name(it.title, argument.title))
+    if backup.arguments[..at].first_where(it => is_same_saved_name(it.title, argument.title))
         is some(first) {
       fail Refusal.same_name(first.title, argument.title)
     }
@@ -38,7 +38,7 @@ pub fn accept(backup: Diary) -> Diary {
 spec fn has_distinct_arguments(diary: Diary) -> Bool {
   every later, argument in diary.arguments {
     every earlier in 0..later {
-      not is_same_name(diary.arguments[earlier].title, argument.title)
+      not is_same_saved_name(diary.arguments[earlier].title, argument.title)
     }
   }
 }

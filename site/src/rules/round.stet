@@ -1,6 +1,6 @@
 // One entry in the diary.
 import time { Date }
-import ./names { is_same_name }
+import ./names { is_same_saved_name }
 
 pub table Side | label: Str {
   pro          | "Pro"
@@ -51,7 +51,7 @@ pub data Round {
 
 // A bye names nobody. That isn't the pair whose name a hand-edited backup has left blank.
 pub fn Round.is_against(self, pair: Str) -> Bool {
-  is_same_name(@opponent, pair) and (@outcome.is_debated or not @opponent.is_empty())
+  is_same_saved_name(@opponent, pair) and (@outcome.is_debated or not @opponent.is_empty())
 }
 
 // Rounds sort by this into the order in which they took place.

@@ -7,7 +7,7 @@ import ./met {
   Met, answers_among, are_arguments_of, has_no_other_answers, has_ticked_answers, has_typed_answers,
   is_as_logged, only_adds, register,
 }
-import ./names { is_same_name }
+import ./names { is_same_saved_name, saved_key }
 import ./round { Outcome, Round, Side, Stage }
 import ./season { Season }
 
@@ -72,11 +72,10 @@ fn RoundDraft.opponent_in(self, diary: Diary) -> Text {
 
 // A first impression is only asked for, and only saved, while this is true.
 pub fn RoundDraft.is_first_meeting(self, diary: Diary) -> Bool {
-  key = unicode.name_key(@opponent_in(diary))
+  // This runs as each letter is typed, and `is_against` would redo this key for every round.
+  key = saved_key(@opponent_in(diary))
   not diary.rounds.any(round => {
-    round.id != @original?.id
-      and round.outcome.is_debated
-      and unicode.name_key(round.opponent) == key
+    round.id != @original?.id and round.outcome.is_debated and saved_key(round.opponent) == key
   })
 }
 
@@ -143,7 +142,7 @@ pub fn RoundDraft.save(self, edit diary: Diary, today: Date) -> Round {
       diary.levels.of_opponent(name)
         == if result.outcome.is_debated
             and @is_first_meeting(old diary)
-            and is_same_name(name, meant) {
+            and is_same_saved_name(name, meant) {
               @level(old diary)
             } else {
               (old diary).levels.of_opponent(name)
@@ -193,7 +192,7 @@ pub fn RoundDraft.save(self, edit diary: Diary, today: Date) -> Round {
     // The levels are settled here, and nothing below changes them.
     prove every name: Text {
       diary.levels.of_opponent(name)
-        == if is_first and is_same_name(name, opponent) {
+        == if is_first and is_same_saved_name(name, opponent) {
           level
         } else {
           (old diary).levels.of_opponent(name)

@@ -1,7 +1,7 @@
 // The topics that a season is divided into.
 import time { Date }
 import unicode
-import ./names { is_same_name }
+import ./names { is_same_saved_name }
 
 // A topic runs until the next begins. A round doesn't name its topic, which follows from its day.
 pub data Topic { key id: Int, name: Text, first_day: Date }
@@ -15,10 +15,10 @@ pub type Fault = no_name | reserved_name | name_taken(Topic) | day_taken(Topic)
 
 pub spec fn fits(name: Str, first_day: Date, others: [Topic]) -> Bool {
   not unicode.trim(name).is_empty()
-    and not is_same_name(name, "Earlier")
-    and not is_same_name(name, "Whole season")
+    and not is_same_saved_name(name, "Earlier")
+    and not is_same_saved_name(name, "Whole season")
     and every other in others {
-      not is_same_name(other.name, name) and other.first_day != first_day
+      not is_same_saved_name(other.name, name) and other.first_day != first_day
     }
 }
 
@@ -27,11 +27,11 @@ pub fn check(name: Str, first_day: Date, others: [Topic]) fails Fault {
   claim succeeds == fits(name, first_day, others)
 
   if unicode.trim(name).is_empty() { fail Fault.no_name }
-  if is_same_name(name, earlier_name) or is_same_name(name, whole_season_name) {
+  if is_same_saved_name(name, earlier_name) or is_same_saved_name(name, whole_season_name) {
     fail Fault.reserved_name
   }
 
-  if others.first_where(it => is_same_name(it.name, name)) is some(other) {
+  if others.first_where(it => is_same_saved_name(it.name, name)) is some(other) {
     fail Fault.name_taken(other)
   }
 

@@ -1,10 +1,9 @@
 // Small parts that several screens share.
 import router
-import unicode
 import widgets/combobox
 import widgets/dialog
 import widgets/floating
-import ../rules/names
+import ../rules/names { saved_key }
 import ../store
 
 // Keeps a field's suggestions off the buttons at the foot of a FormSheet.
@@ -95,7 +94,7 @@ pub view IconButton(verb: Str, subject: Str, children: view(), ...button) {
 
 // A text field that suggests the names that have been typed before.
 pub view NameField(label: Str, edit name: Text, known: [Text]) {
-  live distinct = Map.of(known, it => (unicode.name_key(it), it)).values()
+  live distinct = Map.of(known, it => (saved_key(it), it)).values()
   live matches = @distinct.filter(it => not it.is_empty() and names.is_suggested(it, @name))
 
   <label>

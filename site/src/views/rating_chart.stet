@@ -1,6 +1,6 @@
 // Our rating after each round. Everything is placed in percents, and only the line is SVG, so the
 // chart fits any width without stretching its dots or its text.
-import ../rules/names { is_same_name }
+import ../rules/names { is_same_saved_name }
 import ../rules/season { Debate }
 import ./result_bars
 
@@ -24,7 +24,7 @@ fn stretches(debates: [Debate]) -> List<Stretch> {
   var found = List<Stretch>()
   for debate in debates {
     tournament = debate.rated.round.tournament
-    is_continued = found.last() is some(last) and is_same_name(last.tournament, tournament)
+    is_continued = found.last() is some(last) and is_same_saved_name(last.tournament, tournament)
     if not is_continued { found.push(Stretch { tournament, rounds: 0 }) }
     found[found.size - 1].rounds += 1
   }

@@ -1,10 +1,10 @@
 import fields
 import locale
 import time { Date }
-import unicode
 import extra/data_table { DataTable, column }
 import ../rules/diary { Diary }
 import ../rules/playbook { Argument }
+import ../rules/names { saved_key }
 import ../rules/round { Outcome, Round }
 import ../rules/season { Debate, Season }
 import ../store
@@ -46,7 +46,7 @@ fn rows_of(rounds: [Round], diary: Diary, season: Season) -> List<Row> {
       id: round.id,
       position: position.zero_pad(6),
       day: round.day,
-      tournament: tournaments.get_or_insert(unicode.name_key(round.tournament), round.tournament),
+      tournament: tournaments.get_or_insert(saved_key(round.tournament), round.tournament),
       stage: round.stage.label,
       opponent: round.opponent,
       their_rating: debate?.rated.theirs.whole(),

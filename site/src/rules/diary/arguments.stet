@@ -95,7 +95,9 @@ fn named_apart(answers: [Answer], from: Int, into: Int) -> List<Answer> {
     }
 
     if answer.argument_id == from
-        and answers.any(it => it.argument_id == into and look_alike(it.title, answer.title)) {
+        and answers.any(
+          it => it.argument_id == into and is_same_typed_name(it.title, answer.title)
+        ) {
       named[at].title = numbered(answer.title, named, from, into)
     }
   }
@@ -107,7 +109,7 @@ fn named_apart(answers: [Answer], from: Int, into: Int) -> List<Answer> {
 fn numbered(title: Str, answers: [Answer], from: Int, into: Int) -> Text {
   claim every other in answers {
     if other.argument_id == from or other.argument_id == into {
-      not look_alike(other.title, result)
+      not is_same_typed_name(other.title, result)
     }
   }
 
@@ -115,7 +117,7 @@ fn numbered(title: Str, answers: [Answer], from: Int, into: Int) -> Text {
   loop {
     name = "{title} ({number})"
     is_taken = answers.any(it => {
-      (it.argument_id == from or it.argument_id == into) and look_alike(it.title, name)
+      (it.argument_id == from or it.argument_id == into) and is_same_typed_name(it.title, name)
     })
 
     if not is_taken { return name }
@@ -144,14 +146,14 @@ pub spec fn Diary.is_merge_of(self, before: Diary, from: Int, into: Int) -> Bool
 // Then no other answer to either looks like its new name.
 spec fn is_named_apart(at: Size, was: [Answer], now: [Answer], from: Int, into: Int) -> Bool {
   is_taken = any kept in was {
-    kept.argument_id == into and look_alike(kept.title, was[at].title)
+    kept.argument_id == into and is_same_typed_name(kept.title, was[at].title)
   }
 
   if was[at].argument_id != from or not is_taken { return now[at].title == was[at].title }
 
   every i, other in now {
     if i != at and (other.argument_id == from or other.argument_id == into) {
-      not look_alike(other.title, now[at].title)
+      not is_same_typed_name(other.title, now[at].title)
     }
   }
 }

@@ -5,7 +5,7 @@ part of diary
 pub fn Diary.set_our_level(edit self, level: Level) { @levels.ours = level }
 
 pub fn Diary.set_opponent_level(edit self, name: Str, level: Level) {
-  @levels.opponents[unicode.name_key(name)] = level
+  @levels.opponents[saved_key(name)] = level
 }
 
 pub fn Diary.has_opponent(self, name: Str) -> Bool { @rounds.any(round => round.is_against(name)) }
@@ -26,7 +26,7 @@ pub fn Diary.rename_opponent(edit self, from: Str, to: Str) {
   claim @levels.of_opponent(to) == (old self).level_once_renamed(from, to)
 
   level = @level_once_renamed(from, to)
-  _ = @levels.opponents.swap_remove(unicode.name_key(from))
+  _ = @levels.opponents.swap_remove(saved_key(from))
   @set_opponent_level(to, level)
   for at, edit round in @rounds {
     invariant every done in 0..at { @rounds[done] == renamed((old @rounds)[done], from, to) }
@@ -43,7 +43,7 @@ pub fn Diary.has_renamed(self, pair: Str, earlier: [Round]) -> Bool {
   earlier.any(was => {
     not kept.has(was.opponent)
       and names.get(was.id) is some(now)
-      and (is_same_name(was.opponent, pair) or is_same_name(now, pair))
+      and (is_same_saved_name(was.opponent, pair) or is_same_saved_name(now, pair))
   })
 }
 
@@ -53,12 +53,12 @@ pub spec fn Diary.is_renaming_of(self, before: Diary, from: Str, to: Str) -> Boo
   identical(self, Diary { ..before, rounds: @rounds, levels: @levels })
     and @rounds == before.rounds.map(round => renamed(round, from, to))
     and @levels.ours == before.levels.ours
-    and @levels.opponents.get(unicode.name_key(to)) is some(level)
+    and @levels.opponents.get(saved_key(to)) is some(level)
     and before.is_starting_level(level, from, to)
     and every key: Text {
-      if key != unicode.name_key(to) {
+      if key != saved_key(to) {
         @levels.opponents.get(key)
-          == if key == unicode.name_key(from) { none } else { before.levels.opponents.get(key) }
+          == if key == saved_key(from) { none } else { before.levels.opponents.get(key) }
       }
     }
 }
@@ -68,13 +68,12 @@ pub spec fn renamed(round: Round, from: Str, to: Str) -> Round {
 }
 
 pub spec fn Diary.would_merge(self, from: Str, to: Str) -> Bool {
-  unicode.name_key(from) != unicode.name_key(to)
-    and any round in @rounds { names_either(round, to, to) }
+  saved_key(from) != saved_key(to) and any round in @rounds { names_either(round, to, to) }
 }
 
 spec fn Diary.is_starting_level(self, level: Level, from: Str, to: Str) -> Bool {
   (if not @would_merge(from, to) {
-    level == (@levels.opponents.get(unicode.name_key(from)) else Level.average)
+    level == (@levels.opponents.get(saved_key(from)) else Level.average)
   })
     and every first in @rounds {
       if @is_first_debate(first, from, to) { level == @levels.of_opponent(first.opponent) }
@@ -88,7 +87,7 @@ spec fn Diary.is_first_debate(self, first: Round, a: Str, b: Str) -> Bool {
 }
 
 spec fn names_either(round: Round, a: Str, b: Str) -> Bool {
-  key = unicode.name_key(round.opponent)
-  (key == unicode.name_key(a) or key == unicode.name_key(b))
+  key = saved_key(round.opponent)
+  (key == saved_key(a) or key == saved_key(b))
     and (round.opponent != "" or round.outcome.is_debated)
 }

@@ -2,7 +2,7 @@
 // alone. These lemmas show that the ratings and chances are then as they were.
 import ../diary { Diary }
 import ../elo { Wins }
-import ../names { is_same_name }
+import ../names { is_same_saved_name }
 import ../playbook { Answer }
 import ../ratings { Levels, Rated, is_running, their_rating_after }
 import ../record { Record }
@@ -16,7 +16,7 @@ pub spec fn is_same_result(a: Round, b: Round) -> Bool {
     and a.stage == b.stage
     and a.outcome == b.outcome
     and if a.outcome.is_debated {
-      a.opponent == b.opponent or is_same_name(a.opponent, b.opponent)
+      a.opponent == b.opponent or is_same_saved_name(a.opponent, b.opponent)
     }
 }
 

@@ -1,8 +1,8 @@
 // What renaming a pair does to the ratings and records. `OpponentDraft.save` claims
 // `is_renaming_of`.
-import unicode
 import ../diary { Diary, renamed }
 import ../elo { Level }
+import ../names { saved_key }
 import ../playbook { Answer, Argument }
 import ../ranking { Standing }
 import ../ratings { Levels, Rated, is_running, their_rating_after }
@@ -29,8 +29,8 @@ pub proof fn keeps_ratings(before: Diary, after: Diary, from: Text, to: Text) {
 
   same_order(before, after, was, now, from, to)
   lemmas.debates_are_logged(was, before)
-  spec from_key = unicode.name_key(from)
-  spec to_key = unicode.name_key(to)
+  spec from_key = saved_key(from)
+  spec to_key = saved_key(to)
 
   same_figures(before, after, was, now, from_key, to_key)
 }
@@ -84,10 +84,10 @@ proof fn same_figures(before: Diary, after: Diary, was: Season, now: Season, fro
 }
 
 spec fn is_key_moved(was: Round, now: Round, from: Text, to: Text) -> Bool {
-  key = unicode.name_key(was.opponent)
+  key = saved_key(was.opponent)
   now == Round { ..was, opponent: now.opponent }
     and (key == from or key != to)
-    and unicode.name_key(now.opponent) == if key == from { to } else { key }
+    and saved_key(now.opponent) == if key == from { to } else { key }
 }
 
 spec fn is_level_moved(was: Levels, now: Levels, from: Text, to: Text) -> Bool {
