@@ -18,6 +18,20 @@ pub fn typed_key(name: Str) -> Text { with_plain_marks(saved_key(name)) }
 
 pub fn is_same_typed_name(a: Str, b: Str) -> Bool { typed_key(a) == typed_key(b) }
 
+// What a typed name means: the one that's saved under it, or else the oldest that looks like it.
+// One that's being renamed isn't matched by its look, so that it can be respelled.
+pub fn meant_by<T: Copy>(
+  typed: Str,
+  oldest_first: [T],
+  name_of: fn(T) -> Str,
+  is_renamed: fn(T) -> Bool,
+) -> T? {
+  oldest_first.first_where(it => is_same_saved_name(name_of(it), typed))
+    else oldest_first.first_where(
+      it => not is_renamed(it) and is_same_typed_name(name_of(it), typed)
+    )
+}
+
 pub fn is_suggested(name: Str, typed: Str) -> Bool {
   text_search.contains(with_plain_marks(name), with_plain_marks(typed))
 }

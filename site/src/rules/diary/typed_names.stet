@@ -1,18 +1,14 @@
-// Which pair, argument or answer a typed name means.
+// Which pair, argument or answer a typed name means, by the rule in `names.meant_by`.
 part of diary
 
-// The argument that a typed title means: the one of that name, or else the oldest that looks like
-// it. One that's being renamed isn't matched by its look, so that it can be respelled.
 pub fn Diary.argument_titled(self, title: Str, renamed_id: Int? = none) -> Argument? {
   claim if @arguments.any(it => is_same_saved_name(it.title, title)) {
     result is some(meant) and is_same_saved_name(meant.title, title)
   }
 
-  @arguments.first_where(it => is_same_saved_name(it.title, title))
-    else @arguments.first_where(it => it.id != renamed_id and is_same_typed_name(it.title, title))
+  names.meant_by(title, @arguments, it => it.title, it => it.id == renamed_id)
 }
 
-// An answer is found in the same way.
 pub fn Diary.answer_titled(self, argument_id: Int, title: Str, renamed_id: Int? = none) -> Answer? {
   claim if @answers.any(
     it => it.argument_id == argument_id and is_same_saved_name(it.title, title)
@@ -20,15 +16,23 @@ pub fn Diary.answer_titled(self, argument_id: Int, title: Str, renamed_id: Int? 
     result is some(meant) and is_same_saved_name(meant.title, title)
   }
 
-  @answers.first_where(it => it.argument_id == argument_id and is_same_saved_name(it.title, title))
-    else @answers.first_where(it => {
-      it.argument_id == argument_id and it.id != renamed_id and is_same_typed_name(it.title, title)
-    })
+  claim if result is some(meant) {
+    @answers.has(meant)
+      and meant.argument_id == argument_id
+      and is_same_typed_name(meant.title, title)
+  } else {
+    every other in @answers {
+      if other.argument_id == argument_id and other.id != renamed_id {
+        not is_same_typed_name(other.title, title)
+      }
+    }
+  }
+
+  names.meant_by(title, @answers_to(argument_id), it => it.title, it => it.id == renamed_id)
 }
 
-// So is a pair, whose name is returned. Ratings go by `is_same_saved_name`, so a name that only
-// looks like theirs has to be saved in their spelling. The oldest is the one that was debated
-// first.
+// A pair has no id, but only its entries in the log, so this returns the name to save. Ratings go
+// by that, so a name that only looks like theirs has to be saved in their spelling.
 pub fn Diary.opponent_named(self, typed: Str, is_renamed: fn(Round) -> Bool) -> Text {
   claim if @rounds.all(it => is_renamed(it) or not is_same_typed_name(it.opponent, typed))
       or @rounds.any(it => is_same_saved_name(it.opponent, typed)) {
@@ -39,12 +43,14 @@ pub fn Diary.opponent_named(self, typed: Str, is_renamed: fn(Round) -> Bool) -> 
     }
   }
 
-  // A form asks this at every key, so the log is only gone through once.
-  (name, wanted) = (unicode.trim(typed), typed_key(typed))
+  // This runs as each letter is typed, so the log is only gone through once.
+  wanted = typed_key(typed)
   alike = @rounds.filter(round => typed_key(round.opponent) == wanted)
-  if alike.any(round => is_same_saved_name(round.opponent, typed)) { return name }
-  others = alike.filter(round => not is_renamed(round))
-  others.min_by(round => (not round.outcome.is_debated, round.order()))?.opponent else name
+  debated_first = alike.sorted_by(round => (not round.outcome.is_debated, round.order()))
+  match names.meant_by(typed, debated_first, round => round.opponent, is_renamed) {
+    some(round) if not is_same_saved_name(round.opponent, typed) => round.opponent
+    else => unicode.trim(typed)
+  }
 }
 
 // If two pairs, two arguments or two answers to one argument look alike, each had that look before.
