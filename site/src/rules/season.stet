@@ -55,11 +55,6 @@ pub spec fn Season.is_of(self, rounds: [Round], levels: Levels) -> Bool {
 }
 
 pub fn Season.new(rounds: [Round], levels: Levels) -> Season {
-  // Each debated round counts exactly once.
-  claim is_permutation(
-    result.debates.map(debate => debate.rated.round),
-    rounds.filter(round => round.outcome.is_debated),
-  )
   claim result.is_of(rounds, levels)
 
   debated = rounds.filter(round => round.outcome.is_debated)

@@ -2,10 +2,10 @@
 import ../diary { Diary }
 import ../playbook { Answer, Argument }
 import ../ranking { Standing }
-import ./lemmas { are_same_debates, have_same_figures }
 import ../round { Round }
 import ../season { Season }
 import ../versions
+import ./lemmas { are_same_debates, have_same_figures }
 
 pub proof fn keeps_ratings(before: Diary, after: Diary, from: Int, into: Int) {
   require after.is_merge_of(before, from, into)

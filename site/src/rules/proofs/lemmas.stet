@@ -1,8 +1,8 @@
-// A merge or an edit may change the arguments and answers that rounds name, and leave their results
-// alone. These lemmas show that the ratings and chances are then as they were.
+// What the proofs in this folder share. A change may leave each round's result alone, and these
+// lemmas show that the ratings, chances and records are then as they were.
 import ../diary { Diary }
-import ../elo { Wins }
-import ../names { is_same_saved_name }
+import ../elo { Level, Wins }
+import ../names { is_same_saved_name, saved_key }
 import ../playbook { Answer }
 import ../ratings { Levels, Rated, is_running, their_rating_after }
 import ../record { Record }
@@ -28,13 +28,16 @@ pub spec fn is_same_rating(a: Rated, b: Rated) -> Bool {
   a.ours == b.ours and a.theirs == b.theirs and a.change == b.change
 }
 
-// They're the same debates in the same order, with the same ratings and chances.
+// In order, they have the same opponents, results, ratings and chances. The arguments and answers
+// that they name may differ.
 pub spec fn are_same_debates(a: [Debate], b: [Debate]) -> Bool {
-  a.size == b.size and every at in 0..a.size {
-    is_same_result(a[at].rated.round, b[at].rated.round)
-      and is_same_rating(a[at].rated, b[at].rated)
-      and a[at].chance == b[at].chance
-  }
+  a.size == b.size and every at in 0..a.size { is_same_debate(a[at], b[at]) }
+}
+
+spec fn is_same_debate(a: Debate, b: Debate) -> Bool {
+  is_same_result(a.rated.round, b.rated.round)
+    and is_same_rating(a.rated, b.rated)
+    and a.chance == b.chance
 }
 
 pub spec fn have_same_figures(a: Season, b: Season) -> Bool {
@@ -52,10 +55,15 @@ pub proof fn same_results_give_same_figures(before: Diary, after: Diary, was: Se
     was.debates.map(debate => debate.rated.round),
     now.debates.map(debate => debate.rated.round),
   )
+
+  // No pair's key moves.
   same_ratings(
     was.debates.map(debate => debate.rated),
     now.debates.map(debate => debate.rated),
     before.levels,
+    before.levels,
+    "",
+    "",
   )
 }
 
@@ -86,6 +94,7 @@ pub proof fn same_rounds_give_same_record(
     now.debates,
     debate => was_in(debate.rated.round),
     debate => is_in(debate.rated.round),
+    (a, b) => is_same_debate(a, b),
   )
 }
 
@@ -121,7 +130,10 @@ pub proof fn same_version_record(
 }
 
 pub proof fn same_totals(a: [Debate], b: [Debate]) {
-  require are_same_debates(a, b)
+  require a.size == b.size and every at in 0..a.size {
+    a[at].rated.round.outcome == b[at].rated.round.outcome and a[at].chance == b[at].chance
+  }
+
   claim a.count(debate => debate.rated.round.outcome == :won)
     == b.count(debate => debate.rated.round.outcome == :won)
   claim a.sum(debate => Wins(debate.chance)) == b.sum(debate => Wins(debate.chance))
@@ -132,11 +144,25 @@ pub proof fn debates_are_logged(season: Season, diary: Diary) {
   claim every debate in season.debates { diary.rounds.has(debate.rated.round) }
 }
 
-proof fn same_picks(a: [Debate], b: [Debate], in_a: fn(Debate) -> Bool, in_b: fn(Debate) -> Bool) {
-  require are_same_debates(a, b) and every at in 0..a.size { in_a(a[at]) == in_b(b[at]) }
-  claim are_same_debates(a.filter(in_a), b.filter(in_b))
+// If two lists match item by item, so do the items that are picked from the same places in each.
+pub proof fn same_picks(
+  a: [Debate],
+  b: [Debate],
+  in_a: fn(Debate) -> Bool,
+  in_b: fn(Debate) -> Bool,
+  is_match: fn(Debate, Debate) -> Bool,
+) {
+  require a.size == b.size
+    and every at in 0..a.size { is_match(a[at], b[at]) and in_a(a[at]) == in_b(b[at]) }
 
-  if a.size > 0 { same_picks(a[..a.size - 1], b[..b.size - 1], in_a, in_b) }
+  spec from_a = a.filter(in_a)
+  spec from_b = b.filter(in_b)
+  claim from_a.size == from_b.size
+    and every at in 0..from_a.size { is_match(from_a[at], from_b[at]) }
+
+  if a.size > 0 {
+    same_picks(a[..a.size - 1], b[..b.size - 1], in_a, in_b, is_match)
+  }
 }
 
 pub proof fn same_order(a: [Round], b: [Round], a_in_order: [Round], b_in_order: [Round]) {
@@ -187,18 +213,39 @@ proof fn lined_up(a: [Round], b: [Round]) {
   if a.size > 0 and b.size > 0 { lined_up(a[..a.size - 1], b[..b.size - 1]) }
 }
 
-proof fn same_ratings(a: [Rated], b: [Rated], levels: Levels) {
-  require is_running(a, levels) and is_running(b, levels) and a.size == b.size
-  require every at in 0..a.size {
-    a[at].round.outcome.is_debated and is_same_result(a[at].round, b[at].round)
+// Ratings know a pair by its `saved_key`. From here on, one pair's key may have moved from `from`
+// to `to`, which no other pair had. If those are the same, every pair keeps its key.
+pub spec fn is_key_moved(was: Round, now: Round, from: Text, to: Text) -> Bool {
+  key = saved_key(was.opponent)
+  (key == from or key != to) and saved_key(now.opponent) == if key == from { to } else { key }
+}
+
+pub spec fn is_level_moved(was: Levels, now: Levels, from: Text, to: Text) -> Bool {
+  now.ours == was.ours
+    and (now.opponents.get(to) else Level.average) == (was.opponents.get(from) else Level.average)
+    and every key: Text {
+      if key != from and key != to { now.opponents.get(key) == was.opponents.get(key) }
+    }
+}
+
+pub proof fn same_ratings(a: [Rated], b: [Rated], was: Levels, now: Levels, from: Text, to: Text) {
+  require is_running(a, was) and is_running(b, now) and a.size == b.size
+  require every at, rated in a {
+    rated.round.outcome == b[at].round.outcome and is_key_moved(rated.round, b[at].round, from, to)
   }
 
+  require is_level_moved(was, now, from, to)
   claim every at in 0..a.size { is_same_rating(a[at], b[at]) }
+  claim their_rating_after(a, from, was) == their_rating_after(b, to, now)
   claim every key: Text {
-    their_rating_after(a, key, levels) == their_rating_after(b, key, levels)
+    if key != from and key != to {
+      their_rating_after(a, key, was) == their_rating_after(b, key, now)
+    }
   }
 
   claim a.sum(rated => rated.ours.units) == b.sum(rated => rated.ours.units)
 
-  if a.size > 0 { same_ratings(a[..a.size - 1], b[..b.size - 1], levels) }
+  if a.size > 0 {
+    same_ratings(a[..a.size - 1], b[..b.size - 1], was, now, from, to)
+  }
 }

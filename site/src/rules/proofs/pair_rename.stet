@@ -1,22 +1,23 @@
 // What renaming a pair does to the ratings and records. `OpponentDraft.save` claims
 // `is_renaming_of`.
 import ../diary { Diary, renamed }
-import ../elo { Level }
 import ../names { saved_key }
 import ../playbook { Answer, Argument }
 import ../ranking { Standing }
-import ../ratings { Levels, Rated, is_running, their_rating_after }
-import ./lemmas
+import ../ratings { Rated }
 import ../round { Round }
 import ../season { Debate, Season }
 import ../versions
+import ./lemmas { is_key_moved, is_level_moved }
 
-// They're the same debates in the same order, with the same ratings and chances.
+// In order, they're the same in everything but their opponents' names.
 spec fn differ_only_in_names(a: [Debate], b: [Debate]) -> Bool {
-  a.size == b.size and every at in 0..a.size {
-    round = Round { ..a[at].rated.round, opponent: b[at].rated.round.opponent }
-    b[at] == Debate { ..a[at], rated: Rated { ..a[at].rated, round } }
-  }
+  a.size == b.size and every at in 0..a.size { differs_only_in_name(a[at], b[at]) }
+}
+
+spec fn differs_only_in_name(a: Debate, b: Debate) -> Bool {
+  round = Round { ..a.rated.round, opponent: b.rated.round.opponent }
+  b == Debate { ..a, rated: Rated { ..a.rated, round } }
 }
 
 pub proof fn keeps_ratings(before: Diary, after: Diary, from: Text, to: Text) {
@@ -27,15 +28,22 @@ pub proof fn keeps_ratings(before: Diary, after: Diary, from: Text, to: Text) {
   claim was.rating == now.rating and was.strength == now.strength
   claim differ_only_in_names(was.debates, now.debates)
 
-  same_order(before, after, was, now, from, to)
+  renamed_in_order(before, after, was, now, from, to)
   lemmas.debates_are_logged(was, before)
   spec from_key = saved_key(from)
   spec to_key = saved_key(to)
 
-  same_figures(before, after, was, now, from_key, to_key)
+  moved_key_gives_same_figures(before, after, was, now, from_key, to_key)
 }
 
-proof fn same_order(before: Diary, after: Diary, was: Season, now: Season, from: Text, to: Text) {
+proof fn renamed_in_order(
+  before: Diary,
+  after: Diary,
+  was: Season,
+  now: Season,
+  from: Text,
+  to: Text,
+) {
   require after.rounds == before.rounds.map(round => renamed(round, from, to))
   require was.is_of(before.rounds, before.levels) and now.is_of(after.rounds, after.levels)
   claim was.debates.size == now.debates.size and every at, debate in was.debates {
@@ -49,7 +57,7 @@ proof fn same_order(before: Diary, after: Diary, was: Season, now: Season, from:
     before.rounds.filter(round => round.outcome.is_debated),
     round => renamed(round, from, to),
   )
-  same_debated(before.rounds, from, to)
+  renames_the_debated(before.rounds, from, to)
   lemmas.same_order(
     after.rounds,
     after.rounds,
@@ -58,21 +66,30 @@ proof fn same_order(before: Diary, after: Diary, was: Season, now: Season, from:
   )
 }
 
-proof fn same_debated(rounds: [Round], from: Text, to: Text) {
+proof fn renames_the_debated(rounds: [Round], from: Text, to: Text) {
   claim identical(
     rounds.filter(round => round.outcome.is_debated).map(round => renamed(round, from, to)),
     rounds.map(round => renamed(round, from, to)).filter(round => round.outcome.is_debated),
   )
 
-  if rounds.size > 0 { same_debated(rounds[..rounds.size - 1], from, to) }
+  if rounds.size > 0 { renames_the_debated(rounds[..rounds.size - 1], from, to) }
 }
 
-// From here to `same_ratings`, `from` and `to` are the names' keys.
-proof fn same_figures(before: Diary, after: Diary, was: Season, now: Season, from: Text, to: Text) {
+// Here `from` and `to` are the names' keys.
+proof fn moved_key_gives_same_figures(
+  before: Diary,
+  after: Diary,
+  was: Season,
+  now: Season,
+  from: Text,
+  to: Text,
+) {
   require was.is_of(before.rounds, before.levels) and now.is_of(after.rounds, after.levels)
   require is_level_moved(before.levels, after.levels, from, to)
   require was.debates.size == now.debates.size and every at, debate in was.debates {
-    is_key_moved(debate.rated.round, now.debates[at].rated.round, from, to)
+    (round, renamed_round) = (debate.rated.round, now.debates[at].rated.round)
+    renamed_round == Round { ..round, opponent: renamed_round.opponent }
+      and is_key_moved(round, renamed_round, from, to)
   }
 
   claim was.rating == now.rating and was.strength == now.strength
@@ -80,41 +97,7 @@ proof fn same_figures(before: Diary, after: Diary, was: Season, now: Season, fro
 
   spec a = was.debates.map(debate => debate.rated)
   spec b = now.debates.map(debate => debate.rated)
-  same_ratings(a, b, before.levels, after.levels, from, to)
-}
-
-spec fn is_key_moved(was: Round, now: Round, from: Text, to: Text) -> Bool {
-  key = saved_key(was.opponent)
-  now == Round { ..was, opponent: now.opponent }
-    and (key == from or key != to)
-    and saved_key(now.opponent) == if key == from { to } else { key }
-}
-
-spec fn is_level_moved(was: Levels, now: Levels, from: Text, to: Text) -> Bool {
-  now.ours == was.ours
-    and (now.opponents.get(to) else Level.average) == (was.opponents.get(from) else Level.average)
-    and every key: Text {
-      if key != from and key != to { now.opponents.get(key) == was.opponents.get(key) }
-    }
-}
-
-proof fn same_ratings(a: [Rated], b: [Rated], was: Levels, now: Levels, from: Text, to: Text) {
-  require is_running(a, was) and is_running(b, now) and a.size == b.size
-  require every at, rated in a { is_key_moved(rated.round, b[at].round, from, to) }
-  require is_level_moved(was, now, from, to)
-  claim every at in 0..a.size { lemmas.is_same_rating(a[at], b[at]) }
-  claim their_rating_after(a, from, was) == their_rating_after(b, to, now)
-  claim every key: Text {
-    if key != from and key != to {
-      their_rating_after(a, key, was) == their_rating_after(b, key, now)
-    }
-  }
-
-  claim a.sum(rated => rated.ours.units) == b.sum(rated => rated.ours.units)
-
-  if a.size > 0 {
-    same_ratings(a[..a.size - 1], b[..b.size - 1], was, now, from, to)
-  }
+  lemmas.same_ratings(a, b, before.levels, after.levels, from, to)
 }
 
 pub proof fn keeps_argument_record(
@@ -132,7 +115,14 @@ pub proof fn keeps_argument_record(
   claim Standing.of(argument, was).record == Standing.of(argument, now).record
 
   keeps_ratings(before, after, from, to)
-  same_picks(was.debates, now.debates, debate => debate.rated.round.argument_ids.has(argument.id))
+  lemmas.same_picks(
+    was.debates,
+    now.debates,
+    debate => debate.rated.round.argument_ids.has(argument.id),
+    debate => debate.rated.round.argument_ids.has(argument.id),
+    (a, b) => differs_only_in_name(a, b),
+  )
+  lemmas.same_totals(Standing.of(argument, was).debates, Standing.of(argument, now).debates)
 }
 
 pub proof fn keeps_version_record(
@@ -154,14 +144,13 @@ pub proof fn keeps_version_record(
   )
 
   keeps_ratings(before, after, from, to)
-  same_picks(was.debates, now.debates, debate => versions.is_credited(debate, answer, version))
-}
-
-proof fn same_picks(a: [Debate], b: [Debate], is_in: fn(Debate) -> Bool) {
-  require differ_only_in_names(a, b) and every at in 0..a.size { is_in(a[at]) == is_in(b[at]) }
-  claim differ_only_in_names(a.filter(is_in), b.filter(is_in))
-
-  if a.size > 0 { same_picks(a[..a.size - 1], b[..b.size - 1], is_in) }
+  lemmas.same_picks(
+    was.debates,
+    now.debates,
+    debate => versions.is_credited(debate, answer, version),
+    debate => versions.is_credited(debate, answer, version),
+    (a, b) => differs_only_in_name(a, b),
+  )
 }
 
 // Two diaries that differ only in their byes and forfeits start a merged pair from the same level.

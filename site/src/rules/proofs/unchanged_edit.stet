@@ -5,11 +5,11 @@ import ../diary { Diary }
 import ../met { Met }
 import ../playbook { Answer, Argument }
 import ../ranking { Standing }
-import ./lemmas { are_same_debates, have_same_figures, have_same_results }
 import ../round { Round }
 import ../round_draft { RoundDraft }
 import ../season { Season }
 import ../versions
+import ./lemmas { are_same_debates, have_same_figures, have_same_results }
 
 pub proof fn keeps_ratings(before: Diary, round: Round, today: Date, after: Diary) {
   require before.rounds.has(round)
