@@ -1,7 +1,7 @@
 import locale
 import ../rules/answer_draft { AnswerDraft, Problem, Purpose }
 import ../store
-import ./controls { FormSheet }
+import ./form_sheet { FormSheet }
 
 // The draft as it was when the form opened, or none while the form is closed.
 var opened: AnswerDraft? = none

@@ -2,8 +2,8 @@ import router
 import unicode
 import ../rules/playbook { Argument }
 import ../store
-import ./controls { FormSheet }
-import ./round_buttons
+import ./form_sheet { FormSheet }
+import ./undo
 
 // Names a new argument, or renames `existing`. Giving it another argument's name merges the two.
 pub view ArgumentForm(existing: Argument?, on.close) {
@@ -26,7 +26,7 @@ pub view ArgumentForm(existing: Argument?, on.close) {
     if @problem is not none { return }
 
     // A round that came back after a merge would name an argument that has gone.
-    if @is_merge { round_buttons.delete.stop() }
+    if @is_merge { undo.withdraw() }
     (typed, existing_id) = (@title, existing?.id)
     id = store.change(diary => match existing_id {
       some(renamed) => diary.rename_argument(renamed, typed)

@@ -1,6 +1,6 @@
 import ../rules/opponent_draft { OpponentDraft, Problem }
 import ../store
-import ./controls { FormSheet }
+import ./form_sheet { FormSheet }
 
 // Renames a pair. Giving them another pair's name merges the two.
 pub view OpponentForm(start: OpponentDraft, on.close) {

@@ -4,11 +4,20 @@ import browser
 import unicode
 import widgets/combobox
 import ../rules/names { lines_of }
-import ./controls
+import ./form_sheet { clear_of_buttons }
 
 // The lines are as they were entered, so some may be blank or repeated. `corrected` is the phrase
 // that they replace.
 pub data Entry { lines: List<Text>, corrected: Text? }
+
+// The form calls this at a press among its fields, and it runs until the release. Nothing there may
+// move meanwhile, or the click would miss. A tap sends these two events too, after the finger has
+// lifted.
+pub action press() {
+  restart if running
+
+  await Window.wait_for(["mouseup"])
+}
 
 // `text` is what's been typed and not yet entered. `correcting` is the phrase that's back in the
 // field to be corrected, which stays chosen meanwhile.
@@ -31,7 +40,7 @@ pub view PhrasesField(
 
   // Leaving the field ends the entry, but that moves what's below, so it waits for any press.
   task end_once_left {
-    run while @was_left and not controls.press.running
+    run while @was_left and not press.running
 
     end_entry()
   }
@@ -159,7 +168,7 @@ pub view PhrasesField(
     />
     <combobox.Listbox
       list={@list}
-      placement={controls.clear_of_buttons}
+      placement={clear_of_buttons}
       no_options={if @search.is_empty() { "" } else { "Press Enter to add it." }}
     >
       view row(option) { {option} }

@@ -1,45 +1,8 @@
 import icons { Icon }
-import locale
-import widgets/toasts
-import ../rules/round { Round }
 import ../store
 import ./controls { IconButton }
 import ./round_form
-
-pub action delete(round: Round) {
-  overlap if running
-
-  met = store.diary.arguments.filter(argument => round.argument_ids.has(argument.id))
-  store.change(diary => diary.remove_round(round.id))
-  others = copy store.diary.rounds
-  if not await toasts.show_with_button("Deleted {describe(round)}.", "Undo") { return }
-
-  store.change(diary => diary.undo_removal(round))
-  if met.first_where(argument => store.diary.argument(argument.id) is none) is some(gone) {
-    toasts.show(
-      "The round is back, but “{gone.title}” has been merged or deleted. Check its arguments.",
-      kind: :warning,
-      duration: 0s,
-    )
-  }
-
-  if not round.opponent.is_empty() and store.diary.has_renamed(round.opponent, others) {
-    toasts.show(
-      "The round is back against “{round.opponent}”, but a rename or a merge has changed who has that name. Check its opponent.",
-      kind: :warning,
-      duration: 0s,
-    )
-  }
-}
-
-// An Undo that's still on offer belongs to the diary that has gone.
-task withdraw_undo {
-  restart on store.identity
-
-  delete.stop()
-}
-
-fn describe(round: Round) -> Text { "{round.stage.label} of {locale.date(round.day)}" }
+import ./undo { describe }
 
 pub view RoundButtons(id: Int) {
   round = store.diary.round(id) else return
@@ -48,7 +11,7 @@ pub view RoundButtons(id: Int) {
     <IconButton verb="Edit" subject={describe(round)} on.click={round_form.open(round)}>
       <Icon name={icons.pencil}/>
     </IconButton>
-    <IconButton verb="Delete" subject={describe(round)} on.click={delete(round)}>
+    <IconButton verb="Delete" subject={describe(round)} on.click={undo.delete_round(round)}>
       <Icon name={icons.trash_2}/>
     </IconButton>
   </span>

@@ -6,9 +6,11 @@ import ../rules/periods
 import ../rules/round { Outcome, Round, Side, Stage }
 import ../rules/round_draft { Problem, RoundDraft }
 import ../store
-import ./controls { Choice, FormSheet, NameField }
+import ./controls { Choice, NameField }
 import ./figures
+import ./form_sheet { FormSheet }
 import ./met_fields { MetFields, Unended }
+import ./phrases_field
 
 // The draft as it was when the form opened, or none while the form is closed.
 var opened: RoundDraft? = none
@@ -72,6 +74,7 @@ view Form(start: RoundDraft) {
     problem={@problem?.message}
     on.submit={save()}
     on.close={@opened = none}
+    on.press_in_fields={phrases_field.press()}
   >
     <Choice
       legend="Result"

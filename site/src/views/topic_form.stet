@@ -1,7 +1,7 @@
 import ../rules/topic_draft { Problem, TopicDraft }
 import ../rules/topics
 import ../store
-import ./controls { FormSheet }
+import ./form_sheet { FormSheet }
 
 pub view TopicForm(start: TopicDraft, on.close) {
   var draft = start
