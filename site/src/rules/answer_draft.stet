@@ -18,7 +18,7 @@ pub data AnswerDraft {
   first_day: Date? = none,
 }
 
-pub type Problem = no_title | title_taken | no_new_text | no_day | clash(Clash) | changed_elsewhere
+pub type Problem = no_title | title_taken | no_new_text | no_day | clash(Clash) | stale
 
 // A rewrite starts today, unless that would claim rounds which were debated with the old wording.
 pub fn AnswerDraft.rewriting(answer: Answer, diary: Diary, today: Date) -> AnswerDraft {
@@ -192,8 +192,8 @@ pub fn AnswerDraft.save(self, edit diary: Diary) {
   }
 
   original = @original()
-  if diary.argument(@argument_id) is none { fail Problem.changed_elsewhere }
-  if original is some(answer) and not diary.answers.has(answer) { fail Problem.changed_elsewhere }
+  if diary.argument(@argument_id) is none { fail Problem.stale }
+  if original is some(answer) and not diary.answers.has(answer) { fail Problem.stale }
   if unicode.trim(@title).is_empty() { fail Problem.no_title }
   argument_id = original?.argument_id else @argument_id
   if diary.answer_titled(argument_id, @title, renamed_id: original?.id) is some(namesake)

@@ -69,7 +69,7 @@ fn edit_unchanged(round: Round, meanwhile: Change, edit diary: Diary) {
   if shown.all(argument => diary.arguments.has(argument)) {
     _ = draft.save(edit diary, march(5))
   } else {
-    expect draft.save(edit diary, march(5)) fails :stale_argument | :stale_round
+    expect draft.save(edit diary, march(5)) fails :stale_argument | :stale
   }
 
   expect records(diary) == before

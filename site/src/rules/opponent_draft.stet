@@ -8,10 +8,7 @@ import ./round { Round }
 // `original` is the name that they had when the draft began, and `seen` is the log as it last was.
 pub data OpponentDraft { original: Text, name: Text, seen: List<Round>, was_renamed: Bool = false }
 
-pub table Problem | message: Str {
-  no_name         | "Give the pair a name."
-  stale_pair      | "This pair was renamed, merged or removed in another tab. Cancel, and start again."
-}
+pub type Problem = no_name | stale
 
 pub fn OpponentDraft.editing(name: Str, diary: Diary) -> OpponentDraft {
   OpponentDraft { original: name, name, seen: diary.rounds }
@@ -58,7 +55,7 @@ pub fn OpponentDraft.save(self, edit diary: Diary) fails Problem {
       == (@merged_level(old diary) else (old diary).levels.of_opponent(@original))
   }
 
-  if @is_stale(diary) { fail Problem.stale_pair }
+  if @is_stale(diary) { fail Problem.stale }
   if unicode.trim(@name).is_empty() { fail Problem.no_name }
   name = @new_name(diary)
   diary.rename_opponent(@original, name)

@@ -14,7 +14,7 @@ test "a rename is noticed on saving, even if the form hasn't heard of it yet" {
   draft = OpponentDraft { ..OpponentDraft.editing("Oak", diary), name: "Oakwood" }
   (from, to) = each(("Oak", "Ash"), ("Oak", "Oak"), ("Oak", "Elm"), ("Elm", "Oak"))
   diary.rename_opponent(from, to)
-  expect draft.save(edit diary) fails :stale_pair
+  expect draft.save(edit diary) fails :stale
 }
 
 // With so few names, pairs often meet again.

@@ -25,15 +25,7 @@ pub data RoundDraft {
   notes: Text = "",
 }
 
-pub table Problem | message: Str {
-  no_day          | "Enter the date of the round."
-  future_day      | "That date hasn't come yet."
-  no_outcome      | "Choose a result."
-  no_opponent     | "Say who you debated."
-  no_side         | "Choose the side that you were on."
-  stale_argument  | "An argument here was renamed, merged or deleted in another tab. Remove it, and enter it again."
-  stale_round     | "This round was changed in another tab. Cancel, and start again."
-}
+pub type Problem = no_day | future_day | no_outcome | no_opponent | no_side | stale_argument | stale
 
 // Carries on from the day's last round, if there is one.
 pub fn RoundDraft.next(diary: Diary, day: Date) -> RoundDraft {
@@ -164,7 +156,7 @@ pub fn RoundDraft.save(self, edit diary: Diary, today: Date) -> Round {
     identical(Season(diary.rounds, diary.levels), Season(old diary.rounds, old diary.levels))
   }
 
-  if @original is some(original) and not diary.rounds.has(original) { fail Problem.stale_round }
+  if @original is some(original) and not diary.rounds.has(original) { fail Problem.stale }
   day = @day else fail Problem.no_day
   if today < day { fail Problem.future_day }
   outcome = @outcome else fail Problem.no_outcome

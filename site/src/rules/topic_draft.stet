@@ -7,7 +7,7 @@ import ./topics { Fault, Topic }
 // `original` is the topic that's being edited, as it was when the draft began.
 pub data TopicDraft { original: Topic? = none, name: Text = "", first_day: Date? = none }
 
-pub type Problem = no_day | fault(Fault) | changed_elsewhere
+pub type Problem = no_day | fault(Fault) | stale
 
 pub fn TopicDraft.editing(topic: Topic) -> TopicDraft {
   TopicDraft { original: topic, name: topic.name, first_day: topic.first_day }
@@ -45,9 +45,7 @@ pub fn TopicDraft.save(self, edit diary: Diary) fails Problem {
   // So the form never makes topics that Restore would refuse.
   claim if topics.all_fit(old diary.topics) { topics.all_fit(diary.topics) }
 
-  if @original is some(original) and not diary.topics.has(original) {
-    fail Problem.changed_elsewhere
-  }
+  if @original is some(original) and not diary.topics.has(original) { fail Problem.stale }
 
   name = unicode.trim(@name)
   if name.is_empty() { fail Problem.fault(:no_name) }

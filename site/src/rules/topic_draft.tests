@@ -40,7 +40,7 @@ test "an edit doesn't bring back a topic that another tab has deleted" {
   var diary = two_topics()
   draft = TopicDraft.editing(diary.topics[0])
   diary.remove_topic(1)
-  expect draft.save(edit diary) fails :changed_elsewhere
+  expect draft.save(edit diary) fails :stale
 }
 
 test "whatever topics are entered, the backup restores" (entries: List<(Text, u8, Bool)>) {

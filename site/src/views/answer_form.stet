@@ -1,7 +1,7 @@
 import locale
 import ../rules/answer_draft { AnswerDraft, Problem, Purpose }
 import ../store
-import ./form_sheet { FormSheet }
+import ./form_sheet { FormSheet, draft_saver }
 
 // The draft as it was when the form opened, or none while the form is closed.
 var opened: AnswerDraft? = none
@@ -14,31 +14,15 @@ pub view AnswerForm() {
 
 view Form(start: AnswerDraft) {
   var draft = start
-  var problem: Text? = none
+  live saver = draft_saver(@draft, explain)
   live moved = @draft.rounds_moved(store.diary)
-
-  task forget_problem {
-    restart on @draft
-
-    @problem = none
-  }
-
-  fn save() {
-    filled_in = @draft
-    store.change(diary => filled_in.save(edit diary)) catch refusal {
-      @problem = explain(refusal)
-      return
-    }
-
-    @opened = none
-  }
 
   <FormSheet
     title={title(start.purpose)}
     submit_label="Save answer"
     is_changed={@draft != start}
-    problem={@problem}
-    on.submit={save()}
+    problem={@saver.problem}
+    on.submit={if @saver.save(@draft, AnswerDraft.save) is not none { @opened = none }}
     on.close={@opened = none}
   >
     <p class="muted">{introduction(start.purpose)}</p>
@@ -94,6 +78,6 @@ fn explain(problem: Problem) -> Text {
     :clash(:not_after(day)) =>
       "Pick a day after {locale.date(day)}, when the previous version began."
     :clash(:not_before(day)) => "Pick a day before {locale.date(day)}, when the next version began."
-    :changed_elsewhere => "This was changed in another tab. Copy your wording, and start again."
+    :stale => "This was changed in another tab. Copy your wording, and start again."
   }
 }

@@ -2,6 +2,7 @@
 import router
 import widgets/dialog
 import widgets/floating
+import ../rules/diary { Diary }
 import ../store
 
 // Keeps a field's suggestions off the buttons at the foot of a FormSheet.
@@ -56,4 +57,27 @@ fn confirm_discard() -> Bool {
     decline: "Keep editing",
     is_destructive: true,
   )
+}
+
+// Saves a form's draft in the open diary. If that's refused, `problem` says why until `typed`
+// changes.
+pub helper draft_saver<T: Copy + Equal + Owned, Problem>(typed: T, explain: fn(Problem) -> Text) {
+  pub var problem: Text? = none
+
+  task forget_problem {
+    restart on typed
+
+    @problem = none
+  }
+
+  // Returns what `write` did, or none if it refused.
+  pub fn save<Draft, Saved: Owned>(
+    draft: Draft,
+    write: pure fn(Draft, edit Diary) -> Saved fails Problem,
+  ) -> Saved? {
+    store.change(diary => write(draft, edit diary)) catch refusal {
+      @problem = explain(refusal)
+      return none
+    }
+  }
 }

@@ -1,18 +1,12 @@
 import ../rules/opponent_draft { OpponentDraft, Problem }
 import ../store
-import ./form_sheet { FormSheet }
+import ./form_sheet { FormSheet, draft_saver }
 
 // Renames a pair. Giving them another pair's name merges the two.
 pub view OpponentForm(start: OpponentDraft, on.close) {
   var draft = start
-  var problem: Problem? = none
+  live saver = draft_saver(@draft.name, explain)
   live merged_level = @draft.merged_level(store.diary)
-
-  task forget_problem {
-    restart on @draft.name
-
-    @problem = none
-  }
 
   task follow_other_tabs {
     restart on store.diary.rounds
@@ -20,22 +14,12 @@ pub view OpponentForm(start: OpponentDraft, on.close) {
     @draft.follow(store.diary)
   }
 
-  fn save() {
-    filled_in = @draft
-    store.change(diary => filled_in.save(edit diary)) catch refusal {
-      @problem = refusal
-      return
-    }
-
-    on.close()
-  }
-
   <FormSheet
     title="Rename or merge"
     submit_label={if @merged_level is none { "Save name" } else { "Merge" }}
     is_changed={@draft.name != start.name}
-    problem={@problem?.message}
-    on.submit={save()}
+    problem={@saver.problem}
+    on.submit={if @saver.save(@draft, OpponentDraft.save) is not none { on.close() }}
     on.close={on.close()}
   >
     <label>"Name" <input value={edit @draft.name}/></label>
@@ -49,4 +33,11 @@ pub view OpponentForm(start: OpponentDraft, on.close) {
       </p>
     }
   </FormSheet>
+}
+
+fn explain(problem: Problem) -> Text {
+  match problem {
+    :no_name => "Give the pair a name."
+    :stale => "This pair was renamed, merged or removed in another tab. Cancel, and start again."
+  }
 }

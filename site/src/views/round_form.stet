@@ -8,7 +8,7 @@ import ../rules/round_draft { Problem, RoundDraft }
 import ../store
 import ./controls { Choice, NameField }
 import ./figures
-import ./form_sheet { FormSheet }
+import ./form_sheet { FormSheet, draft_saver }
 import ./met_fields { MetFields, Unended }
 import ./phrases_field
 
@@ -36,17 +36,11 @@ pub view RoundForm() {
 
 view Form(start: RoundDraft) {
   var draft = start
-  var problem: Problem? = none
+  live saver = draft_saver(@draft, explain)
 
   // An argument's name isn't in the draft while it's still being typed.
   var unended = Unended {}
   live is_debated = @draft.outcome?.is_debated else true
-
-  task forget_problem {
-    restart on @draft
-
-    @problem = none
-  }
 
   fn save() {
     all_met = choose([@unended.text], @unended.correcting, @draft.met, store.diary)
@@ -54,11 +48,7 @@ view Form(start: RoundDraft) {
 
     // Saving can change the choice, if it moves the last round out of "Earlier".
     (today, chosen) = (store.today(), copy store.period)
-    round = store.change(diary => filled_in.save(edit diary, today)) catch refusal {
-      @problem = refusal
-      return
-    }
-
+    round = @saver.save(filled_in, (it, diary) => it.save(edit diary, today)) else return
     @opened = none
     if start.original is none { @last_added = (round, today) }
     place: Text = if chosen.has(round.day) { "" } else { " under “{topic_on(round.day)}”" }
@@ -71,7 +61,7 @@ view Form(start: RoundDraft) {
     title={if start.original is none { "Log a round" } else { "Edit round" }}
     submit_label="Save round"
     is_changed={@draft != start or not @unended.text.is_blank()}
-    problem={@problem?.message}
+    problem={@saver.problem}
     on.submit={save()}
     on.close={@opened = none}
     on.press_in_fields={phrases_field.press()}
@@ -157,4 +147,16 @@ fn effect(round_id: Int) -> Text {
     else return "Byes and forfeits don't count toward ratings or records."
 
   "Your chance was {debate.chance.hundredths()}%, and the round moved your rating by {figures.signed(debate.rated.change.whole())}."
+}
+
+fn explain(problem: Problem) -> Text {
+  match problem {
+    :no_day => "Enter the date of the round."
+    :future_day => "That date hasn't come yet."
+    :no_outcome => "Choose a result."
+    :no_opponent => "Say who you debated."
+    :no_side => "Choose the side that you were on."
+    :stale_argument => "An argument here was renamed, merged or deleted in another tab. Remove it, and enter it again."
+    :stale => "This round was changed in another tab. Cancel, and start again."
+  }
 }

@@ -1,34 +1,18 @@
 import ../rules/topic_draft { Problem, TopicDraft }
 import ../rules/topics
 import ../store
-import ./form_sheet { FormSheet }
+import ./form_sheet { FormSheet, draft_saver }
 
 pub view TopicForm(start: TopicDraft, on.close) {
   var draft = start
-  var problem: Text? = none
-
-  task forget_problem {
-    restart on @draft
-
-    @problem = none
-  }
-
-  fn save() {
-    filled_in = @draft
-    store.change(diary => filled_in.save(edit diary)) catch refusal {
-      @problem = explain(refusal)
-      return
-    }
-
-    on.close()
-  }
+  live saver = draft_saver(@draft, explain)
 
   <FormSheet
     title={if start.original is none { "New topic" } else { "Rename or re-date" }}
     submit_label="Save topic"
     is_changed={@draft != start}
-    problem={@problem}
-    on.submit={save()}
+    problem={@saver.problem}
+    on.submit={if @saver.save(@draft, TopicDraft.save) is not none { on.close() }}
     on.close={on.close()}
   >
     <label>
@@ -49,6 +33,6 @@ fn explain(problem: Problem) -> Text {
     :fault(:name_taken(other)) => "Another topic is already named “{other.name}”."
     :fault(:day_taken(other)) => "“{other.name}” already starts on that day."
     :no_day => "Enter the topic's first day."
-    :changed_elsewhere => "This topic was changed in another tab. Cancel, and start again."
+    :stale => "This topic was changed in another tab. Cancel, and start again."
   }
 }
