@@ -1,25 +1,17 @@
 import router
-import unicode
-import ../rules/playbook { Argument }
+import ../rules/argument_draft { ArgumentDraft, Problem }
 import ../store
 import ./form_sheet { FormSheet }
 import ./undo
 
-// Names a new argument, or renames `existing`. Giving it another argument's name merges the two.
-pub view ArgumentForm(existing: Argument?, on.close) {
-  var title: Text = existing?.title else ""
+// It has no `draft_saver`, since its message follows the draft and the diary, and not the last
+// save.
+pub view ArgumentForm(start: ArgumentDraft, on.close) {
+  var draft = start
   var was_sent = false
-  live is_blank = unicode.trim(@title).is_empty()
-  live is_gone = existing is some(argument) and store.diary.argument(argument.id) is none
-  live namesake = store.diary.argument_titled(@title, renamed_id: existing?.id)
-  live is_merge = existing is not none and @namesake is not none and @namesake?.id != existing?.id
-  live problem: Text? = if @is_gone {
-    "This argument was merged or deleted in another tab."
-  } else if @was_sent and @is_blank {
-    "Give the argument a name."
-  } else {
-    none
-  }
+  live is_merge = @draft.is_merge(store.diary)
+  live problem = @draft.problem(store.diary)
+  live shown_problem = if @was_sent or @problem == :stale { @problem } else { none }
 
   fn save() {
     @was_sent = true
@@ -27,33 +19,36 @@ pub view ArgumentForm(existing: Argument?, on.close) {
 
     // A round that came back after a merge would name an argument that has gone.
     if @is_merge { undo.withdraw() }
-    (typed, existing_id) = (@title, existing?.id)
-    id = store.change(diary => match existing_id {
-      some(renamed) => diary.rename_argument(renamed, typed)
-      none => diary.find_or_add_argument(typed)
-    })
-
+    filled_in = @draft
+    id = store.change(diary => filled_in.save(edit diary))
     on.close()
-    if id != existing_id { router.push("#arguments/{id}") }
+    if id != start.original?.id { router.push("#arguments/{id}") }
   }
 
   <FormSheet
-    title={if existing is none { "Add an argument" } else { "Rename or merge" }}
+    title={if start.original is none { "Add an argument" } else { "Rename or merge" }}
     submit_label={if @is_merge { "Merge" } else { "Save argument" }}
-    is_changed={@title != (existing?.title else "")}
-    problem={@problem}
+    is_changed={@draft != start}
+    problem={@shown_problem.map(explain)}
     on.submit={save()}
     on.close={on.close()}
   >
-    <label>"Name" <input value={edit @title}/></label>
+    <label>"Name" <input value={edit @draft.title}/></label>
     if @is_merge {
       <p class="alert warning" role="status">
         "Another argument has that name. Merging moves this one's rounds and answers there, and can't be undone."
       </p>
-    } else if existing is not none {
+    } else if start.original is not none {
       <p class="muted">
         "If you've logged one argument under two names, type the other name to merge them."
       </p>
     }
   </FormSheet>
+}
+
+fn explain(problem: Problem) -> Text {
+  match problem {
+    :no_title => "Give the argument a name."
+    :stale => "This argument was merged or deleted in another tab."
+  }
 }

@@ -1,6 +1,7 @@
 import icons { Icon }
 import widgets/menus
 import ../rules/answer_draft { AnswerDraft }
+import ../rules/argument_draft { ArgumentDraft }
 import ./answer_form
 import ../rules/ranking { Standing }
 import ../store
@@ -27,7 +28,11 @@ pub view ArgumentScreen(id: Int) {
     </div>
   }
   if @renaming is some(argument) {
-    <ArgumentForm key={argument.id} existing={argument} on.close={@renaming = none}/>
+    <ArgumentForm
+      key={argument.id}
+      start={ArgumentDraft.editing(argument)}
+      on.close={@renaming = none}
+    />
   }
 }
 

@@ -1,6 +1,7 @@
 import fields
 import icons { Icon }
 import extra/data_table { column }
+import ../rules/argument_draft { ArgumentDraft }
 import ../rules/elo { Wins }
 import ../rules/ranking { Standing, Status }
 import ../store
@@ -49,7 +50,7 @@ pub view ArgumentsScreen() {
   <Ranking key={store.period.scope} standings={@listed}/>
   if not @folded.is_empty() { <NotMet standings={@folded}/> }
   if @is_adding {
-    <ArgumentForm key="new" existing={none} on.close={@is_adding = false}/>
+    <ArgumentForm key="new" start={ArgumentDraft {}} on.close={@is_adding = false}/>
   }
 }
 

@@ -1,6 +1,5 @@
 import ../rules/topic_draft { Problem, TopicDraft }
 import ../rules/topics
-import ../store
 import ./form_sheet { FormSheet, draft_saver }
 
 pub view TopicForm(start: TopicDraft, on.close) {
