@@ -5,6 +5,7 @@ import widgets/dialog
 import widgets/toasts
 import widgets/tooltips
 import ./store
+import ./unreadable
 import ./views/answer_form { AnswerForm }
 import ./views/argument_screen { ArgumentScreen }
 import ./views/arguments_screen { ArgumentsScreen }
@@ -23,6 +24,7 @@ const config = site.Config { base: "./" }
 // The diary is never erased or replaced until someone has said yes.
 claim before store.replace_diary(_) { dialog.confirm returned true }
 claim before store.erase_everything() { dialog.confirm returned true }
+claim before unreadable.erase_texts() { dialog.confirm returned true }
 
 view Page() {
   task start_screen_at_top {

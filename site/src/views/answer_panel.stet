@@ -7,13 +7,14 @@ import ../rules/playbook { Answer }
 import ../rules/verdict { Comparison }
 import ../rules/versions { Version }
 import ../store
+import ../topic_choice
 import ./controls { IconButton }
 import ./removals
 import ./version_parts { VerdictBadge, VersionRecord, days_in_use }
 
 // An answer, with its versions side by side.
 pub view AnswerPanel(answer: Answer) {
-  live all = versions.of_answer(answer, store.counted)
+  live all = versions.of_answer(answer, topic_choice.counted)
 
   fn rewrite() {
     answer_form.open(AnswerDraft.rewriting(answer, store.diary, store.today()))
@@ -58,8 +59,8 @@ view Column(answer: Answer, version: Version, comparison: Comparison?) {
     } else {
       <p class="wording">{version.text}</p>
     }
-    if not answer.wording.is_used_in(version.index, store.period) {
-      <p class="muted">"Not in use during “{store.period.name}”."</p>
+    if not answer.wording.is_used_in(version.index, topic_choice.period) {
+      <p class="muted">"Not in use during “{topic_choice.period.name}”."</p>
     } else {
       <VersionRecord version={version}/>
       if comparison is some(compared) {

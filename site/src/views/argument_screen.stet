@@ -5,6 +5,7 @@ import ../rules/argument_draft { ArgumentDraft }
 import ./answer_form
 import ../rules/ranking { Standing }
 import ../store
+import ../topic_choice
 import ../rules/playbook { Argument }
 import ./argument_form { ArgumentForm }
 import ./removals
@@ -19,7 +20,7 @@ pub view ArgumentScreen(id: Int) {
   // The form outlasts its argument, so that it can say why it won't save.
   var renaming: Argument? = none
 
-  if store.standings.first_where(it => it.argument.id == id) is some(standing) {
+  if topic_choice.standings.first_where(it => it.argument.id == id) is some(standing) {
     <Details standing={standing} on.rename={@renaming = standing.argument}/>
   } else {
     <div class="empty">
@@ -41,8 +42,8 @@ view Details(standing: Standing, on.rename) {
     <hgroup>
       <h1>{standing.argument.title}<span class="muted">{in_topic()}</span></h1>
       <p>
-        <StatusBadge status={standing.status(store.short_list)}/>
-        " Met in {standing.record.rounds()} of your {store.counted.debates.size.with_noun("round", "rounds")}."
+        <StatusBadge status={standing.status(topic_choice.short_list)}/>
+        " Met in {standing.record.rounds()} of your {topic_choice.counted.debates.size.with_noun("round", "rounds")}."
       </p>
     </hgroup>
     <Options argument={standing.argument} on.rename={on.rename()}/>
@@ -54,7 +55,7 @@ view Details(standing: Standing, on.rename) {
     <section>
       <h2>"Where you met it{in_topic()}"</h2>
       <RoundsTable
-        key={store.period.scope}
+        key={topic_choice.period.scope}
         rounds={standing.debates.map(debate => debate.rated.round)}
       />
     </section>

@@ -4,7 +4,7 @@ import extra/data_table { column }
 import ../rules/argument_draft { ArgumentDraft }
 import ../rules/elo { Wins }
 import ../rules/ranking { Standing, Status }
-import ../store
+import ../topic_choice
 import ./argument_form { ArgumentForm }
 import ./figures { Margin }
 import ./topic_bar { in_topic }
@@ -35,8 +35,8 @@ fn row_of(standing: Standing, short_list: [Standing]) -> Row {
 
 pub view ArgumentsScreen() {
   var is_adding = false
-  live listed = store.standings.filter(standing => not is_folded(standing))
-  live folded = store.standings.filter(standing => is_folded(standing))
+  live listed = topic_choice.standings.filter(standing => not is_folded(standing))
+  live folded = topic_choice.standings.filter(standing => is_folded(standing))
 
   <header>
     <hgroup>
@@ -47,14 +47,16 @@ pub view ArgumentsScreen() {
     </hgroup>
     <button on.click={@is_adding = true}><Icon name={icons.plus}/>"Add an argument"</button>
   </header>
-  <Ranking key={store.period.scope} standings={@listed}/>
+  <Ranking key={topic_choice.period.scope} standings={@listed}/>
   if not @folded.is_empty() { <NotMet standings={@folded}/> }
   if @is_adding {
     <ArgumentForm key="new" start={ArgumentDraft {}} on.close={@is_adding = false}/>
   }
 }
 
-fn is_folded(standing: Standing) -> Bool { store.is_topic_chosen and standing.debates.is_empty() }
+fn is_folded(standing: Standing) -> Bool {
+  topic_choice.is_topic_chosen and standing.debates.is_empty()
+}
 
 view NotMet(standings: [Standing]) {
   <details>
@@ -79,7 +81,7 @@ view Ranking(standings: [Standing]) {
     column("expected", "Expected wins"),
     column("margin", "Wins vs expected"),
   ]
-  live rows = standings.map(standing => row_of(standing, store.short_list))
+  live rows = standings.map(standing => row_of(standing, topic_choice.short_list))
   live table = data_table.table(@rows, row => "{row.id}", @columns)
 
   // The scale is at least one win each way, so that a small margin never looks large.

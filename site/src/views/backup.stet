@@ -8,6 +8,7 @@ import ../rules/diary { Diary }
 import ../rules/restoring
 import ../rules/topics { Fault, Topic }
 import ../store
+import ../unreadable
 
 fn download() {
   Files.download(File([json.encode(store.diary)], "debate-diary-{store.today()}.json"))
@@ -58,7 +59,7 @@ action erase() {
   skip if running
 
   var detail = "Every round, topic, argument and answer will go. Only a backup can bring them back."
-  if not store.unreadable_texts.is_empty() { detail.add(" The unreadable diary will go too.") }
+  if not unreadable.texts.is_empty() { detail.add(" The unreadable diary will go too.") }
   if await dialog.confirm(
     "Erase your diary?",
     detail: detail,
@@ -80,7 +81,7 @@ pub view BackupButtons() {
     if not store.is_unreadable or store.diary != Diary() {
       <button on.click={download()}><Icon name={icons.download}/>"Download a backup"</button>
     }
-    for i, text in store.unreadable_texts key i {
+    for i, text in unreadable.texts key i {
       <button on.click={download_unreadable(text)}>
         <Icon name={icons.file_down}/>
         if i == 0 { "Download the unreadable diary" } else { "Download unreadable diary {i + 1}" }
@@ -98,7 +99,7 @@ pub view BackupButtons() {
 }
 
 pub view UnreadableNotice() {
-  if store.is_unreadable and store.unreadable_texts.last() is some(text) {
+  if store.is_unreadable and unreadable.texts.last() is some(text) {
     <p class="alert danger" role="alert">
       <span>
         "The diary that's saved in this browser can't be read. You can "

@@ -1,4 +1,4 @@
-import ../store
+import ../topic_choice
 import ./record_stats { RecordStats }
 import ./rewrites { Rewrites }
 import ./short_list { ShortList }
@@ -9,8 +9,8 @@ pub view PrepScreen() {
   <Rewrites/>
   <section>
     <h2>
-      if store.is_topic_chosen { "Your record{in_topic()}" } else { "The season so far" }
+      if topic_choice.is_topic_chosen { "Your record{in_topic()}" } else { "The season so far" }
     </h2>
-    <RecordStats debates={store.counted.debates}/>
+    <RecordStats debates={topic_choice.counted.debates}/>
   </section>
 }

@@ -6,6 +6,7 @@ import ../rules/periods
 import ../rules/round { Outcome, Round, Side, Stage }
 import ../rules/round_draft { Problem, RoundDraft }
 import ../store
+import ../topic_choice
 import ./controls { Choice, NameField }
 import ./figures
 import ./form_sheet { FormSheet, draft_saver }
@@ -47,7 +48,7 @@ view Form(start: RoundDraft) {
     filled_in = RoundDraft { ..@draft, met: all_met }
 
     // Saving can change the choice, if it moves the last round out of "Earlier".
-    (today, chosen) = (store.today(), copy store.period)
+    (today, chosen) = (store.today(), copy topic_choice.period)
     round = @saver.save(filled_in, (it, diary) => it.save(edit diary, today)) else return
     @opened = none
     if start.original is none { @last_added = (round, today) }

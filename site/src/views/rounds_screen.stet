@@ -1,10 +1,11 @@
 import ../store
+import ../topic_choice
 import ./rounds_table { RoundsTable }
 import ./topic_bar { in_topic }
 
 pub view RoundsScreen() {
-  live rounds = store.diary.rounds.filter(round => store.period.has(round.day))
-  live debated = store.counted.debates.size
+  live rounds = store.diary.rounds.filter(round => topic_choice.period.has(round.day))
+  live debated = topic_choice.counted.debates.size
   live walkovers = @rounds.size - @debated
 
   <header>
@@ -19,5 +20,5 @@ pub view RoundsScreen() {
       </p>
     </hgroup>
   </header>
-  <RoundsTable key={store.period.scope} rounds={@rounds}/>
+  <RoundsTable key={topic_choice.period.scope} rounds={@rounds}/>
 }

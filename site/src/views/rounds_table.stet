@@ -8,6 +8,7 @@ import ../rules/names { saved_key }
 import ../rules/round { Outcome, Round }
 import ../rules/season { Debate, Season }
 import ../store
+import ../topic_choice
 import ./figures
 import ./round_buttons { RoundButtons }
 import ./topic_bar { in_topic }
@@ -92,7 +93,7 @@ pub view RoundsTable(rounds: List<Round>) {
     class="round-log"
     table={@table}
     label="Rounds"
-    empty="No rounds have been logged{if store.is_topic_chosen { in_topic() } else { " yet" }}."
+    empty="No rounds have been logged{if topic_choice.is_topic_chosen { in_topic() } else { " yet" }}."
   >
     view cell(row, field) { <Cell row={row} field={field}/> }
   </DataTable>

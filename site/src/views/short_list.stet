@@ -5,6 +5,7 @@ import ../rules/playbook { Answer }
 import ../rules/ranking { Standing }
 import ../rules/record { Record }
 import ../store
+import ../topic_choice
 import ./figures
 import ./result_bars { ResultBars }
 import ./topic_bar { in_topic }
@@ -13,7 +14,7 @@ action copy_list() {
   skip if running
 
   var text = "To research before the next tournament{in_topic()}:"
-  for i, standing in store.short_list {
+  for i, standing in topic_choice.short_list {
     text.add("\n{i + 1}. {standing.argument.title}. {evidence(standing.record)}")
   }
 
@@ -32,11 +33,11 @@ pub view ShortList() {
         "The arguments that keep coming up, and beat you more than the opposition's strength explains."
       </p>
     </hgroup>
-    if not store.short_list.is_empty() {
+    if not topic_choice.short_list.is_empty() {
       <button on.click={copy_list()}><Icon name={icons.clipboard_list}/>"Copy list"</button>
     }
   </header>
-  if store.short_list.is_empty() {
+  if topic_choice.short_list.is_empty() {
     <div class="empty panel">
       <h2>"Nothing stands out yet"</h2>
       <p>
@@ -45,7 +46,7 @@ pub view ShortList() {
     </div>
   } else {
     <ol class="short-list">
-      for i, standing in store.short_list key standing.argument.id {
+      for i, standing in topic_choice.short_list key standing.argument.id {
         <Card place={i + 1} standing={standing}/>
       }
     </ol>
@@ -72,7 +73,7 @@ view Card(place: Int, standing: Standing) {
       <Icon name={icons.pencil_line}/>
       <a href="#arguments/{standing.argument.id}">{next_step(standing, answers)}</a>
     </p>
-    if answers.any(it => it.wording.last_version_in(store.period) < it.wording.latest()) {
+    if answers.any(it => it.wording.last_version_in(topic_choice.period) < it.wording.latest()) {
       <small class="muted">"That goes by the wording in use at the end of this topic."</small>
     }
   </li>
@@ -83,7 +84,7 @@ fn evidence(record: Record) -> Text {
 }
 
 fn next_step(standing: Standing, answers: [Answer]) -> Text {
-  match advice.for_argument(standing, answers, store.counted, store.period) {
+  match advice.for_argument(standing, answers, topic_choice.counted, topic_choice.period) {
     :write_answer => "You have no prepared answer. Write one."
     :use_answer => "Most of those losses came without a prepared answer. Use one."
     :try_out(title) => "Give the latest “{title}” a few rounds."

@@ -1,15 +1,15 @@
 // The choice of a topic, which Prep, Rounds, Arguments and an argument's screen share.
 import icons { Icon }
 import ../rules/periods { Scope }
-import ../store
+import ../topic_choice
 import ./topic_list { TopicList, days_of }
 
 pub view TopicBar(can_manage: Bool) {
   var is_managing = false
 
-  if can_manage or not store.offered.is_empty() {
+  if can_manage or not topic_choice.offered.is_empty() {
     <div class="topic-bar">
-      if not store.offered.is_empty() { <TopicSelect/> }
+      if not topic_choice.offered.is_empty() { <TopicSelect/> }
       if can_manage {
         <button
           class="ghost"
@@ -26,19 +26,19 @@ pub view TopicBar(can_manage: Bool) {
 
 view TopicSelect() {
   fn pick(picked: Str) {
-    period = store.offered.first_where(it => value_of(it.scope) == picked) else return
-    store.choose(period.scope)
+    period = topic_choice.offered.first_where(it => value_of(it.scope) == picked) else return
+    topic_choice.choose(period.scope)
   }
 
   <label>
     "Topic"
-    <select value={value_of(store.period.scope)} on.change={pick(value)}>
-      for period in store.offered key period.scope {
+    <select value={value_of(topic_choice.period.scope)} on.change={pick(value)}>
+      for period in topic_choice.offered key period.scope {
         <option value={value_of(period.scope)}>{period.name}</option>
       }
     </select>
   </label>
-  <small class="muted wide-only">{days_of(store.period)}</small>
+  <small class="muted wide-only">{days_of(topic_choice.period)}</small>
 }
 
 pub fn value_of(scope: Scope) -> Text {
@@ -51,5 +51,5 @@ pub fn value_of(scope: Scope) -> Text {
 
 // This ends a heading. It's empty for the whole season.
 pub fn in_topic() -> Text {
-  if store.is_topic_chosen { " in “{store.period.name}”" } else { "" }
+  if topic_choice.is_topic_chosen { " in “{topic_choice.period.name}”" } else { "" }
 }

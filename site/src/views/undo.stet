@@ -33,9 +33,10 @@ pub action delete_round(round: Round) {
 // Takes back every Undo that's on offer in this tab.
 pub fn withdraw() { delete_round.stop() }
 
-// An Undo that's still on offer belongs to the diary that has gone.
+// An Undo that's still on offer belongs to the diary that has gone. An erase or a restore withdraws
+// one in the sample too.
 task withdraw_once_replaced {
-  restart on store.identity
+  restart on store.diary_id, store.times_replaced
 
   withdraw()
 }
