@@ -20,16 +20,18 @@ pub fn is_same_typed_name(a: Str, b: Str) -> Bool { typed_key(a) == typed_key(b)
 
 // What a typed name means: the one that's saved under it, or else the oldest that looks like it.
 // One that's being renamed isn't matched by its look, so that it can be respelled.
-pub fn meant_by<T: Copy>(
+pub fn meant_by<T: Copy + Owned>(
   typed: Str,
-  oldest_first: [T],
+  known: [T],
   name_of: fn(T) -> Str,
   is_renamed: fn(T) -> Bool,
+  oldest_of: fn([T]) -> T?,
 ) -> T? {
-  oldest_first.first_where(it => is_same_saved_name(name_of(it), typed))
-    else oldest_first.first_where(
-      it => not is_renamed(it) and is_same_typed_name(name_of(it), typed)
-    )
+  // This runs as each letter is typed, so the whole list is only gone through once.
+  wanted = typed_key(typed)
+  alike = known.filter(it => typed_key(name_of(it)) == wanted)
+  alike.first_where(it => is_same_saved_name(name_of(it), typed))
+    else oldest_of(alike.filter(it => not is_renamed(it)))
 }
 
 pub fn is_suggested(name: Str, typed: Str) -> Bool {

@@ -6,7 +6,7 @@ pub fn Diary.argument_titled(self, title: Str, renamed_id: Int? = none) -> Argum
     result is some(meant) and is_same_saved_name(meant.title, title)
   }
 
-  names.meant_by(title, @arguments, it => it.title, it => it.id == renamed_id)
+  names.meant_by(title, @arguments, it => it.title, it => it.id == renamed_id, all => all.first())
 }
 
 pub fn Diary.answer_titled(self, argument_id: Int, title: Str, renamed_id: Int? = none) -> Answer? {
@@ -28,7 +28,8 @@ pub fn Diary.answer_titled(self, argument_id: Int, title: Str, renamed_id: Int? 
     }
   }
 
-  names.meant_by(title, @answers_to(argument_id), it => it.title, it => it.id == renamed_id)
+  known = @answers_to(argument_id)
+  names.meant_by(title, known, it => it.title, it => it.id == renamed_id, all => all.first())
 }
 
 // A pair has no id, but only its entries in the log, so this returns the name to save. Ratings go
@@ -43,14 +44,15 @@ pub fn Diary.opponent_named(self, typed: Str, is_renamed: fn(Round) -> Bool) -> 
     }
   }
 
-  // This runs as each letter is typed, so the log is only gone through once.
-  wanted = typed_key(typed)
-  alike = @rounds.filter(round => typed_key(round.opponent) == wanted)
-  debated_first = alike.sorted_by(round => (not round.outcome.is_debated, round.order()))
-  match names.meant_by(typed, debated_first, round => round.opponent, is_renamed) {
+  match names.meant_by(typed, @rounds, it => it.opponent, is_renamed, all => first_debated(all)) {
     some(round) if not is_same_saved_name(round.opponent, typed) => round.opponent
     else => unicode.trim(typed)
   }
+}
+
+// A bye or a forfeit is only picked if there's no debate.
+fn first_debated(rounds: [Round]) -> Round? {
+  rounds.min_by(round => (not round.outcome.is_debated, round.order()))
 }
 
 // If two pairs, two arguments or two answers to one argument look alike, each had that look before.
